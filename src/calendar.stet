@@ -1,0 +1,57 @@
+// Service calendars: the days on which a trip runs.
+import ./days { Day, Weekday }
+
+// Runs on these weekdays, from `first` to `last` inclusive.
+pub data Weekly { weekdays: [Bool; 7], first: Day, last: Day }
+
+pub type Exception = added | removed
+
+// A service may have no weekly pattern, and list every one of its days as an exception.
+pub data Service { weekly: Weekly? = none, exceptions: Map<Day, Exception> = Map() }
+
+pub fn Service.runs_on(self, day: Day) -> Bool {
+  // A dated exception decides, whatever the weekly pattern says.
+  claim if @exceptions.get(day) == :added { result }
+  claim if @exceptions.get(day) == :removed { not result }
+
+  // On any other day, the weekly pattern does.
+  claim if not @exceptions.has(day) {
+    result
+      == (@weekly is some(weekly)
+        and weekly.first <= day <= weekly.last
+        and weekly.weekdays[days.weekday(day)])
+  }
+
+  match @exceptions.get(day) {
+    some(exception) => exception is :added
+    none => @usually_runs_on(day)
+  }
+}
+
+fn Service.usually_runs_on(self, day: Day) -> Bool {
+  weekly = @weekly else return false
+  weekly.first <= day <= weekly.last and weekly.weekdays[days.weekday(day)]
+}
+
+// Whether an exception makes this day differ from the weekly pattern, as on a holiday.
+pub fn Service.is_unusual_on(self, day: Day) -> Bool {
+  @weekly is not none and @runs_on(day) != @usually_runs_on(day)
+}
+
+// The days from `first` to `last` inclusive.
+pub data Span { first: Day, last: Day }
+
+pub fn Span.has(self, day: Day) -> Bool { @first <= day <= @last }
+
+// Returns a span outside which none of these services runs, or none if they name no days at all.
+pub fn span_of(services: [Service]) -> Span? {
+  var named = List<Day>()
+  for service in services {
+    if service.weekly is some(weekly) { named.extend([weekly.first, weekly.last]) }
+    for day, exception in service.exceptions {
+      if exception is :added { named.push(day) }
+    }
+  }
+
+  Span { first: try named.min(), last: try named.max() }
+}
