@@ -1,0 +1,36 @@
+// Times of day, which carry on past 24:00 for trips that run after midnight.
+
+pub const minute = 60
+pub const hour = 60 * minute
+pub const whole_day = 24 * hour
+
+// Seconds since a day began. A feed writes the hour with up to three digits.
+pub type Time = Int where 0 <= it < 1000 * hour
+
+// Reads a time as a feed writes it, such as 6:05:00 or 24:30:00.
+pub fn parse(text: Str) -> Time? {
+  (hours, some(rest)) = text.cut(':') else return none
+  (minutes, some(seconds)) = rest.cut(':') else return none
+  whole_hours = try hours.parse_digits(10)
+  if whole_hours >= 1000 { return none }
+  Int(whole_hours) * hour + try parse_sixtieths(minutes) * minute + try parse_sixtieths(seconds)
+}
+
+fn parse_sixtieths(digits: Str) -> Int? {
+  claim if result is some(number) { 0 <= number < 60 }
+
+  number = try digits.parse_digits(10)
+  if digits.size == 2 and number < 60 { Int(number) } else { none }
+}
+
+// As in "06:05". Seconds are shown if there are any, and "+1" marks a time on the next day.
+pub fn text(time: Time) -> Text {
+  var shown = "{(time % whole_day / hour).zero_pad(2)}:{(time % hour / minute).zero_pad(2)}"
+  if time % minute != 0 { shown.add(":{(time % minute).zero_pad(2)}") }
+  if time >= whole_day { shown.add("+{time / whole_day}") }
+  shown
+}
+
+expect parse("6:05:00") == 21_900 and parse("24:30:01") == 88_201
+expect parse(each("", "6:05", "6:5:00", "6:60:00", "6:00:60", "-1:00:00", "1000:00:00")) is none
+expect text(21_900) == "06:05" and text(86_399) == "23:59:59" and text(86_400) == "00:00+1"
