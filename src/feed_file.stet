@@ -51,6 +51,10 @@ pub fn Row.time(self, column: Str) -> Time {
   clock.parse(@required(column)) else fail @bad(column, "isn't a time such as 06:05:00")
 }
 
+pub fn Row.optional_time(self, column: Str) -> Time? {
+  if @optional(column).is_empty() { none } else { @time(column) }
+}
+
 pub fn Row.day(self, column: Str) -> Day {
   parse_day(@required(column)) else fail @bad(column, "isn't a date such as 20270109")
 }

@@ -1,13 +1,15 @@
 // Reads a folder of GTFS files into a Network.
 import ./calendar { Exception, Service, Weekly }
 import ./feed_file { BadRow, Damage, Row, each_row }
+import ./gtfs_trips
 import ./network { Line, LineId, Network, Place, PlaceId, ServiceId, Stop, StopId }
 
 pub fn load(folder: Path) -> Network {
   var network = Network {}
-  _ = read_stops(folder, edit network)
-  _ = read_lines(folder, edit network)
-  _ = read_services(folder, edit network)
+  stops = read_stops(folder, edit network)
+  lines = read_lines(folder, edit network)
+  services = read_services(folder, edit network)
+  gtfs_trips.read(folder, stops, lines, services, edit network)
   network
 }
 

@@ -1,5 +1,6 @@
 import io
 import system { FakeDisk }
+import ./clock
 import ./helpers { on }
 
 with Fs, Disk, FileInfo, FileControl = FakeDisk.new()
@@ -9,6 +10,9 @@ const calendar_header =
 
 const dates_header = "service_id,date,exception_type\n"
 
+const times_header =
+  "trip_id,stop_sequence,stop_id,arrival_time,departure_time,pickup_type,drop_off_type\n"
+
 fn write(file: Str, contents: Str) { Fs.files["feed/{file}"] = copy contents.bytes }
 
 // A small feed with nothing wrong, for each test to change.
@@ -16,6 +20,8 @@ fn write_feed() {
   write("stops.txt", "stop_id,stop_name\na,Asema\nb,Koulu\nc,Ranta\nd,Tori")
   write("routes.txt", "route_id,route_short_name\nr,1")
   write("calendar.txt", "{calendar_header}work,1,1,1,1,1,0,0,20270104,20270129")
+  write("trips.txt", "trip_id,route_id,service_id\nt,r,work")
+  write("stop_times.txt", "{times_header}t,1,a,6:00:00,6:00:00,,\nt,2,b,6:05:00,6:05:00,,")
 }
 
 // Returns what's wrong with the small feed once this file is put in it.
@@ -71,4 +77,63 @@ test "stops, lines and calendars that make no sense are refused" {
     == `calendar.txt, line 2: end_date "20260129" is before start_date`
   expect damage_with("calendar_dates.txt", "{dates_header}work,20270106,1\nwork,20270106,2")
     == `calendar_dates.txt, line 3: date "20270106" is both added and removed`
+}
+
+// Describes each trip of the small feed, once it has these stop times.
+fn trips_with(stop_times: Str) -> List<Text> {
+  write_feed()
+  write("stop_times.txt", times_header + stop_times)
+  described(load("feed"))
+}
+
+fn described(network: Network) -> List<Text> {
+  network.trips.map(trip => {
+    visits = network.patterns[trip.pattern].map(visit => {
+      mark = if visit.is_estimated { "~" } else { "" }
+      name = network.places[network.place_of(visit)].name
+      "{name} {mark}{clock.text(trip.start + visit.departure)}"
+    })
+
+    "{visits.join(", ")} (to {trip.destination})"
+  })
+}
+
+test "stop times are put in their sequence, and may pass midnight" {
+  expect trips_with("t,10,a,24:10:00,24:15:00,,\nt,0,a,,23:50:00,,\nt,9,b,23:58:00,24:00:00,,")
+    == ["Asema 23:50, Koulu 00:00+1, Asema 00:10+1 (to Asema)"]
+}
+
+test "missing times are estimated, to the minute" {
+  expect trips_with("t,1,a,6:00:00,,,\nt,2,b,,,,\nt,3,c,,,,\nt,4,d,6:10:00,,,")
+    == ["Asema 06:00, Koulu ~06:03, Ranta ~06:06, Tori 06:10 (to Tori)"]
+}
+
+test "a stop where nobody gets on or off isn't a visit" {
+  expect trips_with("t,1,a,6:00:00,,1,1\nt,2,b,6:02:00,,,\nt,3,c,6:04:00,,1,1\nt,4,d,6:10:00,,,")
+    == ["Koulu 06:02, Tori 06:10 (to Tori)"]
+}
+
+test "trips that have no timetable are counted" {
+  write_feed()
+  write("trips.txt", "trip_id,route_id,service_id\nt,r,work\nempty,r,work")
+  write("stop_times.txt", "trip_id,location_id,start_pickup_drop_off_window\nt,zone,8:00:00")
+  network = load("feed")
+  expect network.trips.is_empty() and network.untimed_trips == 2
+}
+
+fn damage_with_times(rows: Str) -> Text { damage_with("stop_times.txt", times_header + rows) }
+
+test "trips that make no sense are refused" {
+  expect damage_with("trips.txt", "trip_id,route_id,service_id\nt,r,rest")
+    == `trips.txt, line 2: service_id "rest" isn't in calendar.txt or calendar_dates.txt`
+  expect damage_with_times("t,1,x,6:00:00,,,")
+    == `stop_times.txt, line 2: stop_id "x" isn't in stops.txt`
+  expect damage_with_times("t,1,a,6:01:00,6:00:00,,")
+    == `stop_times.txt, line 2: departure_time "6:00:00" is before arrival_time`
+  expect damage_with_times("t,1,a,23:55:00,,,\nt,2,b,,,,\nt,3,c,00:05:00,,,")
+    == `stop_times.txt, trip "t": its times go backward at stop_sequence 3`
+  expect damage_with_times("t,1,a,6:00:00,,,\nt,1,b,6:05:00,,,")
+    == `stop_times.txt, trip "t": stop_sequence 1 is used twice`
+  expect damage_with_times(each("t,1,a,,,,\nt,2,b,6:05:00,,,", "t,1,a,6:00:00,,,\nt,2,b,,,,"))
+    == `stop_times.txt, trip "t": its first and last stops need times`
 }

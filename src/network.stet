@@ -1,16 +1,24 @@
 // A transit network, as it's held once a feed has been read.
 import ./calendar { Service }
+import ./clock { Time }
 
 pub type PlaceId = index of Network.places
 pub type StopId = index of Network.stops
 pub type ServiceId = index of Network.services
 pub type LineId = index of Network.lines
+pub type PatternId = index of Network.patterns
+pub type TripId = index of Network.trips
 
 pub data Network {
   places: List<Place> = [],
   stops: List<Stop> = [],
   services: List<Service> = [],
   lines: List<Line> = [],
+  // The visits of a trip. Most trips differ only in when they start, so they share these.
+  patterns: List<List<Visit>> = [],
+  trips: List<Trip> = [],
+  // How many of the feed's trips have no timetable to show, such as those that run on demand.
+  untimed_trips: Size = 0,
 }
 
 // What a passenger calls a stop: a station with all of its platforms, or a stop on its own.
@@ -21,3 +29,28 @@ pub data Stop { place: PlaceId, code: Text, platform: Text }
 
 // One of `number` and `name` may be empty.
 pub data Line { number: Text, name: Text }
+
+// Whether passengers can get on or off.
+pub type Access = regular | closed | by_booking | on_request
+
+// A trip's halt at a stop. Its times are counted from the start of the trip.
+pub data Visit {
+  stop: StopId,
+  arrival: Time,
+  departure: Time,
+  pickup: Access,
+  drop_off: Access,
+  is_estimated: Bool,  // The feed gave no time here.
+}
+
+// `start` is counted from the beginning of the service day, so it may be past 24:00.
+pub data Trip {
+  line: LineId,
+  direction: u8?,  // The feed's direction_id, which is 0 or 1.
+  service: ServiceId,
+  pattern: PatternId,
+  start: Time,
+  destination: Text,
+}
+
+pub fn Network.place_of(self, visit: Visit) -> PlaceId { @stops[visit.stop].place }

@@ -1,0 +1,169 @@
+// Reads a feed's trips and their stop times.
+import ./clock { Time, minute }
+import ./feed_file { BadRow, Damage, Row, each_row }
+import ./network { Access, LineId, Network, PatternId, ServiceId, StopId, Trip, Visit }
+
+// A trip whose rows are still being gathered, since they can come in any order.
+type Draft {
+  line: LineId,
+  direction: u8?,
+  service: ServiceId,
+  headsign: Text,
+  stop_times: List<StopTime> = [],
+  is_on_demand: Bool = false,
+}
+
+type StopTime { sequence: u32, stop: StopId, halt: Halt?, pickup: Access, drop_off: Access }
+type Halt { arrival: Time, departure: Time }
+
+pub fn read(
+  folder: Path,
+  stops: Map<Text, StopId>,
+  lines: Map<Text, LineId>,
+  services: Map<Text, ServiceId>,
+  edit network: Network,
+) {
+  var drafts = Map<Text, Draft>()
+  each_row(folder, "trips.txt", row => {
+    row.declare("trip_id", edit drafts, read_draft(row, lines, services))
+  })
+
+  each_row(folder, "stop_times.txt", row => {
+    edit draft =
+      drafts.get(row.required("trip_id")) else fail row.bad("trip_id", "isn't in trips.txt")
+    if row.optional("start_pickup_drop_off_window").is_empty() {
+      draft.stop_times.push(read_stop_time(row, stops))
+    } else {
+      draft.is_on_demand = true
+    }
+  })
+
+  var patterns = Map<List<Visit>, PatternId>()
+  for id, draft in drafts {
+    add_trip(draft, edit patterns, edit network) catch bad {
+      fail Damage { place: "stop_times.txt, trip \"{id}\"", reason: bad.reason }
+    }
+  }
+}
+
+fn read_draft(row: Row, lines: Map<Text, LineId>, services: Map<Text, ServiceId>) -> Draft {
+  var direction: u8? = none
+  if not row.optional("direction_id").is_empty() {
+    direction = if row.flag("direction_id") { 1 } else { 0 }
+  }
+
+  Draft {
+    line: row.find("route_id", lines, "routes.txt"),
+    direction,
+    service: row.find("service_id", services, "calendar.txt or calendar_dates.txt"),
+    headsign: row.optional("trip_headsign"),
+  }
+}
+
+fn read_stop_time(row: Row, stops: Map<Text, StopId>) -> StopTime {
+  StopTime {
+    sequence: row.number("stop_sequence"),
+    stop: row.find("stop_id", stops, "stops.txt"),
+    halt: read_halt(row),
+    pickup: read_access(row, "pickup_type"),
+    drop_off: read_access(row, "drop_off_type"),
+  }
+}
+
+// If only one of the two times is given, it stands for both.
+fn read_halt(row: Row) -> Halt? {
+  given_arrival = row.optional_time("arrival_time")
+  departure = try (row.optional_time("departure_time") else given_arrival)
+  arrival = given_arrival else departure
+  if departure < arrival { fail row.bad("departure_time", "is before arrival_time") }
+  Halt { arrival, departure }
+}
+
+fn read_access(row: Row, column: Str) -> Access {
+  match row.optional(column) {
+    "" | "0" => :regular
+    "1" => :closed
+    "2" => :by_booking
+    "3" => :on_request
+    else => fail row.bad(column, "isn't 0, 1, 2 or 3")
+  }
+}
+
+fn add_trip(draft: Draft, edit patterns: Map<List<Visit>, PatternId>, edit network: Network) {
+  if draft.is_on_demand or draft.stop_times.count(each => is_served(each)) < 2 {
+    network.untimed_trips += 1
+    return
+  }
+
+  (start, visits) = timed_visits(draft.stop_times.sorted_by(each => each.sequence))
+  terminus = network.places[network.place_of(visits[visits.size - 1])].name
+  destination = if draft.headsign.is_empty() { terminus } else { draft.headsign }
+  pattern = patterns.get_or_insert_by(visits, () => {
+    network.patterns.push(visits)
+    PatternId.at(network.patterns, network.patterns.size - 1)
+  })
+
+  Draft { line, direction, service, .. } = draft
+  network.trips.push(Trip { line, direction, service, pattern, start, destination })
+}
+
+// Some feeds list the stops that a trip only passes.
+fn is_served(stop_time: StopTime) -> Bool {
+  stop_time.pickup is not :closed or stop_time.drop_off is not :closed
+}
+
+// Returns when the trip starts, and its visits from then on.
+fn timed_visits(stop_times: [StopTime]) -> (Time, List<Visit>) {
+  halts = estimated_halts(stop_times)
+  start = halts[0].departure
+  var visits = List<Visit>()
+  for at, stop_time in stop_times {
+    if not is_served(stop_time) { continue }
+    visits.push(Visit {
+      stop: stop_time.stop,
+      arrival: if at == 0 { 0 } else { halts[at].arrival - start },
+      departure: halts[at].departure - start,
+      pickup: stop_time.pickup,
+      drop_off: stop_time.drop_off,
+      is_estimated: stop_time.halt is none,
+    })
+  }
+
+  // Nothing departs from the last stop, whatever the feed says.
+  edit last = visits[visits.size - 1]
+  last.pickup = :closed
+  last.departure = last.arrival
+  (start, visits)
+}
+
+// Returns a halt for each stop time. Those that have none are spread evenly between their
+// neighbors, and rounded down to whole minutes of travel.
+fn estimated_halts(stop_times: [StopTime]) -> List<Halt> {
+  if stop_times[0].halt is none or stop_times[stop_times.size - 1].halt is none {
+    fail BadRow { reason: "its first and last stops need times" }
+  }
+
+  var halts = List<Halt>()
+  for at, stop_time in stop_times {
+    if at > 0 and stop_times[at - 1].sequence == stop_time.sequence {
+      fail BadRow { reason: "stop_sequence {stop_time.sequence} is used twice" }
+    }
+
+    halt = stop_time.halt else continue
+    if halts.last()?.departure is some(left) {
+      if halt.arrival < left {
+        fail BadRow { reason: "its times go backward at stop_sequence {stop_time.sequence}" }
+      }
+
+      legs = at - halts.size + 1
+      for leg in 1..legs {
+        time = left + (halt.arrival - left) * leg / legs / minute * minute
+        halts.push(Halt { arrival: time, departure: time })
+      }
+    }
+
+    halts.push(halt)
+  }
+
+  halts
+}
