@@ -137,3 +137,30 @@ test "trips that make no sense are refused" {
   expect damage_with_times(each("t,1,a,,,,\nt,2,b,6:05:00,,,", "t,1,a,6:00:00,,,\nt,2,b,,,,"))
     == `stop_times.txt, trip "t": its first and last stops need times`
 }
+
+const frequencies_header = "trip_id,start_time,end_time,headway_secs,exact_times\n"
+
+test "frequencies repeat a trip, up to but not at their end" {
+  write_feed()
+  write(
+    "frequencies.txt",
+    "{frequencies_header}t,23:00:00,24:00:00,1800,1\nt,24:00:00,24:50:00,2700,",
+  )
+  network = load("feed")
+  expect described(network) == [
+    "Asema 23:00, Koulu 23:05 (to Koulu)",
+    "Asema 23:30, Koulu 23:35 (to Koulu)",
+    "Asema 00:00+1, Koulu 00:05+1 (to Koulu)",
+    "Asema 00:45+1, Koulu 00:50+1 (to Koulu)",
+  ]
+  expect network.trips.map(trip => trip.is_approximate) == [false, false, true, true]
+}
+
+test "frequencies that make no sense are refused" {
+  expect damage_with("frequencies.txt", "{frequencies_header}t,6:00:00,7:00:00,0,")
+    == `frequencies.txt, line 2: headway_secs "0" isn't above 0`
+  expect damage_with("frequencies.txt", "{frequencies_header}t,23:00:00,1:00:00,600,")
+    == `frequencies.txt, line 2: end_time "1:00:00" isn't after start_time`
+  expect damage_with("frequencies.txt", "{frequencies_header}t,999:58:00,999:59:00,600,")
+    == `stop_times.txt, trip "t": frequencies.txt repeats it past 999:59:59`
+}

@@ -11,8 +11,11 @@ type Draft {
   headsign: Text,
   stop_times: List<StopTime> = [],
   is_on_demand: Bool = false,
+  // If frequencies.txt repeats the trip, these replace the start that its stop times give.
+  repeats: List<Start> = [],
 }
 
+type Start { time: Time, is_approximate: Bool = false }
 type StopTime { sequence: u32, stop: StopId, halt: Halt?, pickup: Access, drop_off: Access }
 type Halt { arrival: Time, departure: Time }
 
@@ -37,6 +40,14 @@ pub fn read(
       draft.is_on_demand = true
     }
   })
+
+  if feed_file.exists(folder, "frequencies.txt") {
+    each_row(folder, "frequencies.txt", row => {
+      edit draft =
+        drafts.get(row.required("trip_id")) else fail row.bad("trip_id", "isn't in trips.txt")
+      draft.repeats.append(read_repeats(row))
+    })
+  }
 
   var patterns = Map<List<Visit>, PatternId>()
   for id, draft in drafts {
@@ -89,14 +100,29 @@ fn read_access(row: Row, column: Str) -> Access {
   }
 }
 
+// No trip starts at end_time itself, which is often the next row's start_time.
+fn read_repeats(row: Row) -> List<Start> {
+  first = row.time("start_time")
+  end = row.time("end_time")
+  headway = Int(row.number("headway_secs"))
+  if end <= first { fail row.bad("end_time", "isn't after start_time") }
+  if headway == 0 { fail row.bad("headway_secs", "isn't above 0") }
+  is_approximate = row.optional("exact_times").is_empty() or not row.flag("exact_times")
+  List.filled_by((end - first).ceil_div(headway), at => Start {
+    time: first + at * headway,
+    is_approximate,
+  })
+}
+
 fn add_trip(draft: Draft, edit patterns: Map<List<Visit>, PatternId>, edit network: Network) {
   if draft.is_on_demand or draft.stop_times.count(each => is_served(each)) < 2 {
     network.untimed_trips += 1
     return
   }
 
-  (start, visits) = timed_visits(draft.stop_times.sorted_by(each => each.sequence))
-  terminus = network.places[network.place_of(visits[visits.size - 1])].name
+  (own_start, visits) = timed_visits(draft.stop_times.sorted_by(each => each.sequence))
+  last = visits[visits.size - 1]
+  terminus = network.places[network.place_of(last)].name
   destination = if draft.headsign.is_empty() { terminus } else { draft.headsign }
   pattern = patterns.get_or_insert_by(visits, () => {
     network.patterns.push(visits)
@@ -104,7 +130,27 @@ fn add_trip(draft: Draft, edit patterns: Map<List<Visit>, PatternId>, edit netwo
   })
 
   Draft { line, direction, service, .. } = draft
-  network.trips.push(Trip { line, direction, service, pattern, start, destination })
+  starts: List<Start> = if draft.repeats.is_empty() {
+    [Start { time: own_start }]
+  } else {
+    draft.repeats
+  }
+
+  for Start { time: start, is_approximate } in starts {
+    if Time.of(start + last.arrival) is none {
+      fail BadRow { reason: "frequencies.txt repeats it past 999:59:59" }
+    }
+
+    network.trips.push(Trip {
+      line,
+      direction,
+      service,
+      pattern,
+      start,
+      destination,
+      is_approximate,
+    })
+  }
 }
 
 // Some feeds list the stops that a trip only passes.

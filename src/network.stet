@@ -51,6 +51,7 @@ pub data Trip {
   pattern: PatternId,
   start: Time,
   destination: Text,
+  is_approximate: Bool,  // The operator promises the gap between trips, and not their times.
 }
 
 pub fn Network.place_of(self, visit: Visit) -> PlaceId { @stops[visit.stop].place }
