@@ -1,5 +1,6 @@
 // Reads a folder of GTFS files into a Network.
 import ./calendar { Exception, Service, Weekly }
+import ./directions
 import ./feed_file { BadRow, Damage, Row, each_row }
 import ./gtfs_trips
 import ./network { Line, LineId, Network, Place, PlaceId, ServiceId, Stop, StopId }
@@ -10,6 +11,7 @@ pub fn load(folder: Path) -> Network {
   lines = read_lines(folder, edit network)
   services = read_services(folder, edit network)
   gtfs_trips.read(folder, stops, lines, services, edit network)
+  directions.add_all(edit network)
   network
 }
 

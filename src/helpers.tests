@@ -1,5 +1,21 @@
 // What the tests of several modules share.
+import system { FakeDisk }
 import ./days { Day }
+import ./gtfs
+import ./network { Network }
 
 // A day in 2027, which began on a Friday.
 pub fn on(day: Int, month: Int) -> Day { days.of(2027, month, day) else panic("that's a date") }
+
+const sample_files = embed "../sample/"
+
+// A disk that has the sample feed in the folder "sample".
+pub fn sample_disk() -> FakeDisk {
+  var disk = FakeDisk.new()
+  for (name, contents) in sample_files { disk.files["sample/{name}"] = copy contents }
+  disk
+}
+
+pub fn sample() -> Network {
+  with Fs, Disk, FileInfo, FileControl = sample_disk() { gtfs.load("sample") }
+}

@@ -8,6 +8,7 @@ pub type ServiceId = index of Network.services
 pub type LineId = index of Network.lines
 pub type PatternId = index of Network.patterns
 pub type TripId = index of Network.trips
+pub type DirectionId = index of Network.directions
 
 pub data Network {
   places: List<Place> = [],
@@ -17,18 +18,19 @@ pub data Network {
   // The visits of a trip. Most trips differ only in when they start, so they share these.
   patterns: List<List<Visit>> = [],
   trips: List<Trip> = [],
+  directions: List<Direction> = [],
   // How many of the feed's trips have no timetable to show, such as those that run on demand.
   untimed_trips: Size = 0,
 }
 
 // What a passenger calls a stop: a station with all of its platforms, or a stop on its own.
-pub data Place { name: Text, code: Text }
+pub data Place { name: Text, code: Text, directions: List<DirectionId> = [] }
 
 // Where a vehicle stands.
 pub data Stop { place: PlaceId, code: Text, platform: Text }
 
 // One of `number` and `name` may be empty.
-pub data Line { number: Text, name: Text }
+pub data Line { number: Text, name: Text, directions: List<DirectionId> = [] }
 
 // Whether passengers can get on or off.
 pub type Access = regular | closed | by_booking | on_request
@@ -53,5 +55,12 @@ pub data Trip {
   destination: Text,
   is_approximate: Bool,  // The operator promises the gap between trips, and not their times.
 }
+
+// One direction of a line. `places` is the merged stop order, and the busiest variant is first.
+pub data Direction { line: LineId, places: List<PlaceId>, variants: List<Variant> }
+
+// The trips that visit the same places in the same order. `rows` says where each of those visits is
+// in the merged order.
+pub data Variant { rows: List<Size>, trips: List<TripId> }
 
 pub fn Network.place_of(self, visit: Visit) -> PlaceId { @stops[visit.stop].place }

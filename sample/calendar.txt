@@ -1,0 +1,6 @@
+service_id,monday,tuesday,wednesday,thursday,friday,saturday,sunday,start_date,end_date
+weekday,1,1,1,1,1,0,0,20270101,20271231
+saturday,0,0,0,0,0,1,0,20270101,20271231
+sunday,0,0,0,0,0,0,1,20270101,20271231
+night,0,0,0,0,1,1,0,20270101,20271231
+school,1,1,1,1,1,0,0,20270107,20270604
