@@ -2,7 +2,7 @@
 import system { FakeDisk }
 import ./days { Day }
 import ./gtfs
-import ./network { Network }
+import ./network { DirectionId, Network }
 
 // A day in 2027, which began on a Friday.
 pub fn on(day: Int, month: Int) -> Day { days.of(2027, month, day) else panic("that's a date") }
@@ -18,4 +18,10 @@ pub fn sample_disk() -> FakeDisk {
 
 pub fn sample() -> Network {
   with Fs, Disk, FileInfo, FileControl = sample_disk() { gtfs.load("sample") }
+}
+
+// The first direction of the line that has this number.
+pub fn outward(network: Network, number: Str) -> DirectionId {
+  line = network.lines.first_where(each => each.number == number) else panic("no line {number}")
+  line.directions[0]
 }

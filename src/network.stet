@@ -1,6 +1,7 @@
 // A transit network, as it's held once a feed has been read.
 import ./calendar { Service }
 import ./clock { Time }
+import ./days { Day }
 
 pub type PlaceId = index of Network.places
 pub type StopId = index of Network.stops
@@ -45,6 +46,11 @@ pub data Visit {
   is_estimated: Bool,  // The feed gave no time here.
 }
 
+// The time that a passenger needs: when it leaves, or when it arrives if nobody can get on.
+pub fn Visit.time(self) -> Time {
+  if @pickup is :closed { @arrival } else { @departure }
+}
+
 // `start` is counted from the beginning of the service day, so it may be past 24:00.
 pub data Trip {
   line: LineId,
@@ -64,3 +70,7 @@ pub data Direction { line: LineId, places: List<PlaceId>, variants: List<Variant
 pub data Variant { rows: List<Size>, trips: List<TripId> }
 
 pub fn Network.place_of(self, visit: Visit) -> PlaceId { @stops[visit.stop].place }
+
+pub fn Network.runs_on(self, trip: TripId, service_day: Day) -> Bool {
+  @services[@trips[trip].service].runs_on(service_day)
+}
