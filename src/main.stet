@@ -1,4 +1,4 @@
-// timetables
+// timetables FOLDER
 //
 // Shows what runs on a chosen date, from line to stop to departure.
 import cli
@@ -10,14 +10,16 @@ import time
 import zone
 import extra/term_ui as ui
 import ./app { App }
+import ./gtfs
 import ./view
 
 // Shows a transit network's timetables, stop by stop.
 data Options {
+  feed: cli.File,    // a folder of unpacked GTFS files
   date: time.Date?,  // start on this date, as in 2027-01-09, instead of today
 }
 
-Options is cli.Cli
+Options is cli.Cli { feed as "FOLDER", date as "--date DATE" }
 
 // How long the program has to finish after a signal such as SIGTERM.
 const time_to_stop = 5s
@@ -39,7 +41,11 @@ fn main() -> u8 {
   options = cli.read<Options>("timetables") catch e { return cli.report(e) }
   local = zone.local(system.time_zone()) catch e { return io.report(2, "timetables: {e}") }
   today = local.to_local(Clock.now()).date
-  var app = App.new((options.date else today).day_number())
+  network = gtfs.load(options.feed.path()) catch e {
+    return io.report(1, "timetables: can't load the feed: {e}")
+  }
+
+  var app = App.new(network, (options.date else today).day_number())
   ending = run_on_screen(edit app) catch e {
     return io.report(1, "timetables: can't use the terminal: {e}")
   }

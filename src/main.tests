@@ -1,20 +1,21 @@
 // These tests run the real main on a fake terminal. Time is simulated, so waiting takes no time.
 import sockets { FakeSignals }
-import system { FakeDisk, FakeEnv, FakeLog, FakeStdin, FakeStdout }
+import system { FakeEnv, FakeLog, FakeStdin, FakeStdout }
 import unix { FakeTerminal }
+import ./helpers { sample_disk }
 
-with Env = FakeEnv { vars: Map(), arguments: ["--date", "2027-01-08"] },
-  Fs, Disk, FileInfo, FileControl = FakeDisk.new(),
+with Env = FakeEnv { vars: Map(), arguments: ["sample", "--date", "2027-01-08"] },
+  Fs, Disk, FileInfo, FileControl = sample_disk(),
   Log = FakeLog.new(),
   Signals = FakeSignals.new(),
   Stdin = FakeStdin { input: [], stays_open: true },
   Stdout, Console = FakeStdout.new(),
   Terminal = FakeTerminal.new()
 
-test "q quits, and the terminal is put back" {
-  // If the q were lost, the program would rightly keep running.
+test "Ctrl-Q quits, and the terminal is put back" {
+  // If the key were lost, the program would rightly keep running.
   run_as_written()
-  Stdin.after(2s, "q")
+  Stdin.after(2s, "\x11")
   expect main() == 0 and Terminal.mode is :normal
   expect Stdout.out.contains("Fri 8 Jan 2027")
 }
@@ -35,4 +36,19 @@ test "the terminal is put back after SIGTERM" {
 test "it says so if there's no terminal" {
   Terminal.attached = false
   expect main() == 1 and Log.lines.any(line => line.contains("can't use the terminal"))
+}
+
+test "a damaged feed is refused before the screen opens" {
+  run_as_written()
+  Fs.files["sample/trips.txt"].extend("9,weekday,extra,,\n")
+  expect main() == 1 and Stdout.out.is_empty()
+  expect Log.lines.any(
+    line => line.contains(`trips.txt, line 18: route_id "9" isn't in routes.txt`)
+  )
+}
+
+test "it names a file that's missing" {
+  run_as_written()
+  io.remove("sample/stop_times.txt")
+  expect main() == 1 and Log.lines.any(line => line.contains("sample/stop_times.txt"))
 }

@@ -3,14 +3,30 @@ import extra/term_ui as ui
 import extra/tui { Style }
 import ./app { App }
 import ./days
+import ./labels
+import ./network { Network }
+import ./search { Match }
+
+const muted = Style { dim: true }
+const warning = Style { color: :yellow }
 
 // This runs again after every key, so it changes the state only inside a handler.
 pub fn show(edit app: App) {
   top_bar(app)
-  ui.spacer()
-  if ui.is_pressed(:left) { app.move_day(-1) }
-  if ui.is_pressed(:right) { app.move_day(1) }
-  if ui.is_pressed(:char('q'), help: "quit") { ui.quit() }
+  ui.column(height: :fill, padding: (1, 0), () => search_screen(edit app))
+
+  // The arrows change the date even while the clerk is typing.
+  ui.intercept_keys(event => {
+    match event {
+      :key(:left, :plain) => app.move_day(-1)
+      :key(:right, :plain) => app.move_day(1)
+      else => return false
+    }
+
+    true
+  })
+
+  if ui.is_pressed(:char('q'), mods: :ctrl, help: "quit") { ui.quit() }
   ui.key_help()
 }
 
@@ -19,4 +35,56 @@ fn top_bar(app: App) {
     ui.label("Timetables", width: :fill)
     ui.label("← {days.full_text(app.day)} →", style: Style { bold: true })
   })
+}
+
+fn search_screen(edit app: App) {
+  var query = copy app.query
+  ui.row(gap: 1, () => {
+    ui.label("Line or stop:", style: Style { bold: true })
+    _ = ui.text_input("query", edit query, placeholder: "type a number, a name or a code")
+  })
+
+  if not query.is_empty() and ui.is_pressed(:escape, help: "clear") { query.clear() }
+  if query != app.query { app.search_for(query) }
+  if app.network.untimed_trips > 0 {
+    trips = app.network.untimed_trips.with_noun("trip", "trips")
+    ui.text("Not shown: {trips} with no fixed times in the feed.", style: warning)
+  }
+
+  ui.separator()
+  if app.matches.is_empty() { return ui.label("No line or stop matches.", style: muted) }
+  app.selected_match = ui.list(
+    "matches",
+    app.matches.size,
+    app.selected_match,
+    takes_focus: false,
+    at => { match_row(app.network.value, app.matches[at]) },
+  )
+}
+
+fn match_row(network: Network, found: Match) {
+  (kind, name, detail): (Str, Text, Text) = match found {
+    :line(id) => {
+      line = network.lines[id]
+      ("Line", labels.of_line(line), if line.directions.is_empty() { "no timetable" } else { "" })
+    }
+    :place(id) => {
+      // Stops on the two sides of a road share a name, and only their destinations differ.
+      served = network.places[id].directions.map(each => {
+        direction = network.directions[each]
+        "{labels.short_line(network.lines[direction.line])} {labels.heading_to(network, direction)}"
+      })
+
+      ("Stop", labels.of_place(network.places[id]), served.join(" · "))
+    }
+  }
+
+  ui.styled_text(
+    runs: [
+      tui.Run { text: "{kind}  ", style: muted },
+      tui.Run { text: name },
+      tui.Run { text: "  {detail}", style: muted },
+    ],
+    wraps: false,
+  )
 }
