@@ -1,31 +1,101 @@
 // The state of the interface, and what the clerk can do to it. It's copied for each key, so
 // whatever is large is Frozen.
+import ./calendar { Span }
 import ./days { Day }
+import ./line_page
 import ./network { Network }
 import ./search { Index, Match }
+import ./sheet { Action, Sheet, Topic }
+
+pub data Page { topic: Topic, sheet: Frozen<Sheet>, selected: Size }
 
 pub type App {
   pub readonly network: Frozen<Network>,
   index: Frozen<Index>,
+  // The days that the feed has calendars for.
+  pub readonly covered: Span?,
   pub readonly day: Day,
   pub readonly query: Text = "",
   pub readonly matches: Frozen<List<Match>>,
   pub selected_match: Size = 0,
+  // The pages that have been opened from the search, of which the last is on the screen. Only that
+  // one is kept up to date.
+  pub readonly pages: List<Page> = [],
 }
 
 pub fn App.new(take network: Network, day: Day) -> App {
   index = Index.new(network)
   matches = Frozen.of(index.find(""))
-  App { network: Frozen.of(network), index: Frozen.of(index), day, matches }
+  covered = calendar.span_of(network.services)
+  App { network: Frozen.of(network), index: Frozen.of(index), covered, day, matches }
 }
 
 // Does nothing at either end of the calendar.
 pub fn App.move_day(edit self, count: Int) {
-  if Day.of(@day + count) is some(day) { @day = day }
+  if Day.of(@day + count) is some(day) { @pick_day(day) }
+}
+
+pub fn App.pick_day(edit self, day: Day) {
+  @day = day
+  @refresh()
 }
 
 pub fn App.search_for(edit self, query: Str) {
   @query = query
   @matches = Frozen.of(@index.find(query))
   @selected_match = 0
+}
+
+pub fn App.open_match(edit self) {
+  match @matches.get(@selected_match) {
+    some(:line(id)) => if @network.lines[id].directions.first() is some(first) {
+      @open(:line(first))
+    }
+    some(:place(_)) | none => {}
+  }
+}
+
+pub fn App.select(edit self, row: Size) {
+  if edit @pages.last() is some(page) { page.selected = row }
+}
+
+pub fn App.act(edit self, action: Action) {
+  match action {
+    :open(topic) => @open(topic)
+    :switch_to(topic) => {
+      _ = @pages.pop()
+      @open(topic)
+    }
+  }
+}
+
+pub fn App.go_back(edit self) {
+  _ = @pages.pop()
+  @refresh()
+}
+
+pub fn App.start_over(edit self) {
+  @pages.clear()
+  @search_for("")
+}
+
+fn App.open(edit self, topic: Topic) {
+  built = build(@network.value, topic, @day)
+  @pages.push(Page { topic, selected: built.first_selected, sheet: Frozen.of(built) })
+}
+
+// Rebuilds the page that's on the screen. The selection follows its row, if that's still there.
+fn App.refresh(edit self) {
+  edit page = @pages.last() else return
+  action = page.sheet.rows.get(page.selected)?.action
+  built = build(@network.value, page.topic, @day)
+  page.selected = built.rows.find_where(row => action is not none and row.action == action)
+    else built.first_selected
+  page.sheet = Frozen.of(built)
+}
+
+fn build(network: Network, topic: Topic, day: Day) -> Sheet {
+  match topic {
+    :line(direction) => line_page.build(network, direction, day)
+  }
 }

@@ -1,5 +1,10 @@
-// The names that the screens give to lines, stops and directions.
-import ./network { Direction, Line, Network, Place }
+// The wording that several pages share.
+import extra/tui { Run }
+import ./clock
+import ./days { Day }
+import ./departures { Call }
+import ./network { Direction, DirectionId, Line, Network, Place }
+import ./sheet
 import ./words
 
 pub fn of_line(line: Line) -> Text { "{line.number} {line.name}".trim() }
@@ -15,9 +20,89 @@ pub fn of_place(place: Place) -> Text {
 
 // As in "to Sairaala or Lentoasema".
 pub fn heading_to(network: Network, direction: Direction) -> Text {
-  ends = direction.variants.map(variant => {
-    network.places[direction.places[variant.rows[variant.rows.size - 1]]].name
-  })
+  ends =
+    direction.variants.map(variant => { network.places[direction.places[variant.last_row()]].name })
 
   "to {words.some_of(Set.of(ends).keys(), 3, "or")}"
 }
+
+// As in "Line 1 to Sairaala or Lentoasema".
+pub fn of_direction(network: Network, direction: Direction) -> Text {
+  "Line {short_line(network.lines[direction.line])} {heading_to(network, direction)}"
+}
+
+// The stop on a row of the merged order, and which visit that is if it has several rows.
+pub fn of_row(network: Network, direction: Direction, row: Size) -> Text {
+  name = of_place(network.places[direction.places[row]])
+  if visit(direction, row) is some(which) { "{name}, {which}" } else { name }
+}
+
+// As in "visit 2", or none if the stop has only this row.
+pub fn visit(direction: Direction, row: Size) -> Text? {
+  place = direction.places[row]
+  if direction.places.count(each => each == place) == 1 { return none }
+  "visit {direction.places[..row].count(each => each == place) + 1}"
+}
+
+// Variants are A to Z, and then A2 and so on.
+pub fn letter(variant: Size) -> Text {
+  initial = Char(u8(65 + variant % 26))
+  if variant < 26 { "{initial}" } else { "{initial}{variant / 26 + 1}" }
+}
+
+// As in "Satama → Lentoasema, not via Kirkko".
+pub fn of_variant(network: Network, direction: Direction, variant: Size) -> Text {
+  each = direction.variants[variant]
+  visited = each.rows.map(row => network.places[direction.places[row]].name)
+  ends = "{visited[0]} → {visited[visited.size - 1]}"
+
+  // Names are compared, since "not via" would mislead about a trip that stops across the road.
+  between = direction.places[each.rows[0]..each.last_row()].map(place => network.places[place].name)
+  missed = Set.of(between).difference(Set.of(visited)).keys()
+  if missed.is_empty() { ends } else { "{ends}, not via {words.some_of(missed, 2, "or")}" }
+}
+
+// Returns cells such as "36 departures" and "07:00–02:50+1", for calls by their service day. Those
+// that only set down are counted if there are no others.
+pub fn summary(found: [List<Call>], day: Day) -> List<Text> {
+  if found.all(calls => calls.is_empty()) { return ["not served"] }
+  can_board = found.any(calls => calls.any(call => call.can_board))
+  counted = found.map(calls => calls.filter(call => call.can_board == can_board))
+  own = counted[0]
+  noun = if can_board { "departure" } else { "arrival" }
+  span = match own {
+    [] => ""
+    [only] => clock.text(only.time)
+    [first, .., last] => "{clock.text(first.time)}–{clock.text(last.time)}"
+  }
+
+  [own.size.with_noun(noun, "{noun}s"), span + overnight(counted, day)]
+}
+
+// Counts the calls that are left from earlier service days, as in " + 3 from Fri".
+pub fn overnight(found: [List<Call>], day: Day) -> Text {
+  var text = ""
+  for days_back in 1..found.size {
+    if found[days_back].is_empty() { continue }
+    text.add(" + {found[days_back].size} from {days.weekday_names[days.weekday(day - days_back)]}")
+  }
+
+  text
+}
+
+pub fn warning(text: Str) -> Run { Run { text, style: sheet.warning } }
+
+// Warns if an exception adds or removes any of these directions' trips on this day.
+pub fn exception_notes(network: Network, directions: [DirectionId], day: Day) -> List<Run> {
+  is_unusual = directions.any(id => network.directions[id].variants.any(variant => {
+    variant.trips.any(trip => network.services[network.trips[trip].service].is_unusual_on(day))
+  }))
+
+  if is_unusual {
+    [warning("This date is an exception to the weekly timetable.")]
+  } else {
+    []
+  }
+}
+
+expect letter(0) == "A" and letter(25) == "Z" and letter(26) == "A2"

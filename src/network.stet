@@ -69,6 +69,8 @@ pub data Direction { line: LineId, places: List<PlaceId>, variants: List<Variant
 // in the merged order.
 pub data Variant { rows: List<Size>, trips: List<TripId> }
 
+pub fn Variant.last_row(self) -> Size { @rows[@rows.size - 1] }
+
 pub fn Network.place_of(self, visit: Visit) -> PlaceId { @stops[visit.stop].place }
 
 pub fn Network.runs_on(self, trip: TripId, service_day: Day) -> Bool {

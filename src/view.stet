@@ -1,19 +1,23 @@
 // What the screen shows, and what each key does.
 import extra/term_ui as ui
 import extra/tui { Style }
-import ./app { App }
+import ./app { App, Page }
 import ./days
 import ./labels
 import ./network { Network }
 import ./search { Match }
-
-const muted = Style { dim: true }
-const warning = Style { color: :yellow }
+import ./sheet { muted, warning }
 
 // This runs again after every key, so it changes the state only inside a handler.
 pub fn show(edit app: App) {
   top_bar(app)
-  ui.column(height: :fill, padding: (1, 0), () => search_screen(edit app))
+  ui.column(height: :fill, padding: (1, 0), () => {
+    coverage_warning(app)
+    match copy app.pages.last() {
+      some(page) => ui.component("page {app.pages.size}", () => page_screen(edit app, page))
+      none => search_screen(edit app)
+    }
+  })
 
   // The arrows change the date even while the clerk is typing.
   ui.intercept_keys(event => {
@@ -26,7 +30,10 @@ pub fn show(edit app: App) {
     true
   })
 
-  if ui.is_pressed(:char('q'), mods: :ctrl, help: "quit") { ui.quit() }
+  if ui.is_pressed(:char('q'), mods: :ctrl, help: if app.pages.is_empty() { "quit" } else { "" }) {
+    ui.quit()
+  }
+
   ui.key_help()
 }
 
@@ -37,11 +44,21 @@ fn top_bar(app: App) {
   })
 }
 
+// Without this, a date that the feed doesn't reach would look like a day with no buses.
+fn coverage_warning(app: App) {
+  span = app.covered else return ui.text("The feed has no dates.", style: warning)
+  if span.has(app.day) { return }
+  dates = "{days.full_text(span.first)} to {days.full_text(span.last)}"
+  ui.text("The feed only covers {dates}.", style: warning)
+}
+
 fn search_screen(edit app: App) {
   var query = copy app.query
   ui.row(gap: 1, () => {
     ui.label("Line or stop:", style: Style { bold: true })
-    _ = ui.text_input("query", edit query, placeholder: "type a number, a name or a code")
+    if ui.text_input("query", edit query, placeholder: "type a number, a name or a code") {
+      app.open_match()
+    }
   })
 
   if not query.is_empty() and ui.is_pressed(:escape, help: "clear") { query.clear() }
@@ -87,4 +104,26 @@ fn match_row(network: Network, found: Match) {
     ],
     wraps: false,
   )
+}
+
+fn page_screen(edit app: App, page: Page) {
+  ui.text(page.sheet.title, style: Style { bold: true })
+  for note in page.sheet.notes { ui.styled_text([note]) }
+  ui.separator()
+  rows = page.sheet.rows
+  app.select(ui.list("rows", rows.size, page.selected, at => {
+    ui.label(rows[at].text, style: rows[at].style)
+  }))
+
+  if rows.get(page.selected)?.action is some(action) and ui.is_pressed(:enter, help: "open") {
+    app.act(action)
+  }
+
+  for shortcut in page.sheet.shortcuts {
+    if ui.is_pressed(:char(shortcut.key), help: shortcut.help) { app.act(shortcut.action) }
+  }
+
+  if ui.is_pressed(:escape, help: "back") or ui.is_pressed(:backspace) { app.go_back() }
+  if ui.is_pressed(:char('/'), help: "search") { app.start_over() }
+  if ui.is_pressed(:char('q'), help: "quit") { ui.quit() }
 }

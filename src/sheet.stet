@@ -1,0 +1,46 @@
+// What a page shows for one date. Pages build these from the network, and the view draws them.
+import unicode
+import extra/tui { Run, Style }
+import ./network { DirectionId }
+
+// What a page is about.
+pub type Topic = line(DirectionId)
+
+pub type Action = open(Topic) | switch_to(Topic)
+
+pub data Sheet {
+  title: Text,
+  notes: List<Run> = [],
+  rows: List<Row> = [],
+  first_selected: Size = 0,
+  shortcuts: List<Shortcut> = [],
+}
+
+// `action` is what Enter does on the row.
+pub data Row { text: Text, style: Style = Style {}, action: Action? = none }
+
+pub data Shortcut { key: Char, help: Text, action: Action }
+
+pub const heading = Style { color: :cyan, bold: true }
+pub const muted = Style { dim: true }
+pub const warning = Style { color: :yellow }
+
+// Lines up the cells of these rows in columns.
+pub fn aligned(rows: [List<Text>]) -> List<Text> {
+  var widths = List<Size>()
+  for cells in rows {
+    widths.grow_to(cells.size, 0)
+    for at, cell in cells { widths[at] = max(widths[at], tui.display_width(cell)) }
+  }
+
+  rows.map(cells => {
+    var text = ""
+    for at, cell in cells {
+      if widths[at] > 0 { text.add(unicode.pad_end(cell, widths[at] + 2)) }
+    }
+
+    Text(text.trim_end())
+  })
+}
+
+expect aligned([["ää", "", "b"], ["c", "", "d", "e"]]) == ["ää  b", "c   d  e"]
