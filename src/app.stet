@@ -6,6 +6,7 @@ import ./line_page
 import ./network { Network }
 import ./search { Index, Match }
 import ./sheet { Action, Sheet, Topic }
+import ./timetable_page
 
 pub data Page { topic: Topic, sheet: Frozen<Sheet>, selected: Size }
 
@@ -63,8 +64,15 @@ pub fn App.act(edit self, action: Action) {
   match action {
     :open(topic) => @open(topic)
     :switch_to(topic) => {
-      _ = @pages.pop()
-      @open(topic)
+      if edit @pages.last() is some(page) { page.topic = topic }
+      @refresh()
+    }
+    :toggle(fold) => {
+      if edit @pages.last() is some(page) and edit page.topic is :timetable(timetable) {
+        if not timetable.toggled.add(fold) { _ = timetable.toggled.swap_remove(fold) }
+      }
+
+      @refresh()
     }
   }
 }
@@ -97,5 +105,6 @@ fn App.refresh(edit self) {
 fn build(network: Network, topic: Topic, day: Day) -> Sheet {
   match topic {
     :line(direction) => line_page.build(network, direction, day)
+    :timetable(timetable) => timetable_page.build(network, timetable, day)
   }
 }

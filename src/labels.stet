@@ -3,7 +3,7 @@ import extra/tui { Run }
 import ./clock
 import ./days { Day }
 import ./departures { Call }
-import ./network { Direction, DirectionId, Line, Network, Place }
+import ./network { Direction, DirectionId, Line, Network, Place, TripId }
 import ./sheet
 import ./words
 
@@ -88,6 +88,22 @@ pub fn overnight(found: [List<Call>], day: Day) -> Text {
   }
 
   text
+}
+
+// What a passenger has to be told about this visit of a trip, beyond its time.
+pub fn remarks(network: Network, trip: TripId, position: Size) -> List<Text> {
+  halt = network.patterns[network.trips[trip].pattern][position]
+  var said = List<Text>()
+  if halt.is_estimated or network.trips[trip].is_approximate { said.push("approximate") }
+  platform = network.stops[halt.stop].platform
+  if not platform.is_empty() { said.push("platform {platform}") }
+  match if halt.pickup is :closed { halt.drop_off } else { halt.pickup } {
+    :by_booking => said.push("book ahead")
+    :on_request => said.push("on request")
+    :regular | :closed => {}
+  }
+
+  said
 }
 
 pub fn warning(text: Str) -> Run { Run { text, style: sheet.warning } }

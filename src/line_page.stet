@@ -3,7 +3,7 @@ import ./days { Day }
 import ./departures { Call }
 import ./labels
 import ./network { Direction, DirectionId, Network }
-import ./sheet { Row, Sheet, Shortcut }
+import ./sheet { Row, Sheet, Shortcut, Timetable }
 
 // More columns than this would push the stops off the screen. Every variant is still listed.
 const max_diagram_columns = 10
@@ -36,26 +36,36 @@ pub fn build(network: Network, id: DirectionId, day: Day) -> Sheet {
     page.notes.push(labels.warning("Nothing runs this way on this date."))
   }
 
-  page.rows = sheet.aligned(legend).map(text => Row { text, style: sheet.heading })
+  for at, text in sheet.aligned(legend) {
+    row = direction.variants[running[at]].rows[0]
+    timetable = Timetable { direction: id, row, only_variant: running[at] }
+    page.rows.push(Row { text, style: sheet.heading, action: :open(:timetable(timetable)) })
+  }
+
   page.first_selected = page.rows.size
-  page.rows.append(stop_rows(network, direction, running, by_row, day))
+  page.rows.append(stop_rows(network, id, running, by_row, day))
   page
 }
 
 fn stop_rows(
   network: Network,
-  direction: Direction,
+  id: DirectionId,
   running: [Size],
   by_row: [List<List<Call>>],
   day: Day,
 ) -> List<Row> {
+  direction = network.directions[id]
   texts = sheet.aligned(List.filled_by(by_row.size, row => {
     [diagram(direction, running, row), labels.of_row(network, direction, row)]
       + labels.summary(by_row[row], day)
   }))
 
   List.filled_by(by_row.size, row => {
-    var shown = Row { text: texts[row] }
+    var shown = Row {
+      text: texts[row],
+      action: :open(:timetable(Timetable { direction: id, row })),
+    }
+
     if by_row[row].all(calls => calls.is_empty()) { shown.style = sheet.muted }
     shown
   })

@@ -1,12 +1,27 @@
 // What a page shows for one date. Pages build these from the network, and the view draws them.
 import unicode
 import extra/tui { Run, Style }
+import ./clock { Time }
 import ./network { DirectionId }
 
 // What a page is about.
-pub type Topic = line(DirectionId)
+pub type Topic = line(DirectionId) | timetable(Timetable)
 
-pub type Action = open(Topic) | switch_to(Topic)
+// The timetable of the stop on this row of the merged order.
+pub data Timetable {
+  direction: DirectionId,
+  row: Size,
+  only_variant: Size? = none,
+  // The folds are all closed or all expanded, apart from those that have been toggled.
+  is_expanded: Bool = false,
+  toggled: Set<FoldId> = Set(),
+}
+
+// Names a fold by its section and its first time, so that it stays open on another date.
+pub data FoldId { row: Size, can_board: Bool, days_back: Size, first: Time }
+
+// `switch_to` takes the place of the page that's on the screen.
+pub type Action = open(Topic) | switch_to(Topic) | toggle(FoldId)
 
 pub data Sheet {
   title: Text,

@@ -3,6 +3,7 @@ import ./helpers { on, sample }
 
 const left = "\x1b[D"
 const right = "\x1b[C"
+const up = "\x1b[A"
 const down = "\x1b[B"
 const escape = "\x1b"
 
@@ -80,4 +81,61 @@ test "r reverses the line, Escape goes back to the search, and / starts a new on
   expect screen_after("1\rr").contains("Line 1 to Satama")
   expect screen_after("1\rr{escape}") == screen_after("1")
   expect screen_after("1\r/") == screen_after("")
+}
+
+test "a stop on a line opens into folded departures, with the night before on top" {
+  expect shows(screen_after("1\r\r"), """
+    Departures left from the service of Fri 8 Jan
+    ▸ 00:50–02:50 every hour  A  Sairaala
+    Departures on Sat 9 Jan
+    05:15                         C  Lentoasema (pika)
+    ▸ 07:00–22:00 every 30 minutes  A  Sairaala
+    ▸ 22:50–02:50+1 every hour      A  Sairaala
+    """)
+}
+
+test "Enter expands a fold, and folds it again" {
+  expect shows(screen_after("1\r\r\r"), """
+    ▾ 00:50–02:50 every hour  A  Sairaala
+    00:50                 A  Sairaala
+    01:50                 A  Sairaala
+    02:50                 A  Sairaala
+    Departures on Sat 9 Jan
+    """)
+  expect screen_after("1\r\r\r\r") == screen_after("1\r\r")
+}
+
+test "e expands every fold, and folds them all again" {
+  expect screen_after("1\r\re").contains("▾ 07:00–22:00")
+  expect screen_after("1\r\r\ree") == screen_after("1\r\r")
+}
+
+test "v shows one variant at a time, as does opening one from the line" {
+  expect screen_after("1\r\r{left}").contains("06:00–09:00 every 10 minutes  A B")
+  only_b = screen_after("1\r\r{left}vv")
+  expect only_b.contains("Only B") and only_b.contains("06:10–08:50 every 20 minutes  B")
+  expect screen_after("1\r\r{left}vvvv") == screen_after("1\r\r{left}")
+  expect screen_after("1{left}\r{up}{up}\r") == only_b
+  expect screen_after("1\r\r{left}vv{right}").contains("Nothing stops here on this date.")
+}
+
+test "a loop's timetable has both visits, and starts on the one that was opened" {
+  expect shows(screen_after("2{left}\r{down.repeat(each(2, 4))}\r"), """
+    Departures on Fri 8 Jan · visit 1, toward Käpylä
+    ▸ 07:11–18:31 hourly at :11 and :31  A  Rengas
+    Departures on Fri 8 Jan · visit 2, toward Kirkko
+    ▸ 07:19–18:39 hourly at :19 and :39  A  Rengas
+    """)
+  expect selected_after("2{left}\r{down.repeat(4)}\r").contains("07:19–18:39")
+  expect screen_after("2{left}\r\r").contains("Arrivals only on Fri 8 Jan · visit 2")
+}
+
+test "estimated times, booking and stops where nobody can board are pointed out" {
+  expect screen_after("10{left}\r{down}\r").contains("07:30  A  approximate, book ahead")
+  expect screen_after("10{left}\rr{down}{down}\r").contains("Arrivals only on Fri 8 Jan")
+}
+
+test "the selection stays on its stop when the date changes the variants above it" {
+  expect selected_after("1\r{down}{down}{left}").contains("Kirkko")
+  expect selected_after("1\r{down}{down}\r{left}{escape}").contains("Kirkko (K203)         74")
 }

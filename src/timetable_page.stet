@@ -1,0 +1,158 @@
+// One direction of a line at one stop: its departures on the date, folded into phrases.
+import extra/tui { Run }
+import ./days { Day }
+import ./departures { Call }
+import ./folding
+import ./labels
+import ./network { Direction, Network }
+import ./sheet { Action, FoldId, Row, Sheet, Shortcut, Timetable }
+import ./words
+import ./clock
+
+// Calls that may be folded together. A phrase never mixes two visits or two service days, or
+// departures with trips that nobody can board.
+type Section { row: Size, can_board: Bool, days_back: Size, calls: List<Call> }
+
+// A row whose cells haven't been lined up yet.
+type Entry { cells: List<Text>, action: Action? }
+
+pub fn build(network: Network, timetable: Timetable, day: Day) -> Sheet {
+  direction = network.directions[timetable.direction]
+  place = direction.places[timetable.row]
+  var page = Sheet {
+    title: "{labels.of_place(network.places[place])} · {labels.of_direction(network, direction)}",
+    notes: labels.exception_notes(network, [timetable.direction], day),
+  }
+
+  var shown = sections(network, direction, timetable.row, day)
+  page.shortcuts = shortcuts(timetable, shown)
+  if timetable.only_variant is some(variant) {
+    for edit section in shown { section.calls.retain(call => call.variant == variant) }
+    shown.retain(section => not section.calls.is_empty())
+    text = "Only {labels.letter(variant)}: {labels.of_variant(network, direction, variant)}"
+    page.notes.push(Run { text, style: sheet.heading })
+  }
+
+  if shown.is_empty() {
+    page.notes.push(labels.warning("Nothing stops here on this date."))
+  }
+
+  var first_selected: Size? = none
+  for section in shown {
+    page.rows.push(Row { text: heading(network, direction, section, day), style: sheet.heading })
+    if section.row == timetable.row and first_selected is none { first_selected = page.rows.size }
+    listed = entries(network, timetable, section)
+    for at, text in sheet.aligned(listed.map(entry => entry.cells)) {
+      page.rows.push(Row { text, action: listed[at].action })
+    }
+  }
+
+  page.first_selected = first_selected else 0
+  page
+}
+
+// Covers every visit to the stop that's on this row, and not only that row's.
+fn sections(network: Network, direction: Direction, chosen_row: Size, day: Day) -> List<Section> {
+  var all = List<Section>()
+  for row, place in direction.places {
+    if place != direction.places[chosen_row] { continue }
+    found = departures.on_day(network, departures.calls_at(network, direction, row), day)
+    for can_board in [true, false] {
+      for days_back, of_service_day in reverse found {
+        calls = of_service_day.filter(call => call.can_board == can_board)
+        if not calls.is_empty() { all.push(Section { row, can_board, days_back, calls }) }
+      }
+    }
+  }
+
+  all
+}
+
+fn shortcuts(timetable: Timetable, all: [Section]) -> List<Shortcut> {
+  flipped = Timetable { ..timetable, is_expanded: not timetable.is_expanded, toggled: Set() }
+  help = if timetable.is_expanded { "fold" } else { "expand" }
+  var keys: List<Shortcut> = [Shortcut { key: 'e', help, action: :switch_to(:timetable(flipped)) }]
+
+  // This goes through the variants that stop here, and then back to all of them.
+  variants = Set.of(all.flat_map(section => section.calls.map(call => call.variant))).keys()
+  if variants.size > 1 or timetable.only_variant is not none {
+    next = variants.filter(variant => variant > (timetable.only_variant else -1)).min()
+    action: Action = :switch_to(:timetable(Timetable { ..timetable, only_variant: next }))
+    keys.push(Shortcut { key: 'v', help: "variant", action })
+  }
+
+  keys
+}
+
+fn heading(network: Network, direction: Direction, section: Section, day: Day) -> Text {
+  var text = Text(if section.can_board { "Departures" } else { "Arrivals only" })
+  service_day = days.short_text(day - section.days_back)
+  text.add(
+    if section.days_back == 0 {
+      " on {service_day}"
+    } else {
+      " left from the service of {service_day}"
+    }
+  )
+  visit = labels.visit(direction, section.row) else return text
+  if not section.can_board { return "{text} · {visit}" }
+
+  next_stops = section.calls.map(call => {
+    next_row = direction.variants[call.variant].rows[call.position + 1]
+    network.places[direction.places[next_row]].name
+  })
+
+  "{text} · {visit}, toward {words.some_of(Set.of(next_stops).keys(), 2, "or")}"
+}
+
+fn entries(network: Network, timetable: Timetable, section: Section) -> List<Entry> {
+  times = section.calls.map(call => call.time_after(section.days_back))
+  var listed = List<Entry>(), first: Size = 0
+  for fold in folding.fold(times) {
+    calls = section.calls[first..first + fold.count]
+    id = FoldId {
+      row: section.row,
+      can_board: section.can_board,
+      days_back: section.days_back,
+      first: times[first],
+    }
+
+    first += fold.count
+    if fold.count == 1 {
+      listed.push(single(network, calls[0], section.days_back, "  "))
+      continue
+    }
+
+    is_open = timetable.is_expanded != timetable.toggled.has(id)
+    phrase = "{if is_open { "▾" } else { "▸" }} {fold.phrase()}"
+    listed.push(Entry { cells: [phrase] + details(network, calls), action: :toggle(id) })
+    if is_open {
+      listed.append(calls.map(call => single(network, call, section.days_back, "    ")))
+    }
+  }
+
+  listed
+}
+
+fn single(network: Network, call: Call, days_back: Size, indent: Str) -> Entry {
+  time = indent + clock.text(call.time_after(days_back))
+  Entry { cells: [time] + details(network, [call]), action: none }
+}
+
+// The variants and destinations of these calls, and anything that a passenger has to be told.
+fn details(network: Network, calls: [Call]) -> List<Text> {
+  variants = Set.of(calls.map(call => call.variant)).keys().sorted()
+  destinations = Set.of(calls.map(call => network.trips[call.trip].destination)).keys()
+  var counts = Map<Text, Int>()
+  for call in calls {
+    for remark in labels.remarks(network, call.trip, call.position) { counts.increment(remark) }
+  }
+
+  remarks =
+    counts.map((remark, count) => if count == calls.size { remark } else { "some {remark}" })
+  [
+    variants.map(variant => labels.letter(variant)).join(" "),
+    remarks.join(", "),
+    words.some_of(destinations, 3, "or"),
+  ]
+}
