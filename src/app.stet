@@ -6,6 +6,7 @@ import ./line_page
 import ./network { Network }
 import ./search { Index, Match }
 import ./sheet { Action, Sheet, Topic }
+import ./stop_page
 import ./timetable_page
 
 pub data Page { topic: Topic, sheet: Frozen<Sheet>, selected: Size }
@@ -52,7 +53,8 @@ pub fn App.open_match(edit self) {
     some(:line(id)) => if @network.lines[id].directions.first() is some(first) {
       @open(:line(first))
     }
-    some(:place(_)) | none => {}
+    some(:place(id)) => @open(:stop(id))
+    none => {}
   }
 }
 
@@ -105,6 +107,7 @@ fn App.refresh(edit self) {
 fn build(network: Network, topic: Topic, day: Day) -> Sheet {
   match topic {
     :line(direction) => line_page.build(network, direction, day)
+    :stop(place) => stop_page.build(network, place, day)
     :timetable(timetable) => timetable_page.build(network, timetable, day)
   }
 }

@@ -20,10 +20,27 @@ pub fn of_place(place: Place) -> Text {
 
 // As in "to Sairaala or Lentoasema".
 pub fn heading_to(network: Network, direction: Direction) -> Text {
-  ends =
-    direction.variants.map(variant => { network.places[direction.places[variant.last_row()]].name })
+  "to {names_of(network, direction, direction.variants.map(variant => variant.last_row()))}"
+}
 
-  "to {words.some_of(Set.of(ends).keys(), 3, "or")}"
+// Where the line goes from this row, leaving out the branches that don't stop there. At the end of
+// the line, it's where the line comes from.
+pub fn heading_from(network: Network, direction: Direction, row: Size) -> Text {
+  ends = direction.variants.filter_map(variant => {
+    if variant.rows.has(row) and row < variant.last_row() { variant.last_row() } else { none }
+  })
+
+  if not ends.is_empty() { return "to {names_of(network, direction, ends)}" }
+  starts = direction.variants.filter_map(variant => {
+    if variant.last_row() == row { variant.rows[0] } else { none }
+  })
+
+  "from {names_of(network, direction, starts)}"
+}
+
+// Names the stops on these rows, each once, as in "Kirkko or Käpylä".
+pub fn names_of(network: Network, direction: Direction, rows: [Size]) -> Text {
+  words.some_of(Set.of(rows.map(row => network.places[direction.places[row]].name)).keys(), 2, "or")
 }
 
 // As in "Line 1 to Sairaala or Lentoasema".

@@ -2,10 +2,10 @@
 import unicode
 import extra/tui { Run, Style }
 import ./clock { Time }
-import ./network { DirectionId }
+import ./network { DirectionId, PlaceId }
 
 // What a page is about.
-pub type Topic = line(DirectionId) | timetable(Timetable)
+pub type Topic = line(DirectionId) | stop(PlaceId) | timetable(Timetable)
 
 // The timetable of the stop on this row of the merged order.
 pub data Timetable {

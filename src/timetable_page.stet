@@ -97,12 +97,8 @@ fn heading(network: Network, direction: Direction, section: Section, day: Day) -
   visit = labels.visit(direction, section.row) else return text
   if not section.can_board { return "{text} · {visit}" }
 
-  next_stops = section.calls.map(call => {
-    next_row = direction.variants[call.variant].rows[call.position + 1]
-    network.places[direction.places[next_row]].name
-  })
-
-  "{text} · {visit}, toward {words.some_of(Set.of(next_stops).keys(), 2, "or")}"
+  next_rows = section.calls.map(call => direction.variants[call.variant].rows[call.position + 1])
+  "{text} · {visit}, toward {labels.names_of(network, direction, next_rows)}"
 }
 
 fn entries(network: Network, timetable: Timetable, section: Section) -> List<Entry> {

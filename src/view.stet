@@ -89,7 +89,9 @@ fn match_row(network: Network, found: Match) {
       // Stops on the two sides of a road share a name, and only their destinations differ.
       served = network.places[id].directions.map(each => {
         direction = network.directions[each]
-        "{labels.short_line(network.lines[direction.line])} {labels.heading_to(network, direction)}"
+        row = direction.places.find(id) else panic("a place lists only the lines that visit it")
+        way = labels.heading_from(network, direction, row)
+        "{labels.short_line(network.lines[direction.line])} {way}"
       })
 
       ("Stop", labels.of_place(network.places[id]), served.join(" · "))

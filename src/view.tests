@@ -139,3 +139,18 @@ test "the selection stays on its stop when the date changes the variants above i
   expect selected_after("1\r{down}{down}{left}").contains("Kirkko")
   expect selected_after("1\r{down}{down}\r{left}{escape}").contains("Kirkko (K203)         74")
 }
+
+test "a stop lists each line that serves it, and each visit of a loop" {
+  expect shows(screen_after("matka\r{left}"), """
+    1  to Sairaala or Lentoasema  76 departures  05:21–02:58+1
+    1  to Satama                  64 departures  06:44–22:44
+    2  to Matkakeskus, visit 1    24 departures  07:05–18:25
+    2  from Matkakeskus, visit 2  24 arrivals    07:26–18:46
+    """)
+  expect screen_after("matka\r").contains("2  to Matkakeskus, visit 1    not served")
+  expect screen_after("matka\r{down}\r").contains("07:44–22:44 every 30 minutes  A  platform 2")
+}
+
+test "a stop on a branch isn't said to lead to the other branch" {
+  expect screen_after("mylly\r").contains("1  to Sairaala  36 departures")
+}

@@ -1,0 +1,41 @@
+// A stop: each visit of each line that serves it, with what runs on the date.
+import ./days { Day }
+import ./departures
+import ./labels
+import ./network { Network, PlaceId }
+import ./search
+import ./sheet { Row, Sheet, Timetable }
+
+pub fn build(network: Network, id: PlaceId, day: Day) -> Sheet {
+  place = network.places[id]
+  var page = Sheet {
+    title: "Stop {labels.of_place(place)}",
+    notes: labels.exception_notes(network, place.directions, day),
+  }
+
+  by_number = place.directions.sorted_by(each => {
+    search.number_order(network.lines[network.directions[each].line].number)
+  })
+
+  var cells = List<List<Text>>()
+  for each in by_number {
+    direction = network.directions[each]
+    for row, visited in direction.places {
+      if visited != id { continue }
+      found = departures.on_day(network, departures.calls_at(network, direction, row), day)
+      var way = labels.heading_from(network, direction, row)
+      if labels.visit(direction, row) is some(visit) { way.add(", {visit}") }
+      cells.push(
+        [labels.short_line(network.lines[direction.line]), way] + labels.summary(found, day)
+      )
+
+      var shown = Row { text: "", action: :open(:timetable(Timetable { direction: each, row })) }
+      if found.all(calls => calls.is_empty()) { shown.style = sheet.muted }
+      page.rows.push(shown)
+    }
+  }
+
+  for at, text in sheet.aligned(cells) { page.rows[at].text = text }
+  if page.rows.is_empty() { page.notes.push(labels.warning("No line stops here.")) }
+  page
+}
