@@ -8,6 +8,7 @@ import ./search { Index, Match }
 import ./sheet { Action, Sheet, Topic }
 import ./stop_page
 import ./timetable_page
+import ./trip_page
 
 pub data Page { topic: Topic, sheet: Frozen<Sheet>, selected: Size }
 
@@ -99,8 +100,11 @@ fn App.refresh(edit self) {
   edit page = @pages.last() else return
   action = page.sheet.rows.get(page.selected)?.action
   built = build(@network.value, page.topic, @day)
-  page.selected = built.rows.find_where(row => action is not none and row.action == action)
-    else built.first_selected
+  if action is none or built.rows.get(page.selected)?.action != action {
+    page.selected = built.rows.find_where(row => action is not none and row.action == action)
+      else built.first_selected
+  }
+
   page.sheet = Frozen.of(built)
 }
 
@@ -109,5 +113,6 @@ fn build(network: Network, topic: Topic, day: Day) -> Sheet {
     :line(direction) => line_page.build(network, direction, day)
     :stop(place) => stop_page.build(network, place, day)
     :timetable(timetable) => timetable_page.build(network, timetable, day)
+    :trip(departure) => trip_page.build(network, departure, day)
   }
 }

@@ -3,7 +3,7 @@ import extra/tui { Run }
 import ./clock
 import ./days { Day }
 import ./departures { Call }
-import ./network { Direction, DirectionId, Line, Network, Place, TripId }
+import ./network { Access, Direction, DirectionId, Line, Network, Place, TripId }
 import ./sheet
 import ./words
 
@@ -114,13 +114,15 @@ pub fn remarks(network: Network, trip: TripId, position: Size) -> List<Text> {
   if halt.is_estimated or network.trips[trip].is_approximate { said.push("approximate") }
   platform = network.stops[halt.stop].platform
   if not platform.is_empty() { said.push("platform {platform}") }
-  match if halt.pickup is :closed { halt.drop_off } else { halt.pickup } {
-    :by_booking => said.push("book ahead")
-    :on_request => said.push("on request")
-    :regular | :closed => {}
-  }
-
+  access = if halt.pickup is :closed { halt.drop_off } else { halt.pickup }
+  if of_access(access) is some(condition) { said.push(condition) }
   said
+}
+
+pub table of_access(access: Access) -> Str? {
+  :by_booking         => "book ahead"
+  :on_request         => "ask the driver"
+  :regular or :closed => none
 }
 
 pub fn warning(text: Str) -> Run { Run { text, style: sheet.warning } }

@@ -2,10 +2,10 @@
 import unicode
 import extra/tui { Run, Style }
 import ./clock { Time }
-import ./network { DirectionId, PlaceId }
+import ./network { DirectionId, PlaceId, TripId }
 
 // What a page is about.
-pub type Topic = line(DirectionId) | stop(PlaceId) | timetable(Timetable)
+pub type Topic = line(DirectionId) | stop(PlaceId) | timetable(Timetable) | trip(Departure)
 
 // The timetable of the stop on this row of the merged order.
 pub data Timetable {
@@ -19,6 +19,9 @@ pub data Timetable {
 
 // Names a fold by its section and its first time, so that it stays open on another date.
 pub data FoldId { row: Size, can_board: Bool, days_back: Size, first: Time }
+
+// A trip, opened at one of its visits. Its service day is `days_back` before the chosen date.
+pub data Departure { trip: TripId, position: Size, days_back: Size }
 
 // `switch_to` takes the place of the page that's on the screen.
 pub type Action = open(Topic) | switch_to(Topic) | toggle(FoldId)

@@ -5,7 +5,7 @@ import ./departures { Call }
 import ./folding
 import ./labels
 import ./network { Direction, Network }
-import ./sheet { Action, FoldId, Row, Sheet, Shortcut, Timetable }
+import ./sheet { Action, Departure, FoldId, Row, Sheet, Shortcut, Timetable }
 import ./words
 import ./clock
 
@@ -14,7 +14,7 @@ import ./clock
 type Section { row: Size, can_board: Bool, days_back: Size, calls: List<Call> }
 
 // A row whose cells haven't been lined up yet.
-type Entry { cells: List<Text>, action: Action? }
+type Entry { cells: List<Text>, action: Action }
 
 pub fn build(network: Network, timetable: Timetable, day: Day) -> Sheet {
   direction = network.directions[timetable.direction]
@@ -132,7 +132,8 @@ fn entries(network: Network, timetable: Timetable, section: Section) -> List<Ent
 
 fn single(network: Network, call: Call, days_back: Size, indent: Str) -> Entry {
   time = indent + clock.text(call.time_after(days_back))
-  Entry { cells: [time] + details(network, [call]), action: none }
+  departure = Departure { trip: call.trip, position: call.position, days_back }
+  Entry { cells: [time] + details(network, [call]), action: :open(:trip(departure)) }
 }
 
 // The variants and destinations of these calls, and anything that a passenger has to be told.

@@ -154,3 +154,25 @@ test "a stop lists each line that serves it, and each visit of a loop" {
 test "a stop on a branch isn't said to lead to the other branch" {
   expect screen_after("mylly\r").contains("1  to Sairaala  36 departures")
 }
+
+test "a departure opens into its full trip, with both visits of a loop" {
+  keys = "2{left}\r{down.repeat(4)}\r\r{down}\r"
+  expect screen_after(keys).contains("Line 2 to Rengas · 07:05 from Matkakeskus")
+  times = screen_after(keys).lines().filter(line => line.starts_with(" 07:"))
+  expect times.map(line => line.words().list()[..2].join(" ")).join(", ")
+    == "07:05 Matkakeskus, 07:08 Kirjasto, 07:11 Uimahalli, 07:15 Käpylä, 07:19 Uimahalli, "
+      + "07:23 Kirkko, 07:26 Matkakeskus"
+  expect selected_after(keys + each("", left)).contains("07:19  Uimahalli")
+  expect screen_after("{keys}\r").contains("Stop Uimahalli (K211)")
+}
+
+test "a trip from the night before is dated by its service day" {
+  keys = "1\r\r\r{down}\r"
+  expect screen_after(keys).contains("00:50+1 from Satama")
+  expect screen_after(keys).contains("Runs on Fri 8 Jan 2027.")
+  expect screen_after(keys + left).contains("Doesn't run on Thu 7 Jan 2027.")
+}
+
+test "a trip says where nobody can board" {
+  expect screen_after("10{left}\rr\r\r").contains("15:30  Mäntylä      no boarding, approximate")
+}
