@@ -45,13 +45,25 @@ pub fn Span.has(self, day: Day) -> Bool { @first <= day <= @last }
 
 // Returns a span outside which none of these services runs, or none if they name no days at all.
 pub fn span_of(services: [Service]) -> Span? {
-  var named = List<Day>()
-  for service in services {
-    if service.weekly is some(weekly) { named.extend([weekly.first, weekly.last]) }
-    for day, exception in service.exceptions {
-      if exception is :added { named.push(day) }
+  claim every service in services {
+    every day: Day {
+      if service.runs_on(day) { result is some(span) and span.has(day) }
     }
   }
 
+  named = services.flat_map(service => service.named_days())
   Span { first: try named.min(), last: try named.max() }
+}
+
+// The ends of the weekly pattern, and the days that are added.
+fn Service.named_days(self) -> List<Day> {
+  claim every day: Day {
+    if @runs_on(day) {
+      result.any(named => named <= day) and result.any(named => named >= day)
+    }
+  }
+
+  var named = @exceptions.keys().filter(day => @exceptions.get(day) == :added)
+  if @weekly is some(weekly) { named.extend([weekly.first, weekly.last]) }
+  named
 }
