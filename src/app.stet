@@ -40,6 +40,9 @@ pub fn App.move_day(edit self, count: Int) {
 
 pub fn App.pick_day(edit self, day: Day) {
   @day = day
+
+  // A trip's calendar turns back to the chosen date.
+  if edit @pages.last() is some(page) and edit page.topic is :trip(trip) { trip.turned_to = none }
   @refresh()
 }
 
@@ -70,6 +73,7 @@ pub fn App.act(edit self, action: Action) {
       if edit @pages.last() is some(page) { page.topic = topic }
       @refresh()
     }
+    :pick_day(day) => @pick_day(day)
     :toggle(fold) => {
       if edit @pages.last() is some(page) and edit page.topic is :timetable(timetable) {
         if not timetable.toggled.add(fold) { _ = timetable.toggled.swap_remove(fold) }

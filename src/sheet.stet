@@ -1,7 +1,9 @@
 // What a page shows for one date. Pages build these from the network, and the view draws them.
+import time
 import unicode
 import extra/tui { Run, Style }
 import ./clock { Time }
+import ./days { Day }
 import ./network { DirectionId, PlaceId, TripId }
 
 // What a page is about.
@@ -21,10 +23,16 @@ pub data Timetable {
 pub data FoldId { row: Size, can_board: Bool, days_back: Size, first: Time }
 
 // A trip, opened at one of its visits. Its service day is `days_back` before the chosen date.
-pub data Departure { trip: TripId, position: Size, days_back: Size }
+// Its calendar starts at that day's month, unless it's been turned to another.
+pub data Departure {
+  trip: TripId,
+  position: Size,
+  days_back: Size,
+  turned_to: time.YearMonth? = none,
+}
 
 // `switch_to` takes the place of the page that's on the screen.
-pub type Action = open(Topic) | switch_to(Topic) | toggle(FoldId)
+pub type Action = open(Topic) | switch_to(Topic) | toggle(FoldId) | pick_day(Day)
 
 pub data Sheet {
   title: Text,
@@ -32,7 +40,11 @@ pub data Sheet {
   rows: List<Row> = [],
   first_selected: Size = 0,
   shortcuts: List<Shortcut> = [],
+  dates: Dates? = none,
 }
+
+// A calendar to show beside the rows. `running` is in order.
+pub data Dates { running: List<Day>, chosen: Day, first_month: time.YearMonth }
 
 // `action` is what Enter does on the row.
 pub data Row { text: Text, style: Style = Style {}, action: Action? = none }

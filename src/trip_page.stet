@@ -1,10 +1,12 @@
-// One trip, from its first stop to its last.
+// One trip, from its first stop to its last, with the dates on which it runs.
+import time
 import extra/tui { Run, Style }
 import ./clock { whole_day }
 import ./days { Day }
 import ./labels
 import ./network { Network, Trip, Visit }
-import ./sheet { Departure, Row, Sheet }
+import ./running_days
+import ./sheet { Dates, Departure, Row, Sheet, Shortcut }
 
 pub fn build(network: Network, departure: Departure, day: Day) -> Sheet {
   trip = network.trips[departure.trip]
@@ -20,12 +22,39 @@ pub fn build(network: Network, departure: Departure, day: Day) -> Sheet {
 
   // There's no service day before the calendar's first.
   service_day = Day.of(day - departure.days_back) else return page
-  page.notes.push(status(network.runs_on(departure.trip, service_day), service_day))
+  running = running_days.of_trip(network, departure.trip)
+  page.notes.push(status(running.has(service_day), service_day))
+  page.notes.push(Run { text: running_days.describe(running) })
   if trip.start + visits[visits.size - 1].time() >= whole_day {
     page.notes.push(Run { text: "Dates are service days. A time with +1 is on the day after." })
   }
 
+  first_month = departure.turned_to else time.Date.from_day_number(service_day).year_month()
+  dates = Dates { running, chosen: service_day, first_month }
+  page.shortcuts = shortcuts(departure, dates)
+  page.dates = dates
   page
+}
+
+fn shortcuts(departure: Departure, dates: Dates) -> List<Shortcut> {
+  var keys = List<Shortcut>()
+  previous = dates.running.last_where(day => day < dates.chosen)
+  next = dates.running.first_where(day => day > dates.chosen)
+  for (key, help, found) in [('p', "prev", previous), ('n', "next", next)] {
+    if found is some(other) and Day.of(other + departure.days_back) is some(day) {
+      keys.push(Shortcut { key, help, action: :pick_day(day) })
+    }
+  }
+
+  // Only + is listed, so that the help fits on one line.
+  for (key, help, step) in [('-', "", -1), ('+', "month", 1)] {
+    if dates.first_month.plus_months(step) is some(month) {
+      turned = Departure { ..departure, turned_to: month }
+      keys.push(Shortcut { key, help, action: :switch_to(:trip(turned)) })
+    }
+  }
+
+  keys
 }
 
 fn status(is_running: Bool, service_day: Day) -> Run {

@@ -4,6 +4,7 @@ import extra/tui { Style }
 import ./app { App, Page }
 import ./days
 import ./labels
+import ./month_grid
 import ./network { Network }
 import ./search { Match }
 import ./sheet { muted, warning }
@@ -113,9 +114,18 @@ fn page_screen(edit app: App, page: Page) {
   for note in page.sheet.notes { ui.styled_text([note]) }
   ui.separator()
   rows = page.sheet.rows
-  app.select(ui.list("rows", rows.size, page.selected, at => {
-    ui.label(rows[at].text, style: rows[at].style)
-  }))
+  ui.row(height: :fill, gap: 2, () => {
+    app.select(ui.list("rows", rows.size, page.selected, at => {
+      ui.label(rows[at].text, style: rows[at].style)
+    }))
+
+    if page.sheet.dates is some(dates) {
+      ui.canvas(
+        width: :fixed(month_grid.columns),
+        (edit frame) => month_grid.draw(edit frame, dates),
+      )
+    }
+  })
 
   if rows.get(page.selected)?.action is some(action) and ui.is_pressed(:enter, help: "open") {
     app.act(action)

@@ -176,3 +176,29 @@ test "a trip from the night before is dated by its service day" {
 test "a trip says where nobody can board" {
   expect screen_after("10{left}\rr\r\r").contains("15:30  Mäntylä      no boarding, approximate")
 }
+
+// These keys open the morning school bus on Friday 8 January.
+const school_bus = "10{left}\r\r\r"
+
+test "a trip has its dates in words and on a calendar, which + and - turn" {
+  expect screen_after(school_bus).contains("Mon–Fri from 7 Jan 2027 to 4 Jun 2027. Not 1 Mar–5 Mar")
+  calendar = screen_after("{school_bus}+++-").lines().map(line => line.last_bytes(24).trim())
+  expect calendar.any(line => line.ends_with("March 2027"))
+  expect calendar.any(line => line.ends_with("22 23 24 25  ·  ·  ·"))
+  expect calendar.any(line => line.ends_with("· 30 31"))
+  expect not screen_after("{school_bus}++").contains("January")
+  expect screen_after("{school_bus}++{left}").contains("January")
+}
+
+test "n and p go to the next and the previous date on which the trip runs" {
+  expect screen_after("{school_bus}n").contains("Runs on Mon 11 Jan 2027.")
+  expect screen_after("{school_bus}ppp").contains("Runs on Thu 7 Jan 2027.")
+
+  // The 00:50 was opened on the morning after its service day, and it stays that way.
+  night = screen_after("1\r\r\r{down}\rp")
+  expect night.contains("← Wed 6 Jan 2027 →") and night.contains("Runs on Tue 5 Jan 2027.")
+}
+
+test "a trip still runs on a date when the feed lists it under another calendar" {
+  expect screen_after("1{left}\r\r\r{right}").contains("Runs on Sat 9 Jan 2027.")
+}
