@@ -18,6 +18,8 @@ pub type App {
   // The days that the feed has calendars for.
   pub readonly covered: Span?,
   pub readonly day: Day,
+  // What's in the date dialog, while that's open.
+  pub typed_date: Text? = none,
   pub readonly query: Text = "",
   pub readonly matches: Frozen<List<Match>>,
   pub selected_match: Size = 0,

@@ -17,6 +17,30 @@ pub fn of(year: Int, month: Int, day: Int) -> Day? {
   date.day_number()
 }
 
+// Reads a date as the clerk types it: 24.12.2027, 2027-12-24, or 24.12. for the next one that isn't
+// before today. Nothing at all means today.
+pub fn parse_typed(typed: Str, today: Day) -> Day? {
+  text = typed.trim()
+  if text.is_empty() { return today }
+  if time.Date.parse(text) is some(date) { return date.day_number() }
+  match text.trim_suffix(".").split('.').list() {
+    [day, month, year] if year.size == 4 =>
+      of(try year.to_int(), try month.to_int(), try day.to_int())
+    [day, month] => next_on(try month.to_int(), try day.to_int(), today)
+    else => none
+  }
+}
+
+// The next 29 February can be eight years off.
+fn next_on(month: Int, day: Int, today: Day) -> Day? {
+  this_year = time.Date.from_day_number(today).year
+  for year in this_year..=this_year + 8 {
+    if of(year, month, day) is some(found) and found >= today { return found }
+  }
+
+  none
+}
+
 // As in "9 Jan".
 pub fn day_and_month(day: Day) -> Text {
   date = time.Date.from_day_number(day)
@@ -35,3 +59,13 @@ expect of(2027, 2, 29) is none
 test "weekdays agree with the standard library's" (day: Day) {
   expect weekday(day) + 1 == time.Date.from_day_number(day).weekday()
 }
+
+fn read_on_9_january(typed: Str) -> Text? { full_text(try parse_typed(typed, try of(2027, 1, 9))) }
+
+expect read_on_9_january(each("24.12.2027", "2027-12-24", "24.12.", " 24.12")) == "Fri 24 Dec 2027"
+expect read_on_9_january(each("", "9.1.", "09.01.")) == "Sat 9 Jan 2027"
+
+expect read_on_9_january("6.1.") == "Thu 6 Jan 2028"
+  and read_on_9_january("29.2") == "Tue 29 Feb 2028"
+
+expect read_on_9_january(each("24", "31.4.", "12.24.", "24.12.27", "29.2.2027", "joulu")) is none

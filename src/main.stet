@@ -10,6 +10,7 @@ import time
 import zone
 import extra/term_ui as ui
 import ./app { App }
+import ./days { Day }
 import ./gtfs
 import ./view
 
@@ -24,11 +25,13 @@ Options is cli.Cli { feed as "FOLDER", date as "--date DATE" }
 // How long the program has to finish after a signal such as SIGTERM.
 const time_to_stop = 5s
 
+fn today(local: zone.Zone) -> Day { local.to_local(Clock.now()).date.day_number() }
+
 // Takes over the terminal, runs the view until it ends, and then puts the terminal back.
-fn run_on_screen(edit app: App) -> ui.Ending {
+fn run_on_screen(edit app: App, local: zone.Zone) -> ui.Ending {
   (ending, received) = terminal.full_screen(time_to_stop, screen => with ScreenIo = screen.io() {
     ui.run(edit app, (edit draft, edit provider) => with ui.View = edit provider {
-      view.show(edit draft)
+      view.show(edit draft, today(local))
     })
   })
 
@@ -40,13 +43,12 @@ fn run_on_screen(edit app: App) -> ui.Ending {
 fn main() -> u8 {
   options = cli.read<Options>("timetables") catch e { return cli.report(e) }
   local = zone.local(system.time_zone()) catch e { return io.report(2, "timetables: {e}") }
-  today = local.to_local(Clock.now()).date
   network = gtfs.load(options.feed.path()) catch e {
     return io.report(1, "timetables: can't load the feed: {e}")
   }
 
-  var app = App.new(network, (options.date else today).day_number())
-  ending = run_on_screen(edit app) catch e {
+  var app = App.new(network, options.date.map(date => date.day_number()) else today(local))
+  ending = run_on_screen(edit app, local) catch e {
     return io.report(1, "timetables: can't use the terminal: {e}")
   }
 

@@ -2,7 +2,7 @@
 import extra/term_ui as ui
 import extra/tui { Style }
 import ./app { App, Page }
-import ./days
+import ./days { Day }
 import ./labels
 import ./month_grid
 import ./network { Network }
@@ -10,7 +10,7 @@ import ./search { Match }
 import ./sheet { muted, warning }
 
 // This runs again after every key, so it changes the state only inside a handler.
-pub fn show(edit app: App) {
+pub fn show(edit app: App, today: Day) {
   top_bar(app)
   ui.column(height: :fill, padding: (1, 0), () => {
     coverage_warning(app)
@@ -20,7 +20,15 @@ pub fn show(edit app: App) {
     }
   })
 
-  // The arrows change the date even while the clerk is typing.
+  // Letters go into the search, so there these two need Ctrl.
+  is_searching = app.pages.is_empty()
+  if is_command('d', "date", is_searching) { app.typed_date = "" }
+  if is_command('q', "quit", is_searching) { ui.quit() }
+  ui.key_help()
+
+  if app.typed_date is not none { return date_dialog(edit app, today) }
+
+  // The arrows change the date even while the clerk is typing a search.
   ui.intercept_keys(event => {
     match event {
       :key(:left, :plain) => app.move_day(-1)
@@ -30,12 +38,31 @@ pub fn show(edit app: App) {
 
     true
   })
+}
 
-  if ui.is_pressed(:char('q'), mods: :ctrl, help: if app.pages.is_empty() { "quit" } else { "" }) {
-    ui.quit()
-  }
+// The letter works with Ctrl everywhere, and on its own unless `needs_ctrl`.
+fn is_command(letter: Char, help: Str, needs_ctrl: Bool) -> Bool {
+  if needs_ctrl { return ui.is_pressed(:char(letter), mods: :ctrl, help: help) }
+  ui.is_pressed(:char(letter), help: help) or ui.is_pressed(:char(letter), mods: :ctrl)
+}
 
-  ui.key_help()
+fn date_dialog(edit app: App, today: Day) {
+  ui.dialog("date", "Go to a date", () => {
+    edit typed = app.typed_date else return
+    is_entered =
+      ui.text_input("date", edit typed, placeholder: "24.12. or 24.12.2027, or nothing for today")
+    chosen = days.parse_typed(typed, today)
+    match chosen {
+      some(day) => ui.label(days.full_text(day), style: Style { bold: true })
+      none => ui.label("That isn't a date.", style: muted)
+    }
+
+    if ui.is_pressed(:escape, help: "cancel") { app.typed_date = none }
+    if is_entered and chosen is some(day) {
+      app.typed_date = none
+      app.pick_day(day)
+    }
+  })
 }
 
 fn top_bar(app: App) {
@@ -137,5 +164,4 @@ fn page_screen(edit app: App, page: Page) {
 
   if ui.is_pressed(:escape, help: "back") or ui.is_pressed(:backspace) { app.go_back() }
   if ui.is_pressed(:char('/'), help: "search") { app.start_over() }
-  if ui.is_pressed(:char('q'), help: "quit") { ui.quit() }
 }

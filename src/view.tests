@@ -6,12 +6,13 @@ const right = "\x1b[C"
 const up = "\x1b[A"
 const down = "\x1b[B"
 const escape = "\x1b"
+const ctrl_d = "\x04"
 
 // Returns the screen after these keys are typed on Saturday 9 January 2027.
 fn frame_after(keys: Str) -> tui.Frame {
   var app = App.new(sample(), on(9, 1)), session = ui.Session.new((80, 24))
   session.send_keys(keys, uses_alt: false)
-  session.render((edit provider) => with ui.View = edit provider { show(edit app) })
+  session.render((edit provider) => with ui.View = edit provider { show(edit app, on(9, 1)) })
 }
 
 fn screen_after(keys: Str) -> Text { frame_after(keys).text() }
@@ -201,4 +202,48 @@ test "n and p go to the next and the previous date on which the trip runs" {
 
 test "a trip still runs on a date when the feed lists it under another calendar" {
   expect screen_after("1{left}\r\r\r{right}").contains("Runs on Sat 9 Jan 2027.")
+}
+
+test "a date can be typed on any screen, and typing none goes back to today" {
+  expect screen_after("kir{ctrl_d}24.12.").contains("Fri 24 Dec 2027")
+  expect screen_after("kir{ctrl_d}8.1.2027\r") == screen_after("kir{left}")
+  expect screen_after("1\rd8.1.2027\r") == screen_after("1\r{left}")
+  expect screen_after("1\r{left}{left}d\r") == screen_after("1\r")
+}
+
+test "the date dialog keeps the arrows, refuses what isn't a date, and can be canceled" {
+  expect screen_after("1\rd31.4.\r").contains("That isn't a date.")
+  expect screen_after("1\rd31.4.{left}{left}{escape}") == screen_after("1\r")
+}
+
+type Side = Int where 1 <= it <= 120
+
+test "any keys leave something to see, at any size" (choices: List<u8>, columns: Side, rows: Side) {
+  var app = App.new(sample(), on(8, 1)), session = ui.Session.new((columns, rows))
+  keys = [
+    "\r",
+    "\r",
+    "\r",
+    down,
+    down,
+    up,
+    left,
+    right,
+    escape,
+    "e",
+    "v",
+    "r",
+    "n",
+    "p",
+    "+",
+    "-",
+    "1",
+  ]
+  for choice in choices.first_items(30) {
+    session.send_keys(keys[choice % keys.size], uses_alt: false)
+    _ = session.render((edit provider) => with ui.View = edit provider { show(edit app, on(8, 1)) })
+    if app.pages.last() is some(page) {
+      expect page.selected < page.sheet.rows.size or not page.sheet.notes.is_empty()
+    }
+  }
 }
