@@ -1,0 +1,68 @@
+#!/usr/bin/env python3
+"""Opens a feed as large as a big city's, from line to stop to departure.
+
+It has 500 lines with six variants each way, 10,000 stops, and TRIPS trips of about 40 stops.
+"""
+import os
+import time
+from terminal import Terminal
+
+TRIPS = int(os.environ.get("TRIPS", 100_000))
+LINES, STOPS, LENGTH = 500, 10_000, 40
+
+
+def write(name, header, rows):
+    with open(os.path.join("feed", name), "w") as file:
+        file.write(header + "\n")
+        file.writelines(row + "\n" for row in rows)
+
+
+def trips():
+    """Each line leaves every five minutes each way, and then does so again on the next calendar."""
+    for trip in range(TRIPS):
+        line, direction, slot = trip % LINES, trip // LINES % 2, trip // LINES // 2
+        yield trip, line, direction, slot // 100, slot % 100
+
+
+def stop_times():
+    clock = [f"{minute // 60}:{minute % 60:02}:00" for minute in range(48 * 60)]
+    for trip, line, direction, _, slot in trips():
+        legs = [leg for leg in range(LENGTH) if leg != 5 + slot % 6]
+        for leg in legs:
+            stop = (line * 20 + (LENGTH - 1 - leg if direction else leg)) % STOPS
+            at = clock[18 * 60 + slot * 5 + leg]
+            yield f"trip{trip},{at},{at},s{stop},{leg},0,0"
+
+
+os.mkdir("feed")
+write("stops.txt", "stop_id,stop_name", (f"s{n},Pysäkki {n}" for n in range(STOPS)))
+write("routes.txt", "route_id,route_short_name", (f"r{n},{n}" for n in range(LINES)))
+write(
+    "calendar.txt",
+    "service_id,monday,tuesday,wednesday,thursday,friday,saturday,sunday,start_date,end_date",
+    (f"c{n},1,1,1,1,1,0,0,{2027 + n}0101,{9999 if n == 0 else 2027 + n}1231" for n in range(9)),
+)
+write(
+    "trips.txt",
+    "trip_id,route_id,direction_id,service_id",
+    (f"trip{trip},r{line},{way},c{calendar}" for trip, line, way, calendar, _ in trips()),
+)
+write(
+    "stop_times.txt",
+    "trip_id,arrival_time,departure_time,stop_id,stop_sequence,pickup_type,drop_off_type",
+    stop_times(),
+)
+
+screen = Terminal("feed", "--date", "2027-01-11")
+for keys, expected in [
+    ("", "Line or stop:"),
+    ("499\r", "100 departures  18:00–02:15+1"),
+    ("\r", "18:00–02:15+1 every 5 minutes"),
+    ("\r\x1b[B\r", "Mon–Fri from 1 Jan 2027 to 31 Dec 9999."),
+    ("n", "Runs on Tue 12 Jan 2027."),
+    ("/pysakki 9999\r", "Stop Pysäkki 9999"),
+]:
+    started = time.monotonic()
+    screen.press(keys, expected)
+    print(f"{time.monotonic() - started:.3f} s until {expected!r}")
+screen.quit("q")
