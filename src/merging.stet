@@ -3,6 +3,7 @@
 // The order is built from the top. Each new row is the next stop of some variant, and every variant
 // that's due at that stop next shares the row. That's right whichever variant is chosen, so the
 // choice only decides how short and readable the order is.
+import graph
 
 // `stops` has the stop on each row. `rows` has, for each variant, the row of each of its visits.
 pub data Merged { stops: List<Size>, rows: List<List<Size>> }
@@ -56,28 +57,50 @@ fn add_row(
 fn next_stop(rests: [[Size]]) -> Size? {
   claim (result is none) == rests.all(rest => rest.is_empty())
 
+  unfinished = rests.filter(rest => not rest.is_empty())
+  if unfinished.is_empty() { return none }
+
   // A stop that no variant has yet to reach costs nothing, and nearly always there is one.
-  for rest in rests {
-    if rest.first() is some(stop) and wait_for(stop, rests) is none { return stop }
+  for rest in unfinished {
+    if not rests.any(other => other.first() != rest[0] and other.has(rest[0])) { return rest[0] }
   }
 
   // Otherwise the line loops, or its variants disagree, and some stop has to have a second row.
   // The best is one that will be visited again anyway, and then the one that's furthest off.
-  chosen = try rests.filter(rest => not rest.is_empty()).max_by(rest => {
-    (has_spare_visit(rest, rests), wait_for(rest[0], rests) else panic("each stop is awaited"))
+  best = deadlocked(unfinished).max_by(stop => {
+    (has_spare_visit(stop, unfinished), wait_for(stop, unfinished))
   })
 
-  chosen[0]
+  best else panic("a deadlock has stops")
+}
+
+// Returns first stops that wait for each other and for nothing else. Any other may be waiting only
+// for these, so giving it a second row wouldn't help. None of `rests` is empty.
+fn deadlocked(rests: [[Size]]) -> List<Size> {
+  firsts = Set.of(rests.map(rest => rest[0]))
+  var waits = Set<(Size, Size)>()
+  for rest in rests {
+    for stop in rest[1..] {
+      if firsts.has(stop) { waits.add((stop, rest[0])) }
+    }
+  }
+
+  graph.strongly_connected_components(firsts.keys(), waits.keys())[0]
 }
 
 // Returns how many stops away `stop` is for the nearest variant that has yet to reach it.
-fn wait_for(stop: Size, rests: [[Size]]) -> Size? {
-  rests.filter_map(rest => if rest.first() == stop { none } else { rest.find(stop) }).min()
+fn wait_for(stop: Size, rests: [[Size]]) -> Size {
+  rests.filter_map(rest => if rest[0] == stop { none } else { rest.find(stop) }).min()
+    else panic("in a deadlock, each stop is awaited")
 }
 
-// Whether `rest` visits its first stop more often than any variant that has yet to reach it.
-fn has_spare_visit(rest: [Size], rests: [[Size]]) -> Bool {
-  stop = rest[0]
-  visits = rest.count(each => each == stop)
-  rests.all(other => other.first() == stop or other.count(each => each == stop) < visits)
+// Whether a variant that's at `stop` visits it more often than any that has yet to reach it.
+fn has_spare_visit(stop: Size, rests: [[Size]]) -> Bool {
+  var most_if_here = 0, most_if_not = 0
+  for rest in rests {
+    edit most = if rest[0] == stop { most_if_here } else { most_if_not }
+    most = max(most, rest.count(each => each == stop))
+  }
+
+  most_if_here > most_if_not
 }

@@ -33,6 +33,10 @@ test "when variants disagree, the stop that moved is the one that's repeated" {
   expect merged("abcde adbce") == "adbcde"
 }
 
+test "an express that waits further on isn't drawn into a disagreement" {
+  expect merged("abcdefg acbdefg ag") == "abcbdefg"
+}
+
 type FewStops = Int where 0 <= it < 8
 
 test "variants that agree on the order get one row for each stop" (sets: List<Set<FewStops>>) {
