@@ -1,5 +1,6 @@
 // A Session runs the view on the sample feed, with no terminal.
-import ./helpers { on, sample }
+import ./gtfs
+import ./helpers { on, sample, sample_disk }
 
 const left = "\x1b[D"
 const right = "\x1b[C"
@@ -9,14 +10,14 @@ const escape = "\x1b"
 const ctrl_d = "\x04"
 
 // Returns the screen after these keys are typed on Saturday 9 January 2027.
-fn frame_after(keys: Str) -> tui.Frame {
-  var app = App.new(sample(), on(9, 1)), session = ui.Session.new((80, 24))
+fn frame_on(network: Network, keys: Str) -> tui.Frame {
+  var app = App.new(network, on(9, 1)), session = ui.Session.new((80, 24))
   session.send_keys(keys, uses_alt: false)
   session.render((edit provider) => with ui.View = edit provider { show(edit app, on(9, 1)) })
 }
 
-fn screen_after(keys: Str) -> Text { frame_after(keys).text() }
-fn selected_after(keys: Str) -> Text { ui.highlighted_text(frame_after(keys)) }
+fn screen_after(keys: Str) -> Text { frame_on(sample(), keys).text() }
+fn selected_after(keys: Str) -> Text { ui.highlighted_text(frame_on(sample(), keys)) }
 
 test "Left and Right change the date" {
   expect screen_after("").contains("Sat 9 Jan 2027")
@@ -246,4 +247,50 @@ test "any keys leave something to see, at any size" (choices: List<u8>, columns:
       expect page.selected < page.sheet.rows.size or not page.sheet.notes.is_empty()
     }
   }
+}
+
+// The sample, with these rows added to its trips and stop times.
+fn sample_with(trips: Str, stop_times: Str) -> Network {
+  var disk = sample_disk()
+  disk.files["sample/trips.txt"].extend(trips)
+  disk.files["sample/stop_times.txt"].extend(stop_times)
+  with Fs, Disk, FileInfo, FileControl = take disk { gtfs.load("sample") }
+}
+
+test "trips that can't be shown are owned up to" {
+  screen = frame_on(sample_with("2,saturday,flexible,,\n", ""), "").text()
+  expect screen.contains("Not shown: 1 trip with no fixed times in the feed.")
+}
+
+test "a trip says where it waits, and what limits getting off" {
+  network = sample_with(
+    "2,saturday,x,,0\n",
+    """
+      x,9:00:00,9:00:00,mk3,1,,1
+      x,9:03:00,9:03:00,kirjasto,2,,1
+      x,9:06:00,9:10:00,uimahalli,3,,
+      x,9:14:00,9:14:00,kapyla,4,,3
+      x,9:20:00,9:25:00,kirkko,5,,
+      """,
+  )
+  screen = frame_on(network, "2\r\r\r").text()
+  expect screen.contains("09:00  Matkakeskus  platform 3")
+  expect screen.contains("09:03  Kirjasto     boarding only")
+  expect screen.contains("09:10  Uimahalli    arrives 09:06")
+  expect screen.contains("09:14  Käpylä       ask the driver to get off")
+  expect screen.contains("09:20  Kirkko")
+}
+
+test "variants that don't fit in the diagram are marked, and still counted" {
+  var trips = "", times = ""
+  for stop in ["satama", "kauppatori", "kirkko", "yliopisto", "jaahalli", "myllymaki"] {
+    for end in ["sairaala", "lentoasema"] {
+      trips.add("10,saturday,{stop}-{end},,0\n")
+      times.add("{stop}-{end},9:00:00,,{stop},1,,\n{stop}-{end},9:30:00,,{end},2,,\n")
+    }
+  }
+
+  screen = frame_on(sample_with(trips, times), "10\r\x1b[F").text()
+  expect screen.lines()
+    .any(line => line.contains("+  Myllymäki (K206)") and line.contains("2 departures"))
 }

@@ -7,4 +7,8 @@ sample = os.path.join(os.path.dirname(os.path.dirname(os.path.abspath(__file__))
 screen = Terminal(sample, "--date", "2027-01-08")
 screen.press("", "Keskustan rengas")
 screen.press("\x1b[C", "Sat 9 Jan 2027")
-screen.quit("\x11")
+screen.press("1\r", "Line 1 to Sairaala or Lentoasema")
+screen.press("\r", "00:50–02:50 every hour")
+screen.press("\r\x1b[B\r", "Runs on Fri 8 Jan 2027.")
+screen.press("d27.3.2027\r", "Doesn't run on Fri 26 Mar 2027.")
+screen.quit("q")
