@@ -33,9 +33,11 @@ fn Service.usually_runs_on(self, day: Day) -> Bool {
   weekly.first <= day <= weekly.last and weekly.weekdays[days.weekday(day)]
 }
 
-// Whether an exception makes this day differ from the weekly pattern, as on a holiday.
+// Whether an exception makes this day differ from the weekly pattern, as on a holiday. Some feeds
+// give an empty pattern and list every date, and none of those is unusual.
 pub fn Service.is_unusual_on(self, day: Day) -> Bool {
-  @weekly is not none and @runs_on(day) != @usually_runs_on(day)
+  weekly = @weekly else return false
+  weekly.weekdays.has(true) and @runs_on(day) != @usually_runs_on(day)
 }
 
 // The days from `first` to `last` inclusive.

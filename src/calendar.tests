@@ -25,6 +25,9 @@ test "a day is unusual only if an exception changes a weekly pattern" {
   service.exceptions = Map.of_pairs([(on(6, 1), :removed), (on(7, 1), :added)])
   expect service.is_unusual_on(on(6, 1)) and not service.is_unusual_on(on(7, 1))
   expect not Service { exceptions: service.exceptions }.is_unusual_on(on(7, 1))
+
+  service.weekly = Weekly { weekdays: [false; 7], first: on(4, 1), last: on(29, 1) }
+  expect not service.is_unusual_on(on(7, 1))
 }
 
 expect span_of([Service {}]) is none
