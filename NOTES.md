@@ -1,9 +1,11 @@
 # Notes
 
 ## Open questions about the spec
-- **What does she load?** The spec names no format. The program reads GTFS, in which Finnish operators publish, from a folder of unpacked files.
+- **What does she load?** The spec names no format. The program reads GTFS, in which Finnish operators publish, from a folder of unpacked files in UTF-8.
 - **Which day shows a bus that leaves after midnight?** Both. Friday's 24:30 is at the end of Friday as `00:30+1`, and at the top of Saturday as `00:30`, under a heading that names Friday. Friday's calendar alone decides whether it runs.
 - **What about the nights when the clocks change?** Times are shown as the feed writes them, and aren't moved by the hour.
+- **What is one line?** One route of the feed. Two routes that share a number stay apart, since in a national feed they're usually in different towns.
+- **Should one damaged row stop the whole feed from loading?** It does, so that she never answers from a timetable that has lost buses without her knowing.
 
 ## Rules that must always hold
 1. Expanding a folded timetable gives exactly the original departures. "Every 10 minutes" never invents a bus or hides one.
@@ -12,4 +14,21 @@
 4. A loop that visits a stop twice shows both visits.
 5. Every variant of a line can be read down the merged stop order, with all of its stops in its own order.
 6. The dates shown for a trip are exactly those on which it runs.
-7. A damaged feed is refused, with the place of the damage, and is never shown as a timetable with buses missing.
+7. No trip is dropped silently. A damaged feed is refused, with the place of the damage, and trips that have no fixed times are counted on the search screen.
+
+## Other rules that a user would notice
+- A station and its platforms are one stop. A departure says which platform it uses.
+- A variant is the trips that visit the same stops in the same order. Variants are lettered from the one with the most trips, and keep their letters and the stop order on every date.
+- A line lists only the variants that run on the date. The diagram has columns for ten, and a `+` where any other stops.
+- If variants visit stops in different orders, a stop can have two rows, as in a loop. Its timetable always shows all of its rows.
+- Trips with no `direction_id` are put in the direction whose stops they follow.
+- Three or more evenly spaced departures are folded. So are two to six whole minutes past the hour that come round at least three times. Seconds are shown if the feed has them, and are never rounded.
+- A phrase may mix variants, and names them. It never mixes service days, visits, or departures with arrivals.
+- A trip's last stop, and any other where nobody may board, is listed under "Arrivals only". A stop where nobody may get on or off counts as skipped.
+- A stop that has no time gets one spread evenly between its neighbors. That time is marked approximate, as are trips from frequencies.txt that aren't `exact_times`.
+- A trip that runs on demand, or serves fewer than two stops, has no fixed times.
+- Trips of one line that have the same platforms, times and boarding rules count as one trip when its dates are listed, even under different calendars. Those dates are service days.
+- A trip's destination is its `trip_headsign`, or else its last stop. `stop_headsign` isn't read.
+- A date outside the feed's calendars gets a warning, and so does one on which an exception changes the line or stop that's open.
+- A date that's typed without a year is the next one, counting today.
+- The search ignores case and accents, so `jaa` finds Jäähalli.
