@@ -25,6 +25,7 @@ pub fn fold(times: [Time]) -> List<Fold> {
 
   var folds = List<Fold>(), done: Size = 0
   while done < times.size {
+    // The folds so far stand for exactly the times that are done.
     invariant done <= times.size and folds.flat_map(each => each.expanded()) == times[..done]
 
     next = first_fold(times[done..])

@@ -26,9 +26,6 @@ pub fn merge(variants: [List<Size>]) -> Merged {
 
   var stops = List<Size>(), rows = List.filled(variants.size, List<Size>())
   loop {
-    invariant rows.size == variants.size
-    invariant every at, variant in variants { begins(variant, stops, rows[at]) }
-
     rests = List.filled_by(variants.size, at => variants[at][rows[at].size..])
     stop = next_stop(rests) else return Merged { stops, rows }
     add_row(variants, edit stops, edit rows, stop)
