@@ -1,3 +1,5 @@
+import ./reading { read_phrase }
+
 fn phrases(written: Str) -> List<Text> {
   times = written.words().map(word => {
     clock.parse(word) else clock.parse("{word}:00") else panic("that's a time")
@@ -31,40 +33,6 @@ test "two buses at the same time are both kept" {
 test "uneven gaps that repeat each hour are folded, but even ones are said more simply" {
   expect phrases("6:25 7:05 7:25 8:05 8:25 9:05 9:25") == ["06:25–09:25 hourly at :05 and :25"]
   expect phrases("6:00 6:30 7:00 7:30 8:00 8:30") == ["06:00–08:30 every 30 minutes"]
-}
-
-fn read_number(digits: Str) -> Int { digits.to_int() else panic("{digits} isn't a number") }
-
-fn read_time(shown: Str) -> Int {
-  (of_day, later) = shown.cut('+')
-  parts = of_day.split(':').map(part => read_number(part))
-  read_number(later else "0") * 86_400 + parts[0] * 3600 + parts[1] * 60 + (parts.get(2) else 0)
-}
-
-// Expands a phrase as a clerk would, from its words alone.
-fn read_phrase(phrase: Str) -> List<Int> {
-  (span, some(rhythm)) = phrase.cut(' ') else return [read_time(phrase)]
-  (from, some(to)) = span.cut_text("–") else panic("{span} isn't a span")
-  first = read_time(from)
-  last = read_time(to)
-  var times = List<Int>()
-  period = match rhythm.words().list() {
-    ["every", "minute"] => 60
-    ["every", "hour"] => 3600
-    ["every", hours, "hours"] => read_number(hours) * 3600
-    ["every", minutes, "minutes"] => read_number(minutes) * 60
-    ["every", minutes, "min", seconds, "s"] => read_number(minutes) * 60 + read_number(seconds)
-    else => {
-      for time in first..=last by 60 {
-        if rhythm.contains(":{(time / 60 % 60).zero_pad(2)}") { times.push(time / 60 * 60) }
-      }
-
-      return times
-    }
-  }
-
-  for time in first..=last by period { times.push(time) }
-  times
 }
 
 // Few gaps, several of which add up to an hour, so that patterns often form and break.

@@ -1,0 +1,87 @@
+// Reads pages back as a clerk would, from their words alone.
+import ./sheet { Departure, Sheet }
+
+pub fn read_number(digits: Str) -> Int { digits.to_int() else panic("{digits} isn't a number") }
+
+pub fn read_time(shown: Str) -> Int {
+  (of_day, later) = shown.cut('+')
+  parts = of_day.split(':').map(part => read_number(part))
+  read_number(later else "0") * 86_400 + parts[0] * 3600 + parts[1] * 60 + (parts.get(2) else 0)
+}
+
+// Expands a phrase as a clerk would, from its words alone.
+pub fn read_phrase(phrase: Str) -> List<Int> {
+  (span, some(rhythm)) = phrase.cut(' ') else return [read_time(phrase)]
+  (from, some(to)) = span.cut_text("–") else panic("{span} isn't a span")
+  first = read_time(from)
+  last = read_time(to)
+  var times = List<Int>()
+  period = match rhythm.words().list() {
+    ["every", "minute"] => 60
+    ["every", "hour"] => 3600
+    ["every", hours, "hours"] => read_number(hours) * 3600
+    ["every", minutes, "minutes"] => read_number(minutes) * 60
+    ["every", minutes, "min", seconds, "s"] => read_number(minutes) * 60 + read_number(seconds)
+    else => {
+      for time in first..=last by 60 {
+        if rhythm.contains(":{(time / 60 % 60).zero_pad(2)}") { times.push(time / 60 * 60) }
+      }
+
+      return times
+    }
+  }
+
+  for time in first..=last by period { times.push(time) }
+  times
+}
+
+// Columns are at least two spaces apart, and empty cells are left out.
+pub fn cells(row: Str) -> List<Text> {
+  row.split_text("  ").filter(cell => not cell.is_blank()).map(cell => Text(cell.trim()))
+}
+
+// What a row of a timetable says after its time or its phrase.
+pub data Details { letters: List<Text>, remarks: List<Text>, destination: Text }
+
+fn read_details(row: [Text]) -> Details {
+  remarks: List<Text> = if row.size == 4 {
+    row[2].split_text(", ").map(each => Text(each))
+  } else {
+    []
+  }
+
+  Details {
+    letters: row[1].words().map(each => Text(each)),
+    remarks,
+    destination: row[row.size - 1],
+  }
+}
+
+pub data Listed { time: Int, details: Details, opens: Departure }
+
+// The departures below one heading. `service_date` is a day of the month.
+pub data Section { can_board: Bool, service_date: Int, listed: List<Listed> = [] }
+
+pub fn read_timetable(page: Sheet) -> List<Section> {
+  var sections = List<Section>()
+  for row in page.rows {
+    if row.action is none {
+      sections.push(read_heading(row.text))
+      continue
+    }
+
+    edit section = sections.last() else panic("a timetable begins with a heading")
+    parts = cells(row.text)
+    if row.action is some(:open(:trip(opens))) {
+      section.listed.push(Listed { time: read_time(parts[0]), details: read_details(parts), opens })
+    }
+  }
+
+  sections
+}
+
+fn read_heading(heading: Str) -> Section {
+  (service, _) = heading.cut_text(" · ")
+  [kind, .., date, "Jan"] = service.words().list() else panic("{heading} has no date")
+  Section { can_board: kind == "Departures", service_date: read_number(date) }
+}
