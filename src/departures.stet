@@ -1,14 +1,48 @@
 // What really runs at a stop on a chosen date.
 import ./clock { Time, whole_day }
 import ./days { Day }
-import ./network { Direction, Network, TripId }
+import ./network { Direction, Network, TripId, Variant }
 
 // One trip's halt at a stop. `position` says which of the trip's visits it is, and `time` is
 // counted from the start of the trip's service day.
 pub data Call { variant: Size, trip: TripId, position: Size, time: Time, can_board: Bool }
 
+spec fn trips_at(variants: [Variant], row: Size) -> [(Int, TripId)] {
+  last = variants.last() else return []
+  before = trips_at(variants[..variants.size - 1], row)
+  if last.rows.has(row) {
+    before + last.trips.map(trip => (variants.size - 1, trip))
+  } else {
+    before
+  }
+}
+
+spec fn is_on_row(direction: Direction, call: Call, row: Size) -> Bool {
+  direction.variants.get(call.variant) is some(variant) and variant.rows.get(call.position) == row
+}
+
+spec fn is_on_time(network: Network, call: Call) -> Bool {
+  trip = network.trips.get(Int(call.trip)) else return false
+  visits = network.patterns.get(Int(trip.pattern)) else return false
+  visit = visits.get(call.position) else return false
+  if visit.pickup is :closed {
+    not call.can_board and call.time == trip.start + visit.arrival
+  } else {
+    call.can_board and call.time == trip.start + visit.departure
+  }
+}
+
 // Returns the calls on this row of the merged stop order, whichever days they run on.
 pub fn calls_at(network: Network, direction: Direction, row: Size) -> List<Call> {
+  // Each trip of each variant that has this row is there once, and nothing else is.
+  claim result.map(call => (call.variant, call.trip)) == trips_at(direction.variants, row)
+
+  // Each is about the trip's visit on this row, and has the time when it leaves. If nobody may
+  // board, it has the time when it arrives.
+  claim every call in result {
+    is_on_row(direction, call, row) and is_on_time(network, call)
+  }
+
   var calls = List<Call>()
   for variant, each in direction.variants {
     position = each.rows.find(row) else continue
@@ -59,4 +93,8 @@ fn is_running(network: Network, call: Call, service_day: Int) -> Bool {
 }
 
 // The call's time, counted from the start of a date that's this long after its service day.
-pub fn Call.time_after(self, days_back: Size) -> Time { @time - days_back * whole_day }
+pub fn Call.time_after(self, days_back: Size) -> Time {
+  claim result + days_back * 86_400 == @time
+
+  @time - days_back * whole_day
+}

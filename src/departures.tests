@@ -1,8 +1,11 @@
-import ./helpers { on, outward, sample }
+import ./helpers { on, outward, sample, sample_with }
 
 // Returns the times on this row of a line, for each service day that the date shows.
 fn times(number: Str, row: Size, day: Day) -> List<List<Text>> {
-  network = sample()
+  times_in(sample(), number, row, day)
+}
+
+fn times_in(network: Network, number: Str, row: Size, day: Day) -> List<List<Text>> {
   found = on_day(network, calls_at(network, network.directions[outward(network, number)], row), day)
   List.filled_by(found.size, back => found[back].map(call => clock.text(call.time_after(back))))
 }
@@ -51,4 +54,28 @@ test "midnight itself belongs to the new date, and a long trip reaches several d
   expect on_day(network, calls, on(6, 6)).map(found => found.size) == [0, 0, 1]
   first_day = days.of(0, 1, 1) else panic("that's a date")
   expect on_day(network, calls, first_day).all(found => found.is_empty())
+}
+
+// A Saturday bus on line 2 that waits at its second stop from 23:58 to 24:03.
+fn with_midnight_wait(pickup_type: Int) -> Network {
+  sample_with(
+    "2,saturday,x,,0\n",
+    """
+      x,23:55:00,23:55:00,mk3,1,,
+      x,23:58:00,24:03:00,kirjasto,2,{pickup_type},
+      x,24:06:00,24:06:00,uimahalli,3,,
+      """,
+  )
+}
+
+test "a bus that waits past midnight is listed when it leaves, on both dates" {
+  network = with_midnight_wait(each(0, 2, 3))
+  expect times_in(network, "2", 1, on(9, 1)) == [["00:03+1"], []]
+  expect times_in(network, "2", 1, on(10, 1)) == [[], ["00:03"]]
+}
+
+test "where nobody may board, it's listed when it arrives" {
+  network = with_midnight_wait(1)
+  expect times_in(network, "2", 1, on(9, 1)) == [["23:58"]]
+  expect times_in(network, "2", 1, on(10, 1)) == [[]]
 }

@@ -20,6 +20,14 @@ pub fn sample() -> Network {
   with Fs, Disk, FileInfo, FileControl = sample_disk() { gtfs.load("sample") }
 }
 
+// The sample, with these rows added to its trips and stop times.
+pub fn sample_with(trips: Str, stop_times: Str) -> Network {
+  var disk = sample_disk()
+  disk.files["sample/trips.txt"].extend(trips)
+  disk.files["sample/stop_times.txt"].extend(stop_times)
+  with Fs, Disk, FileInfo, FileControl = take disk { gtfs.load("sample") }
+}
+
 // The first direction of the line that has this number.
 pub fn outward(network: Network, number: Str) -> DirectionId {
   line = network.lines.first_where(each => each.number == number) else panic("no line {number}")

@@ -1,6 +1,5 @@
 // A Session runs the view on the sample feed, with no terminal.
-import ./gtfs
-import ./helpers { on, sample, sample_disk }
+import ./helpers { on, sample, sample_with }
 
 const left = "\x1b[D"
 const right = "\x1b[C"
@@ -247,14 +246,6 @@ test "any keys leave something to see, at any size" (choices: List<u8>, columns:
       expect page.selected < page.sheet.rows.size or not page.sheet.notes.is_empty()
     }
   }
-}
-
-// The sample, with these rows added to its trips and stop times.
-fn sample_with(trips: Str, stop_times: Str) -> Network {
-  var disk = sample_disk()
-  disk.files["sample/trips.txt"].extend(trips)
-  disk.files["sample/stop_times.txt"].extend(stop_times)
-  with Fs, Disk, FileInfo, FileControl = take disk { gtfs.load("sample") }
 }
 
 test "trips that can't be shown are owned up to" {
