@@ -59,8 +59,19 @@ fn read_details(row: [Text]) -> Details {
 
 pub data Listed { time: Int, details: Details, opens: Departure }
 
-// The departures below one heading. `service_date` is a day of the month.
-pub data Section { can_board: Bool, service_date: Int, listed: List<Listed> = [] }
+// `under` has the departures that are indented below the phrase.
+pub data Phrase { times: List<Int>, details: Details, under: List<Listed> = [] }
+
+// What's below one heading. `service_date` is a day of the month, and `listed` has every departure
+// that has a row, whether or not it's under a phrase.
+pub data Section {
+  can_board: Bool,
+  service_date: Int,
+  listed: List<Listed> = [],
+  phrases: List<Phrase> = [],
+  // The times that the phrases and the rows outside them stand for.
+  folded_times: List<Int> = [],
+}
 
 pub fn read_timetable(page: Sheet) -> List<Section> {
   var sections = List<Section>()
@@ -72,8 +83,21 @@ pub fn read_timetable(page: Sheet) -> List<Section> {
 
     edit section = sections.last() else panic("a timetable begins with a heading")
     parts = cells(row.text)
-    if row.action is some(:open(:trip(opens))) {
-      section.listed.push(Listed { time: read_time(parts[0]), details: read_details(parts), opens })
+    details = read_details(parts)
+    some(:open(:trip(opens))) = row.action else {
+      times = read_phrase(parts[0].trim_prefix("▸ ").trim_prefix("▾ "))
+      section.phrases.push(Phrase { times, details })
+      section.folded_times.extend(times)
+      continue
+    }
+
+    listed = Listed { time: read_time(parts[0]), details, opens }
+    section.listed.push(listed)
+    if row.text.starts_with("    ") {
+      edit phrase = section.phrases.last() else panic("an indented row is under a phrase")
+      phrase.under.push(listed)
+    } else {
+      section.folded_times.push(listed.time)
     }
   }
 

@@ -1,9 +1,9 @@
 // Compares the timetables of small generated feeds with a plain reading of the spec.
-import ./helpers { on }
+import ./helpers { on, outward, sample_with }
 import ./made_feed { Date, Feed }
 import ./model
-import ./network { PlaceId }
-import ./reading
+import ./network { DirectionId, PlaceId }
+import ./reading { Details, Phrase, read_timetable }
 import ./trip_page
 
 // All that a timetable says of one bus.
@@ -35,7 +35,7 @@ fn shown(network: Network, id: PlaceId, day: Day) -> List<Told> {
   for direction in network.places[id].directions {
     first_row = network.directions[direction].places.find(id) else panic("the line stops here")
     page = build(network, Timetable { direction, row: first_row, is_expanded: true }, day)
-    for section in reading.read_timetable(page) {
+    for section in read_timetable(page) {
       expect section.listed.map(each => each.time).is_sorted()
       for each in section.listed {
         trip = trip_page.build(network, each.opens, day)
@@ -64,4 +64,90 @@ test "every stop shows exactly the buses that run" (feed: Feed, date: Date) {
   for id: PlaceId, place in network.places {
     expect in_order(shown(network, id, on(date, 1))) == in_order(modeled(feed, place.name, date))
   }
+}
+
+// What a phrase should say of these buses. A remark needs "some" unless it's true of them all.
+fn summed_up(buses: [Details]) -> Details {
+  remarks = Set.of(buses.flat_map(bus => bus.remarks)).map(remark => {
+    if buses.all(bus => bus.remarks.has(remark)) { remark } else { "some {remark}" }
+  })
+
+  destination = match Set.of(buses.map(bus => bus.destination)).keys() {
+    [only] => only
+    [first, second] => "{first} or {second}"
+    [first, second, third] => "{first}, {second} or {third}"
+    all => "{all[..3].join(", ")} or {all.size - 3} more"
+  }
+
+  Details {
+    letters: Set.of(buses.flat_map(bus => bus.letters)).keys().sorted(),
+    remarks,
+    destination,
+  }
+}
+
+// Every row of every direction.
+fn timetables(network: Network) -> List<Timetable> {
+  var all = List<Timetable>()
+  for direction: DirectionId, each in network.directions {
+    for row in 0..each.places.size { all.push(Timetable { direction, row }) }
+  }
+
+  all
+}
+
+test "a phrase says just what the rows under it say" (feed: Feed, date: Date) {
+  network = made_feed.load(feed.files())
+  for timetable in timetables(network) {
+    folded = read_timetable(build(network, timetable, on(date, 1)))
+    open = read_timetable(build(network, Timetable { ..timetable, is_expanded: true }, on(date, 1)))
+    expect folded.size == open.size
+    for at, section in open {
+      expect folded[at].folded_times == section.listed.map(each => each.time)
+      expect folded[at].phrases == section.phrases.map(phrase => Phrase { ..phrase, under: [] })
+      for phrase in section.phrases {
+        expect phrase.times == phrase.under.map(each => each.time)
+        expect phrase.details == summed_up(phrase.under.map(each => each.details))
+      }
+    }
+  }
+}
+
+test "v goes through the variants, which have each bus once between them" (feed: Feed, date: Date) {
+  network = made_feed.load(feed.files())
+  for timetable in timetables(network) {
+    var page = build(network, Timetable { ..timetable, is_expanded: true }, on(date, 1))
+    all = read_timetable(page).flat_map(section => section.listed)
+    letters = Set.of(all.flat_map(bus => bus.details.letters)).keys().sorted()
+    if letters.size < 2 { continue }
+    for letter in letters {
+      some(:switch_to(:timetable(next))) = page.shortcuts.first_where(
+        each => each.key == 'v'
+      )?.action else panic("v has no variant {letter}")
+      page = build(network, next, on(date, 1))
+      expect read_timetable(page).flat_map(section => section.listed)
+        == all.filter(bus => bus.details.letters == [letter])
+    }
+  }
+}
+
+test "one bus's platform or booking isn't said of a whole phrase" {
+  network = sample_with(
+    "2,saturday,x,,0\n2,saturday,y,,0\n2,saturday,z,,0\n",
+    """
+      x,9:00:00,,mk3,1,3,
+      x,9:03:00,,kirjasto,2,,
+      y,9:10:00,,mk1,1,2,
+      y,9:13:00,,kirjasto,2,,
+      z,9:20:00,,mk3,1,3,
+      z,9:23:00,,kirjasto,2,,
+      """,
+  )
+  page = build(network, Timetable { direction: outward(network, "2"), row: 0 }, on(9, 1))
+  expect reading.cells(page.rows[1].text) == [
+    "▸ 09:00–09:20 every 10 minutes",
+    "B",
+    "some platform 3, some ask the driver, some platform 1, some book ahead",
+    "Kirjasto",
+  ]
 }
