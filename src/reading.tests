@@ -67,6 +67,7 @@ pub data Phrase { times: List<Int>, details: Details, under: List<Listed> = [] }
 pub data Section {
   can_board: Bool,
   service_date: Int,
+  visit: Int?,
   listed: List<Listed> = [],
   phrases: List<Phrase> = [],
   // The times that the phrases and the rows outside them stand for.
@@ -107,5 +108,57 @@ pub fn read_timetable(page: Sheet) -> List<Section> {
 fn read_heading(heading: Str) -> Section {
   (service, _) = heading.cut_text(" · ")
   [kind, .., date, "Jan"] = service.words().list() else panic("{heading} has no date")
-  Section { can_board: kind == "Departures", service_date: read_number(date) }
+  Section {
+    can_board: kind == "Departures",
+    service_date: read_number(date),
+    visit: read_visit(heading),
+  }
+}
+
+// Which of a loop's visits a heading or a row is about.
+fn read_visit(text: Str) -> Int? {
+  (_, rest) = text.cut_text("visit ")
+  read_number((try rest).words().list()[0].trim_suffix(","))
+}
+
+// What a line or a stop says of one visit. `overnight` has parts such as "3 from Fri".
+data Summary { count: Text, first_and_last: List<Int> = [], overnight: List<Text> = [] }
+
+fn read_summary(row: Str) -> Summary {
+  parts = cells(row)
+  if parts.last() == "not served" { return Summary { count: "not served" } }
+  [.., count, times] = parts else panic("{row} has no summary")
+  terms = " {times}".split_text(" + ").map(term => Text(term.trim()))
+  Summary {
+    count,
+    first_and_last: terms[0].split_text("–")
+      .filter(time => time != "")
+      .map(time => read_time(time)),
+    overnight: terms[1..],
+  }
+}
+
+// 4 January 2027 is a Monday.
+pub fn weekday_of(date: Int) -> Str { ["Thu", "Fri", "Sat", "Sun", "Mon", "Tue", "Wed"][date % 7] }
+
+// Arrivals are counted only if there are no departures.
+fn summary_of(sections: [Section], date: Int) -> Summary {
+  if sections.is_empty() { return Summary { count: "not served" } }
+  can_board = sections.any(section => section.can_board)
+  counted = sections.filter(section => section.can_board == can_board)
+  own = counted.filter(each => each.service_date == date).flat_map(each => each.folded_times)
+  earlier = counted.filter(each => each.service_date < date).sorted_by(each => -each.service_date)
+  Summary {
+    count: "{own.size} {if can_board { "departure" } else { "arrival" }}{if own.size == 1 { "" } else { "s" }}",
+    first_and_last: if own.size > 2 { [own[0], own[own.size - 1]] } else { own },
+    overnight: earlier.map(each => "{each.folded_times.size} from {weekday_of(each.service_date)}"),
+  }
+}
+
+// Expects a row of a line or a stop to sum up its own visit in the timetable that it opens, and
+// returns how many buses that visit has.
+pub fn expect_summary(row: Str, opened: Sheet, date: Int) -> Int {
+  sections = read_timetable(opened).filter(section => section.visit == read_visit(row))
+  expect read_summary(row) == summary_of(sections, date)
+  sections.sum(section => section.folded_times.size)
 }

@@ -1,0 +1,115 @@
+// Compares the lines of small generated feeds with the timetables that they open, and the model.
+import ./helpers { on }
+import ./made_feed { Date, Feed }
+import ./model
+import ./reading { cells, read_number, read_timetable, weekday_of }
+import ./timetable_page
+
+// The pages that the clerk reaches by opening each line, and then pressing r.
+fn pages(network: Network, date: Date) -> List<Sheet> {
+  var all = List<Sheet>()
+  for line in network.lines {
+    page = build(network, line.directions.first() else continue, on(date, 1))
+    all.push(page)
+    if page.shortcuts.first()?.action is some(:switch_to(:line(other))) {
+      all.push(build(network, other, on(date, 1)))
+    }
+  }
+
+  all
+}
+
+fn timetable_of(row: Row) -> Timetable {
+  some(:open(:timetable(timetable))) = row.action else panic("each row opens a timetable")
+  timetable
+}
+
+// The variants are listed above the first stop.
+fn Sheet.legend(self) -> [Row] { @rows[..@first_selected] }
+fn Sheet.stops(self) -> [Row] { @rows[@first_selected..] }
+
+test "a line's stops sum up their timetables, and lead to every bus" (feed: Feed, date: Date) {
+  network = made_feed.load(feed.files())
+  var bus_count = 0
+  for page in pages(network, date) {
+    for row in page.stops() {
+      opened = timetable_page.build(network, timetable_of(row), on(date, 1))
+      bus_count += reading.expect_summary(row.text, opened, date)
+    }
+  }
+
+  expect bus_count == model.calls(feed, date).size
+}
+
+// Reads "2 trips + 1 from Fri" on a Saturday as Sat, Sat and Fri.
+fn read_service_days(trips: Str, date: Date) -> List<Text> {
+  trips.split_text(" + ").list().flat_map(part => {
+    said = part.words().list()
+    List.filled(read_number(said[0]), Text(said.get(2) else weekday_of(date)))
+  })
+}
+
+test "a variant's count is that of the timetable that it opens" (feed: Feed, date: Date) {
+  network = made_feed.load(feed.files())
+  for page in pages(network, date) {
+    for row in page.legend() {
+      [letter, trips, _] = cells(row.text) else panic("{row.text} isn't a variant")
+      timetable = Timetable { ..timetable_of(row), is_expanded: true }
+      listed = read_timetable(timetable_page.build(network, timetable, on(date, 1)))
+        .flat_map(section => section.listed)
+      expect listed.all(bus => bus.details.letters == [letter])
+      expect listed.count(bus => bus.opens.position == 0 and bus.opens.days_back == 0)
+        == read_service_days(trips, date).count(day => day == weekday_of(date))
+    }
+  }
+}
+
+// Reads a variant's stops down its column of the diagram, which begins `indent` characters in.
+fn read_column(page: Sheet, letter: Str, indent: Size) -> List<Text> {
+  marks = page.stops().map(row => row.text.char_list()[indent])
+  initial = letter.char_list()[0]
+  first = marks.find(initial) else panic("{letter} stops nowhere")
+  last = marks.find_last_where(mark => mark == initial) else first
+  var stops = List<Text>()
+  for at, row in page.stops() {
+    if marks[at] == initial {
+      stops.push(
+        row.text.words().first_where(word => word[0] is 'a'..='z')?.trim_suffix(",") else ""
+      )
+    } else {
+      expect marks[at] == if first < at < last { '│' } else { ' ' }
+    }
+  }
+
+  stops
+}
+
+test "every bus on the road can be read down the diagram" (feed: Feed, date: Date) {
+  network = made_feed.load(feed.files())
+  var shown = List<Text>()
+  for page in pages(network, date) {
+    var indent: Size = 0, courses = Set<List<Text>>()
+    for column, row in page.legend() {
+      [letter, trips, ends] = cells(row.text) else panic("{row.text} isn't a variant")
+      direction = network.directions[timetable_of(row).direction]
+      variant =
+        direction.variants[timetable_of(row).only_variant else panic("it opens only itself")]
+      stops = variant.rows.map(at => network.places[direction.places[at]].name)
+      if column < 10 { expect read_column(page, letter, indent) == stops }
+      expect ends.starts_with("{stops[0]} → {stops[stops.size - 1]}")
+      expect courses.add(stops)
+      indent += letter.size + 1
+      for day in read_service_days(trips, date) {
+        shown.push("{page.title.words().list()[1]} of {day}: {stops}")
+      }
+    }
+  }
+
+  arrivals = model.calls(feed, date).filter(call => call.position == call.bus.visits.size - 1)
+  modeled = arrivals.map(call => {
+    stops = call.bus.visits.map(visit => Text(visit.stop.place))
+    "{call.bus.line.name} of {weekday_of(call.service_date)}: {stops}"
+  })
+
+  expect shown.sorted() == modeled.sorted()
+}
