@@ -67,6 +67,8 @@ type Twist =
   | other_drop_off(u8, Rule)
   | other_wait(u8, Gap)
   | skips(u8)
+  | timed(u8)
+  | from_depot(Gap)
 
 type Sibling { twist: Twist, calendar: Calendar?, is_later: Bool }
 
@@ -133,6 +135,12 @@ fn Trip.twisted(self, twist: Twist) -> Trip {
     :skips(at) => {
       trip.halts[at % size].pickup = :forbidden
       trip.halts[at % size].drop_off = :forbidden
+    }
+    :timed(at) => trip.halts[at % size].has_times = true
+    :from_depot(gap) => {
+      trip.halts.insert(0, Halt { ..@halts[0], pickup: :forbidden, drop_off: :forbidden })
+      trip.halts[1].travel = gap
+      trip.start = max(@start - @halts[0].wait.seconds - gap.seconds, 0)
     }
   }
 

@@ -2,23 +2,84 @@
 import time
 import ./calendar { Service }
 import ./days { Day, weekday_names }
-import ./network { Network, TripId }
+import ./network { Access, Network, StopId, Trip, TripId, Visit }
 import ./words
 
 // A sentence names this many dates, and the calendar beside it shows the rest.
 const max_named = 6
 
+// Whether two trips are of one line, and have the same platforms, times and boarding rules. Where
+// passengers first get on, it doesn't matter how long the bus has been standing there.
+spec fn are_one_trip(network: Network, a: Trip, b: Trip) -> Bool {
+  ours = network.patterns.get(Int(a.pattern)) else return false
+  theirs = network.patterns.get(Int(b.pattern)) else return false
+  a.line == b.line and ours.size == theirs.size and every at, our in ours {
+    our.stop == theirs[at].stop
+      and our.pickup == theirs[at].pickup
+      and our.drop_off == theirs[at].drop_off
+      and a.start + our.departure == b.start + theirs[at].departure
+      and (a.start + our.arrival == b.start + theirs[at].arrival
+        or (at == 0 and our.pickup is not :closed))
+  }
+}
+
 // Feeds often list the same journey once for each calendar, such as Monday to Thursday and then
 // Friday. To a passenger those are one trip, so this returns the days of them all.
 pub fn of_trip(network: Network, id: TripId) -> List<Day> {
+  claim every day: Day {
+    result.has(day) == any other in network.trips {
+      are_one_trip(network, network.trips[id], other)
+        and network.services[other.service].runs_on(day)
+    }
+  }
+
+  // So a departure that a timetable lists is never said not to run.
+  claim every day: Day {
+    if network.services.get(Int(network.trips[id].service)) is some(own) and own.runs_on(day) {
+      result.has(day)
+    }
+  }
+
+  claim every at in 1..result.size { result[at - 1] < result[at] }
+
   trip = network.trips[id]
   services = network.trips.filter_map(other => {
-    is_same =
-      other.line == trip.line and other.pattern == trip.pattern and other.start == trip.start
-    if is_same { other.service } else { none }
+    if is_same_journey(network, trip, other) { other.service } else { none }
   })
 
+  prove is_same_journey(network, trip, trip)
+  prove services.has(trip.service)
   of_services(Set.of(services).map(service => network.services[service]))
+}
+
+// Comparing patterns wouldn't do. The same journey has another if the feed begins it at a depot, or
+// leaves out one of its times.
+fn is_same_journey(network: Network, trip: Trip, other: Trip) -> Bool {
+  claim result == are_one_trip(network, trip, other)
+  claim if trip == other { result }
+
+  if other.line != trip.line { return false }
+  visits = network.patterns[trip.pattern]
+  others = network.patterns[other.pattern]
+  if others.size != visits.size { return false }
+  for at, visit in visits {
+    if halt_of(trip, visit, at) != halt_of(other, others[at], at) { return false }
+  }
+
+  true
+}
+
+// A visit as a passenger knows it, with its times counted from the start of the service day.
+type Halt { stop: StopId, arrival: Int, departure: Int, pickup: Access, drop_off: Access }
+
+fn halt_of(trip: Trip, visit: Visit, position: Size) -> Halt {
+  Halt {
+    stop: visit.stop,
+    arrival: trip.start + if position == 0 { visit.time() } else { visit.arrival },
+    departure: trip.start + visit.departure,
+    pickup: visit.pickup,
+    drop_off: visit.drop_off,
+  }
 }
 
 fn of_services(services: [Service]) -> List<Day> {

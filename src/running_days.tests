@@ -1,5 +1,5 @@
 import ./clock
-import ./helpers { on, sample }
+import ./helpers { on, sample, sample_with }
 
 // Describes the days of the sample's first trip that starts at this time.
 fn described(start: Str) -> Text {
@@ -18,6 +18,33 @@ test "holidays and breaks are named" {
 test "the same journey under two calendars has the days of both" {
   expect described("05:15").starts_with("Mon–Sat from 2 Jan 2027")
   expect described("15:40").starts_with("Mon–Fri from 4 Jan 2027")
+}
+
+// A Saturday bus on line 2 is at Kirkko at 9:00, Kirjasto at 9:05 and Käpylä at 9:10. Returns
+// whether its dates take in those of a Sunday bus that has this line and these stop times.
+fn is_joined_by(line: Str, stop_times: Str) -> Bool {
+  network = sample_with(
+    "2,saturday,x,,0\n{line},sunday,y,,0\n",
+    "x,9:00:00,,kirkko,1,,\nx,9:05:00,,kirjasto,2,,\nx,9:10:00,,kapyla,3,,\n{stop_times}",
+  )
+  running = of_trip(network, TripId.at(network.trips, network.trips.size - 2))
+  expect running.has(on(9, 1))
+  running.has(on(10, 1))
+}
+
+const on_sunday = "y,9:00:00,,kirkko,1,,\ny,9:05:00,,kirjasto,2,,\ny,9:10:00,,kapyla,3,,\n"
+
+test "a bus that only starts at the same time doesn't lend its dates" {
+  expect is_joined_by("2", on_sunday)
+  expect not is_joined_by("10", on_sunday)
+  expect not is_joined_by("2", on_sunday.replace("kirjasto", "uimahalli"))
+  expect not is_joined_by("2", on_sunday.replace("9:10", "9:11"))
+  expect not is_joined_by("2", on_sunday.replace("2,,", each("2,2,", "2,,1")))
+}
+
+test "a journey is the same if it comes from a depot, or has one of its times estimated" {
+  expect is_joined_by("2", "y,8:45:00,,satama,0,1,1\n{on_sunday}")
+  expect is_joined_by("2", on_sunday.replace("9:05:00", ""))
 }
 
 expect describe([]) == "It has no dates."
