@@ -10,7 +10,11 @@ pub type Weekday = Int where 0 <= it <= 6
 pub const weekday_names: [Str; 7] = ["Mon", "Tue", "Wed", "Thu", "Fri", "Sat", "Sun"]
 
 // Day 0 was a Thursday.
-pub fn weekday(day: Day) -> Weekday { (day + 3).floor_mod(7) }
+pub fn weekday(day: Day) -> Weekday {
+  claim result + 1 == time.Date.from_day_number(day).weekday()
+
+  (day + 3).floor_mod(7)
+}
 
 pub fn of(year: Int, month: Int, day: Int) -> Day? {
   date = try time.Date.of(year, month, day)

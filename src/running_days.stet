@@ -104,10 +104,25 @@ type Habit { weekdays: [Bool; 7], missing: List<Day>, extra: List<Day> }
 
 // This looks only at the days, since many feeds list every date and have no weekly pattern.
 fn habit_of(running: [Day]) -> Habit {
+  require running.size > 0
+  proved require every at in 1..running.size { running[at - 1] < running[at] }
+
+  // The weekdays, less the missing days and with the extra ones, are exactly the days.
+  claim every day: Day {
+    is_usual = running[0] <= day <= running[running.size - 1] and result.weekdays[days.weekday(day)]
+    running.has(day) == ((is_usual and not result.missing.has(day)) or result.extra.has(day))
+  }
+
   first = running[0]
   last = running[running.size - 1]
   var balance = [0; 7], idle = List<Day>(), next: Size = 0
-  for day in first..=last {
+  for day in first..last + 1 {
+    // `next` has passed just the earlier days, and the other earlier ones are idle.
+    invariant next <= running.size and every at, each in running { (at < next) == (each < day) }
+    invariant every other: Day {
+      idle.has(other) == (first <= other < day and not running.has(other))
+    }
+
     if running[next] == day {
       next += 1
       balance[days.weekday(day)] += 1
@@ -126,8 +141,10 @@ fn habit_of(running: [Day]) -> Habit {
   }
 }
 
-// As in "Mon–Fri from 7 Jan 2027 to 4 Jun 2027. Not 1 Mar–5 Mar or 6 May." The days are in order.
+// As in "Mon–Fri from 7 Jan 2027 to 4 Jun 2027. Not 1 Mar–5 Mar or 6 May."
 pub fn describe(running: [Day]) -> Text {
+  require every at in 1..running.size { running[at - 1] < running[at] }
+
   first = running.first() else return "It has no dates."
   last = running[running.size - 1]
   habit = habit_of(running)

@@ -1,5 +1,6 @@
 import ./clock
 import ./helpers { on, sample, sample_with }
+import ./reading { read_number }
 
 // Describes the days of the sample's first trip that starts at this time.
 fn described(start: Str) -> Text {
@@ -74,4 +75,111 @@ test "the habit and its exceptions give back exactly the days" (
   }
 
   expect describe(running).ends_with(".")
+}
+
+// Splits "a, b or 3 more" into a and b, and the number that it doesn't name.
+fn read_list(list: Str, conjunction: Str) -> (List<Text>, Int) {
+  items = list.replace(" {conjunction} ", ", ").split_text(", ").map(item => Text(item))
+  more = items[items.size - 1].strip_suffix(" more") else return (items, 0)
+  (items[..items.size - 1], read_number(more))
+}
+
+// Reads "9 Jan 2027", or "9 Jan" in `year`.
+fn read_day(date: Str, year: Int?) -> Day {
+  said = date.words().list()
+  month = time.month_names.find_where(name => name.starts_with(said[1])) else panic("no such month")
+  in_year =
+    said.get(2).map(digits => read_number(digits)) else year else panic("{date} needs a year")
+  days.of(in_year, month + 1, read_number(said[0])) else panic("{date} isn't a date")
+}
+
+// Returns the weekdays from 1 for Monday, as the standard library counts them.
+fn read_weekdays(text: Str) -> List<Int> {
+  names: [Str; 7] = ["Mon", "Tue", "Wed", "Thu", "Fri", "Sat", "Sun"]
+  read_list(text.replace("Every day", "Mon–Sun"), "and").0.flat_map(item => {
+    (from, to) = item.cut_text("–")
+    first = names.find(from) else panic("{item} isn't a weekday")
+    last = names.find(to else from) else panic("{item} isn't a span of weekdays")
+    List.filled_by(last - first + 1, at => first + at + 1)
+  })
+}
+
+// The days that a description stands for, and how many breaks and days it owns to leaving out.
+type Said { days: Set<Day> = Set(), more_breaks: Int = 0, more_days: Int = 0 }
+
+fn read_description(text: Str) -> Said {
+  var said = Said {}, year: Int? = none
+  for sentence in text.trim_suffix(".").split_text(". ") {
+    if (sentence.strip_prefix("Only ") else sentence.strip_prefix("Also ")) is some(list) {
+      (dates, more) = read_list(list, "and")
+      for date in dates { expect said.days.add(read_day(date, year)) }
+      said.more_days = more
+    } else if sentence.strip_prefix("Not ") is some(list) {
+      (breaks, more) = read_list(list, "or")
+      for gap in breaks {
+        (from, to) = gap.cut_text("–")
+        said.days.retain(day => not read_day(from, year) <= day <= read_day(to else from, year))
+      }
+
+      said.more_breaks = more
+    } else {
+      (weekdays, some(span)) = sentence.cut_text(" from ") else panic("{sentence} has no span")
+      (from, some(to)) = span.cut_text(" to ") else panic("{span} isn't a span")
+      if from.last_bytes(4) == to.last_bytes(4) { year = read_number(from.last_bytes(4)) }
+      usual = read_weekdays(weekdays)
+      for day in read_day(from, none)..=read_day(to, none) {
+        if usual.has(time.Date.from_day_number(day).weekday()) { said.days.add(day) }
+      }
+    }
+  }
+
+  said
+}
+
+// Any day on which the words are wrong has to be among those that they count as "more".
+fn expect_reads_back(running: [Day]) {
+  said = read_description(describe(running))
+  expect running.count(day => not said.days.has(day)) == said.more_days
+  idle = said.days.keys().filter(day => not running.has(day))
+  expect Set.of(idle.map(day => running.count(each => each < day))).size == said.more_breaks
+}
+
+fn on_weekdays(weekdays: u8, first: Day, count: Int) -> List<Day> {
+  List
+    .filled_by(count, later => Day(first + later))
+    .filter(day => ((weekdays >> days.weekday(day)) & 1) == 1)
+}
+
+test "every choice of weekdays reads back" {
+  expect describe(on_weekdays(0b10101, on(4, 1), 28)).starts_with("Mon, Wed and Fri from ")
+  for weekdays in 1..128 { expect_reads_back(on_weekdays(u8(weekdays), on(4, 1), 28)) }
+}
+
+type Length = Int where 1 <= it <= 10
+type Weeks = Int where 0 <= it <= 12
+
+// The days begin in late autumn, so that some run into the next year.
+test "reading the words gives back the days" (
+  weekdays: u8,
+  start: Offset,
+  weeks: Weeks,
+  changes: List<(Offset, Offset, Length, Bool)>,
+) {
+  first = Day(on(1, 11) + start)
+  var running = Set.of(on_weekdays(weekdays, first, weeks * 7))
+  for (some_days, more_days, length, is_added) in changes {
+    for day in first + some_days + more_days..first + some_days + more_days + length {
+      if is_added { running.add(day) } else { _ = running.swap_remove(day) }
+    }
+  }
+
+  if not running.is_empty() { expect_reads_back(running.keys().sorted()) }
+}
+
+test "breaks and days that aren't named are counted" {
+  weekdays = on_weekdays(0b11111, on(4, 1), 140).filter(day => day % 17 != 0)
+  running = (weekdays.filter(day => day % 19 != 0) + on_weekdays(0b100000, on(4, 1), 56)).sorted()
+  said = read_description(describe(running))
+  expect said.more_breaks > 0 and said.more_days == 2
+  expect_reads_back(running)
 }
