@@ -38,8 +38,7 @@ fn by_direction(network: Network, trips: [TripId]) -> [List<Course>; 2] {
 
   // The longest go first, since they have the most stops to compare others with.
   for course in undirected.sorted_by(each => -each.places.size) {
-    is_inward = agreement(course, inward) > agreement(course, outward)
-    edit side = if is_inward { inward } else { outward }
+    edit side = if is_inward(course, outward, inward) { inward } else { outward }
     if edit side.first_where(each => each.places == course.places) is some(same) {
       same.trips.extend(course.trips)
     } else {
@@ -48,6 +47,15 @@ fn by_direction(network: Network, trips: [TripId]) -> [List<Course>; 2] {
   }
 
   [outward, inward]
+}
+
+// A short working or an out-and-back loop may agree with neither side's longest course, so one that
+// has the very same stops decides first.
+fn is_inward(course: Course, outward: [Course], inward: [Course]) -> Bool {
+  is_known_inward = inward.any(other => other.places == course.places)
+  is_known_outward = outward.any(other => other.places == course.places)
+  if is_known_inward != is_known_outward { return is_known_inward }
+  agreement(course, inward) > agreement(course, outward)
 }
 
 // Counts the steps of `course` that go the same way as the longest of `others`, less those that go

@@ -1,4 +1,5 @@
-import ./helpers { sample }
+import ./helpers { sample, sample_with }
+import ./made_feed { Feed }
 
 // Returns the stop order of each of this line's directions.
 fn stop_orders(number: Str) -> List<Text> {
@@ -23,6 +24,24 @@ test "a loop lists both visits" {
 test "trips with no direction are told apart by the way that they run" {
   expect stop_orders("10")
     == ["Ylikylä Mäntylä Käpylä Koulukeskus", "Koulukeskus Käpylä Mäntylä Ylikylä"]
+}
+
+test "a trip with no direction joins the variant that has its very stops" {
+  network = sample_with(
+    "1,weekday,x,,1\n1,saturday,y,,\n",
+    "x,9:00:00,,kapyla,1,,\nx,9:05:00,,kirjasto,2,,\ny,9:00:00,,kapyla,1,,\ny,9:05:00,,kirjasto,2,,",
+  )
+  last_two = [2, 1].map(back => TripId.at(network.trips, network.trips.size - back))
+  expect network.directions.any(each => each.variants.any(variant => variant.trips == last_two))
+}
+
+test "trips keep the direction that the feed gives, and the busiest variant is first" (feed: Feed) {
+  network = made_feed.load(feed.files())
+  for direction in network.directions {
+    trips = direction.variants.flat_map(variant => variant.trips)
+    expect Set.of(trips.filter_map(trip => network.trips[trip].direction)).size <= 1
+    expect direction.variants.map(variant => -variant.trips.size).is_sorted()
+  }
 }
 
 test "every trip is in one variant, whose rows have its places, and those list its direction" {
