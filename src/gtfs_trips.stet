@@ -1,12 +1,12 @@
 // Reads a feed's trips and their stop times.
 import ./clock { Time, minute }
 import ./feed_file { BadRow, Damage, Row, each_row }
-import ./network { Access, LineId, Network, PatternId, ServiceId, StopId, Trip, Visit }
+import ./network { Access, LineId, Network, PatternId, ServiceId, StopId, Trip, Visit, Way }
 
 // A trip whose rows are still being gathered, since they can come in any order.
 type Draft {
   line: LineId,
-  direction: u8?,
+  direction: Way?,
   service: ServiceId,
   headsign: Text,
   stop_times: List<StopTime> = [],
@@ -58,7 +58,7 @@ pub fn read(
 }
 
 fn read_draft(row: Row, lines: Map<Text, LineId>, services: Map<Text, ServiceId>) -> Draft {
-  var direction: u8? = none
+  var direction: Way? = none
   if not row.optional("direction_id").is_empty() {
     direction = if row.flag("direction_id") { 1 } else { 0 }
   }

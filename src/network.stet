@@ -51,10 +51,13 @@ pub fn Visit.time(self) -> Time {
   if @pickup is :closed { @arrival } else { @departure }
 }
 
+// The feed's direction_id.
+pub type Way = u8 where it <= 1
+
 // `start` is counted from the beginning of the service day, so it may be past 24:00.
 pub data Trip {
   line: LineId,
-  direction: u8?,  // The feed's direction_id, which is 0 or 1.
+  direction: Way?,
   service: ServiceId,
   pattern: PatternId,
   start: Time,
