@@ -49,6 +49,23 @@ pub fn read(
     })
   }
 
+  add_trips(drafts, edit network)
+}
+
+// How many trips a draft stands for, which is none if it has no fixed times.
+spec fn run_count(draft: Draft) -> Int {
+  served = draft.stop_times.count(each => not (each.pickup is :closed and each.drop_off is :closed))
+  if draft.is_on_demand or served < 2 { 0 } else { max(draft.repeats.size, 1) }
+}
+
+fn add_trips(drafts: Map<Text, Draft>, edit network: Network) {
+  // No trip is dropped silently. Unless the feed is refused, each is either added or counted.
+  claim if succeeds {
+    network.trips.size == old network.trips.size + drafts.values().sum(draft => run_count(draft))
+      and network.untimed_trips
+        == old network.untimed_trips + drafts.values().count(draft => run_count(draft) == 0)
+  }
+
   var patterns = Map<List<Visit>, PatternId>()
   for id, draft in drafts {
     add_trip(draft, edit patterns, edit network) catch bad {
@@ -115,6 +132,12 @@ fn read_repeats(row: Row) -> List<Start> {
 }
 
 fn add_trip(draft: Draft, edit patterns: Map<List<Visit>, PatternId>, edit network: Network) {
+  claim if succeeds {
+    network.trips.size == old network.trips.size + run_count(draft)
+      and network.untimed_trips
+        == old network.untimed_trips + if run_count(draft) == 0 { 1 } else { 0 }
+  }
+
   if draft.is_on_demand or draft.stop_times.count(each => is_served(each)) < 2 {
     network.untimed_trips += 1
     return
@@ -158,12 +181,52 @@ fn is_served(stop_time: StopTime) -> Bool {
   stop_time.pickup is not :closed or stop_time.drop_off is not :closed
 }
 
+// A trip has no arrival at its first stop, and no departure from its last.
+spec fn is_faithful(
+  given: StopTime,
+  start: Int,
+  visit: Visit,
+  is_first: Bool,
+  is_last: Bool,
+) -> Bool {
+  visit.stop == given.stop
+    and visit.drop_off == given.drop_off
+    and (if is_last { visit.pickup is :closed } else { visit.pickup == given.pickup })
+    and visit.is_estimated == (given.halt is none)
+    and if given.halt is some(halt) {
+      (is_first or start + visit.arrival == halt.arrival)
+        and (is_last or start + visit.departure == halt.departure)
+    } else {
+      true
+    }
+}
+
 // Returns when the trip starts, and its visits from then on.
 fn timed_visits(stop_times: [StopTime]) -> (Time, List<Visit>) {
+  // Each stop that's served is a visit, in the feed's order and at the feed's times.
+  spec served = stop_times.filter(each => is_served(each))
+  claim if succeeds {
+    result.1.size == served.size and every at, visit in result.1 {
+      is_faithful(served[at], result.0, visit, at == 0, at == served.size - 1)
+    }
+  }
+
   halts = estimated_halts(stop_times)
   start = halts[0].departure
   var visits = List<Visit>()
   for at, stop_time in stop_times {
+    // The visits so far are the served stops so far.
+    invariant visits.size == stop_times[..at].filter(each => is_served(each)).size
+    invariant every done, visit in visits {
+      is_faithful(
+        stop_times[..at].filter(each => is_served(each))[done],
+        start,
+        visit,
+        done == 0,
+        false,
+      )
+    }
+
     if not is_served(stop_time) { continue }
     visits.push(Visit {
       stop: stop_time.stop,
@@ -182,15 +245,38 @@ fn timed_visits(stop_times: [StopTime]) -> (Time, List<Visit>) {
   (start, visits)
 }
 
+spec fn keeps_given(stop_times: [StopTime], halts: [Halt]) -> Bool {
+  halts.size <= stop_times.size and every at, halt in halts {
+    if stop_times[at].halt is some(given) { halt == given }
+  }
+}
+
+spec fn goes_forward(halts: [Halt]) -> Bool {
+  every at in 1..halts.size { halts[at - 1].departure <= halts[at].arrival }
+}
+
 // Returns a halt for each stop time. Those that have none are spread evenly between their
 // neighbors, and rounded down to whole minutes of travel.
 fn estimated_halts(stop_times: [StopTime]) -> List<Halt> {
+  // A time that the feed gives is never changed.
+  claim if succeeds {
+    result.size == stop_times.size and keeps_given(stop_times, result)
+  }
+
+  // A bus never reaches a stop before it has left the one before.
+  claim if succeeds { goes_forward(result) }
+
   if stop_times[0].halt is none or stop_times[stop_times.size - 1].halt is none {
     fail BadRow { reason: "its first and last stops need times" }
   }
 
   var halts = List<Halt>()
   for at, stop_time in stop_times {
+    // The stops that are waiting for the next given time have none of their own.
+    invariant halts.size <= at and (at == 0 or halts.size > 0)
+    invariant every waiting in halts.size..at { stop_times[waiting].halt is none }
+    invariant keeps_given(stop_times, halts) and goes_forward(halts)
+
     if at > 0 and stop_times[at - 1].sequence == stop_time.sequence {
       fail BadRow { reason: "stop_sequence {stop_time.sequence} is used twice" }
     }
@@ -203,6 +289,14 @@ fn estimated_halts(stop_times: [StopTime]) -> List<Halt> {
 
       legs = at - halts.size + 1
       for leg in 1..legs {
+        invariant halts.size == at - legs + leg and halts.size > 0
+        invariant keeps_given(stop_times, halts) and goes_forward(halts)
+        invariant halts[halts.size - 1].departure
+          == left + (halt.arrival - left) * (leg - 1) / legs / minute * minute
+        invariant halts[halts.size - 1].departure <= halt.arrival
+
+        prove (halt.arrival - left) * (leg - 1) / legs <= (halt.arrival - left) * leg / legs
+        prove (halt.arrival - left) * leg / legs <= halt.arrival - left
         time = left + (halt.arrival - left) * leg / legs / minute * minute
         halts.push(Halt { arrival: time, departure: time })
       }
