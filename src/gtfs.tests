@@ -2,6 +2,8 @@ import io
 import system { FakeDisk }
 import ./clock
 import ./helpers { on }
+import ./made_feed { Feed }
+import ./model
 
 with Fs, Disk, FileInfo, FileControl = FakeDisk.new()
 
@@ -163,4 +165,55 @@ test "frequencies that make no sense are refused" {
     == `frequencies.txt, line 2: end_time "1:00:00" isn't after start_time`
   expect damage_with("frequencies.txt", "{frequencies_header}t,999:58:00,999:59:00,600,")
     == `stop_times.txt, trip "t": frequencies.txt repeats it past 999:59:59`
+}
+
+test "every trip of a generated feed is loaded or counted" (feed: Feed) {
+  network = made_feed.load(feed.files())
+  expect network.trips.size == model.buses(feed).size
+  expect network.untimed_trips == feed.trips().count(trip => {
+    trip.halts.count(halt => halt.pickup is not :forbidden or halt.drop_off is not :forbidden) < 2
+  })
+}
+
+// The columns from `first` to `last` hold times, dates, codes or ids from other files.
+table Checked    | first: Size | last: Size {
+  calendar       | 1           | 9
+  calendar_dates | 1           | 2
+  trips          | 1           | 3
+  stop_times     | 0           | 6
+  frequencies    | 0           | 4
+}
+
+test "a damaged cell refuses the feed, and its line is named" (
+  feed: Feed,
+  checked: Checked,
+  row: u8,
+  column: u8,
+) {
+  var files = feed.files()
+  edit lines = files["{checked.name}.txt"]
+  if lines.size == 1 { return }
+  at = 1 + row % (lines.size - 1)
+  var cells = lines[at].split(',').map(cell => Text(cell))
+  cells[checked.first + column % (checked.last - checked.first + 1)] = "?"
+  lines[at] = cells.join(",")
+
+  var place = "nowhere"
+  _ = made_feed.load(files) catch Damage(damage) { place = damage.place }
+  expect place == "{checked.name}.txt, line {at + 1}"
+}
+
+test "a trip that's partly on demand is counted, and not shown with stops missing" {
+  write_feed()
+  write(
+    "stop_times.txt",
+    """
+      trip_id,stop_sequence,stop_id,departure_time,start_pickup_drop_off_window
+      t,1,a,6:00:00,
+      t,2,b,,6:00:00
+      t,3,c,6:30:00,
+      """,
+  )
+  network = load("feed")
+  expect network.trips.is_empty() and network.untimed_trips == 1
 }
