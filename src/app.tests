@@ -1,0 +1,39 @@
+import ./helpers { on }
+import ./made_feed { Date, Feed }
+
+type Step = enter(u8) | shortcut(u8) | next_day | day_before | pick(Date) | back
+
+fn App.take_step(edit self, step: Step) {
+  page = copy (@pages.last() else return)
+  match step {
+    :enter(choice) => if not page.sheet.rows.is_empty() {
+      row = choice % page.sheet.rows.size
+      @select(row)
+      if page.sheet.rows[row].action is some(action) { @act(action) }
+    }
+    :shortcut(choice) => if page.sheet.shortcuts.get(choice % 4) is some(key) { @act(key.action) }
+    :next_day => @move_day(1)
+    :day_before => @move_day(-1)
+    :pick(date) => @pick_day(on(date, 1))
+    :back => if @pages.size > 1 { @go_back() }
+  }
+}
+
+// Pages are kept between keys, so one could be left showing another date's buses.
+test "the page on the screen is always the chosen date's" (
+  feed: Feed,
+  date: Date,
+  start: u8,
+  steps: List<Step>,
+) {
+  var app = App.new(made_feed.load(feed.files()), on(date, 1))
+  app.selected_match = start % app.matches.size
+  app.open_match()
+  for step in steps.first_items(30) {
+    app.take_step(step)
+    page = app.pages.last() else return
+    fresh = build(app.network.value, page.topic, app.day)
+    expect page.sheet.value == fresh
+    expect page.selected < fresh.rows.size or not fresh.notes.is_empty()
+  }
+}
