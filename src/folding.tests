@@ -35,6 +35,13 @@ test "uneven gaps that repeat each hour are folded, but even ones are said more 
   expect phrases("6:00 6:30 7:00 7:30 8:00 8:30") == ["06:00–08:30 every 30 minutes"]
 }
 
+test "every gap up to five hours is put into words exactly" {
+  for period in 1..=5 * hour {
+    times: List<Time> = [22 * hour, 22 * hour + period, 22 * hour + 2 * period]
+    expect fold(times).map(each => read_phrase(each.phrase())) == [times.map(time => Int(time))]
+  }
+}
+
 // Few gaps, several of which add up to an hour, so that patterns often form and break.
 table Gap   | seconds: Int {
   zero      | 0

@@ -113,3 +113,22 @@ test "every bus on the road can be read down the diagram" (feed: Feed, date: Dat
 
   expect shown.sorted() == modeled.sorted()
 }
+
+test "a variant is said to miss only the stops that it goes by" (feed: Feed, date: Date) {
+  network = made_feed.load(feed.files())
+  for page in pages(network, date) {
+    for row in page.legend() {
+      timetable = timetable_of(row)
+      direction = network.directions[timetable.direction]
+      rows = direction.variants[timetable.only_variant else panic("it opens only itself")].rows
+      names = direction.places.map(place => network.places[place].name)
+      passed = names[rows[0]..rows[rows.size - 1]].filter(name => rows.all(at => names[at] != name))
+
+      // There are four stops, so a variant misses at most three.
+      said = (row.text.cut_text(", not via ").1 else "").replace(",", "").replace(" or ", " ")
+      missed = Set.of(passed).keys()
+      expect said.words().map(word => Text(word))
+        == if missed.size <= 2 { missed } else { missed[..2] + ["1", "more"] }
+    }
+  }
+}

@@ -113,6 +113,18 @@ test "a phrase says just what the rows under it say" (feed: Feed, date: Date) {
   }
 }
 
+test "Enter on a phrase expands that one alone" (feed: Feed, date: Date) {
+  network = made_feed.load(feed.files())
+  for timetable in timetables(network) {
+    for at, row in build(network, timetable, on(date, 1)).rows {
+      some(:toggle(fold)) = row.action else continue
+      page = build(network, Timetable { ..timetable, toggled: Set.of([fold]) }, on(date, 1))
+      expect page.rows[at].text.starts_with("▾")
+      expect page.rows.count(each => each.text.starts_with("▾")) == 1
+    }
+  }
+}
+
 test "v goes through the variants, which have each bus once between them" (feed: Feed, date: Date) {
   network = made_feed.load(feed.files())
   for timetable in timetables(network) {
