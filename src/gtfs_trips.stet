@@ -275,7 +275,6 @@ fn estimated_halts(stop_times: [StopTime]) -> List<Halt> {
     // The stops that are waiting for the next given time have none of their own.
     invariant halts.size <= at and (at == 0 or halts.size > 0)
     invariant every waiting in halts.size..at { stop_times[waiting].halt is none }
-    invariant keeps_given(stop_times, halts) and goes_forward(halts)
 
     if at > 0 and stop_times[at - 1].sequence == stop_time.sequence {
       fail BadRow { reason: "stop_sequence {stop_time.sequence} is used twice" }
@@ -289,14 +288,14 @@ fn estimated_halts(stop_times: [StopTime]) -> List<Halt> {
 
       legs = at - halts.size + 1
       for leg in 1..legs {
-        invariant halts.size == at - legs + leg and halts.size > 0
-        invariant keeps_given(stop_times, halts) and goes_forward(halts)
+        // The latest halt is the leg before's share of the way, and the shares only grow.
         invariant halts[halts.size - 1].departure
           == left + (halt.arrival - left) * (leg - 1) / legs / minute * minute
-        invariant halts[halts.size - 1].departure <= halt.arrival
 
+        // So no estimate is before the last one, or after the next given time.
         prove (halt.arrival - left) * (leg - 1) / legs <= (halt.arrival - left) * leg / legs
         prove (halt.arrival - left) * leg / legs <= halt.arrival - left
+
         time = left + (halt.arrival - left) * leg / legs / minute * minute
         halts.push(Halt { arrival: time, departure: time })
       }

@@ -47,8 +47,9 @@ pub fn of_trip(network: Network, id: TripId) -> List<Day> {
     if is_same_journey(network, trip, other) { other.service } else { none }
   })
 
-  prove is_same_journey(network, trip, trip)
-  prove services.has(trip.service)
+  // A trip is the same journey as itself, so its own calendar is among these.
+  prove is_same_journey(network, trip, trip) and services.has(trip.service)
+
   of_services(Set.of(services).map(service => network.services[service]))
 }
 
