@@ -41,13 +41,24 @@ Enter expands a phrase, and opens a departure into its full trip, with the dates
 | | `+` `-` | Turn the calendar by a month |
 
 ## What's proved
-- Expanding folded times gives exactly the original times, in their order. Putting a fold into words is only tested, by reading the words back.
-- A dated exception overrides the weekly pattern, and on other days the pattern decides. Working out a date's weekday is only tested.
-- Of the trips that call at a stop, a date gets exactly those that run on their own service day and haven't left before that date begins, in order of time within each service day. Finding the trips that call there, and their times, is only tested.
-- The merged order has a row for every visit of every variant, in the variant's own order, so a loop's two visits never share a row. That the order is short, and sorting trips into variants and directions, are only tested.
-- The dates listed for a trip are exactly those on which one of its calendars runs. Finding those calendars, and putting the dates into words, are only tested.
+- Expanding folded times gives exactly the original times, in their order. Putting a fold into words, and listing the right buses under it, are only tested.
+- A dated exception overrides the weekly pattern, and on other days the pattern decides. A date's weekday is the one that the standard library gives.
+- If a feed loads, the number of trips is right: each that was read adds one for each of its runs, or is counted as having no fixed times. The visits that are worked out for a trip are the stops that it serves, with the feed's times and boarding rules, except that the first has no arrival and the last no departure. Estimated times never go backward. Reading the rows, sorting them, working out the runs from frequencies.txt and storing the result are only tested, and so is which feeds are refused.
+- Every trip is in exactly one variant of its own line. All of its visits can be read down the merged order, in its own order, so a loop's two visits never share a row. The line and each of those stops link to that direction. That the order is short, that trips with the same stops share a variant, and the choice of direction are only tested.
+- A row of the merged order has one call for each trip that stops there. Its time is when the bus leaves, or when it arrives if nobody may board.
+- Of those calls, a date gets exactly the ones that run on their own service day and haven't left before that date begins, in order of time within each service day. Putting them on a page is only tested.
+- The dates found for a trip are exactly those on which it runs, or another of its line does with the same platforms, times and boarding rules. The weekdays, missing days and extra days that they're summed up in give back exactly those dates. Putting them into words and onto the calendar is only tested.
+
+These hold for calls that return. Indexes and arithmetic that the compiler can't show to be safe are checked at run time, and so is the order of the dates that are put into words.
 
 ## What's only tested
-Reading and refusing feeds, the search, the screens and the keys. Small generated feeds are loaded, and every stop's expanded timetable is compared with a plain model. Indexes and arithmetic that the compiler can't show to be safe are checked at run time.
+Reading and refusing feeds, the search, the pages' wording, the screens and the keys.
+
+The tests generate small feeds with two lines, a station, loops, waits, boarding rules, missing times, frequencies and trips that are nearly alike. They load each one, and read its pages back from their words:
+- Each stop's expanded timetables, each line's diagram, and each trip's stops and dates are compared with a plain model.
+- Each phrase is compared with the rows under it, and the counts on a line or a stop with the timetable that they open.
+- A feed with a damaged cell has to be refused at that line, and the page on the screen has to be the chosen date's after any steps.
+
+A trip's dates in words, and its calendar, are read back on generated sets of days.
 
 The scripts in test/ drive the built program, on the sample and on a generated feed of 3.9 million stop times. One of 11.7 million loaded in about 3.5 seconds and 640 MB. No operator's real feed has been tried.
