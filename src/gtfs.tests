@@ -217,3 +217,11 @@ test "a trip that's partly on demand is counted, and not shown with stops missin
   network = load("feed")
   expect network.trips.is_empty() and network.untimed_trips == 1
 }
+
+test "a file of holidays or frequencies that has lost its header is refused" {
+  expect damage_with("calendar_dates.txt", each("404 Not Found\n", "work,20270106,2\n"))
+    == "calendar_dates.txt, line 1: the header has no service_id"
+  io.remove("feed/calendar_dates.txt")
+  expect damage_with("frequencies.txt", "trip_id,sta")
+    == "frequencies.txt, line 1: the header has no start_time"
+}
