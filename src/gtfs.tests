@@ -225,3 +225,42 @@ test "a file of holidays or frequencies that has lost its header is refused" {
   expect damage_with("frequencies.txt", "trip_id,sta")
     == "frequencies.txt, line 1: the header has no start_time"
 }
+
+// How many of a generated file's first columns it can't do without.
+table Headed     | needed: Size {
+  stops          | 1
+  routes         | 1
+  calendar       | 10
+  calendar_dates | 3
+  trips          | 3
+  frequencies    | 4
+  stop_times     | 1
+}
+
+type HeaderDamage = cut_short(u8) | only_a_row(u8) | only_text(Text) | repeated_column(u8)
+
+test "a file that doesn't begin with a sound header is refused there" (
+  feed: Feed,
+  headed: Headed,
+  damage: HeaderDamage,
+) {
+  var files = feed.files()
+  edit lines = files["{headed.name}.txt"]
+  columns = lines[0].split(',').map(name => Text(name))
+  match damage {
+    :cut_short(at) => {
+      needed = columns[..headed.needed].join(",")
+      lines = [Text(needed.first_bytes(1 + at % (needed.size - 1)))]
+    }
+    :only_a_row(at) => lines = [lines[1..].get(at % lines.size) else "1,2,3"]
+    :only_text(text) => lines = ["?{text.percent_encode()}"]
+    :repeated_column(at) => {
+      for edit line in lines { line.add(",") }
+      lines[0].add(columns[at % columns.size])
+    }
+  }
+
+  var place = "nowhere"
+  _ = made_feed.load(files) catch Damage(found) { place = found.place }
+  expect place == "{headed.name}.txt, line 1"
+}
