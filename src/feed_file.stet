@@ -79,14 +79,34 @@ pub fn Row.declare<T: Owned>(self, column: Str, edit known: Map<Text, T>, take v
 
 pub fn exists(folder: Path, file: Str) -> Bool { io.exists("{folder}/{file}") }
 
-// Calls `handle` with each row below the header.
-pub fn each_row(folder: Path, file: Str, handle: fn(Row) fails BadRow) {
+// A file that has just one line has no row to show that it's damaged, so its header has to.
+fn read_header(cells: [Text], needed: [Str]) -> List<Text> {
+  columns = cells.map(name => Text(name.trim()))
+  for column in needed {
+    if not columns.any(name => name == column) {
+      fail BadRow { reason: "the header has no {column}" }
+    }
+  }
+
+  // Spreadsheets leave columns with no name at the end.
+  var seen = Set<Text>()
+  for name in columns {
+    if not name.is_empty() and not seen.add(name) {
+      fail BadRow { reason: "the header has {name} twice" }
+    }
+  }
+
+  columns
+}
+
+// Calls `handle` with each row below the header, which has to have the `needed` columns.
+pub fn each_row(folder: Path, file: Str, needed: [Str], handle: fn(Row) fails BadRow) {
   var reader = csv.line_reader(','), columns = List<Text>()
   {
     io.reader("{folder}/{file}").each_line(line => match reader.add_line(line) {
       :need_input => {}
       :invalid(kind) => fail BadRow { reason: "{kind.message()}" }
-      :row if columns.is_empty() => columns = reader.row.map(name => Text(name.trim()))
+      :row if columns.is_empty() => columns = read_header(reader.row, needed)
       :row if reader.row.size == columns.size => handle(Row { columns, cells: reader.row })
       :row => fail BadRow { reason: "it has {reader.row.size} cells, not {columns.size}" }
     })

@@ -6,7 +6,7 @@ with Fs, Disk, FileInfo, FileControl = FakeDisk.new()
 fn read_dates(contents: Str) -> Text {
   Fs.files["feed/dates.txt"] = copy contents.bytes
   var found = Map<Text, Text>()
-  each_row("feed", "dates.txt", row => {
+  each_row("feed", "dates.txt", ["id", "date"], row => {
     row.declare("id", edit found, days.full_text(row.day("date")))
   }) catch Damage(damage) {
     return "{damage.place}: {damage.reason}"
@@ -37,4 +37,9 @@ test "damage is reported with its line" {
 test "an empty file is damaged, but one with only a header isn't" {
   expect read_dates("") == "dates.txt: the file is empty"
   expect read_dates("id,date\n") == ""
+}
+
+test "a header may repeat only columns that have no name" {
+  expect read_dates("id,date,,\na,20270109,,") == "a=Sat 9 Jan 2027"
+  expect read_dates("id,date,date\n") == "dates.txt, line 1: the header has date twice"
 }

@@ -23,13 +23,13 @@ fn add_place(row: Row, edit network: Network) -> PlaceId {
 fn read_stops(folder: Path, edit network: Network) -> Map<Text, StopId> {
   // A station can come after its platforms, so the stations are read first.
   var stations = Map<Text, PlaceId>()
-  each_row(folder, "stops.txt", row => if row.optional("location_type") == "1" {
+  each_row(folder, "stops.txt", ["stop_id"], row => if row.optional("location_type") == "1" {
     row.declare("stop_id", edit stations, add_place(row, edit network))
   })
 
   // The other types of location are such as entrances, where no vehicle stops.
   var ids = Map<Text, StopId>()
-  each_row(folder, "stops.txt", row => if row.optional("location_type") is "" | "0" {
+  each_row(folder, "stops.txt", ["stop_id"], row => if row.optional("location_type") is "" | "0" {
     place = if row.optional("parent_station").is_empty() {
       add_place(row, edit network)
     } else {
@@ -46,7 +46,7 @@ fn read_stops(folder: Path, edit network: Network) -> Map<Text, StopId> {
 
 fn read_lines(folder: Path, edit network: Network) -> Map<Text, LineId> {
   var ids = Map<Text, LineId>()
-  each_row(folder, "routes.txt", row => {
+  each_row(folder, "routes.txt", ["route_id"], row => {
     line = Line { number: row.optional("route_short_name"), name: row.optional("route_long_name") }
     if line.number.is_empty() and line.name.is_empty() {
       fail BadRow { reason: "route_short_name and route_long_name are both missing" }
@@ -68,13 +68,14 @@ fn read_services(folder: Path, edit network: Network) -> Map<Text, ServiceId> {
 
   var services = Map<Text, Service>()
   if has_patterns {
-    each_row(folder, "calendar.txt", row => {
+    needed = weekday_columns[..] + ["service_id", "start_date", "end_date"]
+    each_row(folder, "calendar.txt", needed, row => {
       row.declare("service_id", edit services, Service { weekly: read_weekly(row) })
     })
   }
 
   if has_exceptions {
-    each_row(folder, "calendar_dates.txt", row => {
+    each_row(folder, "calendar_dates.txt", ["service_id", "date", "exception_type"], row => {
       add_exception(row, edit services.get_or_insert(row.required("service_id"), Service {}))
     })
   }

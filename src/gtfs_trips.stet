@@ -27,11 +27,11 @@ pub fn read(
   edit network: Network,
 ) {
   var drafts = Map<Text, Draft>()
-  each_row(folder, "trips.txt", row => {
+  each_row(folder, "trips.txt", ["trip_id", "route_id", "service_id"], row => {
     row.declare("trip_id", edit drafts, read_draft(row, lines, services))
   })
 
-  each_row(folder, "stop_times.txt", row => {
+  each_row(folder, "stop_times.txt", ["trip_id"], row => {
     edit draft =
       drafts.get(row.required("trip_id")) else fail row.bad("trip_id", "isn't in trips.txt")
     if row.optional("start_pickup_drop_off_window").is_empty() {
@@ -42,7 +42,8 @@ pub fn read(
   })
 
   if feed_file.exists(folder, "frequencies.txt") {
-    each_row(folder, "frequencies.txt", row => {
+    needed = ["trip_id", "start_time", "end_time", "headway_secs"]
+    each_row(folder, "frequencies.txt", needed, row => {
       edit draft =
         drafts.get(row.required("trip_id")) else fail row.bad("trip_id", "isn't in trips.txt")
       draft.repeats.append(read_repeats(row))
