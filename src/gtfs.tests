@@ -264,3 +264,9 @@ test "a file that doesn't begin with a sound header is refused there" (
   _ = made_feed.load(files) catch Damage(found) { place = found.place }
   expect place == "{headed.name}.txt, line 1"
 }
+
+test "a row of frequencies that's given twice doesn't double the buses" {
+  row = "t,7:00:00,8:00:00,1800,1\n"
+  expect damage_with("frequencies.txt", frequencies_header + row + row)
+    == "frequencies.txt, line 3: its times overlap those of another row for this trip"
+}
