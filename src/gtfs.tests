@@ -270,3 +270,40 @@ test "a row of frequencies that's given twice doesn't double the buses" {
   expect damage_with("frequencies.txt", frequencies_header + row + row)
     == "frequencies.txt, line 3: its times overlap those of another row for this trip"
 }
+
+type Hour = Int where 0 <= it <= 30
+type Hours = Int where 1 <= it <= 4
+
+// Each row is for one of two trips, and has its first hour, its length and the hours between buses.
+test "a trip has at most one frequency at any time" (drawn: List<(Bool, Hour, Hours, Hours)>) {
+  write_feed()
+  write("trips.txt", "trip_id,route_id,service_id\ntrue,r,work\nfalse,r,work")
+  stop_times = ["true", "false"].map(id => "{id},1,a,6:00:00,,,\n{id},2,b,6:05:00,,,\n")
+  write("stop_times.txt", times_header + stop_times.join(""))
+
+  var rows = "", covered = Set<(Bool, Int)>(), starts = List<Int>(), first_clash: Text? = none
+  for at, (id, first, length, headway) in drawn.first_items(6) {
+    rows.add("{id},{first}:00:00,{first + length}:00:00,{headway * 3600},1\n")
+    for hour in first..first + length {
+      if (hour - first) % headway == 0 { starts.push(hour * 3600) }
+      if not covered.add((id, hour)) and first_clash is none {
+        first_clash = "frequencies.txt, line {at + 2}"
+      }
+    }
+  }
+
+  write("frequencies.txt", frequencies_header + rows)
+  network = load("feed") catch Damage(damage) {
+    expect first_clash == damage.place
+    return
+  }
+
+  expect first_clash is none
+
+  // A trip that isn't repeated runs once, at its own time.
+  for id in [true, false] {
+    if not covered.any(each => each.0 == id) { starts.push(6 * 3600) }
+  }
+
+  expect network.trips.map(trip => Int(trip.start)).sorted() == starts.sorted()
+}
