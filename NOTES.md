@@ -28,6 +28,7 @@
 - A trip's last stop, and any other where nobody may board, is listed under "Arrivals only". A stop where nobody may get on or off counts as skipped.
 - A bus is listed when it leaves a stop, or when it arrives if nobody may board. The first row of a trip in the feed is always timed by its departure.
 - A stop that has no time gets one spread evenly between its neighbors. That time is marked approximate, as are trips from frequencies.txt that aren't `exact_times`.
+- Rows of frequencies.txt that overlap for one trip count as damage. One may begin just when another ends.
 - A trip that runs on demand, or serves fewer than two stops, has no fixed times.
 - Trips of one line that have the same platforms, times and boarding rules count as one trip when its dates are listed, even under different calendars. Stops that are only passed, a wait before the first boarding, and whether a time is approximate make no difference. Those dates are service days.
 - A trip's destination is its `trip_headsign`, or else its last stop. `stop_headsign` isn't read.

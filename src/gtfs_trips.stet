@@ -13,8 +13,11 @@ type Draft {
   is_on_demand: Bool = false,
   // If frequencies.txt repeats the trip, these replace the start that its stop times give.
   repeats: List<Start> = [],
+  // The times that those rows cover.
+  periods: List<Period> = [],
 }
 
+type Period { first: Time, end: Time }
 type Start { time: Time, is_approximate: Bool = false }
 type StopTime { sequence: u32, stop: StopId, halt: Halt?, pickup: Access, drop_off: Access }
 type Halt { arrival: Time, departure: Time }
@@ -46,7 +49,7 @@ pub fn read(
     each_row(folder, "frequencies.txt", needed, row => {
       edit draft =
         drafts.get(row.required("trip_id")) else fail row.bad("trip_id", "isn't in trips.txt")
-      draft.repeats.append(read_repeats(row))
+      add_repeats(row, edit draft)
     })
   }
 
@@ -119,17 +122,22 @@ fn read_access(row: Row, column: Str) -> Access {
 }
 
 // No trip starts at end_time itself, which is often the next row's start_time.
-fn read_repeats(row: Row) -> List<Start> {
+fn add_repeats(row: Row, edit draft: Draft) {
   first = row.time("start_time")
   end = row.time("end_time")
   headway = Int(row.number("headway_secs"))
   if end <= first { fail row.bad("end_time", "isn't after start_time") }
   if headway == 0 { fail row.bad("headway_secs", "isn't above 0") }
+  if draft.periods.any(other => first < other.end and other.first < end) {
+    fail BadRow { reason: "its times overlap those of another row for this trip" }
+  }
+
   is_approximate = row.optional("exact_times").is_empty() or not row.flag("exact_times")
-  List.filled_by((end - first).ceil_div(headway), at => Start {
+  draft.periods.push(Period { first, end })
+  draft.repeats.append(List.filled_by((end - first).ceil_div(headway), at => Start {
     time: first + at * headway,
     is_approximate,
-  })
+  }))
 }
 
 fn add_trip(draft: Draft, edit patterns: Map<List<Visit>, PatternId>, edit network: Network) {
