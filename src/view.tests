@@ -285,3 +285,14 @@ test "variants that don't fit in the diagram are marked, and still counted" {
   expect screen.lines()
     .any(line => line.contains("+  Myllymäki (K206)") and line.contains("2 departures"))
 }
+
+test "the morning after a holiday says why its night buses are missing" {
+  saturday = screen_after("{each("1\r", "1\r\r", "kirkko\r")}d27.3.\r")
+  expect saturday.contains("An exception on Fri 26 Mar changes the buses after midnight.")
+  expect not saturday.contains("This date is an exception")
+}
+
+test "a stop isn't warned of an exception on another branch" {
+  expect screen_after("mylly\rd5.1.2027\r").contains("This date is an exception")
+  expect not screen_after("teoll\rd5.1.2027\r").contains("exception")
+}
