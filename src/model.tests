@@ -112,6 +112,17 @@ pub fn calls(feed: Feed, date: Int) -> List<Call> {
   found
 }
 
+// The visits that exceptions add to this date or take from it. A calendar that only lists dates has
+// no pattern to depart from.
+pub fn changed_calls(feed: Feed, date: Int) -> List<Call> {
+  usual = Feed { ..feed, exceptions: Map() }
+  (calls(feed, date) + calls(usual, date)).filter(call => {
+    calendar = call.bus.calendar
+    calendar is not :dated
+      and runs(feed, calendar, call.service_date) != runs(usual, calendar, call.service_date)
+  })
+}
+
 // The bus's platforms, times and boarding rules. Where passengers first get on, it doesn't matter
 // to them how long it has been standing there.
 fn Bus.journey(self) -> List<Visit> {

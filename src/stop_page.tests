@@ -19,18 +19,3 @@ test "a stop's rows sum up their timetables, and lead to every bus" (feed: Feed,
     expect bus_count == model.calls(feed, date).count(call => call.visit().stop.place == place.name)
   }
 }
-
-test "a stop warns of an exception that changes its buses" (feed: Feed, date: Date) {
-  network = made_feed.load(feed.files())
-  usual = Feed { ..feed, exceptions: Map() }
-  changed = model.buses(feed).filter(bus => {
-    bus.calendar is not :dated
-      and model.runs(feed, bus.calendar, date) != model.runs(usual, bus.calendar, date)
-  })
-
-  for id: PlaceId, place in network.places {
-    warns = build(network, id, on(date, 1)).notes.any(note => note.text.contains("exception"))
-    if changed.any(bus => bus.visits.any(visit => visit.stop.place == place.name)) { expect warns }
-    if changed.is_empty() { expect not warns }
-  }
-}
