@@ -6,7 +6,6 @@
 - **What about the nights when the clocks change?** Times are shown as the feed writes them, and aren't moved by the hour.
 - **What is one line?** One route of the feed. Two routes that share a number stay apart, since in a national feed they're usually in different towns.
 - **Should one damaged row stop the whole feed from loading?** It does, so that she never answers from a timetable that has lost buses without her knowing.
-- **Should the morning after a holiday get a warning too?** It doesn't. If an exception removes Friday's night buses, they're rightly missing from the top of Saturday, but only Friday is called an exception.
 
 ## Rules that must always hold
 1. Expanding a folded timetable gives exactly the original departures. "Every 10 minutes" never invents a bus or hides one.
@@ -32,6 +31,6 @@
 - A trip that runs on demand, or serves fewer than two stops, has no fixed times.
 - Trips of one line that have the same platforms, times and boarding rules count as one trip when its dates are listed, even under different calendars. Stops that are only passed, a wait before the first boarding, and whether a time is approximate make no difference. Those dates are service days.
 - A trip's destination is its `trip_headsign`, or else its last stop. `stop_headsign` isn't read.
-- A date outside the feed's calendars gets a warning, and so does one on which an exception changes the line or stop that's open.
+- A date outside the feed's calendars gets a warning, and so does one on which an exception changes the line or stop that's open. If it changes the buses left from the night before, the warning names that day. A calendar that only lists dates has no exceptions.
 - A date that's typed without a year is the next one, counting today.
 - The search ignores case and accents, so `jaa` finds Jäähalli.

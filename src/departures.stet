@@ -1,7 +1,7 @@
 // What really runs at a stop on a chosen date.
 import ./clock { Time, whole_day }
 import ./days { Day }
-import ./network { Direction, Network, TripId, Variant }
+import ./network { Direction, Network, PlaceId, TripId, Variant }
 
 // One trip's halt at a stop. `position` says which of the trip's visits it is, and `time` is
 // counted from the start of the trip's service day.
@@ -52,6 +52,16 @@ pub fn calls_at(network: Network, direction: Direction, row: Size) -> List<Call>
   calls
 }
 
+// Returns the calls on each of the rows that this place has.
+pub fn calls_at_place(network: Network, direction: Direction, place: PlaceId) -> List<Call> {
+  var calls = List<Call>()
+  for row, visited in direction.places {
+    if visited == place { calls.append(calls_at(network, direction, row)) }
+  }
+
+  calls
+}
+
 fn call_of(network: Network, variant: Size, trip: TripId, position: Size) -> Call {
   visit = network.patterns[network.trips[trip].pattern][position]
   time = network.trips[trip].start + visit.time()
@@ -90,6 +100,22 @@ pub fn on_day(network: Network, calls: [Call], day: Day) -> List<List<Call>> {
 
 fn is_running(network: Network, call: Call, service_day: Int) -> Bool {
   Day.of(service_day) is some(day) and network.runs_on(call.trip, day)
+}
+
+// Returns the service days, latest first, on which an exception decides whether this date has one
+// of these calls.
+pub fn unusual_service_days(network: Network, calls: [Call], day: Day) -> List<Day> {
+  var found = Set<Day>()
+  for call in calls {
+    service = network.services[network.trips[call.trip].service]
+    for days_back in 0..=call.time / whole_day {
+      if Day.of(day - days_back) is some(service_day) and service.is_unusual_on(service_day) {
+        found.add(service_day)
+      }
+    }
+  }
+
+  found.keys().sorted().reversed()
 }
 
 // The call's time, counted from the start of a date that's this long after its service day.

@@ -3,7 +3,7 @@ import extra/tui { Run }
 import ./clock
 import ./days { Day }
 import ./departures { Call }
-import ./network { Access, Direction, DirectionId, Line, Network, Place, TripId }
+import ./network { Access, Direction, Line, Network, Place, TripId }
 import ./sheet
 import ./words
 
@@ -127,17 +127,16 @@ pub table of_access(access: Access) -> Str? {
 
 pub fn warning(text: Str) -> Run { Run { text, style: sheet.warning } }
 
-// Warns if an exception adds or removes any of these directions' trips on this day.
-pub fn exception_notes(network: Network, directions: [DirectionId], day: Day) -> List<Run> {
-  is_unusual = directions.any(id => network.directions[id].variants.any(variant => {
-    variant.trips.any(trip => network.services[network.trips[trip].service].is_unusual_on(day))
-  }))
+// Warns of each service day on which an exception adds one of these calls to this date, or takes
+// one from it.
+pub fn exception_notes(network: Network, calls: [Call], day: Day) -> List<Run> {
+  departures.unusual_service_days(network, calls, day).map(service_day => {
+    if service_day == day {
+      return warning("This date is an exception to the weekly timetable.")
+    }
 
-  if is_unusual {
-    [warning("This date is an exception to the weekly timetable.")]
-  } else {
-    []
-  }
+    warning("An exception on {days.short_text(service_day)} changes the buses after midnight.")
+  })
 }
 
 expect letter(0) == "A" and letter(25) == "Z" and letter(26) == "A2"

@@ -3,7 +3,7 @@ import ./helpers { on }
 import ./line_page
 import ./made_feed { Date, Feed }
 import ./model
-import ./network { PlaceId }
+import ./network { DirectionId, PlaceId }
 import ./reading { read_number }
 import ./sheet { Sheet, Timetable }
 import ./stop_page

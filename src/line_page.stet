@@ -13,14 +13,14 @@ pub fn build(network: Network, id: DirectionId, day: Day) -> Sheet {
   line = network.lines[direction.line]
   var page = Sheet { title: labels.of_direction(network, direction) }
   if not line.number.is_empty() and not line.name.is_empty() { page.title.add(" · {line.name}") }
-  page.notes = labels.exception_notes(network, [id], day)
   if line.directions.first_where(other => other != id) is some(other) {
     page.shortcuts.push(Shortcut { key: 'r', help: "reverse", action: :switch_to(:line(other)) })
   }
 
-  by_row = List.filled_by(direction.places.size, row => {
-    departures.on_day(network, departures.calls_at(network, direction, row), day)
-  })
+  on_any_day =
+    List.filled_by(direction.places.size, row => departures.calls_at(network, direction, row))
+  page.notes = labels.exception_notes(network, on_any_day.flat_map(calls => calls), day)
+  by_row = on_any_day.map(calls => departures.on_day(network, calls, day))
 
   // A trip that's on the road at all on this date reaches its last stop then or later.
   var running = List<Size>(), legend = List<List<Text>>()

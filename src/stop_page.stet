@@ -8,9 +8,13 @@ import ./sheet { Row, Sheet, Timetable }
 
 pub fn build(network: Network, id: PlaceId, day: Day) -> Sheet {
   place = network.places[id]
+  on_any_day = place.directions.flat_map(each => {
+    departures.calls_at_place(network, network.directions[each], id)
+  })
+
   var page = Sheet {
     title: "Stop {labels.of_place(place)}",
-    notes: labels.exception_notes(network, place.directions, day),
+    notes: labels.exception_notes(network, on_any_day, day),
   }
 
   by_number = place.directions.sorted_by(each => {

@@ -19,9 +19,10 @@ type Entry { cells: List<Text>, action: Action }
 pub fn build(network: Network, timetable: Timetable, day: Day) -> Sheet {
   direction = network.directions[timetable.direction]
   place = direction.places[timetable.row]
+  on_any_day = departures.calls_at_place(network, direction, place)
   var page = Sheet {
     title: "{labels.of_place(network.places[place])} · {labels.of_direction(network, direction)}",
-    notes: labels.exception_notes(network, [timetable.direction], day),
+    notes: labels.exception_notes(network, on_any_day, day),
   }
 
   var shown = sections(network, direction, timetable.row, day)
