@@ -117,7 +117,8 @@ test "v shows one variant at a time, as does opening one from the line" {
   expect only_b.contains("Only B") and only_b.contains("06:10–08:50 every 20 minutes  B")
   expect screen_after("1\r\r{left}vvvv") == screen_after("1\r\r{left}")
   expect screen_after("1{left}\r{up}{up}\r") == only_b
-  expect screen_after("1\r\r{left}vv{right}").contains("Nothing stops here on this date.")
+  expect screen_after("1\r\r{left}vv{right}")
+    .contains("Only other variants stop here on this date.")
 }
 
 test "a loop's timetable has both visits, and starts on the one that was opened" {
@@ -295,4 +296,11 @@ test "the morning after a holiday says why its night buses are missing" {
 test "a stop isn't warned of an exception on another branch" {
   expect screen_after("mylly\rd5.1.2027\r").contains("This date is an exception")
   expect not screen_after("teoll\rd5.1.2027\r").contains("exception")
+}
+
+test "a stop isn't said to lead to a branch that has no bus on the date" {
+  expect screen_after("kirkko\r").contains("1  to Sairaala  ")
+  expect screen_after("kirkko\r\r").contains("Kirkko (K203) · Line 1 to Sairaala\n")
+  expect screen_after("kirkko\r\r{left}").contains("Line 1 to Sairaala or Lentoasema\n")
+  expect screen_after("mylly\r\r{left}").contains("Myllymäki (K206) · Line 1 to Sairaala\n")
 }
