@@ -4,10 +4,11 @@ import ./line_page
 import ./made_feed { Date, Feed }
 import ./model
 import ./network { DirectionId, PlaceId }
-import ./reading { read_number }
+import ./reading { Section, cells, read_number, read_timetable, read_visit }
 import ./sheet { Sheet, Timetable }
 import ./stop_page
 import ./timetable_page
+import ./trip_page
 
 // The days of January that a page says have an exception.
 fn warned_dates(page: Sheet, date: Date) -> List<Int> {
@@ -40,6 +41,53 @@ test "a page warns of just the exceptions that change its buses" (feed: Feed, da
       page = timetable_page.build(network, Timetable { direction: id, row }, on(date, 1))
       at_stop = on_line.filter(call => call.visit().stop.place == network.places[place].name)
       expect warned_dates(page, date) == service_dates(at_stop)
+    }
+  }
+}
+
+// Expects words such as "to a, b or 1 more" to name where these buses end, by their own trips. If
+// nobody can board any, the words have to say where they come from.
+fn expect_heading(heading: Str, network: Network, sections: [Section], date: Date) {
+  if sections.is_empty() { return }
+  can_board = sections.any(section => section.can_board)
+  buses = sections.filter(each => each.can_board == can_board).flat_map(each => each.listed)
+  ends = Set.of(buses.map(bus => {
+    rows = trip_page.build(network, bus.opens, on(date, 1)).rows
+    cells(rows[if can_board { rows.size - 1 } else { 0 }].text)[1]
+  }))
+
+  said = heading.replace(",", "").replace(" or ", " ").words().map(word => Text(word))
+  expect said[0] == if can_board { "to" } else { "from" }
+  if ends.size <= 2 {
+    expect said[1..].sorted() == ends.keys().sorted()
+  } else {
+    expect ends.has(said[1]) and ends.has(said[2]) and said[3..] == ["{ends.size - 2}", "more"]
+  }
+}
+
+test "a stop and its timetables say just where the date's buses go" (feed: Feed, date: Date) {
+  network = made_feed.load(feed.files())
+  for id: PlaceId, _ in network.places {
+    for row in stop_page.build(network, id, on(date, 1)).rows {
+      some(:open(:timetable(opens))) = row.action else panic("each row opens a timetable")
+      all = Timetable { ..opens, is_expanded: true }
+      sections = read_timetable(timetable_page.build(network, all, on(date, 1)))
+      own = sections.filter(section => section.visit == read_visit(row.text))
+      expect_heading(cells(row.text)[1].cut_text(", visit").0, network, own, date)
+
+      // The choice after the last variant is all of them.
+      variant_count = network.directions[opens.direction].variants.size
+      for choice in 0..=variant_count {
+        only_variant: Size? = if choice < variant_count { choice } else { none }
+        page = timetable_page.build(network, Timetable { ..all, only_variant }, on(date, 1))
+        expect_heading(
+          page.title.words().list()[4..].join(" "),
+          network,
+          read_timetable(page),
+          date,
+        )
+        expect page.notes.any(note => note.text.starts_with("Nothing stops")) == sections.is_empty()
+      }
     }
   }
 }

@@ -116,7 +116,7 @@ fn read_heading(heading: Str) -> Section {
 }
 
 // Which of a loop's visits a heading or a row is about.
-fn read_visit(text: Str) -> Int? {
+pub fn read_visit(text: Str) -> Int? {
   (_, rest) = text.cut_text("visit ")
   read_number((try rest).words().list()[0].trim_suffix(","))
 }
