@@ -20,6 +20,7 @@
 - A station and its platforms are one stop. A departure says which platform it uses.
 - A variant is the trips that visit the same stops in the same order. Variants are lettered from the one with the most trips, and keep their letters and the stop order on every date.
 - A line lists only the variants that run on the date. The diagram has columns for ten, and a `+` where any other stops.
+- A stop's rows and a timetable's title say where that date's buses go, or where they come from if nobody can board any. A line's title, the search and a row with no buses name the ends on any date.
 - If variants visit stops in different orders, a stop can have two rows, as in a loop. Its timetable always shows all of its rows.
 - Trips with no `direction_id` are put in the direction whose stops they follow.
 - Three or more evenly spaced departures are folded. So are two to six whole minutes past the hour that come round at least three times. Seconds are shown if the feed has them, and are never rounded.

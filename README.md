@@ -56,7 +56,7 @@ Reading and refusing feeds, the search, the pages' wording, the screens and the 
 
 The tests generate small feeds with two lines, a station, loops, waits, boarding rules, missing times, frequencies and trips that are nearly alike. They load each one, and read its pages back from their words:
 - Each stop's expanded timetables, each line's diagram, each trip's stops and dates, and each page's warnings of exceptions are compared with a plain model.
-- Each phrase is compared with the rows under it, and the counts on a line or a stop with the timetable that they open.
+- Each phrase is compared with the rows under it, the counts on a line or a stop with the timetable that they open, and where a stop says that its buses go with their trips.
 - A feed with a damaged cell or header has to be refused at that line, and the page on the screen has to be the chosen date's after any steps.
 
 A trip's dates in words, and its calendar, are read back on generated sets of days.

@@ -118,6 +118,11 @@ pub fn unusual_service_days(network: Network, calls: [Call], day: Day) -> List<D
   found.keys().sorted().reversed()
 }
 
+// Returns the variants that these calls are of, in order.
+pub fn variants_of(calls: [Call]) -> List<Size> {
+  Set.of(calls.map(call => call.variant)).keys().sorted()
+}
+
 // The call's time, counted from the start of a date that's this long after its service day.
 pub fn Call.time_after(self, days_back: Size) -> Time {
   claim result + days_back * 86_400 == @time

@@ -23,8 +23,8 @@ pub fn heading_to(network: Network, direction: Direction) -> Text {
   "to {names_of(network, direction, direction.variants.map(variant => variant.last_row()))}"
 }
 
-// Where the line goes from this row, leaving out the branches that don't stop there. At the end of
-// the line, it's where the line comes from.
+// Where the line goes from this row on any date, leaving out the branches that don't stop there. At
+// the end of the line, it's where the line comes from.
 pub fn heading_from(network: Network, direction: Direction, row: Size) -> Text {
   ends = direction.variants.filter_map(variant => {
     if variant.rows.has(row) and row < variant.last_row() { variant.last_row() } else { none }
@@ -36,6 +36,20 @@ pub fn heading_from(network: Network, direction: Direction, row: Size) -> Text {
   })
 
   "from {names_of(network, direction, starts)}"
+}
+
+// Where these calls go, or where they come from if nobody can board any. If there are none, it's
+// the row's heading on other dates.
+pub fn heading_of(network: Network, direction: Direction, row: Size, calls: [Call]) -> Text {
+  if calls.is_empty() { return heading_from(network, direction, row) }
+  leaving = calls.filter(call => call.can_board)
+  if leaving.is_empty() {
+    starts = departures.variants_of(calls).map(variant => direction.variants[variant].rows[0])
+    return "from {names_of(network, direction, starts)}"
+  }
+
+  ends = departures.variants_of(leaving).map(variant => direction.variants[variant].last_row())
+  "to {names_of(network, direction, ends)}"
 }
 
 // Names the stops on these rows, each once, as in "Kirkko or Käpylä".

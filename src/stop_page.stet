@@ -27,7 +27,7 @@ pub fn build(network: Network, id: PlaceId, day: Day) -> Sheet {
     for row, visited in direction.places {
       if visited != id { continue }
       found = departures.on_day(network, departures.calls_at(network, direction, row), day)
-      var way = labels.heading_from(network, direction, row)
+      var way = labels.heading_of(network, direction, row, found.flat_map(calls => calls))
       if labels.visit(direction, row) is some(visit) { way.add(", {visit}") }
       cells.push(
         [labels.short_line(network.lines[direction.line]), way] + labels.summary(found, day)

@@ -19,23 +19,26 @@ type Entry { cells: List<Text>, action: Action }
 pub fn build(network: Network, timetable: Timetable, day: Day) -> Sheet {
   direction = network.directions[timetable.direction]
   place = direction.places[timetable.row]
+  all = sections(network, direction, timetable.row, day)
+  shown = narrowed(all, timetable.only_variant)
+  way = labels.heading_of(network, direction, timetable.row, shown.flat_map(each => each.calls))
+  line = labels.short_line(network.lines[direction.line])
   on_any_day = departures.calls_at_place(network, direction, place)
   var page = Sheet {
-    title: "{labels.of_place(network.places[place])} · {labels.of_direction(network, direction)}",
+    title: "{labels.of_place(network.places[place])} · Line {line} {way}",
     notes: labels.exception_notes(network, on_any_day, day),
+    shortcuts: shortcuts(timetable, all),
   }
 
-  var shown = sections(network, direction, timetable.row, day)
-  page.shortcuts = shortcuts(timetable, shown)
   if timetable.only_variant is some(variant) {
-    for edit section in shown { section.calls.retain(call => call.variant == variant) }
-    shown.retain(section => not section.calls.is_empty())
     text = "Only {labels.letter(variant)}: {labels.of_variant(network, direction, variant)}"
     page.notes.push(Run { text, style: sheet.heading })
   }
 
-  if shown.is_empty() {
+  if all.is_empty() {
     page.notes.push(labels.warning("Nothing stops here on this date."))
+  } else if shown.is_empty() {
+    page.notes.push(labels.warning("Only other variants stop here on this date."))
   }
 
   var first_selected: Size? = none
@@ -69,13 +72,20 @@ fn sections(network: Network, direction: Direction, chosen_row: Size, day: Day) 
   all
 }
 
+fn narrowed(all: [Section], only_variant: Size?) -> List<Section> {
+  all.filter_map(section => {
+    calls = section.calls.filter(call => only_variant is none or only_variant == call.variant)
+    if calls.is_empty() { none } else { Section { ..section, calls } }
+  })
+}
+
 fn shortcuts(timetable: Timetable, all: [Section]) -> List<Shortcut> {
   flipped = Timetable { ..timetable, is_expanded: not timetable.is_expanded, toggled: Set() }
   help = if timetable.is_expanded { "fold" } else { "expand" }
   var keys: List<Shortcut> = [Shortcut { key: 'e', help, action: :switch_to(:timetable(flipped)) }]
 
   // This goes through the variants that stop here, and then back to all of them.
-  variants = Set.of(all.flat_map(section => section.calls.map(call => call.variant))).keys()
+  variants = departures.variants_of(all.flat_map(section => section.calls))
   if variants.size > 1 or timetable.only_variant is not none {
     next = variants.filter(variant => variant > (timetable.only_variant else -1)).min()
     action: Action = :switch_to(:timetable(Timetable { ..timetable, only_variant: next }))
@@ -139,7 +149,7 @@ fn single(network: Network, call: Call, days_back: Size, indent: Str) -> Entry {
 
 // The variants and destinations of these calls, and anything that a passenger has to be told.
 fn details(network: Network, calls: [Call]) -> List<Text> {
-  variants = Set.of(calls.map(call => call.variant)).keys().sorted()
+  variants = departures.variants_of(calls)
   destinations = Set.of(calls.map(call => network.trips[call.trip].destination)).keys()
   var counts = Map<Text, Int>()
   for call in calls {
