@@ -28,6 +28,14 @@ pub fn sample_with(trips: Str, stop_times: Str) -> Network {
   with Fs, Disk, FileInfo, FileControl = take disk { gtfs.load("sample") }
 }
 
+// The sample, with some text replaced in one of its files.
+pub fn sample_replacing(file: Str, before: Str, after: Str) -> Network {
+  var disk = sample_disk()
+  edit contents = disk.files["sample/{file}"]
+  contents = contents.replace(before, after)
+  with Fs, Disk, FileInfo, FileControl = take disk { gtfs.load("sample") }
+}
+
 // The first direction of the line that has this number.
 pub fn outward(network: Network, number: Str) -> DirectionId {
   line = network.lines.first_where(each => each.number == number) else panic("no line {number}")

@@ -1,5 +1,5 @@
 // A Session runs the view on the sample feed, with no terminal.
-import ./helpers { on, sample, sample_with }
+import ./helpers { on, sample, sample_replacing, sample_with }
 
 const left = "\x1b[D"
 const right = "\x1b[C"
@@ -303,4 +303,10 @@ test "a stop isn't said to lead to a branch that has no bus on the date" {
   expect screen_after("kirkko\r\r").contains("Kirkko (K203) · Line 1 to Sairaala\n")
   expect screen_after("kirkko\r\r{left}").contains("Line 1 to Sairaala or Lentoasema\n")
   expect screen_after("mylly\r\r{left}").contains("Myllymäki (K206) · Line 1 to Sairaala\n")
+}
+
+test "a platform that has no platform_code is still named, and can be found" {
+  network = sample_replacing("stops.txt", "Matkakeskus,62.500,26.000,0,mk,2", "Postitalo,,,0,mk,")
+  expect frame_on(network, "matka\r{down}\r").text().contains("A  at Postitalo (K102)  Satama")
+  expect ui.highlighted_text(frame_on(network, "posti")).contains("Stop  Matkakeskus")
 }
