@@ -5,6 +5,7 @@ import ./made_feed { Date, Feed }
 import ./model
 import ./network { DirectionId, PlaceId }
 import ./reading { Section, cells, read_number, read_timetable, read_visit }
+import ./search { Index }
 import ./sheet { Sheet, Timetable }
 import ./stop_page
 import ./timetable_page
@@ -88,6 +89,44 @@ test "a stop and its timetables say just where the date's buses go" (feed: Feed,
         )
         expect page.notes.any(note => note.text.starts_with("Nothing stops")) == sections.is_empty()
       }
+    }
+  }
+}
+
+// Which of the ways to tell it from its station a feed gives a platform.
+data Marks { has_name: Bool, has_code: Bool, has_number: Bool }
+
+test "a platform is told apart and found by whatever the feed gives it" (
+  feed: Feed,
+  marks: (Marks, Marks),
+) {
+  var files = feed.files(), expected = Map<Text, List<Text>>(), searches = List<Text>()
+  edit stops = files["stops.txt"]
+  stops = ["stop_id,stop_name,location_type,parent_station,stop_code,platform_code", "a,Hub,1,,,"]
+  for id in ["b", "c", "d"] { stops.push("{id},{id},,,X{id},") }
+  for (id, given) in [("a1", marks.0), ("a2", marks.1)] {
+    name = if given.has_name { "Side{id}" } else { "Hub" }
+    code = if given.has_code { "K{id}" } else { "" }
+    stops.push("{id},{name},0,a,{code},{if given.has_number { "N{id}" } else { "" }}")
+    own = [name, code].filter(mark => mark.ends_with(id))
+    searches.extend(own)
+    expected[id] = if given.has_number { ["N{id}"] } else { own }
+  }
+
+  network = made_feed.load(files)
+  for typed in searches {
+    [:place(id)] = Index.new(network).find(typed) else panic("{typed} isn't found")
+    expect network.places[id].name == "Hub"
+  }
+
+  buses = model.buses(feed)
+  for trip: TripId, _ in network.trips {
+    for position, visit in buses[Int(trip)].visits {
+      said = remarks(network, trip, position).flat_map(remark => {
+        remark.words().map(word => Text(word.trim_prefix("(").trim_suffix(")")))
+      })
+
+      expect said.filter(word => word[0] is 'A'..='Z') == (expected.get(visit.stop.name) else [])
     }
   }
 }
