@@ -17,7 +17,7 @@
 7. No trip is dropped silently. A damaged feed is refused, with the place of the damage, and trips that have no fixed times are counted on the search screen.
 
 ## Other rules that a user would notice
-- A station and its platforms are one stop. A departure says which platform it uses.
+- A station and its platforms are one stop. A departure says which platform it uses, by its `platform_code`, or else by its own name and code. The search finds the station by those names and codes too.
 - A variant is the trips that visit the same stops in the same order. Variants are lettered from the one with the most trips, and keep their letters and the stop order on every date.
 - A line lists only the variants that run on the date. The diagram has columns for ten, and a `+` where any other stops.
 - A stop's rows and a timetable's title say where that date's buses go, or where they come from if nobody can board any. A line's title, the search and a row with no buses name the ends on any date.

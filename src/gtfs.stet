@@ -36,8 +36,13 @@ fn read_stops(folder: Path, edit network: Network) -> Map<Text, StopId> {
       row.find("parent_station", stations, "the stations of stops.txt")
     }
 
-    platform = row.optional("platform_code")
-    network.stops.push(Stop { place, code: row.optional("stop_code"), platform })
+    network.stops.push(Stop {
+      place,
+      name: row.optional("stop_name"),
+      code: row.optional("stop_code"),
+      platform: row.optional("platform_code"),
+    })
+
     row.declare("stop_id", edit ids, StopId.at(network.stops, network.stops.size - 1))
   })
 

@@ -3,7 +3,7 @@ import extra/tui { Run }
 import ./clock
 import ./days { Day }
 import ./departures { Call }
-import ./network { Access, Direction, Line, Network, Place, TripId }
+import ./network { Access, Direction, Line, Network, Place, Stop, TripId }
 import ./sheet
 import ./words
 
@@ -126,11 +126,24 @@ pub fn remarks(network: Network, trip: TripId, position: Size) -> List<Text> {
   halt = network.patterns[network.trips[trip].pattern][position]
   var said = List<Text>()
   if halt.is_estimated or network.trips[trip].is_approximate { said.push("approximate") }
-  platform = network.stops[halt.stop].platform
-  if not platform.is_empty() { said.push("platform {platform}") }
+  if of_platform(network, network.stops[halt.stop]) is some(platform) { said.push(platform) }
   access = if halt.pickup is :closed { halt.drop_off } else { halt.pickup }
   if of_access(access) is some(condition) { said.push(condition) }
   said
+}
+
+// As in "platform 2" or "at Postitalo (K102)", or none if nothing tells the stop from its place.
+fn of_platform(network: Network, stop: Stop) -> Text? {
+  if not stop.platform.is_empty() { return "platform {stop.platform}" }
+  place = network.places[stop.place]
+  has_name = not stop.name.is_empty() and stop.name != place.name
+  has_code = not stop.code.is_empty() and stop.code != place.code
+  match (has_name, has_code) {
+    (true, true) => "at {stop.name} ({stop.code})"
+    (true, false) => "at {stop.name}"
+    (false, true) => "at {stop.code}"
+    (false, false) => none
+  }
 }
 
 pub table of_access(access: Access) -> Str? {

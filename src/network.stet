@@ -27,8 +27,8 @@ pub data Network {
 // What a passenger calls a stop: a station with all of its platforms, or a stop on its own.
 pub data Place { name: Text, code: Text, directions: List<DirectionId> = [] }
 
-// Where a vehicle stands.
-pub data Stop { place: PlaceId, code: Text, platform: Text }
+// Where a vehicle stands. Any of its texts may be empty.
+pub data Stop { place: PlaceId, name: Text, code: Text, platform: Text }
 
 // One of `number` and `name` may be empty.
 pub data Line { number: Text, name: Text, directions: List<DirectionId> = [] }

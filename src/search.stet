@@ -5,8 +5,8 @@ import ./network { LineId, Network, PlaceId }
 
 pub type Match = line(LineId) | place(PlaceId)
 
-// `name` and `codes` are without case or accents. A line's code is its number.
-type Entry { subject: Match, name: Text, codes: List<Text> }
+// `names` and `codes` are without case or accents. A line's code is its number.
+type Entry { subject: Match, names: List<Text>, codes: List<Text> }
 
 // The lines in order of number, and then the stops in order of name.
 pub type Index { entries: List<Entry> }
@@ -21,9 +21,11 @@ pub fn Index.new(network: Network) -> Index {
     places.push((name_order(place.name), new_entry(:place(id), place.name, place.code)))
   }
 
-  // A station is also found by the codes of its platforms.
+  // A station is also found by the names and codes of its platforms.
   for stop in network.stops {
-    places[Int(stop.place)].1.codes.push_unique(text_search.fold(stop.code))
+    edit entry = places[Int(stop.place)].1
+    entry.names.push_unique(text_search.fold(stop.name))
+    entry.codes.push_unique(text_search.fold(stop.code))
   }
 
   lines.sort_by(each => (each.0.0, each.0.1[..]))
@@ -32,7 +34,7 @@ pub fn Index.new(network: Network) -> Index {
 }
 
 fn new_entry(subject: Match, name: Str, code: Str) -> Entry {
-  Entry { subject, name: text_search.fold(name), codes: [text_search.fold(code)] }
+  Entry { subject, names: [text_search.fold(name)], codes: [text_search.fold(code)] }
 }
 
 // Sorts 2 before 10 before 10A, and lines with no number last.
@@ -58,10 +60,10 @@ fn Entry.rank(self, query: Str) -> Int? {
   if @codes.any(code => code == query) { return 0 }
   if @subject is :line(_) {
     if @codes.any(code => code.starts_with(query)) { return 1 }
-    return if @name.contains(query) { 5 } else { none }
+    return if @names.any(name => name.contains(query)) { 5 } else { none }
   }
 
-  if @name.starts_with(query) { return 2 }
-  if @name.contains(query) { return 3 }
+  if @names.any(name => name.starts_with(query)) { return 2 }
+  if @names.any(name => name.contains(query)) { return 3 }
   if @codes.any(code => code.starts_with(query)) { 4 } else { none }
 }
