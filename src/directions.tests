@@ -26,6 +26,30 @@ test "trips with no direction are told apart by the way that they run" {
     == ["Ylikylä Mäntylä Käpylä Koulukeskus", "Koulukeskus Käpylä Mäntylä Ylikylä"]
 }
 
+// Loads a line whose trips have no direction_id, and visit these stops. An id's first letter is the
+// stop's name, so b1 and b2 are across the road from each other.
+fn undirected_line(trips: [List<Text>]) -> Network {
+  var files = Map<Text, List<Text>>()
+  files["routes.txt"] = ["route_id,route_short_name", "r,7"]
+  files["calendar_dates.txt"] = ["service_id,date,exception_type", "s,20270109,1"]
+  files["stops.txt"] = ["stop_id,stop_name"]
+  files["trips.txt"] = ["trip_id,route_id,service_id"]
+  files["stop_times.txt"] = ["trip_id,stop_sequence,stop_id,departure_time"]
+  for trip, stops in trips {
+    files["trips.txt"].push("{trip},r,s")
+    for at, stop in stops {
+      files["stops.txt"].push_unique("{stop},{stop.first_bytes(1)}")
+      files["stop_times.txt"].push("{trip},{at},{stop},{at}:00:00")
+    }
+  }
+
+  made_feed.load(files)
+}
+
+test "trips with no direction are told apart when each side of the road has its own stops" {
+  expect undirected_line([["a1", "b1", "c1"], ["c2", "b2", "a2"]]).directions.size == 2
+}
+
 test "a trip with no direction joins the variant that has its very stops" {
   network = sample_with(
     "1,weekday,x,,1\n1,saturday,y,,\n",
