@@ -50,6 +50,34 @@ test "trips with no direction are told apart when each side of the road has its 
   expect undirected_line([["a1", "b1", "c1"], ["c2", "b2", "a2"]]).directions.size == 2
 }
 
+// The first trip runs the whole road, and the others skip any of its stops.
+test "trips with no direction are together just if they run the same way" (
+  has_two_sides: [Bool; 6],
+  is_first_back: Bool,
+  others: List<(Bool, [Bool; 6])>,
+) {
+  var trips = List<List<Text>>(), ways = List<Bool>()
+  for (is_back, stops_at) in [(is_first_back, [true; 6])] + others.first_items(8) {
+    var stops = List<Text>()
+    for at, name in ["a", "b", "c", "d", "e", "f"] {
+      if stops_at[at] {
+        stops.push("{name}{if is_back and has_two_sides[at] { 2 } else { 1 }}")
+      }
+    }
+
+    if stops.size < 2 { continue }
+    trips.push(if is_back { stops.reversed() } else { stops })
+    ways.push(is_back)
+  }
+
+  directions = undirected_line(trips).directions
+  expect directions.size == Set.of(ways).size
+  for direction in directions {
+    together = direction.variants.flat_map(variant => variant.trips)
+    expect Set.of(together.map(trip => ways[Int(trip)])).size == 1
+  }
+}
+
 test "a trip with no direction joins the variant that has its very stops" {
   network = sample_with(
     "1,weekday,x,,1\n1,saturday,y,,\n",
