@@ -22,7 +22,7 @@
 - A line lists only the variants that run on the date. The diagram has columns for ten, and a `+` where any other stops.
 - A stop's rows and a timetable's title say where that date's buses go, or where they come from if nobody can board any. A line's title, the search and a row with no buses name the ends on any date.
 - If variants visit stops in different orders, a stop can have two rows, as in a loop. Its timetable always shows all of its rows.
-- Trips with no `direction_id` are put in the direction whose stops they follow.
+- Trips with no `direction_id` are put in the direction whose stops they follow. For that, a stop of the same name counts as the one across the road.
 - Three or more evenly spaced departures are folded. So are two to six whole minutes past the hour that come round at least three times. Seconds are shown if the feed has them, and are never rounded.
 - A phrase may mix variants, and names them. It never mixes service days, visits, or departures with arrivals.
 - A trip's last stop, and any other where nobody may board, is listed under "Arrivals only". A stop where nobody may get on or off counts as skipped.

@@ -191,7 +191,7 @@ fn by_direction(network: Network, trips: [TripId]) -> (List<Course>, List<Course
         == trips.count_of(trip)
     }
 
-    edit side = if is_inward(course, outward, inward) { inward } else { outward }
+    edit side = if is_inward(network, course, outward, inward) { inward } else { outward }
     if edit side.first_where(each => each.places == course.places) is some(same) {
       same.trips.extend(course.trips)
     } else {
@@ -204,21 +204,29 @@ fn by_direction(network: Network, trips: [TripId]) -> (List<Course>, List<Course
 
 // A short working or an out-and-back loop may agree with neither side's longest course, so one that
 // has the very same stops decides first.
-fn is_inward(course: Course, outward: [Course], inward: [Course]) -> Bool {
+fn is_inward(network: Network, course: Course, outward: [Course], inward: [Course]) -> Bool {
   is_known_inward = inward.any(other => other.places == course.places)
   is_known_outward = outward.any(other => other.places == course.places)
   if is_known_inward != is_known_outward { return is_known_inward }
-  agreement(course, inward) > agreement(course, outward)
+  agreement(network, course, inward) > agreement(network, course, outward)
 }
 
 // Counts the steps of `course` that go the same way as the longest of `others`, less those that go
 // against it.
-fn agreement(course: Course, others: [Course]) -> Int {
+fn agreement(network: Network, course: Course, others: [Course]) -> Int {
   longest = others.max_by(other => other.places.size) else return 0
-  positions = course.places.filter_map(place => longest.places.find(place))
+  positions = course.places.filter_map(place => position_on(network, longest, place))
   var score = 0
   for at in 1..positions.size { score += (positions[at] - positions[at - 1]).sign() }
   score
+}
+
+// Where the course visits this place, or else one of the same name, which is usually across the
+// road.
+fn position_on(network: Network, course: Course, place: Size) -> Size? {
+  name = network.places[place].name
+  course.places.find(place)
+    else course.places.find_where(other => network.places[other].name == name)
 }
 
 fn merged(network: Network, line: LineId, courses: [Course]) -> Direction {
