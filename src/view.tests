@@ -310,3 +310,8 @@ test "a platform that has no platform_code is still named, and can be found" {
   expect frame_on(network, "matka\r{down}\r").text().contains("A  at Postitalo (K102)  Satama")
   expect ui.highlighted_text(frame_on(network, "posti")).contains("Stop  Matkakeskus")
 }
+
+test "a long name on a trip doesn't hide that another stop has to be booked" {
+  network = sample_replacing("stops.txt", "Ylikylä", "Ylikylän terveyskeskuksen pääovi")
+  expect ui.highlighted_text(frame_on(network, "10{left}\r{down}\r\r")).contains("ahead")
+}
