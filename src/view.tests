@@ -315,3 +315,31 @@ test "a long name on a trip doesn't hide that another stop has to be booked" {
   network = sample_replacing("stops.txt", "Ylikylä", "Ylikylän terveyskeskuksen pääovi")
   expect ui.highlighted_text(frame_on(network, "10{left}\r{down}\r\r")).contains("ahead")
 }
+
+type Width = Int where 40 <= it <= 100
+
+test "the selected row can be read in full, at any width" (
+  start: u8,
+  choices: List<u8>,
+  columns: Width,
+) {
+  var app = App.new(sample(), on(8, 1)), session = ui.Session.new((columns, 40))
+  app.selected_match = start % app.matches.size
+  app.open_match()
+  keys = ["\r", "\r", down, down, up, right, "e"]
+  for choice in choices.first_items(12) {
+    session.send_keys(keys[choice % keys.size], uses_alt: false)
+    frame =
+      session.render((edit provider) => with ui.View = edit provider { show(edit app, on(8, 1)) })
+    page = app.pages.last() else return
+    row = page.sheet.rows.get(page.selected) else continue
+
+    // The calendar's chosen day is highlighted too, and may come between the row's lines.
+    var unread = row.text.replace(" ", "").char_list().reversed()
+    for char in ui.highlighted_text(frame).chars {
+      if unread.last() == char { _ = unread.pop() }
+    }
+
+    expect unread.is_empty()
+  }
+}
