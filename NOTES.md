@@ -33,5 +33,6 @@
 - Trips of one line that have the same platforms, times and boarding rules count as one trip when its dates are listed, even under different calendars. Stops that are only passed, a wait before the first boarding, and whether a time is approximate make no difference. Those dates are service days.
 - A trip's destination is its `trip_headsign`, or else its last stop. `stop_headsign` isn't read.
 - A date outside the feed's calendars gets a warning, and so does one on which an exception changes the line or stop that's open. If it changes the buses left from the night before, the warning names that day. A calendar that only lists dates has no exceptions.
+- A row that's too wide for the screen ends in `…`, and is shown in full while it's selected.
 - A date that's typed without a year is the next one, counting today.
 - The search ignores case and accents, so `jaa` finds Jäähalli.

@@ -143,7 +143,9 @@ fn page_screen(edit app: App, page: Page) {
   rows = page.sheet.rows
   ui.row(height: :fill, gap: 2, () => {
     app.select(ui.list("rows", rows.size, page.selected, at => {
-      ui.label(rows[at].text, style: rows[at].style)
+      // A row that's too wide is cut off, to keep the columns, until it's selected.
+      run = tui.Run { text: rows[at].text, style: rows[at].style }
+      ui.styled_text([run], wraps: at == page.selected)
     }))
 
     if page.sheet.dates is some(dates) {
