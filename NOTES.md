@@ -3,9 +3,14 @@
 ## Open questions about the spec
 - **What does she load?** The spec names no format. The program reads GTFS, in which Finnish operators publish, from a folder of unpacked files in UTF-8.
 - **Which day shows a bus that leaves after midnight?** Both. Friday's 24:30 is at the end of Friday as `00:30+1`, and at the top of Saturday as `00:30`, under a heading that names Friday. Friday's calendar alone decides whether it runs.
-- **What about the nights when the clocks change?** Times are shown as the feed writes them, and aren't moved by the hour.
+- **What about the nights when the clocks change?** Times are shown as the feed writes them, and aren't moved by the hour. So Saturday's 27:30 is shown as 03:30 on Sunday 28 March 2027, when Finnish clocks skip that hour. By GTFS it's 04:30, but operators may mean either.
 - **What is one line?** One route of the feed. Two routes that share a number stay apart, since in a national feed they're usually in different towns.
 - **Should one damaged row stop the whole feed from loading?** It does, so that she never answers from a timetable that has lost buses without her knowing.
+- **Should a service that no trip uses be refused, or warned of?** It's neither, since sound feeds have those. But a mistyped `service_id` in calendar_dates.txt looks the same. With `wekday` for `weekday`, the weekday buses are shown on Christmas Eve.
+- **Should a trip with no stop times refuse the feed?** It's only counted on the search screen, since sound feeds have those too. But so are the lost trips of a stop_times.txt that was cut off between two rows, and the trip at the cut just ends early. If that's the only trip affected, nothing warns of it.
+- **Should a line whose own calendars have ended get a warning?** Only a date outside the whole feed does. So a line whose autumn timetable isn't published yet says "Nothing runs this way on this date", like one that has stopped.
+- **Should `timepoint` be read?** It isn't, so a time that the feed calls approximate in that column is shown as exact. Reading it could mark most stops of a city's feed.
+- **What if a trip's ends have unusual boarding rules?** A first row where nobody may board is listed as an arrival, but at its departure time. A last row where nobody may get off is still listed as an arrival, with no remark. Either could be left out instead, as a stop that's only passed is.
 
 ## Rules that must always hold
 1. Expanding a folded timetable gives exactly the original departures. "Every 10 minutes" never invents a bus or hides one.

@@ -41,9 +41,9 @@ Enter expands a phrase, and opens a departure into its full trip, with the dates
 | | `+` `-` | Turn the calendar by a month |
 
 ## What's proved
-- Expanding folded times gives exactly the original times, in their order. Putting a fold into words, and listing the right buses under it, are only tested.
+- Expanding folded times gives exactly the original times, in their order. That regular times do get folded, putting a fold into words, and listing the right buses under it are only tested.
 - A dated exception overrides the weekly pattern, and on other days the pattern decides. A date's weekday is the one that the standard library gives.
-- If a feed loads, the number of trips is right: each that was read adds one for each of its runs, or is counted as having no fixed times. The visits that are worked out for a trip are the stops that it serves, with the feed's times and boarding rules, except that the first has no arrival and the last no departure. When missing times are filled in, no arrival comes before the departure from the stop before. Reading the rows, sorting them, the estimates' values, working out the runs from frequencies.txt and storing the result are only tested, and so is which feeds are refused.
+- If a feed loads, the number of trips is right: each that was read adds one for each of its runs, or is counted as having no fixed times. The visits that are worked out for a trip are the stops that it serves, with the feed's times and boarding rules, except that the first has no arrival and the last no departure. When missing times are filled in, no arrival comes before the departure from the stop before. Reading the rows, sorting them, which of them count as served, the estimates' values, working out the runs from frequencies.txt and storing the result are only tested, and so is which feeds are refused.
 - Every trip is in exactly one variant of its own line. All of its visits can be read down the merged order, in its own order, so a loop's two visits never share a row. The line and each of those stops link to that direction. That the order is short, that trips with the same stops share a variant, and the choice of direction are only tested.
 - A row of the merged order has one call for each trip that stops there. Its time is when the bus leaves, or when it arrives if nobody may board.
 - Of those calls, a date gets exactly the ones that run on their own service day and haven't left before that date begins, in order of time within each service day. Putting them on a page is only tested.
@@ -57,7 +57,8 @@ Reading and refusing feeds, the search, the pages' wording, the screens and the 
 The tests generate small feeds with two lines, a station, loops, waits, boarding rules, missing times, frequencies and trips that are nearly alike. They load each one, and read its pages back from their words:
 - Each stop's expanded timetables, each line's diagram, each trip's stops and dates, and each page's warnings of exceptions are compared with a plain model.
 - Each phrase is compared with the rows under it, the counts on a line or a stop with the timetable that they open, and where a stop says that its buses go with their trips.
-- A feed with a damaged cell or header has to be refused at that line, and the page on the screen has to be the chosen date's after any steps.
+- A feed has to be refused at the right line if it has a damaged header, a cell that can't be read, or frequencies that overlap. NOTES.md lists the damage that goes unnoticed.
+- The page on the screen has to be the chosen date's after any steps.
 
 A trip's dates in words, and its calendar, are read back on generated sets of days.
 
