@@ -36,6 +36,16 @@ pub fn sample_replacing(file: Str, before: Str, after: Str) -> Network {
   with Fs, Disk, FileInfo, FileControl = take disk { gtfs.load("sample") }
 }
 
+// The lines of each of the sample's files, for a test to change and give to `made_feed.load`.
+pub fn sample_lines() -> Map<Text, List<Text>> {
+  var files = Map<Text, List<Text>>()
+  for (name, contents) in sample_files {
+    files[name] = contents.utf8_lossy().lines().map(line => Text(line))
+  }
+
+  files
+}
+
 // The first direction of the line that has this number.
 pub fn outward(network: Network, number: Str) -> DirectionId {
   line = network.lines.first_where(each => each.number == number) else panic("no line {number}")

@@ -1,5 +1,6 @@
 // A Session runs the view on the sample feed, with no terminal.
-import ./helpers { on, sample, sample_replacing, sample_with }
+import ./helpers { on, sample, sample_lines, sample_replacing, sample_with }
+import ./made_feed
 
 const left = "\x1b[D"
 const right = "\x1b[C"
@@ -342,4 +343,47 @@ test "the selected row can be read in full, at any width" (
 
     expect unread.is_empty()
   }
+}
+
+// The lines of the screen that have these words, once these keys have been typed.
+fn lines_with(words: Str, network: Network, keys: Str) -> List<Text> {
+  screen = frame_on(network, keys).text()
+  screen.lines().filter(line => line.contains(words)).map(line => Text(line.trim()))
+}
+
+// The keys that go to a date on any screen.
+fn go_to(date: Str) -> Text { "{ctrl_d}{date}\r" }
+
+fn sample_without_times(trips: [Str]) -> Network {
+  var files = sample_lines()
+  files["stop_times.txt"].retain(row => not trips.any(trip => row.starts_with("{trip},")))
+  made_feed.load(files)
+}
+
+test "a line that has lost a trip says so, on the dates when that trip runs" {
+  network = sample_without_times(["1-airport"])
+  page = each("1\r", "1\rr", "1\r\r", "kirkko\r")
+  expect lines_with("Trips with", network, page + go_to("11.1.2027"))
+    == ["Trips with no fixed times aren't shown for line 1."]
+  expect lines_with("Trips with", network, page + go_to("11.1.2027") + left.repeat(each(2, 5)))
+    == []
+}
+
+test "other lines, their stops, a trip and the search aren't warned of that trip" {
+  network = sample_without_times(["1-airport"])
+  (keys, title) = each(
+    ("2\r", "Line 2 to Matkakeskus"),
+    ("kirkko\r{down}{down}\r", "Kirkko (K203) · Line 2"),
+    ("kirjasto\r", "Stop Kirjasto"),
+    ("1\r\r\r", "05:15 from Satama"),
+    ("", "Not shown: 1 trip with no fixed times in the feed."),
+  )
+  screen = frame_on(network, go_to("11.1.2027") + keys).text()
+  expect screen.contains(title) and not screen.contains("Trips with")
+}
+
+test "a stop has one warning for all of its lines that have lost trips" {
+  network = sample_without_times(["1-airport", "2-late"])
+  expect lines_with("Trips with", network, "kirkko\r{right}{right}")
+    == ["Trips with no fixed times aren't shown for lines 1 and 2."]
 }
