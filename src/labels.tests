@@ -1,12 +1,12 @@
 // Compares the wording that pages share with the buses of small generated feeds.
-import ./helpers { on }
+import ./helpers { on, sample_lines }
 import ./line_page
 import ./made_feed { Date, Feed }
 import ./model
 import ./network { DirectionId, PlaceId }
 import ./reading { Section, cells, read_number, read_timetable, read_visit }
 import ./search { Index }
-import ./sheet { Sheet, Timetable }
+import ./sheet { Departure, Sheet, Timetable }
 import ./stop_page
 import ./timetable_page
 import ./trip_page
@@ -44,6 +44,101 @@ test "a page warns of just the exceptions that change its buses" (feed: Feed, da
       expect warned_dates(page, date) == service_dates(at_stop)
     }
   }
+}
+
+// The direction's own page, and each of its timetables, whole and for each variant.
+fn pages_of(network: Network, id: DirectionId, day: Day) -> List<Sheet> {
+  var pages: List<Sheet> = [line_page.build(network, id, day)]
+  for row in 0..network.directions[id].places.size {
+    whole = Timetable { direction: id, row }
+    pages.push(timetable_page.build(network, whole, day))
+    for variant in 0..network.directions[id].variants.size {
+      pages.push(timetable_page.build(network, Timetable { ..whole, only_variant: variant }, day))
+    }
+  }
+
+  pages
+}
+
+fn trip_pages(network: Network, day: Day) -> List<Sheet> {
+  List.filled_by(network.trips.size, at => {
+    departure = Departure { trip: TripId.at(network.trips, at), position: 0, days_back: 0 }
+    trip_page.build(network, departure, day)
+  })
+}
+
+fn made_line(number: Str) -> made_feed.Line {
+  made_feed.Line.from_name(number) else panic("there's no line {number}")
+}
+
+fn notes_with(words: Str, page: Sheet) -> List<Text> {
+  page.notes.map(note => note.text).filter(text => text.contains(words))
+}
+
+// What a page should say if these of its lines have trips that it can't show.
+fn untimed_warning(lines: [Text]) -> List<Text> {
+  named = match lines {
+    [] => return []
+    [only] => "line {only}"
+    [first, second] => "lines {first} and {second}"
+    [first, second, third] => "lines {first}, {second} and {third}"
+    else => "lines {lines[0]}, {lines[1]}, {lines[2]} and {lines.size - 3} more"
+  }
+
+  ["Trips with no fixed times aren't shown for {named}."]
+}
+
+test "a page warns of just its lines whose untimed trips run on the date" (feed: Feed, date: Date) {
+  network = made_feed.load(feed.files())
+  for id: DirectionId, direction in network.directions {
+    own: List<Text> = [network.lines[direction.line].number]
+    expected = untimed_warning(own.filter(line => model.runs_untimed(feed, made_line(line), date)))
+    for page in pages_of(network, id, on(date, 1)) {
+      expect notes_with("fixed times", page) == expected
+    }
+  }
+
+  for id: PlaceId, _ in network.places {
+    page = stop_page.build(network, id, on(date, 1))
+    listed = Set.of(page.rows.map(row => cells(row.text)[0])).keys()
+    expect notes_with("fixed times", page)
+      == untimed_warning(listed.filter(line => model.runs_untimed(feed, made_line(line), date)))
+  }
+
+  expect trip_pages(network, on(date, 1)).all(page => notes_with("fixed times", page) == [])
+}
+
+// These are in order of number.
+table Number | text: Str {
+  three      | "3"
+  twenty     | "20"
+  twenty_a   | "20A"
+  hundred    | "100"
+  lettered   | "U"
+}
+
+// Two routes that share a number are two lines.
+test "a stop names its lines with untimed trips in order, and three at most" (
+  routes: List<(Number, Bool)>,
+) {
+  var files = sample_lines()
+  for at, (number, has_lost) in routes.first_items(8) {
+    files["routes.txt"].push("r{at},{number.text},,3")
+    for (way, from, to) in [(0, "satama", "kirkko"), (1, "kirkko", "satama")] {
+      files["trips.txt"].push("r{at},sunday,t{at}-{way},,{way}")
+      files["stop_times.txt"].push("t{at}-{way},9:00:00,,{from},1,,")
+      files["stop_times.txt"].push("t{at}-{way},9:05:00,,{to},2,,")
+      if has_lost {
+        files["trips.txt"].push("r{at},weekday,lost{at}-{way},,{way}")
+      }
+    }
+  }
+
+  network = made_feed.load(files)
+  [:place(id), ..] = Index.new(network).find("kirkko") else panic("the sample has Kirkko")
+  losing = routes.first_items(8).filter(route => route.1).sorted_by(route => Int(route.0))
+  expect notes_with("fixed times", stop_page.build(network, id, on(11, 1)))
+    == untimed_warning(losing.map(route => Text(route.0.text)))
 }
 
 // Expects words such as "to a, b or 1 more" to name where these buses end, by their own trips. If

@@ -91,6 +91,13 @@ pub fn runs(feed: Feed, calendar: Calendar, date: Int) -> Bool {
   }
 }
 
+// Whether a trip of this line that serves fewer than two stops runs on the date.
+pub fn runs_untimed(feed: Feed, line: Line, date: Int) -> Bool {
+  feed.trips().any(trip => {
+    trip.line == line and visits_of(trip, trip.start).size < 2 and runs(feed, trip.calendar, date)
+  })
+}
+
 // A visit that a date shows. `time` is counted from the start of that date.
 pub data Call { bus: Bus, position: Size, service_date: Int, time: Int }
 
