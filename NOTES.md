@@ -7,7 +7,6 @@
 - **What is one line?** One route of the feed. Two routes that share a number stay apart, since in a national feed they're usually in different towns.
 - **Should one damaged row stop the whole feed from loading?** It does, so that she never answers from a timetable that has lost buses without her knowing.
 - **Should a service that no trip uses be refused, or warned of?** It's neither, since sound feeds have those. But a mistyped `service_id` in calendar_dates.txt looks the same. With `wekday` for `weekday`, the weekday buses are shown on Christmas Eve.
-- **Should a trip with no stop times refuse the feed?** It's only counted on the search screen, since sound feeds have those too. But so are the lost trips of a stop_times.txt that was cut off between two rows, and the trip at the cut just ends early. If that's the only trip affected, nothing warns of it.
 - **Should a line whose own calendars have ended get a warning?** Only a date outside the whole feed does. So a line whose autumn timetable isn't published yet says "Nothing runs this way on this date", like one that has stopped.
 - **Should `timepoint` be read?** It isn't, so a time that the feed calls approximate in that column is shown as exact. Reading it could mark most stops of a city's feed.
 - **What if a trip's ends have unusual boarding rules?** A first row where nobody may board is listed as an arrival, but at its departure time. A last row where nobody may get off is still listed as an arrival, with no remark. Either could be left out instead, as a stop that's only passed is.
@@ -19,7 +18,7 @@
 4. A loop that visits a stop twice shows both visits.
 5. Every variant of a line can be read down the merged stop order, with all of its stops in its own order.
 6. The dates shown for a trip are exactly those on which it runs.
-7. No trip is dropped silently. A damaged feed is refused, with the place of the damage, and trips that have no fixed times are counted on the search screen.
+7. No trip is dropped silently. A damaged feed is refused, with the place of the damage, and trips that have no fixed times are counted on the search screen, and warned of with their line on the dates when they run.
 
 ## Other rules that a user would notice
 - A station and its platforms are one stop. A departure says which platform it uses, by its `platform_code`, or else by its own name and code. The search finds the station by those names and codes too.
@@ -34,7 +33,8 @@
 - A bus is listed when it leaves a stop, or when it arrives if nobody may board. The first row of a trip in the feed is always timed by its departure.
 - A stop that has no time gets one spread evenly between its neighbors. That time is marked approximate, as are trips from frequencies.txt that aren't `exact_times`.
 - Rows of frequencies.txt that overlap for one trip count as damage. One may begin just when another ends.
-- A trip that runs on demand, or serves fewer than two stops, has no fixed times.
+- A trip that runs on demand, or serves fewer than two stops, has no fixed times. It doesn't refuse the feed. On a date when its own calendar runs it, its line's pages and timetables warn of it, and so does each stop that lists the line.
+- A stop has one such warning for all of its lines, in order of number. It names three at most, and counts the rest.
 - Trips of one line that have the same platforms, times and boarding rules count as one trip when its dates are listed, even under different calendars. Stops that are only passed, a wait before the first boarding, and whether a time is approximate make no difference. Those dates are service days.
 - A trip's destination is its `trip_headsign`, or else its last stop. `stop_headsign` isn't read.
 - A date outside the feed's calendars gets a warning, and so does one on which an exception changes the line or stop that's open. If it changes the buses left from the night before, the warning names that day. A calendar that only lists dates has no exceptions.

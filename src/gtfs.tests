@@ -120,7 +120,7 @@ test "trips that have no timetable are counted" {
   write("trips.txt", "trip_id,route_id,service_id\nt,r,work\nempty,r,work")
   write("stop_times.txt", "trip_id,location_id,start_pickup_drop_off_window\nt,zone,8:00:00")
   network = load("feed")
-  expect network.trips.is_empty() and network.untimed_trips == 2
+  expect network.trips.is_empty() and network.untimed_trips.size == 2
 }
 
 fn damage_with_times(rows: Str) -> Text { damage_with("stop_times.txt", times_header + rows) }
@@ -170,7 +170,7 @@ test "frequencies that make no sense are refused" {
 test "every trip of a generated feed is loaded or counted" (feed: Feed) {
   network = made_feed.load(feed.files())
   expect network.trips.size == model.buses(feed).size
-  expect network.untimed_trips == feed.trips().count(trip => {
+  expect network.untimed_trips.size == feed.trips().count(trip => {
     trip.halts.count(halt => halt.pickup is not :forbidden or halt.drop_off is not :forbidden) < 2
   })
 }
@@ -215,7 +215,7 @@ test "a trip that's partly on demand is counted, and not shown with stops missin
       """,
   )
   network = load("feed")
-  expect network.trips.is_empty() and network.untimed_trips == 1
+  expect network.trips.is_empty() and network.untimed_trips.size == 1
 }
 
 test "a file of holidays or frequencies that has lost its header is refused" {

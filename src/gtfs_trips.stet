@@ -1,7 +1,9 @@
 // Reads a feed's trips and their stop times.
 import ./clock { Time, minute }
 import ./feed_file { BadRow, Damage, Row, each_row }
-import ./network { Access, LineId, Network, PatternId, ServiceId, StopId, Trip, Visit, Way }
+import ./network {
+  Access, LineId, Network, PatternId, ServiceId, StopId, Trip, UntimedTrip, Visit, Way,
+}
 
 // A trip whose rows are still being gathered, since they can come in any order.
 type Draft {
@@ -62,12 +64,17 @@ spec fn run_count(draft: Draft) -> Int {
   if draft.is_on_demand or served < 2 { 0 } else { max(draft.repeats.size, 1) }
 }
 
+spec fn untimed(draft: Draft) -> List<UntimedTrip> {
+  if run_count(draft) > 0 { [] } else { [UntimedTrip { line: draft.line, service: draft.service }] }
+}
+
 fn add_trips(drafts: Map<Text, Draft>, edit network: Network) {
-  // No trip is dropped silently. Unless the feed is refused, each is either added or counted.
+  // No trip is dropped silently. Unless the feed is refused, each is either added, or kept as
+  // untimed with its own line and calendar.
   claim if succeeds {
     network.trips.size == old network.trips.size + drafts.values().sum(draft => run_count(draft))
       and network.untimed_trips
-        == old network.untimed_trips + drafts.values().count(draft => run_count(draft) == 0)
+        == old network.untimed_trips + drafts.values().flat_map(draft => untimed(draft))
   }
 
   var patterns = Map<List<Visit>, PatternId>()
@@ -143,12 +150,11 @@ fn add_repeats(row: Row, edit draft: Draft) {
 fn add_trip(draft: Draft, edit patterns: Map<List<Visit>, PatternId>, edit network: Network) {
   claim if succeeds {
     network.trips.size == old network.trips.size + run_count(draft)
-      and network.untimed_trips
-        == old network.untimed_trips + if run_count(draft) == 0 { 1 } else { 0 }
+      and network.untimed_trips == old network.untimed_trips + untimed(draft)
   }
 
   if draft.is_on_demand or draft.stop_times.count(each => is_served(each)) < 2 {
-    network.untimed_trips += 1
+    network.untimed_trips.push(UntimedTrip { line: draft.line, service: draft.service })
     return
   }
 

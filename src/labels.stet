@@ -1,9 +1,10 @@
 // The wording that several pages share.
 import extra/tui { Run }
 import ./clock
+import ./coverage
 import ./days { Day }
 import ./departures { Call }
-import ./network { Access, Direction, Line, Network, Place, Stop, TripId }
+import ./network { Access, Direction, Line, LineId, Network, Place, Stop, TripId }
 import ./sheet
 import ./words
 
@@ -164,6 +165,16 @@ pub fn exception_notes(network: Network, calls: [Call], day: Day) -> List<Run> {
 
     warning("An exception on {days.short_text(service_day)} changes the buses after midnight.")
   })
+}
+
+// Warns once of all those of these lines that run a trip on this date which no page can show.
+pub fn untimed_notes(network: Network, lines: [LineId], day: Day) -> List<Run> {
+  names = lines
+    .filter(line => coverage.runs_untimed(network, line, day))
+    .map(line => short_line(network.lines[line]))
+  if names.is_empty() { return [] }
+  noun = if names.size == 1 { "line" } else { "lines" }
+  [warning("Trips with no fixed times aren't shown for {noun} {words.some_of(names, 3)}.")]
 }
 
 expect letter(0) == "A" and letter(25) == "Z" and letter(26) == "A2"

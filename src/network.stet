@@ -20,8 +20,7 @@ pub data Network {
   patterns: List<List<Visit>> = [],
   trips: List<Trip> = [],
   directions: List<Direction> = [],
-  // How many of the feed's trips have no timetable to show, such as those that run on demand.
-  untimed_trips: Size = 0,
+  untimed_trips: List<UntimedTrip> = [],
 }
 
 // What a passenger calls a stop: a station with all of its platforms, or a stop on its own.
@@ -64,6 +63,9 @@ pub data Trip {
   destination: Text,
   is_approximate: Bool,  // The operator promises the gap between trips, and not their times.
 }
+
+// A trip that has no timetable to show, since it runs on demand or has lost its stop times.
+pub data UntimedTrip { line: LineId, service: ServiceId }
 
 // One direction of a line. `places` is the merged stop order, and the busiest variant is first.
 pub data Direction { line: LineId, places: List<PlaceId>, variants: List<Variant> }

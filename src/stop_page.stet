@@ -21,6 +21,9 @@ pub fn build(network: Network, id: PlaceId, day: Day) -> Sheet {
     search.number_order(network.lines[network.directions[each].line].number)
   })
 
+  lines = Set.of(by_number.map(each => network.directions[each].line)).keys()
+  page.notes.append(labels.untimed_notes(network, lines, day))
+
   var cells = List<List<Text>>()
   for each in by_number {
     direction = network.directions[each]

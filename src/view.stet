@@ -91,8 +91,8 @@ fn search_screen(edit app: App) {
 
   if not query.is_empty() and ui.is_pressed(:escape, help: "clear") { query.clear() }
   if query != app.query { app.search_for(query) }
-  if app.network.untimed_trips > 0 {
-    trips = app.network.untimed_trips.with_noun("trip", "trips")
+  if not app.network.untimed_trips.is_empty() {
+    trips = app.network.untimed_trips.size.with_noun("trip", "trips")
     ui.text("Not shown: {trips} with no fixed times in the feed.", style: warning)
   }
 
