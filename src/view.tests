@@ -1,6 +1,7 @@
 // A Session runs the view on the sample feed, with no terminal.
 import ./helpers { on, sample, sample_lines, sample_replacing, sample_with }
 import ./made_feed
+import ./reading
 
 const left = "\x1b[D"
 const right = "\x1b[C"
@@ -386,4 +387,49 @@ test "a stop has one warning for all of its lines that have lost trips" {
   network = sample_without_times(["1-airport", "2-late"])
   expect lines_with("Trips with", network, "kirkko\r{right}{right}")
     == ["Trips with no fixed times aren't shown for lines 1 and 2."]
+}
+
+const line_10_ends = "Line 10's timetable in the feed ends on Fri 4 Jun 2027."
+const line_10_begins = "Line 10's timetable in the feed begins on Thu 7 Jan 2027."
+
+test "a line warns of a date that its own timetable doesn't reach" {
+  page = each("10\r", "10\rr", "10\r{down}{down}\r")
+  expect lines_with("in the feed", sample(), page + go_to("6.1.2027")) == [line_10_begins]
+  for date in ["5.6.", "16.8."] {
+    expect lines_with("in the feed", sample(), page + go_to(date)) == [line_10_ends]
+  }
+
+  for date in ["7.1.2027", "2.3.", "4.6.", "1.1.2028"] {
+    expect lines_with("in the feed", sample(), page + go_to(date)) == []
+  }
+
+  expect screen_after(page + go_to("4.6.") + right).contains(line_10_ends)
+  expect not screen_after(page + go_to("5.6.") + left).contains(line_10_ends)
+}
+
+// What each row of Käpylä says of its buses on this date, after its line's number.
+fn kapyla_on(date: Str) -> List<Text> {
+  rows = lines_with("  to ", sample(), "kapyla\r{go_to(date)}").map(row => reading.cells(row))
+  rows.map(cells => "{cells[0]}: {cells[2]}")
+}
+
+test "a stop tells a line that has no timetable from one that doesn't run" {
+  after = "10: no timetable after 4 Jun 2027"
+  before = "10: no timetable before 7 Jan 2027"
+  expect kapyla_on("16.8.") == ["2: 24 departures", after, after]
+  expect kapyla_on("6.1.2027") == ["2: not served", before, before]
+  expect kapyla_on(each("9.1.", "1.1.2028"))
+    == ["2: not served", "10: not served", "10: not served"]
+}
+
+test "an added date stretches a line's timetable, and nothing runs in the gap" {
+  var files = sample_lines()
+  files["calendar_dates.txt"].push("school,20270811,1")
+  network = made_feed.load(files)
+  in_gap = frame_on(network, "10\r{go_to("7.6.")}").text()
+  expect in_gap.contains("Nothing runs this way") and not in_gap.contains("in the feed")
+  added = frame_on(network, "10\r{go_to("11.8.")}").text()
+  expect added.contains("1 departure") and not added.contains("in the feed")
+  expect lines_with("in the feed", network, "10\r{go_to("11.8.")}{right}")
+    == ["Line 10's timetable in the feed ends on Wed 11 Aug 2027."]
 }
