@@ -1,10 +1,10 @@
 // Compares the wording that pages share with the buses of small generated feeds.
 import ./helpers { on, sample_lines }
 import ./line_page
-import ./made_feed { Date, Feed }
+import ./made_feed { Date, Feed, line_numbered }
 import ./model
 import ./network { DirectionId, PlaceId }
-import ./reading { Section, cells, read_number, read_timetable, read_visit }
+import ./reading { Section, cells, read_number, read_timetable, read_visit, weekday_of }
 import ./search { Index }
 import ./sheet { Departure, Sheet, Timetable }
 import ./stop_page
@@ -67,10 +67,6 @@ fn trip_pages(network: Network, day: Day) -> List<Sheet> {
   })
 }
 
-fn made_line(number: Str) -> made_feed.Line {
-  made_feed.Line.from_name(number) else panic("there's no line {number}")
-}
-
 fn notes_with(words: Str, page: Sheet) -> List<Text> {
   page.notes.map(note => note.text).filter(text => text.contains(words))
 }
@@ -92,7 +88,8 @@ test "a page warns of just its lines whose untimed trips run on the date" (feed:
   network = made_feed.load(feed.files())
   for id: DirectionId, direction in network.directions {
     own: List<Text> = [network.lines[direction.line].number]
-    expected = untimed_warning(own.filter(line => model.runs_untimed(feed, made_line(line), date)))
+    expected =
+      untimed_warning(own.filter(line => model.runs_untimed(feed, line_numbered(line), date)))
     for page in pages_of(network, id, on(date, 1)) {
       expect notes_with("fixed times", page) == expected
     }
@@ -102,7 +99,7 @@ test "a page warns of just its lines whose untimed trips run on the date" (feed:
     page = stop_page.build(network, id, on(date, 1))
     listed = Set.of(page.rows.map(row => cells(row.text)[0])).keys()
     expect notes_with("fixed times", page)
-      == untimed_warning(listed.filter(line => model.runs_untimed(feed, made_line(line), date)))
+      == untimed_warning(listed.filter(line => model.runs_untimed(feed, line_numbered(line), date)))
   }
 
   expect trip_pages(network, on(date, 1)).all(page => notes_with("fixed times", page) == [])
@@ -139,6 +136,35 @@ test "a stop names its lines with untimed trips in order, and three at most" (
   losing = routes.first_items(8).filter(route => route.1).sorted_by(route => Int(route.0))
   expect notes_with("fixed times", stop_page.build(network, id, on(11, 1)))
     == untimed_warning(losing.map(route => Text(route.0.text)))
+}
+
+test "a line and its timetables warn on just the dates that it doesn't cover" (
+  feed: Feed,
+  drawn: Date,
+) {
+  network = made_feed.load(feed.files())
+
+  // The others are on each side of where the calendars begin and end.
+  for date in [Int(drawn), 3, 4, 10, 11, 19, 20, 21] {
+    for id: DirectionId, direction in network.directions {
+      number = network.lines[direction.line].number
+      var expected = List<Text>()
+      if model.nearest_covered(feed, line_numbered(number), date) is some(nearest) {
+        verb = if nearest < date { "ends" } else { "begins" }
+        day = "{weekday_of(nearest)} {nearest} Jan 2027"
+        expected.push("Line {number}'s timetable in the feed {verb} on {day}.")
+      }
+
+      for page in pages_of(network, id, on(date, 1)) {
+        expect notes_with("in the feed", page) == expected
+      }
+    }
+  }
+
+  expect trip_pages(network, on(drawn, 1)).all(page => notes_with("in the feed", page) == [])
+  for id: PlaceId, _ in network.places {
+    expect notes_with("in the feed", stop_page.build(network, id, on(drawn, 1))) == []
+  }
 }
 
 // Expects words such as "to a, b or 1 more" to name where these buses end, by their own trips. If

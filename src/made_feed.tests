@@ -28,6 +28,11 @@ pub table Gap  | seconds: Int {
 }
 
 pub type Line = red | blue
+
+pub fn line_numbered(number: Str) -> Line {
+  Line.from_name(number) else panic("there's no line {number}")
+}
+
 pub type Calendar = weekdays | weekends | dated
 
 // A day of January 2027, from the day before the weekly patterns begin to the day after they end.

@@ -98,6 +98,27 @@ pub fn runs_untimed(feed: Feed, line: Line, date: Int) -> Bool {
   })
 }
 
+// The ends of a calendar's weekly pattern, and the dates that are added to it.
+fn given_dates(feed: Feed, calendar: Calendar) -> List<Int> {
+  var dates: List<Int> = if calendar is :dated { [20] } else { [4, 10] }
+  for (each, listed), is_added in feed.exceptions {
+    if each == calendar and is_added { dates.push(listed) }
+  }
+
+  dates
+}
+
+// If the feed covers this date and the line doesn't, returns the nearest date that the line does.
+pub fn nearest_covered(feed: Feed, line: Line, date: Int) -> Int? {
+  all = Calendar.all.flat_map(calendar => given_dates(feed, calendar))
+  if all.all(each => each < date) or all.all(each => each > date) { return none }
+  own = feed.trips()
+    .filter(trip => trip.line == line)
+    .flat_map(trip => given_dates(feed, trip.calendar))
+  if own.all(each => each < date) { return own.max() }
+  if own.all(each => each > date) { own.min() } else { none }
+}
+
 // A visit that a date shows. `time` is counted from the start of that date.
 pub data Call { bus: Bus, position: Size, service_date: Int, time: Int }
 

@@ -126,7 +126,7 @@ data Summary { count: Text, first_and_last: List<Int> = [], overnight: List<Text
 
 fn read_summary(row: Str) -> Summary {
   parts = cells(row)
-  if parts.last() == "not served" { return Summary { count: "not served" } }
+  if parts.last() is some(last) and last.starts_with("no") { return Summary { count: last } }
   [.., count, times] = parts else panic("{row} has no summary")
   terms = " {times}".split_text(" + ").map(term => Text(term.trim()))
   Summary {
@@ -142,8 +142,8 @@ fn read_summary(row: Str) -> Summary {
 pub fn weekday_of(date: Int) -> Str { ["Thu", "Fri", "Sat", "Sun", "Mon", "Tue", "Wed"][date % 7] }
 
 // Arrivals are counted only if there are no departures.
-fn summary_of(sections: [Section], date: Int) -> Summary {
-  if sections.is_empty() { return Summary { count: "not served" } }
+fn summary_of(sections: [Section], date: Int, if_empty: Str) -> Summary {
+  if sections.is_empty() { return Summary { count: if_empty } }
   can_board = sections.any(section => section.can_board)
   counted = sections.filter(section => section.can_board == can_board)
   own = counted.filter(each => each.service_date == date).flat_map(each => each.folded_times)
@@ -156,9 +156,9 @@ fn summary_of(sections: [Section], date: Int) -> Summary {
 }
 
 // Expects a row of a line or a stop to sum up its own visit in the timetable that it opens, and
-// returns how many buses that visit has.
-pub fn expect_summary(row: Str, opened: Sheet, date: Int) -> Int {
+// returns how many buses that visit has. If it has none, the row has to say `if_empty`.
+pub fn expect_summary(row: Str, opened: Sheet, date: Int, if_empty: Str = "not served") -> Int {
   sections = read_timetable(opened).filter(section => section.visit == read_visit(row))
-  expect read_summary(row) == summary_of(sections, date)
+  expect read_summary(row) == summary_of(sections, date, if_empty)
   sections.sum(section => section.folded_times.size)
 }
