@@ -1,6 +1,5 @@
 // The state of the interface, and what the clerk can do to it. It's copied for each key, so
 // whatever is large is Frozen.
-import ./calendar { Span }
 import ./days { Day }
 import ./line_page
 import ./network { Network }
@@ -15,8 +14,6 @@ pub data Page { topic: Topic, sheet: Frozen<Sheet>, selected: Size }
 pub type App {
   pub readonly network: Frozen<Network>,
   index: Frozen<Index>,
-  // The days that the feed has calendars for.
-  pub readonly covered: Span?,
   pub readonly day: Day,
   // What's in the date dialog, while that's open.
   pub typed_date: Text? = none,
@@ -31,8 +28,7 @@ pub type App {
 pub fn App.new(take network: Network, day: Day) -> App {
   index = Index.new(network)
   matches = Frozen.of(index.find(""))
-  covered = calendar.span_of(network.services)
-  App { network: Frozen.of(network), index: Frozen.of(index), covered, day, matches }
+  App { network: Frozen.of(network), index: Frozen.of(index), day, matches }
 }
 
 // Does nothing at either end of the calendar.

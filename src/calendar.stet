@@ -45,6 +45,13 @@ pub data Span { first: Day, last: Day }
 
 pub fn Span.has(self, day: Day) -> Bool { @first <= day <= @last }
 
+// The shortest span that has the days of both.
+pub fn joined(a: Span?, b: Span?) -> Span? {
+  ours = a else return b
+  theirs = b else return a
+  Span { first: min(ours.first, theirs.first), last: max(ours.last, theirs.last) }
+}
+
 // Returns a span outside which none of these services runs, or none if they name no days at all.
 pub fn span_of(services: [Service]) -> Span? {
   claim every service in services {

@@ -1,6 +1,43 @@
 // Where the feed can't answer, so that a page could look complete when it isn't.
+import ./calendar
 import ./days { Day }
-import ./network { LineId, Network }
+import ./network { LineId, Network, ServiceId }
+
+// Whether the line covers every day on which the service runs.
+spec fn covers(network: Network, line: LineId, service: ServiceId) -> Bool {
+  every day: Day {
+    if network.services[service].runs_on(day) {
+      network.lines[line].covered is some(span) and span.has(day)
+    }
+  }
+}
+
+// Works out the days that the feed covers, and those that each line does.
+pub fn add_spans(edit network: Network) {
+  // No trip runs on a day that its line doesn't cover.
+  claim every trip in network.trips { covers(network, trip.line, trip.service) }
+  claim every trip in network.untimed_trips { covers(network, trip.line, trip.service) }
+
+  network.covered = calendar.span_of(network.services)
+  spans = network.services.map(service => calendar.span_of([service]))
+  for trip in network.trips { network.lines[trip.line].widen(spans[Int(trip.service)]) }
+
+  for trip in network.untimed_trips { network.lines[trip.line].widen(spans[Int(trip.service)]) }
+}
+
+// Why a line has no timetable for a date: it has ended on an earlier day, or begins on a later one.
+pub type Lapse = ends(Day) | begins(Day)
+
+// A date outside the whole feed has a warning of its own, so no line lapses then.
+pub fn lapse(network: Network, line: LineId, day: Day) -> Lapse? {
+  // A line is never said to have no timetable on a day that it covers.
+  claim if network.lines[line].covered is some(own) and own.has(day) { result is none }
+
+  span = try network.lines[line].covered
+  if not (try network.covered).has(day) { return none }
+  if day > span.last { return :ends(span.last) }
+  if day < span.first { :begins(span.first) } else { none }
+}
 
 // Whether a trip of this line that has no fixed times runs on this day, by its own calendar.
 pub fn runs_untimed(network: Network, line: LineId, day: Day) -> Bool {

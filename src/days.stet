@@ -51,8 +51,11 @@ pub fn day_and_month(day: Day) -> Text {
   "{date.day} {time.month_names[date.month - 1].first_bytes(3)}"
 }
 
+// As in "9 Jan 2027".
+pub fn with_year(day: Day) -> Text { "{day_and_month(day)} {time.Date.from_day_number(day).year}" }
+
 // As in "Sat 9 Jan".
 pub fn short_text(day: Day) -> Text { "{weekday_names[weekday(day)]} {day_and_month(day)}" }
 
 // As in "Sat 9 Jan 2027".
-pub fn full_text(day: Day) -> Text { "{short_text(day)} {time.Date.from_day_number(day).year}" }
+pub fn full_text(day: Day) -> Text { "{weekday_names[weekday(day)]} {with_year(day)}" }

@@ -1,5 +1,6 @@
 // Reads a folder of GTFS files into a Network.
 import ./calendar { Exception, Service, Weekly }
+import ./coverage
 import ./directions
 import ./feed_file { BadRow, Damage, Row, each_row }
 import ./gtfs_trips
@@ -12,6 +13,7 @@ pub fn load(folder: Path) -> Network {
   services = read_services(folder, edit network)
   gtfs_trips.read(folder, stops, lines, services, edit network)
   directions.add_all(edit network)
+  coverage.add_spans(edit network)
   network
 }
 

@@ -1,7 +1,7 @@
 // The wording that several pages share.
 import extra/tui { Run }
 import ./clock
-import ./coverage
+import ./coverage { Lapse }
 import ./days { Day }
 import ./departures { Call }
 import ./network { Access, Direction, Line, LineId, Network, Place, Stop, TripId }
@@ -95,9 +95,9 @@ pub fn of_variant(network: Network, direction: Direction, variant: Size) -> Text
 }
 
 // Returns cells such as "36 departures" and "07:00–02:50+1", for calls by their service day. Those
-// that only set down are counted if there are no others.
-pub fn summary(found: [List<Call>], day: Day) -> List<Text> {
-  if found.all(calls => calls.is_empty()) { return ["not served"] }
+// that only set down are counted if there are no others. If there are none, `lapse` may say why.
+pub fn summary(found: [List<Call>], day: Day, lapse: Lapse? = none) -> List<Text> {
+  if found.all(calls => calls.is_empty()) { return [why_empty(lapse)] }
   can_board = found.any(calls => calls.any(call => call.can_board))
   counted = found.map(calls => calls.filter(call => call.can_board == can_board))
   own = counted[0]
@@ -109,6 +109,14 @@ pub fn summary(found: [List<Call>], day: Day) -> List<Text> {
   }
 
   [own.size.with_noun(noun, "{noun}s"), span + overnight(counted, day)]
+}
+
+fn why_empty(lapse: Lapse?) -> Text {
+  match lapse {
+    some(:ends(last)) => "no timetable after {days.with_year(last)}"
+    some(:begins(first)) => "no timetable before {days.with_year(first)}"
+    none => "not served"
+  }
 }
 
 // Counts the calls that are left from earlier service days, as in " + 3 from Fri".
@@ -165,6 +173,18 @@ pub fn exception_notes(network: Network, calls: [Call], day: Day) -> List<Run> {
 
     warning("An exception on {days.short_text(service_day)} changes the buses after midnight.")
   })
+}
+
+// Warns of what the feed can't tell of this line on this date.
+pub fn coverage_notes(network: Network, line: LineId, day: Day) -> List<Run> {
+  untimed = untimed_notes(network, [line], day)
+  edge = match coverage.lapse(network, line, day) {
+    some(:ends(last)) => "ends on {days.full_text(last)}"
+    some(:begins(first)) => "begins on {days.full_text(first)}"
+    none => return untimed
+  }
+
+  [warning("Line {short_line(network.lines[line])}'s timetable in the feed {edge}.")] + untimed
 }
 
 // Warns once of all those of these lines that run a trip on this date which no page can show.

@@ -20,7 +20,7 @@ pub fn build(network: Network, id: DirectionId, day: Day) -> Sheet {
   on_any_day =
     List.filled_by(direction.places.size, row => departures.calls_at(network, direction, row))
   page.notes = labels.exception_notes(network, on_any_day.flat_map(calls => calls), day)
-  page.notes.append(labels.untimed_notes(network, [direction.line], day))
+  page.notes.append(labels.coverage_notes(network, direction.line, day))
   by_row = on_any_day.map(calls => departures.on_day(network, calls, day))
 
   // A trip that's on the road at all on this date reaches its last stop then or later.

@@ -1,5 +1,5 @@
 // A transit network, as it's held once a feed has been read.
-import ./calendar { Service }
+import ./calendar { Service, Span }
 import ./clock { Time }
 import ./days { Day }
 
@@ -21,6 +21,8 @@ pub data Network {
   trips: List<Trip> = [],
   directions: List<Direction> = [],
   untimed_trips: List<UntimedTrip> = [],
+  // The days that the feed has calendars for.
+  covered: Span? = none,
 }
 
 // What a passenger calls a stop: a station with all of its platforms, or a stop on its own.
@@ -29,8 +31,15 @@ pub data Place { name: Text, code: Text, directions: List<DirectionId> = [] }
 // Where a vehicle stands. Any of its texts may be empty.
 pub data Stop { place: PlaceId, name: Text, code: Text, platform: Text }
 
-// One of `number` and `name` may be empty.
-pub data Line { number: Text, name: Text, directions: List<DirectionId> = [] }
+// One of `number` and `name` may be empty. `covered` has the days that its trips' calendars reach.
+pub data Line {
+  number: Text,
+  name: Text,
+  directions: List<DirectionId> = [],
+  covered: Span? = none,
+}
+
+pub fn Line.widen(edit self, span: Span?) { @covered = calendar.joined(@covered, span) }
 
 // Whether passengers can get on or off.
 pub type Access = regular | closed | by_booking | on_request

@@ -175,8 +175,7 @@ pub fn describe(running: [Day]) -> Text {
 }
 
 fn date_text(day: Day, with_year: Bool) -> Text {
-  date = days.day_and_month(day)
-  if with_year { "{date} {time.Date.from_day_number(day).year}" } else { date }
+  if with_year { days.with_year(day) } else { days.day_and_month(day) }
 }
 
 fn weekdays_text(weekdays: [Bool; 7]) -> Text {

@@ -1,4 +1,5 @@
 // A stop: each visit of each line that serves it, with what runs on the date.
+import ./coverage
 import ./days { Day }
 import ./departures
 import ./labels
@@ -27,13 +28,14 @@ pub fn build(network: Network, id: PlaceId, day: Day) -> Sheet {
   var cells = List<List<Text>>()
   for each in by_number {
     direction = network.directions[each]
+    lapse = coverage.lapse(network, direction.line, day)
     for row, visited in direction.places {
       if visited != id { continue }
       found = departures.on_day(network, departures.calls_at(network, direction, row), day)
       var way = labels.heading_of(network, direction, row, found.flat_map(calls => calls))
       if labels.visit(direction, row) is some(visit) { way.add(", {visit}") }
       cells.push(
-        [labels.short_line(network.lines[direction.line]), way] + labels.summary(found, day)
+        [labels.short_line(network.lines[direction.line]), way] + labels.summary(found, day, lapse)
       )
 
       var shown = Row { text: "", action: :open(:timetable(Timetable { direction: each, row })) }

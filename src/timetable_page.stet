@@ -30,7 +30,7 @@ pub fn build(network: Network, timetable: Timetable, day: Day) -> Sheet {
     shortcuts: shortcuts(timetable, all),
   }
 
-  page.notes.append(labels.untimed_notes(network, [direction.line], day))
+  page.notes.append(labels.coverage_notes(network, direction.line, day))
   if timetable.only_variant is some(variant) {
     text = "Only {labels.letter(variant)}: {labels.of_variant(network, direction, variant)}"
     page.notes.push(Run { text, style: sheet.heading })

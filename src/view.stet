@@ -74,7 +74,7 @@ fn top_bar(app: App) {
 
 // Without this, a date that the feed doesn't reach would look like a day with no buses.
 fn coverage_warning(app: App) {
-  span = app.covered else return ui.text("The feed has no dates.", style: warning)
+  span = app.network.covered else return ui.text("The feed has no dates.", style: warning)
   if span.has(app.day) { return }
   dates = "{days.full_text(span.first)} to {days.full_text(span.last)}"
   ui.text("The feed only covers {dates}.", style: warning)
