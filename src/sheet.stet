@@ -55,18 +55,18 @@ pub const heading = Style { color: :cyan, bold: true }
 pub const muted = Style { dim: true }
 pub const warning = Style { color: :yellow }
 
-// Lines up the cells of these rows in columns.
+// Lines up the cells of these rows in columns. A row's last cell may run on past its column.
 pub fn aligned(rows: [List<Text>]) -> List<Text> {
   var widths = List<Size>()
   for cells in rows {
     widths.grow_to(cells.size, 0)
-    for at, cell in cells { widths[at] = max(widths[at], tui.display_width(cell)) }
+    for at in 0..cells.size - 1 { widths[at] = max(widths[at], tui.display_width(cells[at])) }
   }
 
   rows.map(cells => {
     var text = ""
     for at, cell in cells {
-      if widths[at] > 0 { text.add(unicode.pad_end(cell, widths[at] + 2)) }
+      if widths[at] > 0 or not cell.is_empty() { text.add(unicode.pad_end(cell, widths[at] + 2)) }
     }
 
     Text(text.trim_end())
@@ -74,3 +74,4 @@ pub fn aligned(rows: [List<Text>]) -> List<Text> {
 }
 
 expect aligned([["ää", "", "b"], ["c", "", "d", "e"]]) == ["ää  b", "c   d  e"]
+expect aligned([["a", "b"], ["runs on"]]) == ["a  b", "runs on"]

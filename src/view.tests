@@ -433,3 +433,10 @@ test "an added date stretches a line's timetable, and nothing runs in the gap" {
   expect lines_with("in the feed", network, "10\r{go_to("11.8.")}{right}")
     == ["Line 10's timetable in the feed ends on Wed 11 Aug 2027."]
 }
+
+test "a line that has no timetable doesn't push another's times toward the edge" {
+  network = sample_with("10,school,x,,0\n", "x,9:00:00,,kirkko,1,,\nx,9:30:00,,koulukeskus,2,,\n")
+  screen = frame_on(network, "kirkko\r{go_to("14.8.")}{down}").text()
+  expect screen.contains("no timetable after 4 Jun 2027")
+  expect screen.contains("1   to Sairaala     36 departures  07:05–02:55+1 + 3 from Fri")
+}
