@@ -440,3 +440,41 @@ test "a line that has no timetable doesn't push another's times toward the edge"
   expect screen.contains("no timetable after 4 Jun 2027")
   expect screen.contains("1   to Sairaala     36 departures  07:05–02:55+1 + 3 from Fri")
 }
+
+test "every screen warns of a mistyped service, on its date" {
+  network = sample_replacing("calendar_dates.txt", "weekday,20271224", "wekday,20271224")
+  (keys, title) = each(
+    ("", "Line or stop:"),
+    ("1\r", "Line 1 to"),
+    ("satama\r", "Stop Satama"),
+    ("1\r\r", "Satama (K201) · Line 1"),
+    ("1\r\r\r", "05:15 from Satama"),
+  )
+  on_the_eve = go_to("24.12.") + keys
+  expect frame_on(network, on_the_eve).text().contains(title)
+  expect lines_with("unknown", network, on_the_eve)
+    == ["This date has an exception for an unknown service: wekday."]
+  expect lines_with("unknown", network, on_the_eve + each(left, right)) == []
+}
+
+test "mistyped services share one warning" {
+  network = sample_replacing(
+    "calendar_dates.txt",
+    "weekday,20271224,2\nsunday,",
+    "wekday,20271224,2\nsundy,",
+  )
+  expect lines_with("unknown", network, go_to("24.12."))
+    == ["This date has exceptions for unknown services: sundy and wekday."]
+}
+
+test "a service that has only a weekly pattern, or only a trip, isn't unknown" {
+  var files = sample_lines()
+  files["calendar.txt"].push("spare,1,1,1,1,1,0,0,20270101,20271231")
+  files["calendar_dates.txt"].extend(["spare,20271224,2", "fair,20271224,1"])
+  for edit row in files["trips.txt"] {
+    row = row.replace("weekday,1-express-2", "fair,1-express-2")
+  }
+
+  screen = frame_on(made_feed.load(files), "1\r\r{go_to("24.12.")}").text()
+  expect screen.contains("15:40") and not screen.contains("unknown")
+}
