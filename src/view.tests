@@ -478,3 +478,67 @@ test "a service that has only a weekly pattern, or only a trip, isn't unknown" {
   screen = frame_on(made_feed.load(files), "1\r\r{go_to("24.12.")}").text()
   expect screen.contains("15:40") and not screen.contains("unknown")
 }
+
+// These are in the order of the Finnish alphabet.
+table Extra | id: Str {
+  morning   | "aamu"
+  evening   | "Ilta"
+  school    | "koulu"
+  night     | "Yö"
+  town      | "åbo"
+  islands   | "ähtäri"
+}
+
+// What else the feed says of a service, apart from its rows of calendar_dates.txt.
+type Known = weekly | timed_trip | untimed_trip
+
+// The last is outside the sample's calendars.
+table Holiday | in_feed: Str | typed: Str {
+  eve         | "20271224"   | "24.12.2027"
+  christmas   | "20271225"   | "25.12.2027"
+  new_year    | "20280101"   | "1.1.2028"
+}
+
+fn sample_with_services(rows: [(Extra, Holiday, Bool)], known: Map<Extra, Known>) -> Network {
+  var files = sample_lines()
+  for (extra, holiday, is_added) in rows {
+    files["calendar_dates.txt"].push("{extra.id},{holiday.in_feed},{if is_added { 1 } else { 2 }}")
+  }
+
+  for extra, how in known {
+    if how is :weekly {
+      files["calendar.txt"].push("{extra.id},0,0,0,0,0,0,0,20270101,20270101")
+    } else if rows.any(row => row.0 == extra) {
+      files["trips.txt"].push("10,{extra.id},{extra.name},,0")
+      if how is :untimed_trip { continue }
+      files["stop_times.txt"].push("{extra.name},9:00:00,,ylikyla,1,,")
+      files["stop_times.txt"].push("{extra.name},9:10:00,,mantyla,2,,")
+    }
+  }
+
+  made_feed.load(files)
+}
+
+test "each screen warns of just the unknown services that name its date" (
+  exceptions: Map<(Extra, Holiday), Bool>,
+  drawn: List<(Extra, Known)>,
+  screen: u8,
+) {
+  known = Map.of_pairs(drawn.first_items(2))
+  network = sample_with_services(exceptions.map((key, is_added) => (key.0, key.1, is_added)), known)
+  screens = ["", "1\r", "satama\r", "1\r\r", "1\r\r\r"]
+  for holiday in Holiday.all {
+    keys = go_to("24.12.") + screens[screen % screens.size] + go_to(holiday.typed)
+    unknown = Extra.all.filter(extra => exceptions.has((extra, holiday)) and not known.has(extra))
+    several = "This date has exceptions for unknown services:"
+    expected: List<Text> = match unknown.map(extra => extra.id) {
+      [] => []
+      [only] => ["This date has an exception for an unknown service: {only}."]
+      [a, b] => ["{several} {a} and {b}."]
+      [a, b, c] => ["{several} {a}, {b} and {c}."]
+      [a, b, c, ..] => ["{several} {a}, {b}, {c} and {unknown.size - 3} more."]
+    }
+
+    expect lines_with("unknown", network, keys) == expected
+  }
+}
