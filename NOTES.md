@@ -6,7 +6,6 @@
 - **What about the nights when the clocks change?** Times are shown as the feed writes them, and aren't moved by the hour. So Saturday's 27:30 is shown as 03:30 on Sunday 28 March 2027, when Finnish clocks skip that hour. By GTFS it's 04:30, but operators may mean either.
 - **What is one line?** One route of the feed. Two routes that share a number stay apart, since in a national feed they're usually in different towns.
 - **Should one damaged row stop the whole feed from loading?** It does, so that she never answers from a timetable that has lost buses without her knowing.
-- **Should a service that no trip uses be refused, or warned of?** It's neither, since sound feeds have those. But a mistyped `service_id` in calendar_dates.txt looks the same. With `wekday` for `weekday`, the weekday buses are shown on Christmas Eve.
 - **Should `timepoint` be read?** It isn't, so a time that the feed calls approximate in that column is shown as exact. Reading it could mark most stops of a city's feed.
 - **What if a trip's ends have unusual boarding rules?** A first row where nobody may board is listed as an arrival, but at its departure time. A last row where nobody may get off is still listed as an arrival, with no remark. Either could be left out instead, as a stop that's only passed is.
 
@@ -39,6 +38,8 @@
 - A date outside the feed's calendars gets a warning, and so does one on which an exception changes the line or stop that's open. If it changes the buses left from the night before, the warning names that day. A calendar that only lists dates has no exceptions.
 - A line covers the dates from the first to the last that any of its trips' calendars give, even those of trips with no fixed times. As for the whole feed, those are the ends of weekly patterns and the dates that are added.
 - On a date that the feed covers and a line doesn't, the line's pages and timetables warn of where its timetable ends or begins. On a stop, its rows say so in place of "not served". A row that has buses left from the line's last night still counts them.
+- A service is unknown if calendar_dates.txt names it, calendar.txt doesn't, and no trip uses it, not even one with no fixed times. It doesn't refuse the feed. Every screen warns of it on each date that its rows add or remove, even one outside the feed.
+- Unknown services share one warning, which names three at most and counts the rest. They're in the order of the Finnish alphabet, whatever their case.
 - A row that's too wide for the screen ends in `…`, and is shown in full while it's selected.
 - A date that's typed without a year is the next one, counting today.
 - The search ignores case and accents, so `jaa` finds Jäähalli.

@@ -2,6 +2,7 @@
 import ./calendar
 import ./days { Day }
 import ./network { LineId, Network, ServiceId }
+import ./search
 
 // Whether the line covers every day on which the service runs.
 spec fn covers(network: Network, line: LineId, service: ServiceId) -> Bool {
@@ -44,4 +45,21 @@ pub fn runs_untimed(network: Network, line: LineId, day: Day) -> Bool {
   network.untimed_trips.any(
     trip => trip.line == line and network.services[trip.service].runs_on(day)
   )
+}
+
+// Picks out the services that have no weekly pattern and no trip, as a mistyped id would.
+pub fn unknown_services(network: Network, ids: Map<Text, ServiceId>) -> List<(Text, ServiceId)> {
+  var used = Set.of(network.trips.map(trip => trip.service))
+  used.extend(network.untimed_trips.map(trip => trip.service))
+  ids
+    .map((id, service) => (id, service))
+    .filter(((_, service)) => network.services[service].weekly is none and not used.has(service))
+    .sorted_by(((id, _)) => search.name_order(id))
+}
+
+// The ids of the unknown services that are added or removed on this day.
+pub fn unknown_on(network: Network, day: Day) -> List<Text> {
+  network.unknown_services.filter_map(((id, service)) => {
+    if network.services[service].exceptions.has(day) { id } else { none }
+  })
 }

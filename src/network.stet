@@ -23,6 +23,8 @@ pub data Network {
   untimed_trips: List<UntimedTrip> = [],
   // The days that the feed has calendars for.
   covered: Span? = none,
+  // The services that only calendar_dates.txt names, by their ids in alphabetical order.
+  unknown_services: List<(Text, ServiceId)> = [],
 }
 
 // What a passenger calls a stop: a station with all of its platforms, or a stop on its own.

@@ -44,7 +44,7 @@ pub fn number_order(number: Str) -> (Int, Text) {
 }
 
 // Finnish ends its alphabet with å, ä and ö. Unicode has ä before å, and ã just before that.
-fn name_order(name: Str) -> Text { unicode.lower(name).replace("å", "ã") }
+pub fn name_order(name: Str) -> Text { unicode.lower(name).replace("å", "ã") }
 
 // The best matches come first. With nothing typed, everything matches.
 pub fn Index.find(self, typed: Str) -> List<Match> {

@@ -2,18 +2,21 @@
 import extra/term_ui as ui
 import extra/tui { Style }
 import ./app { App, Page }
+import ./coverage
 import ./days { Day }
 import ./labels
 import ./month_grid
 import ./network { Network }
 import ./search { Match }
 import ./sheet { muted, warning }
+import ./words
 
 // This runs again after every key, so it changes the state only inside a handler.
 pub fn show(edit app: App, today: Day) {
   top_bar(app)
   ui.column(height: :fill, padding: (1, 0), () => {
     coverage_warning(app)
+    unknown_service_warning(app)
     match copy app.pages.last() {
       some(page) => ui.component("page {app.pages.size}", () => page_screen(edit app, page))
       none => search_screen(edit app)
@@ -78,6 +81,19 @@ fn coverage_warning(app: App) {
   if span.has(app.day) { return }
   dates = "{days.full_text(span.first)} to {days.full_text(span.last)}"
   ui.text("The feed only covers {dates}.", style: warning)
+}
+
+// The exception may have been meant for any line, so every screen has this.
+fn unknown_service_warning(app: App) {
+  ids = coverage.unknown_on(app.network.value, app.day)
+  if ids.is_empty() { return }
+  what = if ids.size == 1 {
+    "an exception for an unknown service"
+  } else {
+    "exceptions for unknown services"
+  }
+
+  ui.text("This date has {what}: {words.some_of(ids, 3)}.", style: warning)
 }
 
 fn search_screen(edit app: App) {

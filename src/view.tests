@@ -346,10 +346,10 @@ test "the selected row can be read in full, at any width" (
   }
 }
 
-// The lines of the screen that have these words, once these keys have been typed.
-fn lines_with(words: Str, network: Network, keys: Str) -> List<Text> {
+// The lines of the screen that have this phrase, once these keys have been typed.
+fn lines_with(phrase: Str, network: Network, keys: Str) -> List<Text> {
   screen = frame_on(network, keys).text()
-  screen.lines().filter(line => line.contains(words)).map(line => Text(line.trim()))
+  screen.lines().filter(line => line.contains(phrase)).map(line => Text(line.trim()))
 }
 
 // The keys that go to a date on any screen.
