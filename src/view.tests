@@ -542,3 +542,20 @@ test "each screen warns of just the unknown services that name its date" (
     expect lines_with("unknown", network, keys) == expected
   }
 }
+
+test "a last stop where nobody may get off stays listed, and says so" {
+  network = sample_replacing(
+    "stop_times.txt",
+    "express-1,05:35:00,05:35:00,lentoasema,4,,",
+    "express-1,05:35:00,05:35:00,lentoasema,4,,1",
+  )
+  keys = "{go_to("11.1.")}lentoasema\r\r"
+  expect lines_with("Arrivals", network, keys) == ["Arrivals only on Mon 11 Jan"]
+  expect lines_with("05:35", network, keys).map(row => reading.cells(row))
+    == [["05:35", "C", "no getting off", "Lentoasema (pika)"]]
+  expect lines_with("16:00", network, keys).map(row => reading.cells(row))
+    == [["16:00", "C", "Lentoasema (pika)"]]
+  expect lines_with("no getting off", network, "{keys}\r")
+      .map(row => row.starts_with("05:35  Lentoasema"))
+    == [true]
+}
