@@ -75,6 +75,7 @@ pub fn Visit.remarks(self) -> List<Text> {
   rule = if @can_board() { @pickup } else { @drop_off }
   if rule is :phone { said.push("book ahead") }
   if rule is :driver { said.push("ask the driver") }
+  if not @can_board() and @drop_off is :forbidden { said.push("no getting off") }
   said
 }
 

@@ -163,3 +163,21 @@ test "one bus's platform or booking isn't said of a whole phrase" {
     "Kirjasto",
   ]
 }
+
+test "a phrase says whether all of its buses let nobody off, or only some" {
+  (rule, remark) = each(("1", "no getting off"), ("", "some no getting off"))
+  network = sample_with(
+    "2,saturday,x,,0\n2,saturday,y,,0\n2,saturday,z,,0\n",
+    """
+      x,9:00:00,,mk3,1,,
+      x,9:03:00,,kirjasto,2,,1
+      y,9:10:00,,mk3,1,,
+      y,9:13:00,,kirjasto,2,,{rule}
+      z,9:20:00,,mk3,1,,
+      z,9:23:00,,kirjasto,2,,1
+      """,
+  )
+  page = build(network, Timetable { direction: outward(network, "2"), row: 1 }, on(9, 1))
+  expect reading.cells(page.rows[1].text)
+    == ["▸ 09:03–09:23 every 10 minutes", "B", remark, "Kirjasto"]
+}
