@@ -7,7 +7,6 @@
 - **What is one line?** One route of the feed. Two routes that share a number stay apart, since in a national feed they're usually in different towns.
 - **Should one damaged row stop the whole feed from loading?** It does, so that she never answers from a timetable that has lost buses without her knowing.
 - **Should `timepoint` be read?** It isn't, so a time that the feed calls approximate in that column is shown as exact. Reading it could mark most stops of a city's feed.
-- **What if a trip's ends have unusual boarding rules?** A first row where nobody may board is listed as an arrival, but at its departure time. A last row where nobody may get off is still listed as an arrival, with no remark. Either could be left out instead, as a stop that's only passed is.
 
 ## Rules that must always hold
 1. Expanding a folded timetable gives exactly the original departures. "Every 10 minutes" never invents a bus or hides one.
@@ -27,8 +26,9 @@
 - Trips with no `direction_id` are put in the direction whose stops they follow. For that, a stop of the same name counts as the one across the road.
 - Three or more evenly spaced departures are folded. So are two to six whole minutes past the hour that come round at least three times. Seconds are shown if the feed has them, and are never rounded.
 - A phrase may mix variants, and names them. It never mixes service days, visits, or departures with arrivals.
-- A trip's last stop, and any other where nobody may board, is listed under "Arrivals only". A stop where nobody may get on or off counts as skipped.
-- A bus is listed when it leaves a stop, or when it arrives if nobody may board. The first row of a trip in the feed is always timed by its departure.
+- A trip's last stop, and any other where nobody may board, is listed under "Arrivals only". A stop where nobody may get on or off counts as skipped, even on a trip's last row.
+- A last stop where nobody may get off stays listed, with the remark "no getting off" in its timetable and on the trip's page.
+- A bus is listed when it leaves a stop, or when it arrives if nobody may board. The first row of a trip in the feed is always timed by its departure, even if nobody may board there.
 - A stop that has no time gets one spread evenly between its neighbors. That time is marked approximate, as are trips from frequencies.txt that aren't `exact_times`.
 - Rows of frequencies.txt that overlap for one trip count as damage. One may begin just when another ends.
 - A trip that runs on demand, or serves fewer than two stops, has no fixed times. It doesn't refuse the feed. On a date when its own calendar runs it, its line's pages and timetables warn of it, and so does each stop that lists the line.

@@ -138,6 +138,7 @@ pub fn remarks(network: Network, trip: TripId, position: Size) -> List<Text> {
   if of_platform(network, network.stops[halt.stop]) is some(platform) { said.push(platform) }
   access = if halt.pickup is :closed { halt.drop_off } else { halt.pickup }
   if of_access(access) is some(condition) { said.push(condition) }
+  if halt.pickup is :closed and halt.drop_off is :closed { said.push("no getting off") }
   said
 }
 
