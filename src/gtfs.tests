@@ -1,7 +1,7 @@
 import io
 import system { FakeDisk }
 import ./clock
-import ./helpers { on }
+import ./helpers { on, sample_lines }
 import ./made_feed { Feed }
 import ./model
 
@@ -79,6 +79,34 @@ test "stops, lines and calendars that make no sense are refused" {
     == `calendar.txt, line 2: end_date "20260129" is before start_date`
   expect damage_with("calendar_dates.txt", "{dates_header}work,20270106,1\nwork,20270106,2")
     == `calendar_dates.txt, line 3: date "20270106" is both added and removed`
+}
+
+test "a date that's both added and removed is refused, whichever comes first" {
+  var files = sample_lines()
+  files["calendar_dates.txt"].push(each("weekday,20271224,1", "sunday,20271224,2"))
+  expect made_feed.load(files) fails Damage {
+    place: "calendar_dates.txt, line 38",
+    reason: `date "20271224" is both added and removed`,
+  }
+}
+
+type Date = Int where 6 <= it <= 7
+
+// Each row is for one of two services, and adds its date or removes it.
+test "exceptions load unless two of them disagree" (drawn: List<(Bool, Date, Bool)>) {
+  rows = drawn.first_items(6)
+  var contents = Text(dates_header), first_clash: Text? = none
+  for at, (is_work, date, is_added) in rows {
+    contents.add(
+      "{if is_work { "work" } else { "fair" }},2027010{date},{if is_added { 1 } else { 2 }}\n"
+    )
+    if first_clash is none and rows[..at].has((is_work, date, not is_added)) {
+      first_clash =
+        "calendar_dates.txt, line {at + 2}: date \"2027010{date}\" is both added and removed"
+    }
+  }
+
+  expect damage_with("calendar_dates.txt", contents) == (first_clash else "nothing")
 }
 
 // Describes each trip of the small feed, once it has these stop times.
