@@ -35,6 +35,22 @@ test "uneven gaps that repeat each hour are folded, but even ones are said more 
   expect phrases("6:00 6:30 7:00 7:30 8:00 8:30") == ["06:00–08:30 every 30 minutes"]
 }
 
+type Minute = Int where 0 <= it <= 59
+
+test "two to six minutes past the hour are folded, and seven aren't" (drawn: List<Minute>) {
+  // Whatever is drawn, there are enough minutes.
+  minutes = Set.of(drawn + [0, 5, 15, 30, 35, 50, 58]).keys()
+  for count in 2..=7 {
+    pattern = minutes[..count].sorted()
+    var times = List<Time>()
+    for hours in 7..10 {
+      for past in pattern { times.push(hours * hour + past * minute) }
+    }
+
+    expect (fold(times).size == 1) == (count <= 6)
+  }
+}
+
 test "every gap up to five hours is put into words exactly" {
   for period in 1..=5 * hour {
     times: List<Time> = [22 * hour, 22 * hour + period, 22 * hour + 2 * period]

@@ -1,5 +1,5 @@
 // Compares the timetables of small generated feeds with a plain reading of the spec.
-import ./helpers { on, outward, sample_with }
+import ./helpers { on, outward, sample_lines, sample_with }
 import ./made_feed { Date, Feed }
 import ./model
 import ./network { DirectionId, PlaceId }
@@ -180,4 +180,22 @@ test "a phrase says whether all of its buses let nobody off, or only some" {
   page = build(network, Timetable { direction: outward(network, "2"), row: 1 }, on(9, 1))
   expect reading.cells(page.rows[1].text)
     == ["▸ 09:03–09:23 every 10 minutes", "B", remark, "Kirjasto"]
+}
+
+test "six buses an hour at uneven minutes are one phrase" {
+  var files = sample_lines()
+  files["routes.txt"].push("7,7,,3")
+  for hour in 7..=9 {
+    for past in [0, 5, 15, 30, 35, 50] {
+      id = "7-{hour}-{past}"
+      files["trips.txt"].push("7,weekday,{id},,0")
+      files["stop_times.txt"].push("{id},{hour}:{past.zero_pad(2)}:00,,satama,1,,")
+      files["stop_times.txt"].push("{id},{hour}:{(past + 5).zero_pad(2)}:00,,kirkko,2,,")
+    }
+  }
+
+  network = made_feed.load(files)
+  page = build(network, Timetable { direction: outward(network, "7"), row: 0 }, on(11, 1))
+  expect page.rows.map(row => reading.cells(row.text)[0])
+    == ["Departures on Mon 11 Jan", "▸ 07:00–09:50 hourly at :00, :05, :15, :30, :35 and :50"]
 }
