@@ -2,7 +2,9 @@
 """Opens a feed as large as a big city's, from line to stop to departure.
 
 It has 500 lines with six variants each way, 10,000 stops, and TRIPS trips of about 40 stops.
+As many trips again have lost their stop times, and 10,000 services are unknown.
 """
+import itertools
 import os
 import time
 from terminal import Terminal
@@ -43,9 +45,17 @@ write(
     (f"c{n},1,1,1,1,1,0,0,{2027 + n}0101,{9999 if n == 0 else 2027 + n}1231" for n in range(9)),
 )
 write(
+    "calendar_dates.txt",
+    "service_id,date,exception_type",
+    (f"x{n},202701{day},2" for n in range(10_000) for day in range(12, 32)),
+)
+write(
     "trips.txt",
     "trip_id,route_id,direction_id,service_id",
-    (f"trip{trip},r{line},{way},c{calendar}" for trip, line, way, calendar, _ in trips()),
+    itertools.chain(
+        (f"trip{trip},r{line},{way},c{calendar}" for trip, line, way, calendar, _ in trips()),
+        (f"lost{trip},r{line},{way},c1" for trip, line, way, _, _ in trips()),
+    ),
 )
 write(
     "stop_times.txt",
@@ -61,6 +71,8 @@ for keys, expected in [
     ("\r\x1b[B\r", "Mon–Fri from 1 Jan 2027 to 31 Dec 9999."),
     ("n", "Runs on Tue 12 Jan 2027."),
     ("/pysakki 9999\r", "Stop Pysäkki 9999"),
+    ("", "unknown services: x0, x1, x10 and 9997 more."),
+    ("d10.1.2028\r", "Trips with no fixed times aren't shown for lines 498 and 499."),
 ]:
     started = time.monotonic()
     screen.press(keys, expected)
