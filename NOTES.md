@@ -1,12 +1,8 @@
 # Notes
 
 ## Open questions about the spec
-- **What does she load?** The spec names no format. The program reads GTFS, in which Finnish operators publish, from a folder of unpacked files in UTF-8.
-- **Which day shows a bus that leaves after midnight?** Both. Friday's 24:30 is at the end of Friday as `00:30+1`, and at the top of Saturday as `00:30`, under a heading that names Friday. Friday's calendar alone decides whether it runs.
-- **What about the nights when the clocks change?** Times are shown as the feed writes them, and aren't moved by the hour. So Saturday's 27:30 is shown as 03:30 on Sunday 28 March 2027, when Finnish clocks skip that hour. By GTFS it's 04:30, but operators may mean either.
-- **What is one line?** One route of the feed. Two routes that share a number stay apart, since in a national feed they're usually in different towns.
-- **Should one damaged row stop the whole feed from loading?** It does, so that she never answers from a timetable that has lost buses without her knowing.
-- **Should `timepoint` be read?** It isn't, so a time that the feed calls approximate in that column is shown as exact. Reading it could mark most stops of a city's feed.
+- **Should a stop be warned of a line that it doesn't list?** It isn't. If every trip of a line at a stop has lost its times, the feed no longer ties the two together. The stop then leaves that line out, or says "No line stops here."
+- **What should a line say if its calendars give no date at all?** That takes services that calendar_dates.txt only removes. There's no first or last date to name, so it just says that nothing runs.
 
 ## Rules that must always hold
 1. Expanding a folded timetable gives exactly the original departures. "Every 10 minutes" never invents a bus or hides one.
@@ -16,8 +12,12 @@
 5. Every variant of a line can be read down the merged stop order, with all of its stops in its own order.
 6. The dates shown for a trip are exactly those on which it runs.
 7. No trip is dropped silently. A damaged feed is refused, with the place of the damage, and trips that have no fixed times are counted on the search screen, and warned of with their line on the dates when they run.
+8. A warning that the feed can't answer is on exactly its own pages and dates, also after the date is changed on an open page. It never refuses a feed, or changes a bus or a time.
 
 ## Other rules that a user would notice
+- A feed is a folder of unpacked GTFS files in UTF-8. One damaged row refuses all of it, and so does a date that's both added and removed for a service, in either order.
+- A line is one route of the feed. Two routes that share a number stay apart, and a warning names each.
+- A bus that leaves after midnight is on both dates. Friday's 24:30 is at the end of Friday as `00:30+1`, and at the top of Saturday as `00:30`, under a heading that names Friday.
 - A station and its platforms are one stop. A departure says which platform it uses, by its `platform_code`, or else by its own name and code. The search finds the station by those names and codes too.
 - A variant is the trips that visit the same stops in the same order. Variants are lettered from the one with the most trips, and keep their letters and the stop order on every date.
 - A line lists only the variants that run on the date. The diagram has columns for ten, and a `+` where any other stops.

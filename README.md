@@ -40,24 +40,42 @@ Enter expands a phrase, and opens a departure into its full trip, with the dates
 | A trip | `n` `p` | The next or previous date on which it runs |
 | | `+` `-` | Turn the calendar by a month |
 
+## When the feed can't answer
+These feeds still load, and the page says what to doubt:
+
+    Line 10's timetable in the feed ends on Fri 4 Jun 2027.
+    Trips with no fixed times aren't shown for line 1.
+    This date has an exception for an unknown service: wekday.
+
+On a stop, a line whose timetable has ended says `no timetable after 4 Jun 2027` in place of `not served`. NOTES.md has the exact rules.
+
+## Limits
+- Times aren't moved when the clocks change. Saturday's 27:30 is shown as 03:30 on Sunday 28 March 2027, though Finnish clocks skip that hour.
+- `timepoint` isn't read, so a time that only that column calls approximate is shown as exact.
+- A trip that has lost only its later stops just ends early.
+- A mistyped service goes unnoticed if it spells a real one, and an unknown one is warned of only on its own dates.
+- A gap in the middle of a line's dates reads as days when nothing runs.
+
 ## What's proved
 - Expanding folded times gives exactly the original times, in their order. That regular times do get folded, putting a fold into words, and listing the right buses under it are only tested.
 - A dated exception overrides the weekly pattern, and on other days the pattern decides. A date's weekday is the one that the standard library gives.
-- If a feed loads, the number of trips is right: each that was read adds one for each of its runs, or is counted as having no fixed times. The visits that are worked out for a trip are the stops that it serves, with the feed's times and boarding rules, except that the first has no arrival and the last no departure. When missing times are filled in, no arrival comes before the departure from the stop before. Reading the rows, sorting them, which of them count as served, the estimates' values, working out the runs from frequencies.txt and storing the result are only tested, and so is which feeds are refused.
+- If a feed loads, the number of trips is right: each that was read adds one for each of its runs, or is kept as having no fixed times, with its own line and calendar. The visits that are worked out for a trip are the stops that it serves, with the feed's times and boarding rules, except that the first has no arrival and the last no departure. When missing times are filled in, no arrival comes before the departure from the stop before. Reading the rows, sorting them, which of them count as served, the estimates' values, working out the runs from frequencies.txt and storing the result are only tested, and so is which feeds are refused.
 - Every trip is in exactly one variant of its own line. All of its visits can be read down the merged order, in its own order, so a loop's two visits never share a row. The line and each of those stops link to that direction. That the order is short, that trips with the same stops share a variant, and the choice of direction are only tested.
 - A row of the merged order has one call for each trip that stops there. Its time is when the bus leaves, or when it arrives if nobody may board.
 - Of those calls, a date gets exactly the ones that run on their own service day and haven't left before that date begins, in order of time within each service day. Putting them on a page is only tested.
+- The dates worked out for a line include every service day on which one of its trips runs, with fixed times or without, and on those dates its timetable is never found to have ended or not begun. That it is on the feed's other dates, the date that's named, and putting that on a page are only tested.
 - The dates found for a trip are exactly those on which it runs, or another of its line does with the same platforms, times and boarding rules. The weekdays, missing days and extra days that they're summed up in give back exactly those dates. Putting them into words and onto the calendar is only tested.
 
 These hold for calls that return. Indexes and arithmetic that the compiler can't show to be safe are checked at run time, and so is the order of the dates that are put into words.
 
 ## What's only tested
-Reading and refusing feeds, the search, the pages' wording, the screens and the keys.
+Reading and refusing feeds, finding unknown services, the search, the pages' wording and warnings, the screens and the keys.
 
 The tests generate small feeds with two lines, a station, loops, waits, boarding rules, missing times, frequencies and trips that are nearly alike. They load each one, and read its pages back from their words:
-- Each stop's expanded timetables, each line's diagram, each trip's stops and dates, and each page's warnings of exceptions are compared with a plain model.
+- Each stop's expanded timetables, each line's diagram, each trip's stops and dates, and each page's warnings of exceptions, of untimed trips and of a line's dates are compared with a plain model.
 - Each phrase is compared with the rows under it, the counts on a line or a stop with the timetable that they open, and where a stop says that its buses go with their trips.
-- A feed has to be refused at the right line if it has a damaged header, a cell that can't be read, or frequencies that overlap. NOTES.md lists the damage that goes unnoticed.
+- A feed has to be refused at the right line if it has a damaged header, a cell that can't be read, frequencies that overlap, or exceptions that disagree. The limits above have the damage that goes unnoticed.
+- Each kind of screen has to name just the date's unknown services, which are drawn and added to the sample.
 - The page on the screen has to be the chosen date's after any steps.
 
 A trip's dates in words, and its calendar, are read back on generated sets of days.
