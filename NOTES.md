@@ -1,8 +1,8 @@
 # Notes
 
 ## Open questions about the spec
-- **Should a stop be warned of a line that it doesn't list?** It isn't. If every trip of a line at a stop has lost its times, the feed no longer ties the two together. The stop then leaves that line out, or says "No line stops here."
-- **What should a line say if its calendars give no date at all?** That takes services that calendar_dates.txt only removes. There's no first or last date to name, so it just says that nothing runs.
+- **Should `l` and `a` take `+2`?** They don't, since the ticket gives only `+1` and says that nothing else is accepted. So a journey two days on can be chosen only with the arrows.
+- **Is a ride's visit number the bus's own, or the line's?** The bus's own, since that's what a passenger on it can count. A bus that runs only the second half of a loop gives none, though its timetable has it under "visit 2".
 
 ## Rules that must always hold
 1. Expanding a folded timetable gives exactly the original departures. "Every 10 minutes" never invents a bus or hides one.
@@ -13,6 +13,9 @@
 6. The dates shown for a trip are exactly those on which it runs.
 7. No trip is dropped silently. A damaged feed is refused, with the place of the damage, and trips that have no fixed times are counted on the search screen, and warned of with their line on the dates when they run.
 8. A warning that the feed can't answer is on exactly its own pages and dates, also after the date is changed on an open page. It never refuses a feed, or changes a bus or a time.
+9. Every journey shown can be travelled as shown, on that date.
+10. No journey is missed, unless one at least as good is listed on some date.
+11. Coordinates never refuse a feed, or change a timetable.
 
 ## Other rules that a user would notice
 - A feed is a folder of unpacked GTFS files in UTF-8. One damaged row refuses all of it, and so does a date that's both added and removed for a service, in either order.
@@ -32,14 +35,33 @@
 - A stop that has no time gets one spread evenly between its neighbors. That time is marked approximate, as are trips from frequencies.txt that aren't `exact_times`.
 - Rows of frequencies.txt that overlap for one trip count as damage. One may begin just when another ends.
 - A trip that runs on demand, or serves fewer than two stops, has no fixed times. It doesn't refuse the feed. On a date when its own calendar runs it, its line's pages and timetables warn of it, and so does each stop that lists the line.
+- If every trip of a line at a stop has lost its times, the stop doesn't list that line, and isn't warned of it. It may say "No line stops here."
 - A stop has one such warning for all of its lines, in order of number. It names three at most, and counts the rest.
 - Trips of one line that have the same platforms, times and boarding rules count as one trip when its dates are listed, even under different calendars. Stops that are only passed, a wait before the first boarding, and whether a time is approximate make no difference. Those dates are service days.
 - A trip's destination is its `trip_headsign`, or else its last stop. `stop_headsign` isn't read.
 - A date outside the feed's calendars gets a warning, and so does one on which an exception changes the line or stop that's open. If it changes the buses left from the night before, the warning names that day. A calendar that only lists dates has no exceptions.
 - A line covers the dates from the first to the last that any of its trips' calendars give, even those of trips with no fixed times. As for the whole feed, those are the ends of weekly patterns and the dates that are added.
 - On a date that the feed covers and a line doesn't, the line's pages and timetables warn of where its timetable ends or begins. On a stop, its rows say so in place of "not served". A row that has buses left from the line's last night still counts them.
+- A line whose calendars give no date at all has no end to name, and just says that nothing runs.
 - A service is unknown if calendar_dates.txt names it, calendar.txt doesn't, and no trip uses it, not even one with no fixed times. It doesn't refuse the feed. Every screen warns of it on each date that its rows add or remove, even one outside the feed.
 - Unknown services share one warning, which names three at most and counts the rest. They're in the order of the Finnish alphabet, whatever their case.
 - A row that's too wide for the screen ends in `…`, and is shown in full while it's selected.
 - A date that's typed without a year is the next one, counting today.
 - The search ignores case and accents, so `jaa` finds Jäähalli.
+
+### Journeys
+- Twins are stops with exactly the same name, at most 300 metres apart on a sphere of the Earth's mean radius. A station goes by its own name and position. A twin's twin needn't be a twin.
+- A stop has no twin unless both of its coordinates are numbers, within ±90 and ±180 degrees.
+- A twin serves as well as the stop itself, at either end and for a change. The search for a destination offers only stops, and neither the one that's open nor its twins.
+- A ride boards where that's allowed, at the bus's departure time, and leaves at a later visit where that's allowed, at its arrival time. Every direct ride is listed, so a loop gives one for each pair of visits.
+- A change is to a bus that leaves 3 to 120 minutes later, both included, from where the first ride ends. The two buses may belong to different service days.
+- A journey with a change is left out if another, even on another date, leaves no earlier, arrives no later, and either is direct or is better in one of those times.
+- Of the changes that share both times, only the one with the longest wait is listed, and it's the same one on every date. If the waits tie too, the first bus of the earlier service day wins, and then the earlier one in the feed.
+- A journey is on each date whose timetable shows its first bus at the boarding stop, under a heading for that bus's service day. Within a heading they're in order of departure and then arrival, and nothing is folded.
+- A row begins with its two times, so that no name can push them off the screen.
+- A ride says what the passenger must know to get on and to get off: platform, twin's code, visit number, booking, asking the driver, approximate. A change says `book ahead` or `approximate` if either of its rides does.
+- A twin's code is given where the ride doesn't use the stop that was asked for, and on both sides of a change between twins. A station that has no code goes by its platform's. If no code tells the two apart, the ride says "other stop".
+- A second bus opens on its own service day, even if that's after the chosen date.
+- A typed time has an hour from 0 to 23 in one or two digits, `:` or `.`, two digits of minutes, and perhaps `+1`. It's counted from the start of the chosen date.
+- `l` selects the first to arrive of the listed journeys that leave then or later, and on a tie the last to leave. `a` selects the last to leave of those that arrive by then, and on a tie the first to arrive. If none fits, the page says so until the selection or the page changes.
+- The page has the exception and untimed-trip warnings of both ends and their twins, as if they were one stop. The lines there that have ended or not begun share one more warning, which names them as for untimed trips. A line that serves neither end is never warned of.
