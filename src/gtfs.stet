@@ -4,7 +4,7 @@ import ./coverage
 import ./directions
 import ./feed_file { BadRow, Damage, Row, each_row }
 import ./gtfs_trips
-import ./network { Line, LineId, Network, Place, PlaceId, ServiceId, Stop, StopId }
+import ./network { Line, LineId, Network, Place, PlaceId, Position, ServiceId, Stop, StopId }
 
 pub fn load(folder: Path) -> Network {
   var network = Network {}
@@ -19,8 +19,21 @@ pub fn load(folder: Path) -> Network {
 }
 
 fn add_place(row: Row, edit network: Network) -> PlaceId {
-  network.places.push(Place { name: row.required("stop_name"), code: row.optional("stop_code") })
+  network.places.push(Place {
+    name: row.required("stop_name"),
+    code: row.optional("stop_code"),
+    position: read_position(row),
+  })
+
   PlaceId.at(network.places, network.places.size - 1)
+}
+
+// No timetable depends on coordinates, so those that can't be read aren't damage.
+fn read_position(row: Row) -> Position? {
+  latitude = try row.optional("stop_lat").to_float()
+  longitude = try row.optional("stop_lon").to_float()
+  if latitude.abs() > 90.0 or longitude.abs() > 180.0 { return none }
+  Position { latitude, longitude }
 }
 
 fn read_stops(folder: Path, edit network: Network) -> Map<Text, StopId> {

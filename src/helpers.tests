@@ -2,7 +2,7 @@
 import system { FakeDisk }
 import ./days { Day }
 import ./gtfs
-import ./network { DirectionId, Network }
+import ./network { DirectionId, Network, PlaceId }
 
 // A day in 2027, which began on a Friday.
 pub fn on(day: Int, month: Int) -> Day { days.of(2027, month, day) else panic("that's a date") }
@@ -50,4 +50,10 @@ pub fn sample_lines() -> Map<Text, List<Text>> {
 pub fn outward(network: Network, number: Str) -> DirectionId {
   line = network.lines.first_where(each => each.number == number) else panic("no line {number}")
   line.directions[0]
+}
+
+// The first place that has this name or code.
+pub fn place_named(network: Network, name: Str) -> PlaceId {
+  at = network.places.find_where(place => place.name == name or place.code == name)
+  PlaceId.at(network.places, at else panic("no stop {name}"))
 }

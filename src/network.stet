@@ -28,7 +28,10 @@ pub data Network {
 }
 
 // What a passenger calls a stop: a station with all of its platforms, or a stop on its own.
-pub data Place { name: Text, code: Text, directions: List<DirectionId> = [] }
+pub data Place { name: Text, code: Text, position: Position?, directions: List<DirectionId> = [] }
+
+// In degrees.
+pub data Position { latitude: F64, longitude: F64 }
 
 // Where a vehicle stands. Any of its texts may be empty.
 pub data Stop { place: PlaceId, name: Text, code: Text, platform: Text }
