@@ -163,7 +163,7 @@ pub fn Trip.times_from(self, start: Int) -> List<(Int, Int)> {
   times
 }
 
-fn written(time: Int) -> Text {
+pub fn written(time: Int) -> Text {
   "{time / 3600}:{(time / 60 % 60).zero_pad(2)}:{(time % 60).zero_pad(2)}"
 }
 
