@@ -41,3 +41,67 @@ pub fn all_rides(network: Network) -> List<Ride> {
 
   all
 }
+
+// A town's stops are all on one meridian, where a degree is 111,195 metres.
+pub fn is_same_or_twin(network: Network, a: PlaceId, b: PlaceId) -> Bool {
+  a == b
+    or (network.places[a].name == network.places[b].name
+      and network.places[a].position is some(here)
+      and network.places[b].position is some(there)
+      and (here.latitude - there.latitude).abs() * 111_195.0 <= 300.0)
+}
+
+// One ride or two.
+pub data Journey { rides: List<Ride> }
+
+pub fn Journey.departure(self) -> Int { @rides[0].departure }
+pub fn Journey.arrival(self) -> Int { @rides[@rides.size - 1].arrival }
+fn Journey.is_direct(self) -> Bool { @rides.size == 1 }
+fn Journey.wait(self) -> Int { @rides[1].departure - @rides[0].arrival }
+
+// Every way to travel between the two stops, however poor, on any date.
+pub fn possible(network: Network, from: PlaceId, to: PlaceId) -> List<Journey> {
+  all = all_rides(network)
+  lasts = all.filter(ride => is_same_or_twin(network, to, ride.to))
+  var found = List<Journey>()
+  for first in all.filter(ride => is_same_or_twin(network, from, ride.from)) {
+    if lasts.has(first) { found.push(Journey { rides: [first] }) }
+    for second in lasts {
+      if 180 <= second.departure - first.arrival <= 7200
+          and is_same_or_twin(network, first.to, second.from) {
+        found.push(Journey { rides: [first, second] })
+      }
+    }
+  }
+
+  found
+}
+
+pub fn Journey.is_as_good_as(self, other: Journey) -> Bool {
+  @departure() >= other.departure() and @arrival() <= other.arrival()
+}
+
+// The journeys that should be listed on some date. Of a tie that's left at the end, any will do, so
+// each entry has the choices for one row.
+pub fn worth_listing(all: [Journey]) -> List<List<Journey>> {
+  remaining = all.filter(
+    change => not change.is_direct() and not all.any(other => {
+      other.is_as_good_as(change) and (other.is_direct() or not change.is_as_good_as(other))
+    })
+  )
+
+  ties = remaining.group_by(change => (change.departure(), change.arrival())).values()
+  all.filter(journey => journey.is_direct()).map(direct => List.filled(1, direct))
+    + ties.map(tied => {
+      tied.filter(change => tied.all(other => preference(change) <= preference(other)))
+    })
+}
+
+fn preference(change: Journey) -> (Int, Int, Int) {
+  (-change.wait(), change.rides[0].service_date, Int(change.rides[0].trip))
+}
+
+// Whether the date's timetable shows the first bus at the boarding stop.
+pub fn Journey.is_on(self, date: Int) -> Bool {
+  @rides[0].service_date <= date and @departure() >= date * 86_400
+}

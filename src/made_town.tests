@@ -1,8 +1,10 @@
 // Feeds for testing journeys. A made feed has too few stops, and too few buses that meet. A town
 // has twins, and its buses crowd around midnight, at times that often tie or just miss each other.
 import random { Rng }
+import ./journey_model
 import ./made_feed
 import ./network { Network }
+import ./rides { Ride }
 
 // The stops are in a row from south to north. Kirkko 2 is the twin of both 1 and 3, which are too
 // far apart to be each other's. Tori is a station with two platforms, and has a twin.
@@ -74,4 +76,18 @@ fn stop_times(edit rng: Rng, trip: Int) -> List<Text> {
   }
 
   rows
+}
+
+// A ride that was found for this date, as the model would give it.
+pub fn modeled(ride: Ride, date: Int) -> journey_model.Ride {
+  journey_model.Ride {
+    trip: ride.trip,
+    service_date: date - ride.days_back,
+    on: ride.on,
+    off: ride.off,
+    from: ride.from,
+    to: ride.to,
+    departure: date * 86_400 + ride.departure,
+    arrival: date * 86_400 + ride.arrival,
+  }
 }

@@ -2,7 +2,7 @@ import ./clock
 import ./helpers { on, place_named, sample }
 import ./journey_model
 import ./made_feed { Date }
-import ./made_town { Town }
+import ./made_town { Town, modeled }
 
 fn times(from: Str, to: Str, day: Day, until: Int) -> List<Text> {
   network = sample()
@@ -40,17 +40,7 @@ test "the rides from a stop, and those to it, are the model's" (town: Town, date
   }
 
   found = find(network, trips_at(network, here), from, to, on(date, 1), 20 * whole_day)
-  dated = found.map(ride => journey_model.Ride {
-    trip: ride.trip,
-    service_date: date - ride.days_back,
-    on: ride.on,
-    off: ride.off,
-    from: ride.from,
-    to: ride.to,
-    departure: date * 86_400 + ride.departure,
-    arrival: date * 86_400 + ride.arrival,
-  })
-
+  dated = found.map(ride => modeled(ride, date))
   expect dated.sorted_by(ride => (Int(ride.trip), ride.service_date, ride.on, ride.off))
     == journey_model.all_rides(network).filter(ride => {
       ride.departure >= date * 86_400 and here.has(if is_leaving { ride.from } else { ride.to })
