@@ -93,6 +93,19 @@ test "changes of two service days that share both times are listed once" {
   expect times_with(trips, on(10, 1)) == ["00:05–01:00 1200"]
 }
 
+test "if their waits tie too, the one that both dates show is listed" {
+  saturday = "saturday 24:05:00 ylikyla 24:20:00 mantyla"
+  sunday = "sunday 0:05:00 ylikyla 0:20:00 mantyla"
+  trips = each([saturday, sunday, late_change[1]], [sunday, saturday, late_change[1]])
+  expect times_with(trips, on(9, 1)) == ["00:05+1–01:00+1 600"]
+  expect times_with(trips, on(10, 1)) == ["00:05–01:00 600"]
+}
+
+test "the longest wait can follow the last bus, and end on the next service day" {
+  trips = ["saturday 26:00:00 ylikyla 26:10:00 mantyla", "sunday 4:10:00 mantyla 4:10:00 sairaala"]
+  expect times_with(trips, on(9, 1)) == ["02:00+1–04:10+1 7200"]
+}
+
 test "there are no service days beyond the ends of the calendar" {
   day = each(days.of(0, 1, 1), days.of(9999, 12, 31)) else panic("that's a date")
   expect times_with(late_change, day) == []
