@@ -1,10 +1,11 @@
 // The state of the interface, and what the clerk can do to it. It's copied for each key, so
 // whatever is large is Frozen.
 import ./days { Day }
+import ./journey_page
 import ./line_page
 import ./network { Network }
 import ./search { Index, Match }
-import ./sheet { Action, Sheet, Topic }
+import ./sheet { Action, Row, Sheet, Topic }
 import ./stop_page
 import ./timetable_page
 import ./trip_page
@@ -79,6 +80,13 @@ pub fn App.act(edit self, action: Action) {
 
       @refresh()
     }
+    :toggle_change(departure) => {
+      if edit @pages.last() is some(page) and edit page.topic is :journeys(route) {
+        if not route.expanded.add(departure) { _ = route.expanded.swap_remove(departure) }
+      }
+
+      @refresh()
+    }
   }
 }
 
@@ -100,14 +108,19 @@ fn App.open(edit self, topic: Topic) {
 // Rebuilds the page that's on the screen. The selection follows its row, if that's still there.
 fn App.refresh(edit self) {
   edit page = @pages.last() else return
-  action = page.sheet.rows.get(page.selected)?.action
   built = build(@network.value, page.topic, @day)
-  if action is none or built.rows.get(page.selected)?.action != action {
-    page.selected = built.rows.find_where(row => action is not none and row.action == action)
-      else built.first_selected
+  page.selected = row_after(page, built) else built.first_selected
+  page.sheet = Frozen.of(built)
+}
+
+// Finds the selected row on another sheet. Two rides on a loop can differ only in their times.
+fn row_after(page: Page, built: Sheet) -> Size? {
+  Row { action: some(action), times, .. } = try page.sheet.rows.get(page.selected) else return none
+  if built.rows.get(page.selected) is some(row) and row.action == action and row.times == times {
+    return page.selected
   }
 
-  page.sheet = Frozen.of(built)
+  built.rows.find_where(row => row.action == action and row.times == times)
 }
 
 fn build(network: Network, topic: Topic, day: Day) -> Sheet {
@@ -116,5 +129,6 @@ fn build(network: Network, topic: Topic, day: Day) -> Sheet {
     :stop(place) => stop_page.build(network, place, day)
     :timetable(timetable) => timetable_page.build(network, timetable, day)
     :trip(departure) => trip_page.build(network, departure, day)
+    :journeys(route) => journey_page.build(network, route, day)
   }
 }

@@ -24,13 +24,24 @@ fn parse_sixtieths(digits: Str) -> Int? {
 }
 
 // As in "06:05". Seconds are shown if there are any, and "+1" marks a time on the next day.
-pub fn text(time: Time) -> Text {
+pub fn text(time: Size) -> Text {
   var shown = "{(time % whole_day / hour).zero_pad(2)}:{(time % hour / minute).zero_pad(2)}"
   if time % minute != 0 { shown.add(":{(time % minute).zero_pad(2)}") }
   if time >= whole_day { shown.add("+{time / whole_day}") }
   shown
 }
 
+// As in "8 min", "1 h 6 min" or "7 min 30 s".
+pub fn duration_text(seconds: Size) -> Text {
+  parts = [(seconds / hour, "h"), (seconds % hour / minute, "min"), (seconds % minute, "s")]
+    .filter(((count, _)) => count > 0)
+    .map(((count, unit)) => "{count} {unit}")
+  if parts.is_empty() { "0 min" } else { parts.join(" ") }
+}
+
 expect parse("6:05:00") == 21_900 and parse("24:30:01") == 88_201
 expect parse(each("", "6:05", "6:5:00", "6:60:00", "6:00:60", "-1:00:00", "1000:00:00")) is none
 expect text(21_900) == "06:05" and text(86_399) == "23:59:59" and text(86_400) == "00:00+1"
+
+expect [0, 450, 3960, 90_000].map(each => duration_text(each))
+  == ["0 min", "7 min 30 s", "1 h 6 min", "25 h"]

@@ -130,6 +130,12 @@ pub fn overnight(found: [List<Call>], day: Day) -> Text {
   text
 }
 
+// The end of a heading, as in "on Sat 9 Jan" or "left from the service of Fri 8 Jan".
+pub fn of_service(day: Day, days_back: Size) -> Text {
+  service_day = days.short_text(day - days_back)
+  if days_back == 0 { "on {service_day}" } else { "left from the service of {service_day}" }
+}
+
 // What a passenger has to be told about this visit of a trip, beyond its time.
 pub fn remarks(network: Network, trip: TripId, position: Size) -> List<Text> {
   halt = network.patterns[network.trips[trip].pattern][position]
@@ -143,7 +149,7 @@ pub fn remarks(network: Network, trip: TripId, position: Size) -> List<Text> {
 }
 
 // As in "platform 2" or "at Postitalo (K102)", or none if nothing tells the stop from its place.
-fn of_platform(network: Network, stop: Stop) -> Text? {
+pub fn of_platform(network: Network, stop: Stop) -> Text? {
   if not stop.platform.is_empty() { return "platform {stop.platform}" }
   place = network.places[stop.place]
   has_name = not stop.name.is_empty() and stop.name != place.name

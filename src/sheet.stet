@@ -7,7 +7,12 @@ import ./days { Day }
 import ./network { DirectionId, PlaceId, TripId }
 
 // What a page is about.
-pub type Topic = line(DirectionId) | stop(PlaceId) | timetable(Timetable) | trip(Departure)
+pub type Topic =
+  | line(DirectionId)
+  | stop(PlaceId)
+  | timetable(Timetable)
+  | trip(Departure)
+  | journeys(Route)
 
 // The timetable of the stop on this row of the merged order.
 pub data Timetable {
@@ -22,17 +27,27 @@ pub data Timetable {
 // Names a fold by its section and its first time, so that it stays open on another date.
 pub data FoldId { row: Size, can_board: Bool, days_back: Size, first: Time }
 
-// A trip, opened at one of its visits. Its service day is `days_back` before the chosen date.
-// Its calendar starts at that day's month, unless it's been turned to another.
+// A trip, opened at one of its visits. Its service day is `days_back` before the chosen date, which
+// is negative for a change to a later day's bus. Its calendar starts at that day's month, unless
+// it's been turned to another.
 pub data Departure {
   trip: TripId,
   position: Size,
-  days_back: Size,
+  days_back: Int,
   turned_to: time.YearMonth? = none,
 }
 
+// The journeys between two stops. No two changes on a page leave at once, so those that have been
+// expanded are named by their departures, and stay open on another date.
+pub data Route { from: PlaceId, to: PlaceId, expanded: Set<Size> = Set() }
+
 // `switch_to` takes the place of the page that's on the screen.
-pub type Action = open(Topic) | switch_to(Topic) | toggle(FoldId) | pick_day(Day)
+pub type Action =
+  | open(Topic)
+  | switch_to(Topic)
+  | toggle(FoldId)
+  | toggle_change(Size)
+  | pick_day(Day)
 
 pub data Sheet {
   title: Text,
@@ -46,8 +61,11 @@ pub data Sheet {
 // A calendar to show beside the rows. `running` is in order.
 pub data Dates { running: List<Day>, chosen: Day, first_month: time.YearMonth }
 
-// `action` is what Enter does on the row.
-pub data Row { text: Text, style: Style = Style {}, action: Action? = none }
+// `action` is what Enter does on the row. Only a row that's a whole journey has `times`.
+pub data Row { text: Text, style: Style = Style {}, action: Action? = none, times: Times? = none }
+
+// These are counted from the start of the chosen date.
+pub data Times { departure: Size, arrival: Size }
 
 pub data Shortcut { key: Char, help: Text, action: Action }
 

@@ -97,15 +97,8 @@ fn shortcuts(timetable: Timetable, all: [Section]) -> List<Shortcut> {
 }
 
 fn heading(network: Network, direction: Direction, section: Section, day: Day) -> Text {
-  var text = Text(if section.can_board { "Departures" } else { "Arrivals only" })
-  service_day = days.short_text(day - section.days_back)
-  text.add(
-    if section.days_back == 0 {
-      " on {service_day}"
-    } else {
-      " left from the service of {service_day}"
-    }
-  )
+  kind = if section.can_board { "Departures" } else { "Arrivals only" }
+  text = "{kind} {labels.of_service(day, section.days_back)}"
   visit = labels.visit(direction, section.row) else return text
   if not section.can_board { return "{text} · {visit}" }
 

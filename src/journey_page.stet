@@ -1,0 +1,148 @@
+// From one stop to another: the date's journeys, each with what the passenger has to be told.
+import extra/tui
+import ./clock
+import ./days { Day }
+import ./journeys { Journey }
+import ./labels
+import ./network { Network, PlaceId, Stop }
+import ./rides { Ride }
+import ./sheet { Action, Departure, Route, Row, Sheet, Shortcut, Times }
+
+// A longer name could fill the screen with the title, and leave no room for the times.
+const max_name_columns = 76
+
+// A row whose cells haven't been lined up yet.
+type Entry { cells: List<Text>, action: Action, times: Times? = none }
+
+pub fn build(network: Network, route: Route, day: Day) -> Sheet {
+  names =
+    [route.from, route.to].map(end => tui.truncate(network.places[end].name, max_name_columns))
+  reversed = Route { from: route.to, to: route.from }
+  var page = Sheet {
+    title: names.join(" → "),
+    shortcuts: [Shortcut { key: 'r', help: "swap", action: :switch_to(:journeys(reversed)) }],
+  }
+
+  found = journeys.on_day(network, route.from, route.to, day)
+  for days_back, section in found.group_by(journey => journey.first.days_back) {
+    page.rows.push(Row {
+      text: "Journeys {labels.of_service(day, days_back)}",
+      style: sheet.heading,
+    })
+
+    listed = section.flat_map(journey => entries(network, route, journey))
+    for at, text in sheet.aligned(listed.map(entry => entry.cells)) {
+      page.rows.push(Row { text, action: listed[at].action, times: listed[at].times })
+    }
+  }
+
+  if found.is_empty() {
+    page.notes.push(labels.warning("No direct bus or single change on this date."))
+  } else {
+    page.first_selected = 1
+  }
+
+  page
+}
+
+// The journey's own row, and those of its rides if it's a change that has been expanded.
+fn entries(network: Network, route: Route, journey: Journey) -> List<Entry> {
+  times = Times { departure: journey.departure(), arrival: journey.arrival() }
+  first = journey.first
+  second = journey.second
+    else return [Entry { ..of_ride(network, first, route.from, route.to, "  "), times }]
+
+  is_open = route.expanded.has(times.departure)
+  var listed: List<Entry> = [
+    Entry {
+      cells: time_cells(times, if is_open { "▾ " } else { "▸ " })
+        + [of_change(network, first, second)],
+      action: :toggle_change(times.departure),
+      times,
+    },
+  ]
+
+  if is_open {
+    listed.push(of_ride(network, first, route.from, second.from, "    "))
+    listed.push(of_ride(network, second, first.to, route.to, "    "))
+  }
+
+  listed
+}
+
+// These come first in a row, so that no name can push them off the screen.
+fn time_cells(times: Times, prefix: Str) -> List<Text> {
+  [
+    "{prefix}{clock.text(times.departure)}–{clock.text(times.arrival)}",
+    clock.duration_text(times.arrival - times.departure),
+  ]
+}
+
+// As in "lines 10 and 2 · book ahead · 35 min at Käpylä".
+fn of_change(network: Network, first: Ride, second: Ride) -> Text {
+  var parts: List<Text> = ["lines {line_of(network, first)} and {line_of(network, second)}"]
+  said = [first, second].flat_map(ride => {
+    conditions(network, ride, ride.on) + conditions(network, ride, ride.off)
+  })
+
+  for remark in ["book ahead", "approximate"] {
+    if said.any(each => each == remark) { parts.push(remark) }
+  }
+
+  wait = clock.duration_text(second.departure - first.arrival)
+  parts.push("{wait} at {network.places[first.to].name}")
+  parts.join(" · ")
+}
+
+// As in "line 1 to Satama · on: K303 · off: platform 2". The passenger is at `from`, and is making
+// for `to`, though the ride may use their twins.
+fn of_ride(network: Network, ride: Ride, from: PlaceId, to: PlaceId, indent: Str) -> Entry {
+  var text = "line {line_of(network, ride)} to {network.trips[ride.trip].destination}"
+  for (end, position, expected) in [("on", ride.on, from), ("off", ride.off, to)] {
+    said = whereabouts(network, ride, position, expected) + conditions(network, ride, position)
+    if not said.is_empty() { text.add(" · {end}: {said.join(", ")}") }
+  }
+
+  times = Times { departure: ride.departure, arrival: ride.arrival }
+  departure = Departure { trip: ride.trip, position: ride.on, days_back: ride.days_back }
+  Entry { cells: time_cells(times, indent) + [text], action: :open(:trip(departure)) }
+}
+
+fn line_of(network: Network, ride: Ride) -> Text {
+  labels.short_line(network.lines[network.trips[ride.trip].line])
+}
+
+// Which twin, platform and visit this end of the ride is at, where there's a choice.
+fn whereabouts(network: Network, ride: Ride, position: Size, expected: PlaceId) -> List<Text> {
+  visits = network.patterns[network.trips[ride.trip].pattern]
+  stop = network.stops[visits[position].stop]
+  var said = List<Text>()
+  if stop.place != expected { said.push(of_twin(network, stop, expected)) }
+  if labels.of_platform(network, stop) is some(platform) { said.push(platform) }
+
+  // These are the bus's own visits, which the passenger can count.
+  places = visits.map(visit => network.place_of(visit))
+  if places.count(place => place == stop.place) > 1 {
+    said.push("visit {places[..position].count(place => place == stop.place) + 1}")
+  }
+
+  said
+}
+
+// A station may have no code but its platforms'. One that has no number is already named by that.
+fn of_twin(network: Network, stop: Stop, expected: PlaceId) -> Text {
+  own = network.places[stop.place].code
+  code = if own.is_empty() and not stop.platform.is_empty() { stop.code } else { own }
+  if code.is_empty() or code == network.places[expected].code { "other stop" } else { code }
+}
+
+// What the passenger has to do at this end of the ride, and whether its time can be relied on.
+fn conditions(network: Network, ride: Ride, position: Size) -> List<Text> {
+  trip = network.trips[ride.trip]
+  visit = network.patterns[trip.pattern][position]
+  var said = List<Text>()
+  access = if position == ride.on { visit.pickup } else { visit.drop_off }
+  if labels.of_access(access) is some(condition) { said.push(condition) }
+  if visit.is_estimated or trip.is_approximate { said.push("approximate") }
+  said
+}

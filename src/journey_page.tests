@@ -1,0 +1,174 @@
+import ./helpers { on, place_named, sample, sample_lines, sample_with }
+import ./made_feed
+import ./reading { cells }
+
+fn page_of(network: Network, from: Str, to: Str, day: Day = on(11, 1)) -> Sheet {
+  build(network, Route { from: place_named(network, from), to: place_named(network, to) }, day)
+}
+
+fn text_of(row: Row) -> Text { cells(row.text).join(" | ") }
+
+// The page's rows, without its headings.
+fn listed(network: Network, from: Str, to: Str, day: Day = on(11, 1)) -> List<Text> {
+  page_of(network, from, to, day).rows
+    .filter(row => row.action is not none)
+    .map(row => text_of(row))
+}
+
+fn changes_in(rows: [Text]) -> List<Text> { rows.filter(row => row.starts_with("▸")) }
+
+// The rides of the page's first change.
+fn first_change(network: Network, from: Str, to: Str) -> List<Text> {
+  expanded = Set.of(page_of(network, from, to).rows.filter_map(row => row.times?.departure))
+  route = Route { from: place_named(network, from), to: place_named(network, to), expanded }
+  rows = build(network, route, on(11, 1)).rows.filter(row => row.text.starts_with("    "))
+  rows[..2].map(row => text_of(row))
+}
+
+test "every direct ride is listed" {
+  rows = listed(sample(), "Satama", "Lentoasema")
+  expect rows.size == 35 and changes_in(rows) == []
+  expect rows[0] == "05:15–05:35 | 20 min | line 1 to Lentoasema (pika)"
+  expect rows[34] == "20:45–21:13 | 28 min | line 1 to Lentoasema"
+  expect listed(sample(), "Satama", "Lentoasema", on(9, 1)) == rows[..1]
+  back = listed(sample(), "Lentoasema", "Satama")
+  expect back.size == 31 and back[0].starts_with("06:39–07:07")
+}
+
+test "a change is listed if it beats the direct buses, and expands into its rides" {
+  rows = listed(sample(), "Kirkko", "Lentoasema")
+  expect rows.size == 34
+  expect changes_in(rows) == ["▸ 15:35–16:00 | 25 min | lines 1 and 1 · 8 min at Matkakeskus"]
+  expect first_change(sample(), "Kirkko", "Lentoasema") == [
+    "15:35–15:38 | 3 min | line 1 to Sairaala · off: platform 1",
+    "15:46–16:00 | 14 min | line 1 to Lentoasema (pika) · on: platform 1",
+  ]
+}
+
+test "a change may be between a station's platforms" {
+  rows = listed(sample(), "Satama", "Kirjasto")
+  expect rows.size == 24 and rows.all(row => row.ends_with("min at Matkakeskus"))
+  expect rows[0] == "▸ 06:50–07:08 | 18 min | lines 1 and 2 · 7 min at Matkakeskus"
+  expect rows[23] == "▸ 18:00–18:28 | 28 min | lines 1 and 2 · 17 min at Matkakeskus"
+  expect first_change(sample(), "Satama", "Kirjasto") == [
+    "06:50–06:58 | 8 min | line 1 to Lentoasema · off: platform 1",
+    "07:05–07:08 | 3 min | line 2 to Rengas · on: platform 3, visit 1",
+  ]
+}
+
+test "a page says so if it has no journey" {
+  (from, to, day) = each(
+    ("Satama", "Lentoasema", on(6, 1)),
+    ("Kirkko", "Lentoasema", on(9, 1)),
+    ("Satama", "Koulukeskus", on(11, 1)),
+    ("Mäntylä", "Ylikylä", on(11, 1)),
+    ("Ylikylä", "Matkakeskus", on(16, 8)),
+  )
+  page = page_of(sample(), from, to, day)
+  expect page.title == "{from} → {to}" and page.rows == []
+  expect page.notes.last()?.text == "No direct bus or single change on this date."
+}
+
+test "a loop gives a ride for each pair of visits" {
+  leaving = listed(sample(), "Uimahalli", "Kirkko")
+  expect leaving.size == 48
+    and leaving[..2] == [
+      "07:11–07:23 | 12 min | line 2 to Rengas · on: visit 1",
+      "07:19–07:23 | 4 min | line 2 to Rengas · on: visit 2",
+    ]
+  arriving = listed(sample(), "Kirjasto", "Uimahalli")
+  expect arriving.size == 48
+    and arriving[..2] == [
+      "07:08–07:11 | 3 min | line 2 to Rengas · off: visit 1",
+      "07:08–07:19 | 11 min | line 2 to Rengas · off: visit 2",
+    ]
+}
+
+test "booking and approximate times are pointed out, even on a change that isn't expanded" {
+  expect listed(sample(), "Mäntylä", "Koulukeskus")
+    == ["07:30–07:50 | 20 min | line 10 to Koulukeskus · on: book ahead, approximate"]
+  expect listed(sample(), "Ylikylä", "Matkakeskus")
+    == ["▸ 07:20–08:26 | 1 h 6 min | lines 10 and 2 · 35 min at Käpylä"]
+  expect listed(sample(), "Mäntylä", "Matkakeskus")
+    == ["▸ 07:30–08:26 | 56 min | lines 10 and 2 · book ahead · approximate · 35 min at Käpylä"]
+
+  // Only boarding has to be booked there.
+  expect listed(sample(), "Ylikylä", "Mäntylä")
+    == ["07:20–07:30 | 10 min | line 10 to Koulukeskus · off: approximate"]
+}
+
+// A Saturday bus on line 2 that takes three minutes from Matkakeskus to Kirjasto.
+fn with_early_bus(leaves: Str, arrives: Str) -> Network {
+  sample_with("2,saturday,x,,0\n", "x,{leaves}:00,,mk3,1,,\nx,{arrives}:00,,kirjasto,2,,\n")
+}
+
+test "a change between service days is on both dates, under the first bus's" {
+  network = with_early_bus("03:01", "03:04")
+  friday = listed(network, "Satama", "Kirjasto", on(8, 1))
+  expect friday.size == 25
+  expect friday[24] == "▸ 02:50+1–03:04+1 | 14 min | lines 1 and 2 · 3 min at Matkakeskus"
+  expect page_of(network, "Satama", "Kirjasto", on(9, 1)).rows.map(row => text_of(row)) == [
+    "Journeys left from the service of Fri 8 Jan",
+    "▸ 02:50–03:04 | 14 min | lines 1 and 2 · 3 min at Matkakeskus",
+  ]
+  expect listed(network, "Satama", "Kirjasto", on(30, 4)).size == 24
+}
+
+test "the wait decides which night bus makes the change" {
+  (leaves, arrives, expected): (Str, Str, List<Text>) = each(
+    ("03:00", "03:03", ["▸ 01:50–03:03"]),
+    ("04:58", "05:01", ["▸ 02:50–05:01"]),
+    ("04:59", "05:02", []),
+  )
+  rows = listed(with_early_bus(leaves, arrives), "Satama", "Kirjasto", on(9, 1))
+  expect rows.map(row => Text(row.cut_text(" | ").0)) == expected
+}
+
+// Line 1's buses to Satama call at a second Kirkko, which has these rows of stops.txt.
+fn with_second_kirkko(stops: Str) -> Network {
+  var files = sample_lines()
+  files["stops.txt"].push(stops)
+  for edit row in files["stop_times.txt"] {
+    if row.starts_with("1-back-") { row = row.replace(",kirkko,", ",kirkko2,") }
+  }
+
+  made_feed.load(files)
+}
+
+test "a twin serves at either end and for a change, and is named by its code" {
+  network = with_second_kirkko("kirkko2,K303,Kirkko,62.479,25.980,0,,")
+  direct = listed(network, "K203", "Satama")
+  expect direct.size == 64 and direct.all(row => row.ends_with("to Satama · on: K303"))
+  expect direct[0].starts_with("06:47–06:52")
+  expect listed(network, "Sairaala", "K203")[0].ends_with("to Satama · off: K303")
+
+  rows = listed(network, "Käpylä", "Satama")
+  expect rows.size == 24 and rows[1].starts_with("▸ 07:35–07:52")
+  expect rows[0] == "▸ 07:15–07:37 | 22 min | lines 2 and 1 · 9 min at Kirkko"
+  expect first_change(network, "Käpylä", "Satama") == [
+    "07:15–07:23 | 8 min | line 2 to Rengas · off: K203",
+    "07:32–07:37 | 5 min | line 1 to Satama · on: K303",
+  ]
+}
+
+test "a stop of the same name that's far off, or can't be placed, doesn't serve" {
+  network = with_second_kirkko("kirkko2,K303,Kirkko,{each("62.490", "", "north")},25.980,0,,")
+  rows = listed(network, "K203", "Satama")
+  expect rows.size == 61 and changes_in(rows) == rows
+  expect rows[0].starts_with("▸ 06:35–06:52") and rows[0].ends_with("at Matkakeskus")
+  expect listed(network, "Käpylä", "Satama")[..2] == [
+    "▸ 07:15–07:37 | 22 min | lines 2 and 1 · 3 min at Matkakeskus",
+    "▸ 07:35–08:07 | 32 min | lines 2 and 1 · 13 min at Matkakeskus",
+  ]
+}
+
+test "a twin that has no code of its own is still pointed out" {
+  station = "s,,Kirkko,62.479,25.980,1,,\nkirkko2,K303,Kirkko,,,0,s,"
+  (stops, said): (Text, Str) = each(
+    ("kirkko2,,Kirkko,62.479,25.980,0,,", "other stop"),
+    ("kirkko2,K203,Kirkko,62.479,25.980,0,,", "other stop"),
+    ("{station}2", "K303, platform 2"),
+    ("{station}", "other stop, at K303"),
+  )
+  expect listed(with_second_kirkko(stops), "K203", "Satama")[0].ends_with("on: {said}")
+}
