@@ -3,14 +3,28 @@
 import ./days { Day }
 import ./journey_page
 import ./line_page
-import ./network { Network }
+import ./network { Network, PlaceId }
 import ./search { Index, Match }
-import ./sheet { Action, Row, Sheet, Topic }
+import ./sheet { Action, Route, Row, Sheet, Topic }
 import ./stop_page
 import ./timetable_page
 import ./trip_page
+import ./twins
 
 pub data Page { topic: Topic, sheet: Frozen<Sheet>, selected: Size }
+
+// What the clerk has typed, and what it finds. A search for a destination has the stop to go
+// `from`.
+pub data Search { from: PlaceId?, query: Text, matches: Frozen<List<Match>>, selected: Size = 0 }
+
+fn Search.new(network: Network, index: Index, from: PlaceId?, query: Str) -> Search {
+  var matches = index.find(query)
+  if from is some(origin) {
+    matches.retain(found => found is :place(id) and not twins.serves_for(network, origin, id))
+  }
+
+  Search { from, query, matches: Frozen.of(matches) }
+}
 
 pub type App {
   pub readonly network: Frozen<Network>,
@@ -18,9 +32,9 @@ pub type App {
   pub readonly day: Day,
   // What's in the date dialog, while that's open.
   pub typed_date: Text? = none,
-  pub readonly query: Text = "",
-  pub readonly matches: Frozen<List<Match>>,
-  pub selected_match: Size = 0,
+  first_search: Search,
+  // This takes the place of the stop's page while the clerk chooses where to go from there.
+  destination_search: Search? = none,
   // The pages that have been opened from the search, of which the last is on the screen. Only that
   // one is kept up to date.
   pub readonly pages: List<Page> = [],
@@ -28,8 +42,8 @@ pub type App {
 
 pub fn App.new(take network: Network, day: Day) -> App {
   index = Index.new(network)
-  matches = Frozen.of(index.find(""))
-  App { network: Frozen.of(network), index: Frozen.of(index), day, matches }
+  first_search = Search.new(network, index, none, "")
+  App { network: Frozen.of(network), index: Frozen.of(index), day, first_search }
 }
 
 // Does nothing at either end of the calendar.
@@ -45,21 +59,34 @@ pub fn App.pick_day(edit self, day: Day) {
   @refresh()
 }
 
+pub fn App.is_searching(self) -> Bool { @pages.is_empty() or @destination_search is not none }
+
+// The search that's on the screen, or else the one that the pages were opened from.
+pub fn App.search(self) -> edit Search { @destination_search else @first_search }
+
 pub fn App.search_for(edit self, query: Str) {
-  @query = query
-  @matches = Frozen.of(@index.find(query))
-  @selected_match = 0
+  found = Search.new(@network.value, @index.value, @search().from, query)
+  edit shown = @search()
+  shown = found
 }
 
 pub fn App.open_match(edit self) {
-  match @matches.get(@selected_match) {
+  Search { from, matches, selected, .. } = copy @search()
+  match matches.get(selected) {
     some(:line(id)) => if @network.lines[id].directions.first() is some(first) {
       @open(:line(first))
     }
-    some(:place(id)) => @open(:stop(id))
+    some(:place(id)) => {
+      @destination_search = none
+      @open(
+        if from is some(origin) { :journeys(Route { from: origin, to: id }) } else { :stop(id) }
+      )
+    }
     none => {}
   }
 }
+
+pub fn App.cancel_destination(edit self) { @destination_search = none }
 
 pub fn App.select(edit self, row: Size) {
   if edit @pages.last() is some(page) { page.selected = row }
@@ -73,6 +100,8 @@ pub fn App.act(edit self, action: Action) {
       @refresh()
     }
     :pick_day(day) => @pick_day(day)
+    :ask_destination(from) =>
+      @destination_search = Search.new(@network.value, @index.value, from, "")
     :toggle(fold) => {
       if edit @pages.last() is some(page) and edit page.topic is :timetable(timetable) {
         if not timetable.toggled.add(fold) { _ = timetable.toggled.swap_remove(fold) }

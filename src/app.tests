@@ -1,7 +1,7 @@
 import ./helpers { on }
 import ./made_feed { Date, Feed }
 
-type Step = enter(u8) | shortcut(u8) | next_day | day_before | pick(Date) | back
+type Step = enter(u8) | shortcut(u8) | next_day | day_before | pick(Date) | back | go_to(u8)
 
 fn App.take_step(edit self, step: Step) {
   page = copy (@pages.last() else return)
@@ -16,6 +16,11 @@ fn App.take_step(edit self, step: Step) {
     :day_before => @move_day(-1)
     :pick(date) => @pick_day(on(date, 1))
     :back => if @pages.size > 1 { @go_back() }
+    :go_to(choice) => if page.topic is :stop(from) {
+      @act(:ask_destination(from))
+      @search().selected = choice % @search().matches.size
+      @open_match()
+    }
   }
 }
 
@@ -27,7 +32,7 @@ test "the page on the screen is always the chosen date's" (
   steps: List<Step>,
 ) {
   var app = App.new(made_feed.load(feed.files()), on(date, 1))
-  app.selected_match = start % app.matches.size
+  app.search().selected = start % app.search().matches.size
   app.open_match()
   for step in steps.first_items(30) {
     app.take_step(step)

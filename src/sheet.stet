@@ -48,6 +48,7 @@ pub type Action =
   | toggle(FoldId)
   | toggle_change(Size)
   | pick_day(Day)
+  | ask_destination(PlaceId)
 
 pub data Sheet {
   title: Text,

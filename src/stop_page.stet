@@ -5,7 +5,7 @@ import ./departures
 import ./labels
 import ./network { Network, PlaceId }
 import ./search
-import ./sheet { Row, Sheet, Timetable }
+import ./sheet { Row, Sheet, Shortcut, Timetable }
 
 pub fn build(network: Network, id: PlaceId, day: Day) -> Sheet {
   place = network.places[id]
@@ -16,6 +16,7 @@ pub fn build(network: Network, id: PlaceId, day: Day) -> Sheet {
   var page = Sheet {
     title: "Stop {labels.of_place(place)}",
     notes: labels.exception_notes(network, on_any_day, day),
+    shortcuts: [Shortcut { key: 't', help: "to another stop", action: :ask_destination(id) }],
   }
 
   by_number = place.directions.sorted_by(each => {

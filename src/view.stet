@@ -1,7 +1,7 @@
 // What the screen shows, and what each key does.
 import extra/term_ui as ui
 import extra/tui { Style }
-import ./app { App, Page }
+import ./app { App, Page, Search }
 import ./coverage
 import ./days { Day }
 import ./labels
@@ -18,13 +18,14 @@ pub fn show(edit app: App, today: Day) {
     coverage_warning(app)
     unknown_service_warning(app)
     match copy app.pages.last() {
-      some(page) => ui.component("page {app.pages.size}", () => page_screen(edit app, page))
-      none => search_screen(edit app)
+      some(page) if not app.is_searching() =>
+        ui.component("page {app.pages.size}", () => page_screen(edit app, page))
+      else => search_screen(edit app)
     }
   })
 
   // Letters go into the search, so there these two need Ctrl.
-  is_searching = app.pages.is_empty()
+  is_searching = app.is_searching()
   if is_command('d', "date", is_searching) { app.typed_date = "" }
   if is_command('q', "quit", is_searching) { ui.quit() }
   ui.key_help()
@@ -97,30 +98,37 @@ fn unknown_service_warning(app: App) {
 }
 
 fn search_screen(edit app: App) {
-  var query = copy app.query
+  Search { from, query: before, .. } = copy app.search()
+  if from is some(origin) {
+    ui.label("From {labels.of_place(app.network.places[origin])}", style: Style { bold: true })
+  }
+
+  (prompt, placeholder, if_empty): (Str, Str, Str) = if from is none {
+    ("Line or stop:", "type a number, a name or a code", "No line or stop matches.")
+  } else {
+    ("To stop:", "type a name or a code", "No other stop matches.")
+  }
+
+  var query = copy before
   ui.row(gap: 1, () => {
-    ui.label("Line or stop:", style: Style { bold: true })
-    if ui.text_input("query", edit query, placeholder: "type a number, a name or a code") {
-      app.open_match()
-    }
+    ui.label(prompt, style: Style { bold: true })
+    if ui.text_input("query", edit query, placeholder: placeholder) { app.open_match() }
   })
 
+  if from is not none and ui.is_pressed(:escape, help: "cancel") { return app.cancel_destination() }
   if not query.is_empty() and ui.is_pressed(:escape, help: "clear") { query.clear() }
-  if query != app.query { app.search_for(query) }
+  if query != before { app.search_for(query) }
   if not app.network.untimed_trips.is_empty() {
     trips = app.network.untimed_trips.size.with_noun("trip", "trips")
     ui.text("Not shown: {trips} with no fixed times in the feed.", style: warning)
   }
 
   ui.separator()
-  if app.matches.is_empty() { return ui.label("No line or stop matches.", style: muted) }
-  app.selected_match = ui.list(
-    "matches",
-    app.matches.size,
-    app.selected_match,
-    takes_focus: false,
-    at => { match_row(app.network.value, app.matches[at]) },
-  )
+  Search { matches, selected, .. } = copy app.search()
+  if matches.is_empty() { return ui.label(if_empty, style: muted) }
+  app.search().selected = ui.list("matches", matches.size, selected, takes_focus: false, at => {
+    match_row(app.network.value, matches[at])
+  })
 }
 
 fn match_row(network: Network, found: Match) {

@@ -241,6 +241,7 @@ test "any keys leave something to see, at any size" (choices: List<u8>, columns:
     "+",
     "-",
     "1",
+    "t",
   ]
   for choice in choices.first_items(30) {
     session.send_keys(keys[choice % keys.size], uses_alt: false)
@@ -326,7 +327,7 @@ test "the selected row can be read in full, at any width" (
   columns: Width,
 ) {
   var app = App.new(sample(), on(8, 1)), session = ui.Session.new((columns, 40))
-  app.selected_match = start % app.matches.size
+  app.search().selected = start % app.search().matches.size
   app.open_match()
   keys = ["\r", "\r", down, down, up, right, "e"]
   for choice in choices.first_items(12) {
@@ -558,4 +559,93 @@ test "a last stop where nobody may get off stays listed, and says so" {
   expect lines_with("no getting off", network, "{keys}\r")
       .map(row => row.starts_with("05:35  Lentoasema"))
     == [true]
+}
+
+// The keys that open the journeys between two stops, on Monday 11 January.
+fn route(from: Str, to: Str) -> Text { "{right}{right}{from}\rt{to}\r" }
+
+test "t asks for a destination, among the stops that aren't this one or its twins" {
+  var files = sample_lines()
+  files["stops.txt"].push("near,K303,Kirkko,62.479,25.980,0,,\nfar,K403,Kirkko,62.490,25.980,0,,")
+  network = made_feed.load(files)
+  offered = lines_with("Stop  ", network, "k203\rtkirk")
+  expect offered == ["Stop  Kirkko (K403)"]
+  expect lines_with("From", network, "k203\rt") == ["From Kirkko (K203)"]
+  expect lines_with("Stop  ", network, "k203\rt").size == network.places.size - 2
+  expect lines_with("Line  ", network, "k203\rt{each("", "1")}") == []
+  expect lines_with("matches", network, "k203\rtk303\r") == ["No other stop matches."]
+}
+
+test "letters go into that search, and Escape cancels it" {
+  expect screen_after("kirkko\rtqd/").contains("To stop: qd/")
+  expect screen_after("kirkko\r{down}t{each("", "lento")}{escape}")
+    == screen_after("kirkko\r{down}")
+  expect screen_after("kirkko\rtlento{left}{escape}") == screen_after("kirkko\r{left}")
+  expect screen_after("kirkko\rtlento{escape}t") == screen_after("kirkko\rt")
+}
+
+test "Enter opens the journeys, r swaps their ends, and the usual keys work" {
+  keys = route("satama", "lento")
+  expect screen_after(keys).contains("Satama → Lentoasema\n")
+  expect selected_after(keys).contains("05:15–05:35")
+  expect screen_after("{keys}{down}r") == screen_after(route("lento", "satama"))
+  expect screen_after(keys + escape) == screen_after("{right}{right}satama\r")
+  expect screen_after(keys + escape + escape) == screen_after("{right}{right}satama")
+  expect screen_after("{keys}/") == screen_after("{right}{right}")
+  expect screen_after("{keys}d9.1.\r") == screen_after(keys + left + left)
+  expect shows(screen_after(keys + left + left), """
+    Journeys on Sat 9 Jan
+    05:15–05:35  20 min  line 1 to Lentoasema (pika)
+
+    """)
+}
+
+test "Enter opens a direct ride's trip at its boarding visit" {
+  keys = "{route("uima", "kirkko")}{down}\r"
+  expect screen_after(keys).contains("Line 2 to Rengas · 07:05 from Matkakeskus")
+  expect selected_after(keys).contains("07:19  Uimahalli")
+}
+
+test "Enter expands a change, and each of its rides opens its trip" {
+  change = route("kirkko", "lento") + down.repeat(22)
+  expect shows(screen_after("{change}\r{down}{down}"), """
+    ▾ 15:35–16:00    25 min  lines 1 and 1 · 8 min at Matkakeskus
+    15:35–15:38  3 min   line 1 to Sairaala · off: platform 1
+    15:46–16:00  14 min  line 1 to Lentoasema (pika) · on: platform 1
+    """)
+  expect selected_after("{change}\r{down}\r").contains("15:35  Kirkko")
+  second = "{change}\r{down}{down}\r"
+  expect screen_after(second).contains("15:40 from Satama")
+  expect selected_after(second).contains("15:46  Matkakeskus")
+  expect selected_after(second + right + escape).contains("15:46–16:00")
+  expect screen_after("{change}\r\r") == screen_after(change)
+}
+
+const end_key = "\x1b[F"
+
+test "a second bus opens on its own service day, even one after the chosen date" {
+  network = sample_with("2,saturday,x,,0\n", "x,3:01:00,,mk3,1,,\nx,3:04:00,,kirjasto,2,,\n")
+  keys = "{left}satama\rtkirjasto\r{end_key}\r{end_key}\r"
+  expect lines_with("uns on", network, keys) == ["Runs on Sat 9 Jan 2027."]
+  expect lines_with("uns on", network, "{keys}n") == ["Runs on Sat 16 Jan 2027."]
+  expect frame_on(network, "{keys}n").text().contains("← Fri 15 Jan 2027 →")
+}
+
+test "the selection stays on its ride, though another boards at the same visit" {
+  network = sample_with("2,night,x,,0\n", "x,6:00:00,,kirjasto,1,,\nx,6:03:00,,uimahalli,2,,\n")
+  keys = "{left}{left}kirjasto\rtuima\r{down}{each(Text(right), "{right}{left}")}"
+  expect ui.highlighted_text(frame_on(network, keys)).contains("07:08–07:19")
+}
+
+test "both times show at 80 columns, however long the names" {
+  long = "pitkä nimi ".repeat(each(8, 300))
+  var files = sample_lines()
+  for edit row in files["stops.txt"][1..] { row = row.replace(",62.", " {long},62.") }
+  for edit row in files["routes.txt"] { row = row.replace("1,1,", "1,,{long}") }
+  for edit row in files["trips.txt"] { row = row.replace("Rengas", long) }
+  network = made_feed.load(files)
+  keys = route("k201", "k210")
+  expect lines_with("▸ 06:50–07:08  18 min", network, keys).size == 1
+  expect lines_with("07:05–07:08  3 min", network, "{keys}\r{down}{down}").size == 1
+  expect lines_with("06:50–06:58  8 min", network, "{keys}\r{down}").size == 1
 }
