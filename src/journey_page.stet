@@ -7,6 +7,7 @@ import ./labels
 import ./network { Network, PlaceId, Stop }
 import ./rides { Ride }
 import ./sheet { Action, Departure, Route, Row, Sheet, Shortcut, Times }
+import ./twins
 
 // A longer name could fill the screen with the title, and leave no room for the times.
 const max_name_columns = 76
@@ -18,8 +19,10 @@ pub fn build(network: Network, route: Route, day: Day) -> Sheet {
   names =
     [route.from, route.to].map(end => tui.truncate(network.places[end].name, max_name_columns))
   reversed = Route { from: route.to, to: route.from }
+  ends = twins.with_twins(network, route.from) + twins.with_twins(network, route.to)
   var page = Sheet {
     title: names.join(" → "),
+    notes: labels.stop_notes(network, ends, day) + labels.lapse_notes(network, ends, day),
     shortcuts: [Shortcut { key: 'r', help: "swap", action: :switch_to(:journeys(reversed)) }],
   }
 

@@ -4,7 +4,10 @@ import ./clock
 import ./coverage { Lapse }
 import ./days { Day }
 import ./departures { Call }
-import ./network { Access, Direction, Line, LineId, Network, Place, Stop, TripId }
+import ./network {
+  Access, Direction, DirectionId, Line, LineId, Network, Place, PlaceId, Stop, TripId,
+}
+import ./search
 import ./sheet
 import ./words
 
@@ -182,6 +185,36 @@ pub fn exception_notes(network: Network, calls: [Call], day: Day) -> List<Run> {
   })
 }
 
+// Returns the directions that visit any of these places, in the order in which a stop lists them.
+pub fn directions_at(network: Network, places: [PlaceId]) -> List<DirectionId> {
+  Set.of(places.flat_map(place => network.places[place].directions)).keys().sorted_by(each => {
+    (search.number_order(network.lines[network.directions[each].line].number), Int(each))
+  })
+}
+
+fn lines_at(network: Network, places: [PlaceId]) -> List<LineId> {
+  Set.of(directions_at(network, places).map(each => network.directions[each].line)).keys()
+}
+
+// Warns of exceptions and untimed trips at these places, as if they were one stop.
+pub fn stop_notes(network: Network, places: [PlaceId], day: Day) -> List<Run> {
+  var on_any_day = List<Call>()
+  for place in places {
+    for each in network.places[place].directions {
+      on_any_day.append(departures.calls_at_place(network, network.directions[each], place))
+    }
+  }
+
+  exception_notes(network, on_any_day, day) + untimed_notes(network, lines_at(network, places), day)
+}
+
+// Warns once of all the lines at these places whose timetables have ended, or haven't begun.
+pub fn lapse_notes(network: Network, places: [PlaceId], day: Day) -> List<Run> {
+  lapsed = lines_at(network, places).filter(line => coverage.lapse(network, line, day) is not none)
+  if lapsed.is_empty() { return [] }
+  [warning("The feed has no timetable on this date for {of_lines(network, lapsed)}.")]
+}
+
 // Warns of what the feed can't tell of this line on this date.
 pub fn coverage_notes(network: Network, line: LineId, day: Day) -> List<Run> {
   untimed = untimed_notes(network, [line], day)
@@ -195,13 +228,16 @@ pub fn coverage_notes(network: Network, line: LineId, day: Day) -> List<Run> {
 }
 
 // Warns once of all those of these lines that run a trip on this date which no page can show.
-pub fn untimed_notes(network: Network, lines: [LineId], day: Day) -> List<Run> {
-  names = lines
-    .filter(line => coverage.runs_untimed(network, line, day))
-    .map(line => short_line(network.lines[line]))
-  if names.is_empty() { return [] }
-  noun = if names.size == 1 { "line" } else { "lines" }
-  [warning("Trips with no fixed times aren't shown for {noun} {words.some_of(names, 3)}.")]
+fn untimed_notes(network: Network, lines: [LineId], day: Day) -> List<Run> {
+  running = lines.filter(line => coverage.runs_untimed(network, line, day))
+  if running.is_empty() { return [] }
+  [warning("Trips with no fixed times aren't shown for {of_lines(network, running)}.")]
+}
+
+// As in "line 1" or "lines 1, 2, 3 and 4 more".
+fn of_lines(network: Network, lines: [LineId]) -> Text {
+  names = lines.map(line => short_line(network.lines[line]))
+  "{if names.size == 1 { "line" } else { "lines" }} {words.some_of(names, 3)}"
 }
 
 expect letter(0) == "A" and letter(25) == "Z" and letter(26) == "A2"

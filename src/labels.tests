@@ -1,12 +1,12 @@
 // Compares the wording that pages share with the buses of small generated feeds.
-import ./helpers { on, sample_lines }
+import ./helpers { on, place_named, sample_lines }
+import ./journey_page
 import ./line_page
 import ./made_feed { Date, Feed, line_numbered }
 import ./model
-import ./network { DirectionId, PlaceId }
 import ./reading { Section, cells, read_number, read_timetable, read_visit, weekday_of }
 import ./search { Index }
-import ./sheet { Departure, Sheet, Timetable }
+import ./sheet { Departure, Route, Sheet, Timetable }
 import ./stop_page
 import ./timetable_page
 import ./trip_page
@@ -73,6 +73,14 @@ fn notes_with(words: Str, page: Sheet) -> List<Text> {
 
 // What a page should say if these of its lines have trips that it can't show.
 fn untimed_warning(lines: [Text]) -> List<Text> {
+  shared_warning("Trips with no fixed times aren't shown for", lines)
+}
+
+fn lapse_warning(lines: [Text]) -> List<Text> {
+  shared_warning("The feed has no timetable on this date for", lines)
+}
+
+fn shared_warning(beginning: Str, lines: [Text]) -> List<Text> {
   named = match lines {
     [] => return []
     [only] => "line {only}"
@@ -81,7 +89,7 @@ fn untimed_warning(lines: [Text]) -> List<Text> {
     else => "lines {lines[0]}, {lines[1]}, {lines[2]} and {lines.size - 3} more"
   }
 
-  ["Trips with no fixed times aren't shown for {named}."]
+  ["{beginning} {named}."]
 }
 
 test "a page warns of just its lines whose untimed trips run on the date" (feed: Feed, date: Date) {
@@ -165,6 +173,54 @@ test "a line and its timetables warn on just the dates that it doesn't cover" (
   for id: PlaceId, _ in network.places {
     expect notes_with("in the feed", stop_page.build(network, id, on(drawn, 1))) == []
   }
+}
+
+test "journeys are warned of just their ends and twins, as if those were one stop" (
+  feed: Feed,
+  date: Date,
+) {
+  // The stop c is renamed, and becomes b's twin.
+  var files = feed.files()
+  files["stops.txt"] = [
+    "stop_id,stop_code,stop_name,location_type,parent_station,stop_lat,stop_lon",
+    "a,a,a,1,,,", "a1,,a,0,a,,", "a2,,a,0,a,,", "b,b,b,,,60,25", "c,c,b,,,60,25", "d,d,d,,,60,25",
+  ]
+  network = made_feed.load(files)
+  changed = model.changed_calls(feed, date)
+  for (from, to, all) in [("a", "d", "ad"), ("a", "b", "abc"), ("c", "d", "bcd")] {
+    route = Route { from: place_named(network, from), to: place_named(network, to) }
+    page = journey_page.build(network, route, on(date, 1))
+    expect warned_dates(page, date)
+      == service_dates(changed.filter(call => all.contains(call.visit().stop.place)))
+
+    there = model.buses(feed).filter(bus => bus.visits.any(visit => all.contains(visit.stop.place)))
+    lines = Set.of(there.map(bus => Text(bus.line.name))).keys().sorted()
+    expect notes_with("fixed times", page)
+      == untimed_warning(lines.filter(line => model.runs_untimed(feed, line_numbered(line), date)))
+    expect notes_with("no timetable", page) == lapse_warning(lines.filter(line => {
+      model.nearest_covered(feed, line_numbered(line), date) is not none
+    }))
+  }
+}
+
+test "journeys name the lines that have no timetable in order, and three at most" (
+  routes: List<(Number, Bool)>,
+) {
+  var files = sample_lines()
+  for at, (number, is_at_origin) in routes.first_items(8) {
+    files["routes.txt"].push("r{at},{number.text},,3")
+    files["trips.txt"].push("r{at},school,t{at},,0")
+    files["stop_times.txt"].push(
+      "t{at},9:00:00,,{if is_at_origin { "satama" } else { "kirkko" }},1,,"
+    )
+    files["stop_times.txt"].push("t{at},9:05:00,,ylikyla,2,,")
+  }
+
+  network = made_feed.load(files)
+  route = Route { from: place_named(network, "Satama"), to: place_named(network, "Kirkko") }
+  lapsed = routes.first_items(8).map(each => each.0).sorted_by(number => Int(number))
+  expect notes_with("no timetable", journey_page.build(network, route, each(on(5, 1), on(16, 8))))
+    == lapse_warning(lapsed.map(number => Text(number.text)))
 }
 
 // Expects words such as "to a, b or 1 more" to name where these buses end, by their own trips. If

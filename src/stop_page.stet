@@ -4,30 +4,18 @@ import ./days { Day }
 import ./departures
 import ./labels
 import ./network { Network, PlaceId }
-import ./search
 import ./sheet { Row, Sheet, Shortcut, Timetable }
 
 pub fn build(network: Network, id: PlaceId, day: Day) -> Sheet {
   place = network.places[id]
-  on_any_day = place.directions.flat_map(each => {
-    departures.calls_at_place(network, network.directions[each], id)
-  })
-
   var page = Sheet {
     title: "Stop {labels.of_place(place)}",
-    notes: labels.exception_notes(network, on_any_day, day),
+    notes: labels.stop_notes(network, [id], day),
     shortcuts: [Shortcut { key: 't', help: "to another stop", action: :ask_destination(id) }],
   }
 
-  by_number = place.directions.sorted_by(each => {
-    search.number_order(network.lines[network.directions[each].line].number)
-  })
-
-  lines = Set.of(by_number.map(each => network.directions[each].line)).keys()
-  page.notes.append(labels.untimed_notes(network, lines, day))
-
   var cells = List<List<Text>>()
-  for each in by_number {
+  for each in labels.directions_at(network, [id]) {
     direction = network.directions[each]
     lapse = coverage.lapse(network, direction.line, day)
     for row, visited in direction.places {

@@ -649,3 +649,14 @@ test "both times show at 80 columns, however long the names" {
   expect lines_with("07:05–07:08  3 min", network, "{keys}\r{down}{down}").size == 1
   expect lines_with("06:50–06:58  8 min", network, "{keys}\r{down}").size == 1
 }
+
+test "journeys have the warnings of their ends, also after the date is changed" {
+  epiphany = go_to("6.1.2027")
+  warnings = lines_with("exception", sample(), route("satama", "lento") + epiphany)
+  expect warnings.size == 2 and warnings == lines_with("exception", sample(), "satama\r{epiphany}")
+
+  keys = route("ylikyla", "matka")
+  expect lines_with("The feed", sample(), keys + go_to("16.8.") + each("", "r"))
+    == ["The feed has no timetable on this date for line 10."]
+  expect lines_with("The feed", sample(), keys + go_to("5.6.") + left) == []
+}
