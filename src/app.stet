@@ -1,17 +1,19 @@
 // The state of the interface, and what the clerk can do to it. It's copied for each key, so
 // whatever is large is Frozen.
+import ./by_clock
 import ./days { Day }
 import ./journey_page
 import ./line_page
 import ./network { Network, PlaceId }
 import ./search { Index, Match }
-import ./sheet { Action, Route, Row, Sheet, Topic }
+import ./sheet { Action, Route, Row, Sheet, Topic, Wish }
 import ./stop_page
 import ./timetable_page
 import ./trip_page
 import ./twins
 
-pub data Page { topic: Topic, sheet: Frozen<Sheet>, selected: Size }
+// `notice` says why the selection didn't move, until it does or the page changes.
+pub data Page { topic: Topic, sheet: Frozen<Sheet>, selected: Size, notice: Text? = none }
 
 // What the clerk has typed, and what it finds. A search for a destination has the stop to go
 // `from`.
@@ -32,6 +34,8 @@ pub type App {
   pub readonly day: Day,
   // What's in the date dialog, while that's open.
   pub typed_date: Text? = none,
+  // The same for the time dialog, with what the time is for.
+  pub typed_time: (Wish, Text)? = none,
   first_search: Search,
   // This takes the place of the stop's page while the clerk chooses where to go from there.
   destination_search: Search? = none,
@@ -89,7 +93,16 @@ pub fn App.open_match(edit self) {
 pub fn App.cancel_destination(edit self) { @destination_search = none }
 
 pub fn App.select(edit self, row: Size) {
-  if edit @pages.last() is some(page) { page.selected = row }
+  edit page = @pages.last() else return
+  if row != page.selected { page.notice = none }
+  page.selected = row
+}
+
+pub fn App.select_by_clock(edit self, wish: Wish, time: Size) {
+  edit page = @pages.last() else return
+  best = by_clock.best_row(page.sheet.rows, wish, time)
+  page.selected = best else page.selected
+  page.notice = if best is none { by_clock.none_fits(wish, time) } else { none }
 }
 
 pub fn App.act(edit self, action: Action) {
@@ -100,6 +113,7 @@ pub fn App.act(edit self, action: Action) {
       @refresh()
     }
     :pick_day(day) => @pick_day(day)
+    :ask_time(wish) => @typed_time = (wish, "")
     :ask_destination(from) =>
       @destination_search = Search.new(@network.value, @index.value, from, "")
     :toggle(fold) => {
@@ -140,6 +154,7 @@ fn App.refresh(edit self) {
   built = build(@network.value, page.topic, @day)
   page.selected = row_after(page, built) else built.first_selected
   page.sheet = Frozen.of(built)
+  page.notice = none
 }
 
 // Finds the selected row on another sheet. Two rides on a loop can differ only in their times.

@@ -16,6 +16,18 @@ pub fn parse(text: Str) -> Time? {
   Int(whole_hours) * hour + try parse_sixtieths(minutes) * minute + try parse_sixtieths(seconds)
 }
 
+// Reads a time as the clerk types it: 7:30, 07.30, or 0:30+1 for one on the next day.
+pub fn parse_typed(typed: Str) -> Time? {
+  of_day = typed.trim_suffix("+1")
+  [hours, minutes] = of_day.split_in(separators).list() else return none
+  whole_hours = try hours.parse_digits(10)
+  if hours.size > 2 or whole_hours >= 24 { return none }
+  time = Int(whole_hours) * hour + try parse_sixtieths(minutes) * minute
+  if of_day == typed { time } else { time + whole_day }
+}
+
+const separators = ascii_set(":.")
+
 fn parse_sixtieths(digits: Str) -> Int? {
   claim if result is some(number) { 0 <= number < 60 }
 
@@ -45,3 +57,9 @@ expect text(21_900) == "06:05" and text(86_399) == "23:59:59" and text(86_400) =
 
 expect [0, 450, 3960, 90_000].map(each => duration_text(each))
   == ["0 min", "7 min 30 s", "1 h 6 min", "25 h"]
+
+expect parse_typed(each("7:30", "07:30", "7.30", "07.30")) == 27_000
+expect parse_typed("0:30+1") == 88_200 and parse_typed("23.59+1") == 172_740
+expect parse_typed(each("", "7", "730", "7:", ":30", "7:3", "7:60", "24:00", "007:30")) is none
+expect parse_typed(each("7:30:00", "7,30", "+7:30", "7:+3", " 7:30", "7::30", "+1")) is none
+expect parse_typed("7:30" + each("+", "+0", "+2", "+01", "+1+1", " +1", "-1")) is none

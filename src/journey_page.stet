@@ -23,7 +23,11 @@ pub fn build(network: Network, route: Route, day: Day) -> Sheet {
   var page = Sheet {
     title: names.join(" → "),
     notes: labels.stop_notes(network, ends, day) + labels.lapse_notes(network, ends, day),
-    shortcuts: [Shortcut { key: 'r', help: "swap", action: :switch_to(:journeys(reversed)) }],
+    shortcuts: [
+      Shortcut { key: 'r', help: "swap", action: :switch_to(:journeys(reversed)) },
+      Shortcut { key: 'l', help: "leave", action: :ask_time(:leave_at) },
+      Shortcut { key: 'a', help: "arrive", action: :ask_time(:arrive_by) },
+    ],
   }
 
   found = journeys.on_day(network, route.from, route.to, day)

@@ -49,6 +49,13 @@ pub type Action =
   | toggle_change(Size)
   | pick_day(Day)
   | ask_destination(PlaceId)
+  | ask_time(Wish)
+
+// What a caller's time is for.
+pub table Wish | title: Str {
+  leave_at     | "Leave at"
+  arrive_by    | "Arrive by"
+}
 
 pub data Sheet {
   title: Text,

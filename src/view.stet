@@ -2,13 +2,14 @@
 import extra/term_ui as ui
 import extra/tui { Style }
 import ./app { App, Page, Search }
+import ./clock
 import ./coverage
 import ./days { Day }
 import ./labels
 import ./month_grid
 import ./network { Network }
 import ./search { Match }
-import ./sheet { muted, warning }
+import ./sheet { Wish, muted, warning }
 import ./words
 
 // This runs again after every key, so it changes the state only inside a handler.
@@ -31,6 +32,7 @@ pub fn show(edit app: App, today: Day) {
   ui.key_help()
 
   if app.typed_date is not none { return date_dialog(edit app, today) }
+  if app.typed_time is some((wish, _)) { return time_dialog(edit app, wish) }
 
   // The arrows change the date even while the clerk is typing a search.
   ui.intercept_keys(event => {
@@ -65,6 +67,24 @@ fn date_dialog(edit app: App, today: Day) {
     if is_entered and chosen is some(day) {
       app.typed_date = none
       app.pick_day(day)
+    }
+  })
+}
+
+fn time_dialog(edit app: App, wish: Wish) {
+  ui.dialog("time", wish.title, () => {
+    edit asked = app.typed_time else return
+    is_entered = ui.text_input("time", edit asked.1, placeholder: "7:30, 07.30 or 0:30+1")
+    chosen = clock.parse_typed(asked.1)
+    match chosen {
+      some(time) => ui.label(clock.text(time), style: Style { bold: true })
+      none => ui.label("That isn't a time.", style: muted)
+    }
+
+    if ui.is_pressed(:escape, help: "cancel") { app.typed_time = none }
+    if is_entered and chosen is some(time) {
+      app.typed_time = none
+      app.select_by_clock(wish, time)
     }
   })
 }
@@ -163,6 +183,7 @@ fn match_row(network: Network, found: Match) {
 fn page_screen(edit app: App, page: Page) {
   ui.text(page.sheet.title, style: Style { bold: true })
   for note in page.sheet.notes { ui.styled_text([note]) }
+  if page.notice is some(notice) { ui.text(notice, style: warning) }
   ui.separator()
   rows = page.sheet.rows
   ui.row(height: :fill, gap: 2, () => {

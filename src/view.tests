@@ -242,6 +242,8 @@ test "any keys leave something to see, at any size" (choices: List<u8>, columns:
     "-",
     "1",
     "t",
+    "l7:30",
+    "a",
   ]
   for choice in choices.first_items(30) {
     session.send_keys(keys[choice % keys.size], uses_alt: false)
@@ -659,4 +661,47 @@ test "journeys have the warnings of their ends, also after the date is changed" 
   expect lines_with("The feed", sample(), keys + go_to("16.8.") + each("", "r"))
     == ["The feed has no timetable on this date for line 10."]
   expect lines_with("The feed", sample(), keys + go_to("5.6.") + left) == []
+}
+
+test "l selects the first journey to arrive, and a the last to leave" {
+  keys = route("satama", "lento")
+  expect selected_after(keys + each("l15.20\r", "l15:40\r", "a16:00\r")).contains("15:40–16:00")
+  expect selected_after("{keys}a15:59\r").contains("15:15–15:43")
+  expect selected_after("{route("uima", "kirkko")}l7:00\r").contains("07:19–07:23")
+  expect selected_after("{route("kirjasto", "uima")}a7:20\r").contains("07:08–07:11")
+}
+
+test "they choose among whole journeys, and not an expanded change's rides" {
+  expanded = "{route("kirkko", "lento")}a16:00\r\r"
+  expect selected_after("{expanded}{down}a16:00\r").contains("▾ 15:35–16:00")
+  expect selected_after("{expanded}l15:36\r").contains("15:50–16:13")
+}
+
+test "a typed time is counted from the start of the chosen date" {
+  saturday = "satama\rtkirkko\r"
+  expect selected_after("{saturday}l0:30+1\r").contains("00:50+1–00:55+1")
+  expect selected_after("{saturday}l1:00\r").contains("01:50–01:55")
+}
+
+test "if no journey fits, the page says so and keeps its selection" {
+  keys = route("satama", "lento") + down
+  (asked, said) = each(
+    ("a5:00\r", "No listed journey arrives by 05:00."),
+    ("l21:00\r", "No listed journey leaves at 21:00 or later."),
+  )
+  expect lines_with("No ", sample(), keys + asked) == [said]
+  expect selected_after(keys + asked) == selected_after(keys)
+  expect lines_with("No ", sample(), keys + asked + each(down, right, "r", "l6:00\r")) == []
+  expect screen_after(keys + go_to("6.1.2027") + asked).contains(said)
+}
+
+test "the time dialog keeps the arrows, refuses what isn't a time, and can be canceled" {
+  keys = route("satama", "lento")
+  expect screen_after("{keys}{each("l", "a")}7:60\r").contains("That isn't a time.")
+  expect screen_after("{keys}l7:30{left}{escape}") == screen_after(keys)
+}
+
+test "the help for journeys fits on one line" {
+  help = lines_with("quit", sample(), route("satama", "lento"))
+  expect help.size == 1 and help[0].contains("open") and help[0].contains("arrive")
 }
