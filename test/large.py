@@ -73,6 +73,8 @@ for keys, expected in [
     ("/pysakki 9999\r", "Stop Pysäkki 9999"),
     ("", "unknown services: x0, x1, x10 and 9997 more."),
     ("d10.1.2028\r", "Trips with no fixed times aren't shown for lines 498 and 499."),
+    ("t", "To stop:"),
+    ("pysakki 30\r", "lines 499 and 0"),
 ]:
     started = time.monotonic()
     screen.press(keys, expected)
