@@ -31,7 +31,7 @@ pub fn build(network: Network, route: Route, day: Day) -> Sheet {
   }
 
   found = journeys.on_day(network, route.from, route.to, day)
-  for days_back, section in found.group_by(journey => journey.first.days_back) {
+  for days_back, section in found.group_by(journey => journey.first.bus.days_back) {
     page.rows.push(Row {
       text: "Journeys {labels.of_service(day, days_back)}",
       style: sheet.heading,
@@ -104,24 +104,24 @@ fn of_change(network: Network, first: Ride, second: Ride) -> Text {
 // As in "line 1 to Satama · on: K303 · off: platform 2". The passenger is at `from`, and is making
 // for `to`, though the ride may use their twins.
 fn of_ride(network: Network, ride: Ride, from: PlaceId, to: PlaceId, indent: Str) -> Entry {
-  var text = "line {line_of(network, ride)} to {network.trips[ride.trip].destination}"
+  var text = "line {line_of(network, ride)} to {network.trips[ride.bus.trip].destination}"
   for (end, position, expected) in [("on", ride.on, from), ("off", ride.off, to)] {
     said = whereabouts(network, ride, position, expected) + conditions(network, ride, position)
     if not said.is_empty() { text.add(" · {end}: {said.join(", ")}") }
   }
 
   times = Times { departure: ride.departure, arrival: ride.arrival }
-  departure = Departure { trip: ride.trip, position: ride.on, days_back: ride.days_back }
+  departure = Departure { trip: ride.bus.trip, position: ride.on, days_back: ride.bus.days_back }
   Entry { cells: time_cells(times, indent) + [text], action: :open(:trip(departure)) }
 }
 
 fn line_of(network: Network, ride: Ride) -> Text {
-  labels.short_line(network.lines[network.trips[ride.trip].line])
+  labels.short_line(network.lines[network.trips[ride.bus.trip].line])
 }
 
 // Which twin, platform and visit this end of the ride is at, where there's a choice.
 fn whereabouts(network: Network, ride: Ride, position: Size, expected: PlaceId) -> List<Text> {
-  visits = network.patterns[network.trips[ride.trip].pattern]
+  visits = network.patterns[network.trips[ride.bus.trip].pattern]
   stop = network.stops[visits[position].stop]
   var said = List<Text>()
   if stop.place != expected { said.push(of_twin(network, stop, expected)) }
@@ -145,7 +145,7 @@ fn of_twin(network: Network, stop: Stop, expected: PlaceId) -> Text {
 
 // What the passenger has to do at this end of the ride, and whether its time can be relied on.
 fn conditions(network: Network, ride: Ride, position: Size) -> List<Text> {
-  trip = network.trips[ride.trip]
+  trip = network.trips[ride.bus.trip]
   visit = network.patterns[trip.pattern][position]
   var said = List<Text>()
   access = if position == ride.on { visit.pickup } else { visit.drop_off }

@@ -1,8 +1,8 @@
 // The ways to get from one stop to another on a date, directly or with one change.
-import ./clock { minute }
+import ./clock { minute, whole_day }
 import ./days { Day }
 import ./network { Network, PlaceId, TripId }
-import ./rides { Ride }
+import ./rides { Bus, End, Ride }
 import ./twins
 
 const min_wait = 3 * minute
@@ -14,39 +14,70 @@ pub fn Journey.departure(self) -> Int { @first.departure }
 pub fn Journey.arrival(self) -> Int { (@second else @first).arrival }
 pub fn Journey.wait(self) -> Int? { (try @second).departure - @first.arrival }
 
+// The two ends with their twins, and the trips that visit each.
+type Ends {
+  origins: List<PlaceId>,
+  destinations: List<PlaceId>,
+  leaving: List<TripId>,
+  arriving: List<TripId>,
+}
+
 // Returns the journeys that this date lists: the earliest service day's first, and each day's in
 // order of departure and then arrival.
 pub fn on_day(network: Network, from: PlaceId, to: PlaceId, day: Day) -> List<Journey> {
   origins = twins.with_twins(network, from)
   destinations = twins.with_twins(network, to)
-
-  // A journey of a later service day isn't listed on this date, but it may beat one that is.
-  unbeaten(candidates(network, origins, destinations, day))
-    .filter(journey => journey.first.days_back >= 0)
-    .sorted_by(journey => (-journey.first.days_back, journey.departure(), journey.arrival()))
-}
-
-// Returns each direct ride, and each other ride from an origin with its best second ride.
-fn candidates(
-  network: Network,
-  origins: [PlaceId],
-  destinations: [PlaceId],
-  day: Day,
-) -> List<Journey> {
   leaving = rides.trips_at(network, origins)
-  arriving = rides.trips_at(network, destinations)
-  until = latest_arrival(network, leaving, arriving)
-  firsts = rides.find(network, leaving, :one_of(origins), :anywhere, day, until)
-  seconds = rides.find(network, arriving, :anywhere, :one_of(destinations), day, until)
-  direct = firsts.filter(ride => destinations.has(ride.to)).map(first => Journey { first })
-  direct + changes(network, firsts, seconds)
+  ends = Ends { origins, destinations, leaving, arriving: rides.trips_at(network, destinations) }
+  last_start = leaving.map(trip => network.trips[trip].start).max() else 0
+  own = rides.buses_during(network, leaving, day, 0, last_start).filter(bus => bus.days_back >= 0)
+  without_beaten_later(network, ends, day, unbeaten(candidates(network, ends, day, own)))
+    .sorted_by(journey => (-journey.first.bus.days_back, journey.departure(), journey.arrival()))
 }
 
-// No journey that the date lists ends after this, so no bus that starts later can matter.
-fn latest_arrival(network: Network, leaving: [TripId], arriving: [TripId]) -> Int {
-  ends = leaving.map(id => network.trips[id].start + rides.duration(network, network.trips[id]))
-  durations = arriving.map(id => rides.duration(network, network.trips[id]))
-  (ends.max() else 0) + max_wait + (durations.max() else 0)
+// A journey of a later service day isn't listed on this date, but it may beat one that is. Times go
+// up to 999 hours, so this takes one service day at a time, and stops as soon as it can.
+fn without_beaten_later(
+  network: Network,
+  ends: Ends,
+  day: Day,
+  take own: List<Journey>,
+) -> List<Journey> {
+  var kept = own, days_ahead = 1
+  loop {
+    at_risk = kept.filter(journey => {
+      journey.second is not none and journey.arrival() >= days_ahead * whole_day
+    })
+
+    earliest = at_risk.map(journey => journey.departure()).min() else return kept
+    latest = at_risk.map(journey => journey.arrival()).max() else return kept
+    later = rides.buses_during(network, ends.leaving, day, earliest, latest)
+      .filter(bus => bus.days_back == -days_ahead)
+    kept = unbeaten(kept + candidates(network, ends, day, later))
+      .filter(journey => journey.first.bus.days_back >= 0)
+    days_ahead += 1
+  }
+}
+
+// Returns each direct ride on these buses, and each of their rides from an origin with its best
+// second ride.
+fn candidates(network: Network, ends: Ends, day: Day, buses: [Bus]) -> List<Journey> {
+  origin: End = :one_of(ends.origins)
+  destination: End = :one_of(ends.destinations)
+  firsts = buses.flat_map(bus => rides.on_bus(network, bus, origin, :anywhere))
+  var found = firsts.filter(ride => ends.destinations.has(ride.to)).map(first => Journey { first })
+
+  // A day at a time, so that one ride that takes weeks doesn't bring in every bus of those weeks.
+  for _, group in firsts.group_by(ride => ride.arrival / whole_day) {
+    arrivals = group.map(ride => ride.arrival)
+    earliest = (arrivals.min() else continue) + min_wait
+    latest = (arrivals.max() else continue) + max_wait
+    seconds = rides.buses_during(network, ends.arriving, day, earliest, latest)
+      .flat_map(bus => rides.on_bus(network, bus, :anywhere, destination))
+    found.append(changes(network, group, seconds))
+  }
+
+  found
 }
 
 fn changes(network: Network, firsts: [Ride], seconds: [Ride]) -> List<Journey> {
@@ -108,9 +139,9 @@ fn unbeaten(all: [Journey]) -> List<Journey> {
 // A journey sorts after all those that beat it. What's left of a tie is settled by the first ride,
 // so that each date that shows these journeys picks the same one.
 fn rank(journey: Journey) -> ((Int, Int, Bool, Int), (Int, Int, Int, Int)) {
-  Ride { days_back, trip, on, off, .. } = journey.first
+  Ride { bus, on, off, .. } = journey.first
   (
     (-journey.departure(), journey.arrival(), journey.second is not none, -(journey.wait() else 0)),
-    (-days_back, Int(trip), on, off),
+    (-bus.days_back, Int(bus.trip), on, off),
   )
 }

@@ -81,8 +81,8 @@ fn stop_times(edit rng: Rng, trip: Int) -> List<Text> {
 // A ride that was found for this date, as the model would give it.
 pub fn modeled(ride: Ride, date: Int) -> journey_model.Ride {
   journey_model.Ride {
-    trip: ride.trip,
-    service_date: date - ride.days_back,
+    trip: ride.bus.trip,
+    service_date: date - ride.bus.days_back,
     on: ride.on,
     off: ride.off,
     from: ride.from,

@@ -1,13 +1,16 @@
 // The rides that a passenger can take: one bus, from one of its visits to a later one.
 import ./clock { whole_day }
 import ./days { Day }
-import ./network { Network, PlaceId, Trip, TripId }
+import ./network { Network, PlaceId, TripId }
+
+// A trip on one service day, which is `days_back` before the chosen date, or after it if that's
+// negative.
+pub data Bus { trip: TripId, days_back: Int }
 
 // `on` and `off` say which of the trip's visits the ends are. The times are counted from the start
-// of the chosen date, and the service day is `days_back` before that, or after it if it's negative.
+// of the chosen date.
 pub data Ride {
-  trip: TripId,
-  days_back: Int,
+  bus: Bus,
   on: Size,
   off: Size,
   from: PlaceId,
@@ -38,29 +41,23 @@ pub fn trips_at(network: Network, places: [PlaceId]) -> List<TripId> {
   found
 }
 
-// The time from the trip's start to its last stop.
-pub fn duration(network: Network, trip: Trip) -> Int {
-  network.patterns[trip.pattern].map(visit => max(visit.arrival, visit.departure)).max() else 0
-}
-
-// Returns the rides on these trips that leave once `day` has begun, on each bus that has started
-// by `until`. That may be days later.
-pub fn find(
+// Returns the runs of these trips that are on the road at any time from `earliest` to `latest`,
+// which are counted from the start of `day`.
+pub fn buses_during(
   network: Network,
   trips: [TripId],
-  from: End,
-  to: End,
   day: Day,
-  until: Int,
-) -> List<Ride> {
-  var found = List<Ride>()
+  earliest: Int,
+  latest: Int,
+) -> List<Bus> {
+  var found = List<Bus>()
   for id in trips {
     trip = network.trips[id]
-    furthest_ahead = (until - trip.start).floor_div(whole_day)
-    furthest_back = (trip.start + duration(network, trip)) / whole_day
-    for days_back in -furthest_ahead..furthest_back + 1 {
+    end = trip.start + (network.patterns[trip.pattern].map(visit => visit.departure).max() else 0)
+    for days_back in (trip.start - latest).ceil_div(whole_day)
+        ..(end - earliest).floor_div(whole_day) + 1 {
       if Day.of(day - days_back) is some(service_day) and network.runs_on(id, service_day) {
-        found.append(on_bus(network, id, days_back, from, to))
+        found.push(Bus { trip: id, days_back })
       }
     }
   }
@@ -68,16 +65,16 @@ pub fn find(
   found
 }
 
-fn on_bus(network: Network, id: TripId, days_back: Int, from: End, to: End) -> List<Ride> {
-  visits = network.patterns[network.trips[id].pattern]
-  start = network.trips[id].start - days_back * whole_day
+// Returns the rides on this bus that leave once the chosen date has begun.
+pub fn on_bus(network: Network, bus: Bus, from: End, to: End) -> List<Ride> {
+  visits = network.patterns[network.trips[bus.trip].pattern]
+  start = network.trips[bus.trip].start - bus.days_back * whole_day
   var found = List<Ride>(), boardings = List<Size>()
   for at, visit in visits {
     place = network.place_of(visit)
     if visit.drop_off is not :closed and to.has(place) {
       found.append(boardings.map(on => Ride {
-        trip: id,
-        days_back,
+        bus,
         on,
         off: at,
         from: network.place_of(visits[on]),

@@ -4,6 +4,10 @@ import ./journey_model
 import ./made_feed { Date }
 import ./made_town { Town, modeled }
 
+fn find(network: Network, trips: [TripId], from: End, to: End, day: Day, until: Int) -> List<Ride> {
+  buses_during(network, trips, day, 0, until).flat_map(bus => on_bus(network, bus, from, to))
+}
+
 fn times(from: Str, to: Str, day: Day, until: Int) -> List<Text> {
   network = sample()
   origin: List<PlaceId> = [place_named(network, from)]

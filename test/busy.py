@@ -3,6 +3,7 @@
 
 Line 1 leaves the first and line 2 reaches the second, and they share SHARED stops between, each of
 which has a twin. Each line's buses leave every GAP seconds. Line 3 is slow, but goes all the way.
+Line 4 has one trip, which takes 41 days, as a mistyped time would have it.
 """
 import os
 import time
@@ -29,6 +30,7 @@ lines = {
     1: (["alku", *east], 60, DEPARTURES),
     2: ([*west, "loppu", "varikko"], 60, DEPARTURES),
     3: (["alku", *east, "loppu"], 120, 100),
+    4: (["alku", east[0], "loppu"], 495 * 3600, 1),
 }
 trips = [(line, slot) for line, (_, _, count) in lines.items() for slot in range(count)]
 
@@ -62,7 +64,7 @@ screen.press("alku\rtloppu", "To stop: loppu")
 for keys, expected in [
     ("\r", "Alku → Loppu"),
     ("\x1b[C", "Tue 12 Jan 2027"),
-    ("l5:00\r\r", "▾ 05:00–"),
+    ("l5:00\r\r", "▾ 05:00"),
     ("r", "No direct bus or single change on this date."),
 ]:
     started = time.monotonic()
