@@ -203,6 +203,7 @@ fn page_screen(edit app: App, page: Page) {
 
   if rows.get(page.selected)?.action is some(action) and ui.is_pressed(:enter, help: "open") {
     app.act(action)
+    if action is :toggle_change(_) { show_rides(page.selected) }
   }
 
   for shortcut in page.sheet.shortcuts {
@@ -211,4 +212,10 @@ fn page_screen(edit app: App, page: Page) {
 
   if ui.is_pressed(:escape, help: "back") or ui.is_pressed(:backspace) { app.go_back() }
   if ui.is_pressed(:char('/'), help: "search") { app.start_over() }
+}
+
+// A change that's chosen by the clock is often on the screen's last line, with no room below it.
+fn show_rides(change: Size) {
+  (_, end) = ui.visible_items("rows")
+  ui.scroll_by("rows", max(change + 3 - end, 0))
 }

@@ -620,7 +620,9 @@ test "Enter expands a change, and each of its rides opens its trip" {
   expect screen_after(second).contains("15:40 from Satama")
   expect selected_after(second).contains("15:46  Matkakeskus")
   expect selected_after(second + right + escape).contains("15:46–16:00")
-  expect screen_after("{change}\r\r") == screen_after(change)
+  expect selected_after("{change}\r\r") == selected_after(change)
+  at_the_top = route("satama", "kirjasto")
+  expect screen_after("{at_the_top}\r\r") == screen_after(at_the_top)
 }
 
 const end_key = "\x1b[F"
@@ -704,4 +706,16 @@ test "the time dialog keeps the arrows, refuses what isn't a time, and can be ca
 test "the help for journeys fits on one line" {
   help = lines_with("quit", sample(), route("satama", "lento"))
   expect help.size == 1 and help[0].contains("open") and help[0].contains("arrive")
+}
+
+test "expanding a change at the bottom of the screen brings its rides into view" {
+  var app = App.new(sample(), on(9, 1)), session = ui.Session.new((80, 24)), screen = ""
+  for keys in [route("kirkko", "lento"), "a16:00\r", "\r"] {
+    session.send_keys(keys, uses_alt: false)
+    screen = session
+      .render((edit provider) => with ui.View = edit provider { show(edit app, on(9, 1)) })
+      .text()
+  }
+
+  expect screen.contains("▾ 15:35–16:00") and screen.contains("15:46–16:00  14 min")
 }
