@@ -1,6 +1,8 @@
-import ./helpers { on, place_named, sample, sample_lines, sample_with }
-import ./made_feed
-import ./reading { cells }
+import ./helpers { on, place_named, sample, sample_lines, sample_replacing, sample_with }
+import ./made_feed { Date }
+import ./made_town { Town }
+import ./network { Access }
+import ./reading { cells, read_number, read_time }
 
 fn page_of(network: Network, from: Str, to: Str, day: Day = on(11, 1)) -> Sheet {
   build(network, Route { from: place_named(network, from), to: place_named(network, to) }, day)
@@ -171,4 +173,113 @@ test "a twin that has no code of its own is still pointed out" {
     ("{station}", "other stop, at K303"),
   )
   expect listed(with_second_kirkko(stops), "K203", "Satama")[0].ends_with("on: {said}")
+}
+
+fn read_duration(shown: Str) -> Int {
+  shown.words()
+    .list()
+    .chunks(2)
+    .map(part => {
+      read_number(part[0]) * match part[1] {
+        "h" => 3600
+        "min" => 60
+        else => 1
+      }
+    })
+    .sum()
+}
+
+// Expects a row to begin with these times, and returns what it says after them.
+fn after_times(row: Row, departure: Int, arrival: Int) -> List<Text> {
+  [span, taken, rest] = cells(row.text) else panic("{row.text} isn't a journey")
+  shown = span.trim_prefix("▾ ").split_text("–").map(time => read_time(time))
+  expect shown == [departure, arrival] and read_duration(taken) == arrival - departure
+  rest.split_text(" · ").map(part => Text(part))
+}
+
+// What a passenger who had this stop in mind has to know at one end of a ride in a made town.
+fn to_know(network: Network, ride: Ride, is_boarding: Bool, in_mind: PlaceId) -> List<Text> {
+  visits = network.patterns[network.trips[ride.bus.trip].pattern]
+  (position, place) = if is_boarding { (ride.on, ride.from) } else { (ride.off, ride.to) }
+  visit = visits[position]
+  access: Access = if is_boarding { visit.pickup } else { visit.drop_off }
+  there = List
+    .filled_by(visits.size, at => at)
+    .filter(at => network.stops[visits[at].stop].place == place)
+  facts: [(Bool, Text); 6] = [
+    (place != in_mind, network.places[place].code),
+    (network.stops[visit.stop].platform != "", "platform {network.stops[visit.stop].platform}"),
+    (there.size > 1, "visit {there.count(at => at <= position)}"),
+    (access is :by_booking, "book ahead"),
+    (access is :on_request, "ask the driver"),
+    (visit.is_estimated, "approximate"),
+  ]
+  facts.filter(fact => fact.0).map(fact => fact.1)
+}
+
+// Returns all that the ride's row says of its two ends.
+fn expect_ride(network: Network, row: Row, ride: Ride, from: PlaceId, to: PlaceId) -> List<Text> {
+  trip = network.trips[ride.bus.trip]
+  var expected: List<Text> = ["line {network.lines[trip.line].number} to {trip.destination}"]
+  (boarding, leaving) = (to_know(network, ride, true, from), to_know(network, ride, false, to))
+  if not boarding.is_empty() { expected.push("on: {boarding.join(", ")}") }
+  if not leaving.is_empty() { expected.push("off: {leaving.join(", ")}") }
+  expect after_times(row, ride.departure, ride.arrival) == expected
+  some(:open(:trip(opens))) = row.action else panic("a ride opens its trip")
+  expect (opens.trip, opens.position, opens.days_back)
+    == (ride.bus.trip, ride.on, ride.bus.days_back)
+  boarding + leaving
+}
+
+test "the page reads back as the journeys that were found" (
+  town: Town,
+  date: Date,
+  ends: (u8, u8),
+) {
+  network = town.load()
+  from = PlaceId.at(network.places, ends.0 % network.places.size)
+  to = PlaceId.at(network.places, ends.1 % network.places.size)
+  found = journeys.on_day(network, from, to, on(date, 1))
+  expanded = Set.of(found.map(journey => Size(journey.departure())))
+  rows = build(network, Route { from, to, expanded }, on(date, 1)).rows
+  var at = 0, service_date = 0
+  for journey in found {
+    if rows[at].action is none {
+      [.., heading, "Jan"] = rows[at].text.words().list() else panic("a heading has a date")
+      service_date = read_number(heading)
+      at += 1
+    }
+
+    first = journey.first
+    expect service_date == date - first.bus.days_back
+    expect rows[at].times == Times { departure: first.departure, arrival: journey.arrival() }
+    second = journey.second else {
+      _ = expect_ride(network, rows[at], first, from, to)
+      at += 1
+      continue
+    }
+
+    said = expect_ride(network, rows[at + 1], first, from, second.from)
+      + expect_ride(network, rows[at + 2], second, first.to, to)
+    parts = after_times(rows[at], first.departure, second.arrival)
+    numbers = [first, second].map(ride => network.lines[network.trips[ride.bus.trip].line].number)
+    expect parts[0] == "lines {numbers.join(" and ")}"
+    expect Set.of(parts[1..parts.size - 1])
+      == Set.of(said.filter(each => each == "book ahead" or each == "approximate"))
+    (wait, stop) = parts[parts.size - 1].cut_text(" at ")
+    expect read_duration(wait) == second.departure - first.arrival
+    expect stop == network.places[second.from].name[..]
+    at += 3
+  }
+
+  expect at == rows.size
+}
+
+test "a ride on a trip that only promises its gaps is approximate at both ends" {
+  network = sample_replacing("frequencies.txt", "18:06:00,3600,1", "18:06:00,3600,0")
+  expect listed(network, "Kirjasto", "Käpylä")[..2] == [
+    "07:08–07:15 | 7 min | line 2 to Rengas · on: approximate · off: approximate",
+    "07:28–07:35 | 7 min | line 2 to Rengas",
+  ]
+  expect listed(network, "Satama", "Kirjasto")[0].contains("lines 1 and 2 · approximate · 7 min")
 }
