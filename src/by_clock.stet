@@ -2,10 +2,42 @@
 import ./clock
 import ./sheet { Row, Times, Wish }
 
+spec fn keeps_time(times: Times, wish: Wish, time: Int) -> Bool {
+  if wish is :leave_at { time <= times.departure } else { times.arrival <= time }
+}
+
+spec fn suits_better(a: Times, b: Times, wish: Wish) -> Bool {
+  if wish is :leave_at {
+    a.arrival < b.arrival or (a.arrival == b.arrival and a.departure > b.departure)
+  } else {
+    a.departure > b.departure or (a.departure == b.departure and a.arrival < b.arrival)
+  }
+}
+
 // Returns the row of the journey that suits best, or none if no journey fits.
 pub fn best_row(rows: [Row], wish: Wish, time: Size) -> Size? {
+  claim if result is some(at) {
+    rows.get(at)?.times is some(chosen) and keeps_time(chosen, wish, time)
+  }
+
+  claim every row in rows {
+    if row.times is some(other) and keeps_time(other, wish, time) {
+      result is some(at)
+        and rows.get(at)?.times is some(chosen)
+        and not suits_better(other, chosen, wish)
+    }
+  }
+
   var fitting = List<(Size, Times)>()
   for at, row in rows {
+    invariant every done in rows[..at] {
+      if done.times is some(times) and keeps_time(times, wish, time) {
+        any each in fitting { each.1 == times }
+      }
+    }
+
+    invariant every each in fitting { rows.get(each.0)?.times == each.1 }
+
     if row.times is some(times) and fits(times, wish, time) { fitting.push((at, times)) }
   }
 

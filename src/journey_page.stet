@@ -2,10 +2,10 @@
 import extra/tui
 import ./clock
 import ./days { Day }
-import ./journeys { Journey }
+import ./journeys
 import ./labels
 import ./network { Network, PlaceId, Stop }
-import ./rides { Ride }
+import ./rides { Journey, Ride }
 import ./sheet { Action, Departure, Route, Row, Sheet, Shortcut, Times }
 import ./twins
 

@@ -1,18 +1,53 @@
 // The ways to get from one stop to another on a date, directly or with one change.
-import ./clock { minute, whole_day }
+import ./changes { can_change, has_change, is_in_time, max_wait, min_wait }
+import ./clock { whole_day }
 import ./days { Day }
 import ./network { Network, PlaceId, TripId }
-import ./rides { Bus, End, Ride }
+import ./rides { Bus, Journey, Ride }
 import ./twins
 
-const min_wait = 3 * minute
-const max_wait = 120 * minute
+// Whether a passenger can make this journey, from one of `origins` to one of `destinations`.
+spec fn can_travel(
+  network: Network,
+  day: Day,
+  origins: [PlaceId],
+  destinations: [PlaceId],
+  journey: Journey,
+) -> Bool {
+  rides.can_take(network, day, journey.first)
+    and origins.has(journey.first.from)
+    and match journey.second {
+      some(second) => can_change(network, journey.first, second)
+        and rides.can_take(network, day, second)
+        and destinations.has(second.to)
+      none => destinations.has(journey.first.to)
+    }
+}
 
-pub data Journey { first: Ride, second: Ride? = none }
+spec fn is_as_good(a: Journey, b: Journey) -> Bool {
+  a.first.departure >= b.first.departure
+    and (a.second else a.first).arrival <= (b.second else b.first).arrival
+}
 
-pub fn Journey.departure(self) -> Int { @first.departure }
-pub fn Journey.arrival(self) -> Int { (@second else @first).arrival }
-pub fn Journey.wait(self) -> Int? { (try @second).departure - @first.arrival }
+spec fn has_as_good(listed: [Journey], journey: Journey) -> Bool {
+  any other in listed { is_as_good(other, journey) }
+}
+
+// Whether a journey that's at least as good is listed, or can be made on a later service day.
+spec fn is_matched(
+  network: Network,
+  day: Day,
+  origins: [PlaceId],
+  destinations: [PlaceId],
+  listed: [Journey],
+  journey: Journey,
+) -> Bool {
+  has_as_good(listed, journey) or any later: Journey {
+    later.first.bus.days_back < 0
+      and can_travel(network, day, origins, destinations, later)
+      and is_as_good(later, journey)
+  }
+}
 
 // The two ends with their twins, and the trips that visit each.
 type Ends {
@@ -25,14 +60,86 @@ type Ends {
 // Returns the journeys that this date lists: the earliest service day's first, and each day's in
 // order of departure and then arrival.
 pub fn on_day(network: Network, from: PlaceId, to: PlaceId, day: Day) -> List<Journey> {
+  spec starts = twins.with_twins(network, from)
+  spec goals = twins.with_twins(network, to)
+
+  // Each can be travelled as it says, and begins on a bus that this date's timetable shows.
+  claim every journey in result {
+    journey.first.bus.days_back >= 0 and can_travel(network, day, starts, goals, journey)
+  }
+
+  // Every direct ride is listed, and no journey is missed unless another is at least as good.
+  claim every journey: Journey {
+    if journey.first.bus.days_back >= 0 and can_travel(network, day, starts, goals, journey) {
+      (journey.second is not none or result.has(journey))
+        and is_matched(network, day, starts, goals, result, journey)
+    }
+  }
+
   origins = twins.with_twins(network, from)
   destinations = twins.with_twins(network, to)
   leaving = rides.trips_at(network, origins)
   ends = Ends { origins, destinations, leaving, arriving: rides.trips_at(network, destinations) }
-  last_start = leaving.map(trip => network.trips[trip].start).max() else 0
-  own = rides.buses_during(network, leaving, day, 0, last_start).filter(bus => bus.days_back >= 0)
-  without_beaten_later(network, ends, day, unbeaten(candidates(network, ends, day, own)))
-    .sorted_by(journey => (-journey.first.bus.days_back, journey.departure(), journey.arrival()))
+  in_order(without_beaten_later(network, ends, day, own_journeys(network, ends, day)))
+}
+
+fn in_order(listed: [Journey]) -> List<Journey> {
+  claim every journey: Journey { result.has(journey) == listed.has(journey) }
+  claim every journey: Journey {
+    if has_as_good(listed, journey) { has_as_good(result, journey) }
+  }
+
+  listed.sorted_by(
+    journey => (-journey.first.bus.days_back, journey.departure(), journey.arrival())
+  )
+}
+
+// Returns the journeys that begin on this date's buses, less those that another of them beats.
+fn own_journeys(network: Network, ends: Ends, day: Day) -> List<Journey> {
+  proved require every ride: Ride {
+    if rides.is_offered(network, ride) and ends.origins.has(ride.from) {
+      ends.leaving.has(ride.bus.trip)
+    }
+  }
+
+  proved require every ride: Ride {
+    if rides.is_offered(network, ride) and ends.destinations.has(ride.to) {
+      ends.arriving.has(ride.bus.trip)
+    }
+  }
+
+  claim every journey in result {
+    journey.first.bus.days_back >= 0
+      and can_travel(network, day, ends.origins, ends.destinations, journey)
+  }
+
+  claim every journey: Journey {
+    if journey.first.bus.days_back >= 0
+        and can_travel(network, day, ends.origins, ends.destinations, journey) {
+      (journey.second is not none or result.has(journey)) and has_as_good(result, journey)
+    }
+  }
+
+  last_start = ends.leaving.map(trip => network.trips[trip].start).max() else 0
+  buses =
+    rides.buses_during(network, ends.leaving, day, 0, last_start).filter(bus => bus.days_back >= 0)
+  prove every ride: Ride {
+    if ride.bus.days_back >= 0
+        and rides.can_take(network, day, ride)
+        and ends.origins.has(ride.from) {
+      buses.has(ride.bus)
+    }
+  }
+
+  all = candidates(network, ends, day, buses)
+  prove every journey: Journey {
+    if journey.first.bus.days_back >= 0
+        and can_travel(network, day, ends.origins, ends.destinations, journey) {
+      (journey.second is not none or all.has(journey)) and has_as_good(all, journey)
+    }
+  }
+
+  unbeaten(all)
 }
 
 // A journey of a later service day isn't listed on this date, but it may beat one that is. Times go
@@ -43,8 +150,34 @@ fn without_beaten_later(
   day: Day,
   take own: List<Journey>,
 ) -> List<Journey> {
+  proved require every journey in own {
+    journey.first.bus.days_back >= 0
+      and can_travel(network, day, ends.origins, ends.destinations, journey)
+  }
+
+  claim every journey in result {
+    journey.first.bus.days_back >= 0
+      and can_travel(network, day, ends.origins, ends.destinations, journey)
+  }
+
+  claim every journey in old own {
+    if journey.second is none { result.has(journey) }
+  }
+
+  claim every journey: Journey {
+    if has_as_good(old own, journey) {
+      is_matched(network, day, ends.origins, ends.destinations, result, journey)
+    }
+  }
+
   var kept = own, days_ahead = 1
   loop {
+    invariant every journey: Journey {
+      if has_as_good(old own, journey) {
+        is_matched(network, day, ends.origins, ends.destinations, kept, journey)
+      }
+    }
+
     at_risk = kept.filter(journey => {
       journey.second is not none and journey.arrival() >= days_ahead * whole_day
     })
@@ -53,78 +186,152 @@ fn without_beaten_later(
     latest = at_risk.map(journey => journey.arrival()).max() else return kept
     later = rides.buses_during(network, ends.leaving, day, earliest, latest)
       .filter(bus => bus.days_back == -days_ahead)
-    kept = unbeaten(kept + candidates(network, ends, day, later))
-      .filter(journey => journey.first.bus.days_back >= 0)
+    kept = unbeaten_by(kept, candidates(network, ends, day, later))
     days_ahead += 1
   }
+}
+
+fn unbeaten_by(own: [Journey], later: [Journey]) -> List<Journey> {
+  proved require every journey in own { journey.first.bus.days_back >= 0 }
+  proved require every journey in later { journey.first.bus.days_back < 0 }
+  claim every journey in result { own.has(journey) }
+  claim every journey in own {
+    if journey.second is none { result.has(journey) }
+  }
+
+  claim every journey: Journey {
+    if has_as_good(own, journey) { has_as_good(result, journey) or has_as_good(later, journey) }
+  }
+
+  unbeaten(own + later).filter(journey => journey.first.bus.days_back >= 0)
 }
 
 // Returns each direct ride on these buses, and each of their rides from an origin with its best
 // second ride.
 fn candidates(network: Network, ends: Ends, day: Day, buses: [Bus]) -> List<Journey> {
-  origin: End = :one_of(ends.origins)
-  destination: End = :one_of(ends.destinations)
-  firsts = buses.flat_map(bus => rides.on_bus(network, bus, origin, :anywhere))
-  var found = firsts.filter(ride => ends.destinations.has(ride.to)).map(first => Journey { first })
+  proved require every bus in buses { rides.is_running(network, day, bus) }
+  claim every journey in result {
+    buses.has(journey.first.bus)
+      and can_travel(network, day, ends.origins, ends.destinations, journey)
+  }
+
+  claim every journey: Journey {
+    if buses.has(journey.first.bus)
+        and can_travel(network, day, ends.origins, ends.destinations, journey) {
+      match journey.second {
+        some(second) => if ends.arriving.has(second.bus.trip) {
+          has_change(result, journey.first, second)
+        }
+        none => result.has(journey)
+      }
+    }
+  }
+
+  firsts = rides.on_buses(network, buses, :one_of(ends.origins), :anywhere)
+  direct = firsts.filter(ride => ends.destinations.has(ride.to)).map(first => Journey { first })
+  direct + with_changes(network, ends, day, firsts)
+}
+
+spec fn is_onward(network: Network, ends: Ends, day: Day, ride: Ride) -> Bool {
+  rides.can_take(network, day, ride) and ends.destinations.has(ride.to)
+}
+
+fn with_changes(network: Network, ends: Ends, day: Day, firsts: [Ride]) -> List<Journey> {
+  claim every journey in result {
+    firsts.has(journey.first)
+      and journey.second is some(second)
+      and is_onward(network, ends, day, second)
+      and can_change(network, journey.first, second)
+  }
+
+  claim every first in firsts {
+    every second: Ride {
+      if is_onward(network, ends, day, second)
+          and ends.arriving.has(second.bus.trip)
+          and can_change(network, first, second) {
+        has_change(result, first, second)
+      }
+    }
+  }
 
   // A day at a time, so that one ride that takes weeks doesn't bring in every bus of those weeks.
-  for _, group in firsts.group_by(ride => ride.arrival / whole_day) {
-    arrivals = group.map(ride => ride.arrival)
-    earliest = (arrivals.min() else continue) + min_wait
-    latest = (arrivals.max() else continue) + max_wait
-    seconds = rides.buses_during(network, ends.arriving, day, earliest, latest)
-      .flat_map(bus => rides.on_bus(network, bus, :anywhere, destination))
-    found.append(changes(network, group, seconds))
-  }
-
-  found
-}
-
-fn changes(network: Network, firsts: [Ride], seconds: [Ride]) -> List<Journey> {
-  // Twins share a name, so only the rides from stops of one name have to be tried.
-  by_name = seconds.group_by(ride => network.places[ride.from].name)
+  by_day = firsts.group_by(ride => ride.arrival / whole_day)
   var found = List<Journey>()
-  for place, arriving in firsts.group_by(ride => ride.to) {
-    namesakes = by_name.get(network.places[place].name) else continue
-    leaving = namesakes.filter(ride => twins.serves_for(network, place, ride.from))
-    found.append(
-      connect(arriving.sorted_by(ride => ride.arrival), leaving.sorted_by(ride => ride.departure))
-    )
+  for ahead, group in by_day {
+    invariant every journey in found {
+      firsts.has(journey.first)
+        and journey.second is some(second)
+        and is_onward(network, ends, day, second)
+        and can_change(network, journey.first, second)
+    }
+
+    invariant every first in firsts {
+      every second: Ride {
+        if not _rest.has(first.arrival / whole_day)
+            and is_onward(network, ends, day, second)
+            and ends.arriving.has(second.bus.trip)
+            and can_change(network, first, second) {
+          has_change(found, first, second)
+        }
+      }
+    }
+
+    prove every first in firsts {
+      if first.arrival / whole_day == ahead { group.has(first) }
+    }
+
+    prove every first in group { firsts.has(first) }
+    found.append(changes.find(network, group, onward(network, ends, day, group)))
   }
 
   found
 }
 
-// At one stop, gives each arriving ride the leaving one that it can catch and that ends first, and
-// on a tie the last to leave. Each list is in order of its time at that stop.
-fn connect(arriving: [Ride], leaving: [Ride]) -> List<Journey> {
-  // `useful` has the rides that leave in time, less those that a later one ends no later than. So
-  // its first is the best. Trying every pair instead would be too slow at a busy stop.
-  var found = List<Journey>(), useful = Deque<Ride>(), next: Size = 0
-  for first in arriving {
-    while next < leaving.size and leaving[next].departure - first.arrival <= max_wait {
-      while useful.last() is some(last) and last.arrival >= leaving[next].arrival {
-        useful.pop_back()
-      }
-
-      useful.push_back(leaving[next])
-      next += 1
-    }
-
-    while useful.first() is some(soonest) and soonest.departure - first.arrival < min_wait {
-      useful.pop_front()
-    }
-
-    if useful.first() is some(second) { found.push(Journey { first, second }) }
+// Returns the rides to a destination on the buses that run when these rides could change to them.
+fn onward(network: Network, ends: Ends, day: Day, firsts: [Ride]) -> List<Ride> {
+  claim every ride in result {
+    rides.can_take(network, day, ride) and ends.destinations.has(ride.to)
   }
 
-  found
+  claim every ride: Ride {
+    if rides.can_take(network, day, ride)
+        and ends.destinations.has(ride.to)
+        and ends.arriving.has(ride.bus.trip)
+        and firsts.any(first => is_in_time(first, ride)) {
+      result.has(ride)
+    }
+  }
+
+  arrivals = firsts.map(ride => ride.arrival)
+  earliest = (arrivals.min() else return []) + min_wait
+  latest = (arrivals.max() else return []) + max_wait
+  buses = rides.buses_during(network, ends.arriving, day, earliest, latest)
+  rides.on_buses(network, buses, :anywhere, :one_of(ends.destinations))
 }
 
 // Leaves out each change that another journey is at least as good as.
 fn unbeaten(all: [Journey]) -> List<Journey> {
+  claim every journey in result { all.has(journey) }
+  claim every journey in all {
+    if journey.second is none { result.has(journey) }
+  }
+
+  claim every journey in all {
+    any other in result { is_as_good(other, journey) }
+  }
+
   var kept = List<Journey>(), soonest: Int? = none
-  for journey in all.sorted_by(each => rank(each)) {
+  ranked = all.sorted_by(each => rank(each))
+  for at, journey in ranked {
+    invariant every other in kept { ranked[..at].has(other) }
+    invariant if soonest is some(arrival) {
+      any other in kept { other.arrival() == arrival }
+    }
+
+    invariant every done in ranked[..at] {
+      any other in kept { is_as_good(other, done) }
+    }
+
     if soonest is some(arrival) and arrival <= journey.arrival() {
       if journey.second is none { kept.push(journey) }
     } else {
