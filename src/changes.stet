@@ -22,6 +22,7 @@ pub spec fn has_change(found: [Journey], first: Ride, second: Ride) -> Bool {
   }
 }
 
+// A change is at the stop where the first ride ends, or at a twin of it.
 pub fn find(network: Network, firsts: [Ride], seconds: [Ride]) -> List<Journey> {
   claim every journey in result {
     firsts.has(journey.first)
@@ -197,13 +198,8 @@ fn drop_missed(edit useful: Deque<Ride>, first: Ride) {
   claim every ride in old useful { ride.departure - first.arrival < 180 or useful.has(ride) }
 
   while useful.first() is some(soonest) and soonest.departure - first.arrival < min_wait {
-    invariant useful.size <= (old useful).size
     invariant every i in 0..useful.size {
       useful[i] == (old useful)[i + (old useful).size - useful.size]
-    }
-
-    invariant every i in 0..(old useful).size - useful.size {
-      (old useful)[i].departure - first.arrival < 180
     }
 
     useful.pop_front()

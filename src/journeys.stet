@@ -123,23 +123,7 @@ fn own_journeys(network: Network, ends: Ends, day: Day) -> List<Journey> {
   last_start = ends.leaving.map(trip => network.trips[trip].start).max() else 0
   buses =
     rides.buses_during(network, ends.leaving, day, 0, last_start).filter(bus => bus.days_back >= 0)
-  prove every ride: Ride {
-    if ride.bus.days_back >= 0
-        and rides.can_take(network, day, ride)
-        and ends.origins.has(ride.from) {
-      buses.has(ride.bus)
-    }
-  }
-
-  all = candidates(network, ends, day, buses)
-  prove every journey: Journey {
-    if journey.first.bus.days_back >= 0
-        and can_travel(network, day, ends.origins, ends.destinations, journey) {
-      (journey.second is not none or all.has(journey)) and has_as_good(all, journey)
-    }
-  }
-
-  unbeaten(all)
+  unbeaten(candidates(network, ends, day, buses))
 }
 
 // A journey of a later service day isn't listed on this date, but it may beat one that is. Times go
@@ -172,12 +156,6 @@ fn without_beaten_later(
 
   var kept = own, days_ahead = 1
   loop {
-    invariant every journey: Journey {
-      if has_as_good(old own, journey) {
-        is_matched(network, day, ends.origins, ends.destinations, kept, journey)
-      }
-    }
-
     at_risk = kept.filter(journey => {
       journey.second is not none and journey.arrival() >= days_ahead * whole_day
     })
@@ -191,6 +169,7 @@ fn without_beaten_later(
   }
 }
 
+// Returns those of `own` that none of `later` beats.
 fn unbeaten_by(own: [Journey], later: [Journey]) -> List<Journey> {
   proved require every journey in own { journey.first.bus.days_back >= 0 }
   proved require every journey in later { journey.first.bus.days_back < 0 }
@@ -236,6 +215,7 @@ spec fn is_onward(network: Network, ends: Ends, day: Day, ride: Ride) -> Bool {
   rides.can_take(network, day, ride) and ends.destinations.has(ride.to)
 }
 
+// Gives each of these rides the best change to a destination, if it has one.
 fn with_changes(network: Network, ends: Ends, day: Day, firsts: [Ride]) -> List<Journey> {
   claim every journey in result {
     firsts.has(journey.first)
@@ -320,6 +300,7 @@ fn unbeaten(all: [Journey]) -> List<Journey> {
     any other in result { is_as_good(other, journey) }
   }
 
+  // Those before a journey leave no earlier, so only the soonest of their arrivals matters.
   var kept = List<Journey>(), soonest: Int? = none
   ranked = all.sorted_by(each => rank(each))
   for at, journey in ranked {

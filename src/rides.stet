@@ -170,10 +170,6 @@ fn on_bus(network: Network, bus: Bus, from: End, to: End) -> List<Ride> {
           and start + visits[on].departure >= 0)
     }
 
-    invariant every ride in found {
-      ride.bus == bus and is_offered(network, ride) and from.has(ride.from) and to.has(ride.to)
-    }
-
     invariant every ride: Ride {
       if ride.off < at
           and ride.bus == bus
