@@ -58,9 +58,10 @@
 - A journey with a change is left out if another, even on another date, leaves no earlier, arrives no later, and either is direct or is better in one of those times.
 - Of the changes that share both times, only the one with the longest wait is listed, and it's the same one on every date. If the waits tie too, the first bus of the earlier service day wins, and then the earlier one in the feed.
 - A journey is on each date whose timetable shows its first bus at the boarding stop, under a heading for that bus's service day. Within a heading they're in order of departure and then arrival, and nothing is folded.
-- A row begins with its two times, so that no name can push them off the screen.
+- A row begins with its two times, so that no name can push them off the screen. For the same reason the title cuts each stop's name at 76 columns.
 - A ride says what the passenger must know to get on and to get off: platform, twin's code, visit number, booking, asking the driver, approximate. A change says `book ahead` or `approximate` if either of its rides does.
 - A twin's code is given where the ride doesn't use the stop that was asked for, and on both sides of a change between twins. A station that has no code goes by its platform's. If no code tells the two apart, the ride says "other stop".
+- A change that has been expanded stays so on another date, if one leaves at the same time.
 - A second bus opens on its own service day, even if that's after the chosen date.
 - A typed time has an hour from 0 to 23 in one or two digits, `:` or `.`, two digits of minutes, and perhaps `+1`. It's counted from the start of the chosen date.
 - `l` selects the first to arrive of the listed journeys that leave then or later, and on a tie the last to leave. `a` selects the last to leave of those that arrive by then, and on a tie the first to arrive. If none fits, the page says so until the selection or the page changes.

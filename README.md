@@ -1,6 +1,6 @@
 # Timetables Stop by Stop
 
-A full-screen terminal program for a transit information clerk. It opens a network from line to stop to departure, merges each line's variants into one stop order, folds regular departures into phrases, and shows what really runs on a chosen date.
+A full-screen terminal program for a transit information clerk. It opens a network from line to stop to departure, merges each line's variants into one stop order, folds regular departures into phrases, and shows what really runs on a chosen date. It also finds the journeys between two stops.
 
     stet build
     tmp/main sample --date 2027-01-09
@@ -35,10 +35,23 @@ Enter expands a phrase, and opens a departure into its full trip, with the dates
 | | `q`, or Ctrl-Q in the search | Quit |
 | The search | Letters and digits | Find a line or a stop by its number, name or code |
 | A line | `r` | The other direction |
+| A stop | `t` | Choose a destination, and list the journeys there |
+| Journeys | `r` | Swap the ends |
+| | `l` `a` | Leave at, or arrive by, a time: `7:30`, `07.30` or `0:30+1` |
 | A timetable | `e` | Expand or fold everything |
 | | `v` | One variant at a time |
 | A trip | `n` `p` | The next or previous date on which it runs |
 | | `+` `-` | Turn the calendar by a month |
+
+## From here to there
+On a stop's page, press `t` and choose a destination. Every direct ride is listed, and so is a change of 3 to 120 minutes unless another journey is at least as good. Enter expands a change into its rides, and opens a ride's trip. This is Kirkko → Lentoasema on a Monday:
+
+      15:20–15:43    23 min  line 1 to Lentoasema
+    ▾ 15:35–16:00    25 min  lines 1 and 1 · 8 min at Matkakeskus
+        15:35–15:38  3 min   line 1 to Sairaala · off: platform 1
+        15:46–16:00  14 min  line 1 to Lentoasema (pika) · on: platform 1
+
+`on:` and `off:` have what the passenger must know at each end. Stops with the same name that are at most 300 metres apart are twins, like the two sides of a road. A twin serves at either end and for a change, and a ride that uses one gives its code.
 
 ## When the feed can't answer
 These feeds still load, and the page says what to doubt:
@@ -47,10 +60,11 @@ These feeds still load, and the page says what to doubt:
     Trips with no fixed times aren't shown for line 1.
     This date has an exception for an unknown service: wekday.
 
-On a stop, a line whose timetable has ended says `no timetable after 4 Jun 2027` in place of `not served`. NOTES.md has the exact rules.
+On a stop, a line whose timetable has ended says `no timetable after 4 Jun 2027` in place of `not served`. Journeys to or from that stop warn `The feed has no timetable on this date for line 10.` NOTES.md has the exact rules.
 
 ## Limits
-- Times aren't moved when the clocks change. Saturday's 27:30 is shown as 03:30 on Sunday 28 March 2027, though Finnish clocks skip that hour.
+- Times aren't moved when the clocks change. Saturday's 27:30 is shown as 03:30 on Sunday 28 March 2027, though Finnish clocks skip that hour. So on those two nights a wait or a time taken can be an hour out.
+- A journey has one change at most, and no walking except between twins or a station's platforms. `transfers.txt` isn't read, so every change needs 3 minutes, whatever it says.
 - `timepoint` isn't read, so a time that only that column calls approximate is shown as exact.
 - A trip that has lost only its later stops just ends early.
 - A mistyped service goes unnoticed if it spells a real one, and an unknown one is warned of only on its own dates.
@@ -65,6 +79,9 @@ On a stop, a line whose timetable has ended says `no timetable after 4 Jun 2027`
 - Of those calls, a date gets exactly the ones that run on their own service day and haven't left before that date begins, in order of time within each service day. Putting them on a page is only tested.
 - The dates worked out for a line include every service day on which one of its trips runs, with fixed times or without, and on those dates its timetable is never found to have ended or not begun. That it is on the feed's other dates, the date that's named, and putting that on a page are only tested.
 - The dates found for a trip are exactly those on which it runs, or another of its line does with the same platforms, times and boarding rules. The weekdays, missing days and extra days that they're summed up in give back exactly those dates. Putting them into words and onto the calendar is only tested.
+- Every journey that's found for a date can be travelled. Each bus runs on its own service day, and lets passengers on and later off at those stops and times. The ends are the chosen stops or their twins, and a change takes 3 to 120 minutes at one stop or between twins. The first bus belongs to that date or an earlier one, and hasn't left before the date begins.
+- Every direct ride on such a first bus is found. So is every journey with a change, unless one that leaves no earlier and arrives no later is found, or can be made on a later service day. That the poorer changes are left out, which of a tie is kept, that nothing is listed twice, the order, the distance between two stops and putting journeys on a page are only tested.
+- `l` and `a` choose a row whose journey fits the time whenever there is one, and no other that fits is better. Reading the typed time, giving the rows their times and moving the selection are only tested.
 
 These hold for calls that return. Indexes and arithmetic that the compiler can't show to be safe are checked at run time, and so is the order of the dates that are put into words.
 
@@ -78,6 +95,8 @@ The tests generate small feeds with two lines, a station, loops, waits, boarding
 - Each kind of screen has to name just the date's unknown services, which are drawn and added to the sample.
 - The page on the screen has to be the chosen date's after any steps.
 
+Journeys are tested on generated towns with twins, whose buses crowd around midnight. Each date's journeys are compared with a model that tries every pair of rides on every date, and the page is read back from its words.
+
 A trip's dates in words, and its calendar, are read back on generated sets of days.
 
-The scripts in test/ drive the built program, on the sample and on a generated feed of 3.9 million stop times. One of 11.7 million loaded in about 3.5 seconds and 640 MB. No operator's real feed has been tried.
+The scripts in test/ drive the built program, on the sample and on a generated feed of 3.9 million stop times. One of 11.7 million loaded in about 3.5 seconds and 640 MB. Between two stops with 2,000 departures each and 60 stops to change at, the journeys open in about 0.15 seconds, and with 200 such stops in 0.6. No operator's real feed has been tried.
