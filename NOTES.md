@@ -1,8 +1,7 @@
 # Notes
 
 ## Open questions about the spec
-- **Should `l` and `a` take `+2`?** They don't, since the ticket gives only `+1` and says that nothing else is accepted. So a journey two days on can be chosen only with the arrows.
-- **Is a ride's visit number the bus's own, or the line's?** The bus's own, since that's what a passenger on it can count. A bus that runs only the second half of a loop gives none, though its timetable has it under "visit 2".
+- **May `b` show a change that isn't listed without it?** It does, if only journeys that have to be booked were as good. The ticket speaks only of hiding, but then rule 10 would break, and the page could say that there's no journey without booking when there is one.
 
 ## Rules that must always hold
 1. Expanding a folded timetable gives exactly the original departures. "Every 10 minutes" never invents a bus or hides one.
@@ -14,8 +13,9 @@
 7. No trip is dropped silently. A damaged feed is refused, with the place of the damage, and trips that have no fixed times are counted on the search screen, and warned of with their line on the dates when they run.
 8. A warning that the feed can't answer is on exactly its own pages and dates, also after the date is changed on an open page. It never refuses a feed, or changes a bus or a time.
 9. Every journey shown can be travelled as shown, on that date.
-10. No journey is missed, unless one at least as good is listed on some date.
+10. No journey is missed, unless one at least as good is listed on some date. While `b` is on, that holds among the journeys that need no booking.
 11. Coordinates never refuse a feed, or change a timetable.
+12. While `b` is on, no journey that's shown has to be booked. While it's off, booking makes no difference to which journeys are listed.
 
 ## Other rules that a user would notice
 - A feed is a folder of unpacked GTFS files in UTF-8. One damaged row refuses all of it, and so does a date that's both added and removed for a service, in either order.
@@ -60,9 +60,14 @@
 - A journey is on each date whose timetable shows its first bus at the boarding stop, under a heading for that bus's service day. Within a heading they're in order of departure and then arrival, and nothing is folded.
 - A row begins with its two times, so that no name can push them off the screen. For the same reason the title cuts each stop's name at 76 columns.
 - A ride says what the passenger must know to get on and to get off: platform, twin's code, visit number, booking, asking the driver, approximate. A change says `book ahead` or `approximate` if either of its rides does.
+- A ride's visit number is the bus's own, which a passenger on it can count. A bus that runs only the second half of a loop gives none, though its timetable has it under "visit 2".
 - A twin's code is given where the ride doesn't use the stop that was asked for, and on both sides of a change between twins. A station that has no code goes by its platform's. If no code tells the two apart, the ride says "other stop".
 - A change that has been expanded stays so on another date, if one leaves at the same time.
 - A second bus opens on its own service day, even if that's after the chosen date.
-- A typed time has an hour from 0 to 23 in one or two digits, `:` or `.`, two digits of minutes, and perhaps `+1`. It's counted from the start of the chosen date.
+- A typed time has an hour from 0 to 23 in one or two digits, `:` or `.`, two digits of minutes, and perhaps `+1`, but not `+2`. It's counted from the start of the chosen date.
 - `l` selects the first to arrive of the listed journeys that leave then or later, and on a tie the last to leave. `a` selects the last to leave of those that arrive by then, and on a tie the first to arrive. If none fits, the page says so until the selection or the page changes.
 - The page has the exception and untimed-trip warnings of both ends and their twins, as if they were one stop. The lines there that have ended or not begun share one more warning, which names them as for untimed trips. A line that serves neither end is never warned of.
+- A journey has to be booked if one of its rides says `book ahead` where the passenger gets on or off. Asking the driver isn't booking, and neither is staying on the bus at a stop where others have to book.
+- While `b` is on, the journeys are found as if the rides that have to be booked didn't run. Under its usual warnings, the page says that they're hidden, even on a date that has none. If no journey is left, it says that there's none without booking.
+- When `b` is pressed, the selection stays on its journey, or on its ride of that journey, if that's still shown. Otherwise it goes to the first, even if another journey has the same times.
+- `b` stays on through a change of date, `r`, and a trip that's opened and closed. A page that's opened with `t` starts with it off. Timetables and trips always show every bus.
