@@ -59,9 +59,14 @@ pub fn Journey.arrival(self) -> Int { @rides[@rides.size - 1].arrival }
 fn Journey.is_direct(self) -> Bool { @rides.size == 1 }
 fn Journey.wait(self) -> Int { @rides[1].departure - @rides[0].arrival }
 
+pub fn must_book(network: Network, ride: Ride) -> Bool {
+  visits = network.patterns[network.trips[ride.trip].pattern]
+  visits[ride.on].pickup is :by_booking or visits[ride.off].drop_off is :by_booking
+}
+
 // Every way to travel between the two stops, however poor, on any date.
-pub fn possible(network: Network, from: PlaceId, to: PlaceId) -> List<Journey> {
-  all = all_rides(network)
+pub fn possible(network: Network, from: PlaceId, to: PlaceId, can_book: Bool) -> List<Journey> {
+  all = all_rides(network).filter(ride => can_book or not must_book(network, ride))
   lasts = all.filter(ride => is_same_or_twin(network, to, ride.to))
   var found = List<Journey>()
   for first in all.filter(ride => is_same_or_twin(network, from, ride.from)) {

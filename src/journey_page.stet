@@ -30,7 +30,7 @@ pub fn build(network: Network, route: Route, day: Day) -> Sheet {
     ],
   }
 
-  found = journeys.on_day(network, route.from, route.to, day)
+  found = journeys.on_day(network, route.from, route.to, day, :possible)
   for days_back, section in found.group_by(journey => journey.first.bus.days_back) {
     page.rows.push(Row {
       text: "Journeys {labels.of_service(day, days_back)}",

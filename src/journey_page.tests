@@ -239,7 +239,7 @@ test "the page reads back as the journeys that were found" (
   network = town.load()
   from = PlaceId.at(network.places, ends.0 % network.places.size)
   to = PlaceId.at(network.places, ends.1 % network.places.size)
-  found = journeys.on_day(network, from, to, on(date, 1))
+  found = journeys.on_day(network, from, to, on(date, 1), :possible)
   expanded = Set.of(found.map(journey => Size(journey.departure())))
   rows = build(network, Route { from, to, expanded }, on(date, 1)).rows
   var at = 0, service_date = 0

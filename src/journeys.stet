@@ -3,7 +3,7 @@ import ./changes { can_change, has_change, is_in_time, max_wait, min_wait }
 import ./clock { whole_day }
 import ./days { Day }
 import ./network { Network, PlaceId, TripId }
-import ./rides { Bus, Journey, Ride }
+import ./rides { Booking, Bus, Journey, Ride }
 import ./twins
 
 // Whether a passenger can make this journey, from one of `origins` to one of `destinations`.
@@ -12,13 +12,16 @@ spec fn can_travel(
   day: Day,
   origins: [PlaceId],
   destinations: [PlaceId],
+  booking: Booking,
   journey: Journey,
 ) -> Bool {
   rides.can_take(network, day, journey.first)
+    and rides.is_allowed(network, booking, journey.first)
     and origins.has(journey.first.from)
     and match journey.second {
       some(second) => can_change(network, journey.first, second)
         and rides.can_take(network, day, second)
+        and rides.is_allowed(network, booking, second)
         and destinations.has(second.to)
       none => destinations.has(journey.first.to)
     }
@@ -39,47 +42,58 @@ spec fn is_matched(
   day: Day,
   origins: [PlaceId],
   destinations: [PlaceId],
+  booking: Booking,
   listed: [Journey],
   journey: Journey,
 ) -> Bool {
   has_as_good(listed, journey) or any later: Journey {
     later.first.bus.days_back < 0
-      and can_travel(network, day, origins, destinations, later)
+      and can_travel(network, day, origins, destinations, booking, later)
       and is_as_good(later, journey)
   }
 }
 
-// The two ends with their twins, and the trips that visit each.
+// The two ends with their twins, the trips that visit each, and whether a ride may be a booked one.
 type Ends {
   origins: List<PlaceId>,
   destinations: List<PlaceId>,
   leaving: List<TripId>,
   arriving: List<TripId>,
+  booking: Booking,
 }
 
 // Returns the journeys that this date lists: the earliest service day's first, and each day's in
-// order of departure and then arrival.
-pub fn on_day(network: Network, from: PlaceId, to: PlaceId, day: Day) -> List<Journey> {
+// order of departure and then arrival. If booking is impossible, the rides that need it are left
+// out from the start, since they could otherwise beat a change that the passenger can make.
+pub fn on_day(
+  network: Network,
+  from: PlaceId,
+  to: PlaceId,
+  day: Day,
+  booking: Booking,
+) -> List<Journey> {
   spec starts = twins.with_twins(network, from)
   spec goals = twins.with_twins(network, to)
 
   // Each can be travelled as it says, and begins on a bus that this date's timetable shows.
   claim every journey in result {
-    journey.first.bus.days_back >= 0 and can_travel(network, day, starts, goals, journey)
+    journey.first.bus.days_back >= 0 and can_travel(network, day, starts, goals, booking, journey)
   }
 
   // Every direct ride is listed, and no journey is missed unless another is at least as good.
   claim every journey: Journey {
-    if journey.first.bus.days_back >= 0 and can_travel(network, day, starts, goals, journey) {
+    if journey.first.bus.days_back >= 0
+        and can_travel(network, day, starts, goals, booking, journey) {
       (journey.second is not none or result.has(journey))
-        and is_matched(network, day, starts, goals, result, journey)
+        and is_matched(network, day, starts, goals, booking, result, journey)
     }
   }
 
   origins = twins.with_twins(network, from)
   destinations = twins.with_twins(network, to)
   leaving = rides.trips_at(network, origins)
-  ends = Ends { origins, destinations, leaving, arriving: rides.trips_at(network, destinations) }
+  arriving = rides.trips_at(network, destinations)
+  ends = Ends { origins, destinations, leaving, arriving, booking }
   in_order(without_beaten_later(network, ends, day, own_journeys(network, ends, day)))
 }
 
@@ -110,12 +124,12 @@ fn own_journeys(network: Network, ends: Ends, day: Day) -> List<Journey> {
 
   claim every journey in result {
     journey.first.bus.days_back >= 0
-      and can_travel(network, day, ends.origins, ends.destinations, journey)
+      and can_travel(network, day, ends.origins, ends.destinations, ends.booking, journey)
   }
 
   claim every journey: Journey {
     if journey.first.bus.days_back >= 0
-        and can_travel(network, day, ends.origins, ends.destinations, journey) {
+        and can_travel(network, day, ends.origins, ends.destinations, ends.booking, journey) {
       (journey.second is not none or result.has(journey)) and has_as_good(result, journey)
     }
   }
@@ -136,12 +150,12 @@ fn without_beaten_later(
 ) -> List<Journey> {
   proved require every journey in own {
     journey.first.bus.days_back >= 0
-      and can_travel(network, day, ends.origins, ends.destinations, journey)
+      and can_travel(network, day, ends.origins, ends.destinations, ends.booking, journey)
   }
 
   claim every journey in result {
     journey.first.bus.days_back >= 0
-      and can_travel(network, day, ends.origins, ends.destinations, journey)
+      and can_travel(network, day, ends.origins, ends.destinations, ends.booking, journey)
   }
 
   claim every journey in old own {
@@ -150,7 +164,7 @@ fn without_beaten_later(
 
   claim every journey: Journey {
     if has_as_good(old own, journey) {
-      is_matched(network, day, ends.origins, ends.destinations, result, journey)
+      is_matched(network, day, ends.origins, ends.destinations, ends.booking, result, journey)
     }
   }
 
@@ -191,12 +205,12 @@ fn candidates(network: Network, ends: Ends, day: Day, buses: [Bus]) -> List<Jour
   proved require every bus in buses { rides.is_running(network, day, bus) }
   claim every journey in result {
     buses.has(journey.first.bus)
-      and can_travel(network, day, ends.origins, ends.destinations, journey)
+      and can_travel(network, day, ends.origins, ends.destinations, ends.booking, journey)
   }
 
   claim every journey: Journey {
     if buses.has(journey.first.bus)
-        and can_travel(network, day, ends.origins, ends.destinations, journey) {
+        and can_travel(network, day, ends.origins, ends.destinations, ends.booking, journey) {
       match journey.second {
         some(second) => if ends.arriving.has(second.bus.trip) {
           has_change(result, journey.first, second)
@@ -206,13 +220,15 @@ fn candidates(network: Network, ends: Ends, day: Day, buses: [Bus]) -> List<Jour
     }
   }
 
-  firsts = rides.on_buses(network, buses, :one_of(ends.origins), :anywhere)
+  firsts = rides.on_buses(network, buses, :one_of(ends.origins), :anywhere, ends.booking)
   direct = firsts.filter(ride => ends.destinations.has(ride.to)).map(first => Journey { first })
   direct + with_changes(network, ends, day, firsts)
 }
 
 spec fn is_onward(network: Network, ends: Ends, day: Day, ride: Ride) -> Bool {
-  rides.can_take(network, day, ride) and ends.destinations.has(ride.to)
+  rides.can_take(network, day, ride)
+    and rides.is_allowed(network, ends.booking, ride)
+    and ends.destinations.has(ride.to)
 }
 
 // Gives each of these rides the best change to a destination, if it has one.
@@ -269,13 +285,10 @@ fn with_changes(network: Network, ends: Ends, day: Day, firsts: [Ride]) -> List<
 
 // Returns the rides to a destination on the buses that run when these rides could change to them.
 fn onward(network: Network, ends: Ends, day: Day, firsts: [Ride]) -> List<Ride> {
-  claim every ride in result {
-    rides.can_take(network, day, ride) and ends.destinations.has(ride.to)
-  }
+  claim every ride in result { is_onward(network, ends, day, ride) }
 
   claim every ride: Ride {
-    if rides.can_take(network, day, ride)
-        and ends.destinations.has(ride.to)
+    if is_onward(network, ends, day, ride)
         and ends.arriving.has(ride.bus.trip)
         and firsts.any(first => is_in_time(first, ride)) {
       result.has(ride)
@@ -286,7 +299,7 @@ fn onward(network: Network, ends: Ends, day: Day, firsts: [Ride]) -> List<Ride> 
   earliest = (arrivals.min() else return []) + min_wait
   latest = (arrivals.max() else return []) + max_wait
   buses = rides.buses_during(network, ends.arriving, day, earliest, latest)
-  rides.on_buses(network, buses, :anywhere, :one_of(ends.destinations))
+  rides.on_buses(network, buses, :anywhere, :one_of(ends.destinations), ends.booking)
 }
 
 // Leaves out each change that another journey is at least as good as.

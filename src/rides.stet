@@ -1,7 +1,7 @@
 // The rides that a passenger can take: one bus, from one of its visits to a later one.
 import ./clock { whole_day }
 import ./days { Day }
-import ./network { Network, PlaceId, TripId }
+import ./network { Access, Network, PlaceId, TripId }
 
 // A trip on one service day, which is `days_back` before the chosen date, or after it if that's
 // negative.
@@ -36,6 +36,18 @@ pub fn End.has(self, place: PlaceId) -> Bool {
   }
 }
 
+// Whether the passenger is still in time to book a ride.
+pub type Booking = possible | impossible
+
+// Whether the passenger can get on or off where a visit has this rule.
+fn Booking.can_use(self, access: Access) -> Bool {
+  match access {
+    :regular | :on_request => true
+    :by_booking => self is :possible
+    :closed => false
+  }
+}
+
 // Whether the bus's own calendar runs it on its service day.
 pub spec fn is_running(network: Network, day: Day, bus: Bus) -> Bool {
   trip = network.trips.get(Int(bus.trip)) else return false
@@ -62,6 +74,18 @@ pub spec fn is_offered(network: Network, ride: Ride) -> Bool {
 
 pub spec fn can_take(network: Network, day: Day, ride: Ride) -> Bool {
   is_running(network, day, ride.bus) and is_offered(network, ride)
+}
+
+// Whether the ride has to be booked, where the passenger gets on or off.
+pub spec fn is_booked(network: Network, ride: Ride) -> Bool {
+  trip = network.trips.get(Int(ride.bus.trip)) else return false
+  visits = network.patterns.get(Int(trip.pattern)) else return false
+  visits.get(ride.on)?.pickup is some(:by_booking)
+    or visits.get(ride.off)?.drop_off is some(:by_booking)
+}
+
+pub spec fn is_allowed(network: Network, booking: Booking, ride: Ride) -> Bool {
+  booking is :possible or not is_booked(network, ride)
 }
 
 // Whether the ride can be taken at `earliest` or later, on a bus that has started by `latest`.
@@ -139,22 +163,33 @@ fn runs_during(network: Network, id: TripId, day: Day, earliest: Int, latest: In
 }
 
 // Returns the rides on these buses that leave once the chosen date has begun.
-pub fn on_buses(network: Network, buses: [Bus], from: End, to: End) -> List<Ride> {
+pub fn on_buses(
+  network: Network,
+  buses: [Bus],
+  from: End,
+  to: End,
+  booking: Booking,
+) -> List<Ride> {
   claim every ride: Ride {
     result.has(ride)
       == (buses.has(ride.bus)
         and is_offered(network, ride)
+        and is_allowed(network, booking, ride)
         and from.has(ride.from)
         and to.has(ride.to))
   }
 
-  buses.flat_map(bus => on_bus(network, bus, from, to))
+  buses.flat_map(bus => on_bus(network, bus, from, to, booking))
 }
 
-fn on_bus(network: Network, bus: Bus, from: End, to: End) -> List<Ride> {
+fn on_bus(network: Network, bus: Bus, from: End, to: End, booking: Booking) -> List<Ride> {
   claim every ride: Ride {
     result.has(ride)
-      == (ride.bus == bus and is_offered(network, ride) and from.has(ride.from) and to.has(ride.to))
+      == (ride.bus == bus
+        and is_offered(network, ride)
+        and is_allowed(network, booking, ride)
+        and from.has(ride.from)
+        and to.has(ride.to))
   }
 
   visits = network.patterns[network.trips[bus.trip].pattern]
@@ -164,7 +199,7 @@ fn on_bus(network: Network, bus: Bus, from: End, to: End) -> List<Ride> {
     invariant every on: Size {
       boardings.has(on)
         == (on < at
-          and visits[on].pickup is not :closed
+          and booking.can_use(visits[on].pickup)
           and network.stops.get(Int(visits[on].stop)) is some(stop)
           and from.has(stop.place)
           and start + visits[on].departure >= 0)
@@ -174,6 +209,7 @@ fn on_bus(network: Network, bus: Bus, from: End, to: End) -> List<Ride> {
       if ride.off < at
           and ride.bus == bus
           and is_offered(network, ride)
+          and is_allowed(network, booking, ride)
           and from.has(ride.from)
           and to.has(ride.to) {
         found.has(ride)
@@ -181,7 +217,7 @@ fn on_bus(network: Network, bus: Bus, from: End, to: End) -> List<Ride> {
     }
 
     place = network.place_of(visit)
-    if visit.drop_off is not :closed and to.has(place) {
+    if booking.can_use(visit.drop_off) and to.has(place) {
       found.append(boardings.map(on => Ride {
         bus,
         on,
@@ -193,7 +229,7 @@ fn on_bus(network: Network, bus: Bus, from: End, to: End) -> List<Ride> {
       }))
     }
 
-    if visit.pickup is not :closed and from.has(place) and start + visit.departure >= 0 {
+    if booking.can_use(visit.pickup) and from.has(place) and start + visit.departure >= 0 {
       boardings.push(at)
     }
   }

@@ -5,7 +5,7 @@ import ./made_feed { Date }
 import ./made_town { Town, modeled }
 
 fn find(network: Network, trips: [TripId], from: End, to: End, day: Day, until: Int) -> List<Ride> {
-  on_buses(network, buses_during(network, trips, day, 0, until), from, to)
+  on_buses(network, buses_during(network, trips, day, 0, until), from, to, :possible)
 }
 
 fn times(from: Str, to: Str, day: Day, until: Int) -> List<Text> {
