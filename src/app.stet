@@ -130,7 +130,16 @@ pub fn App.act(edit self, action: Action) {
 
       @refresh()
     }
+    :toggle_booking => @toggle_booking()
   }
+}
+
+fn App.toggle_booking(edit self) {
+  if edit @pages.last() is some(page) and edit page.topic is :journeys(route) {
+    route.booking = if route.booking is :possible { :impossible } else { :possible }
+  }
+
+  @refresh()
 }
 
 pub fn App.go_back(edit self) {

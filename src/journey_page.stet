@@ -5,7 +5,7 @@ import ./days { Day }
 import ./journeys
 import ./labels
 import ./network { Network, PlaceId, Stop }
-import ./rides { Journey, Ride }
+import ./rides { Booking, Journey, Ride }
 import ./sheet { Action, Departure, Route, Row, Sheet, Shortcut, Times }
 import ./twins
 
@@ -18,7 +18,7 @@ type Entry { cells: List<Text>, action: Action, times: Times? = none }
 pub fn build(network: Network, route: Route, day: Day) -> Sheet {
   names =
     [route.from, route.to].map(end => tui.truncate(network.places[end].name, max_name_columns))
-  reversed = Route { from: route.to, to: route.from }
+  reversed = Route { from: route.to, to: route.from, booking: route.booking }
   ends = twins.with_twins(network, route.from) + twins.with_twins(network, route.to)
   var page = Sheet {
     title: names.join(" → "),
@@ -27,10 +27,15 @@ pub fn build(network: Network, route: Route, day: Day) -> Sheet {
       Shortcut { key: 'r', help: "swap", action: :switch_to(:journeys(reversed)) },
       Shortcut { key: 'l', help: "leave", action: :ask_time(:leave_at) },
       Shortcut { key: 'a', help: "arrive", action: :ask_time(:arrive_by) },
+      Shortcut { key: 'b', help: "booking", action: :toggle_booking },
     ],
   }
 
-  found = journeys.on_day(network, route.from, route.to, day, :possible)
+  if route.booking is :impossible {
+    page.notes.push(labels.warning("Journeys that must be booked are hidden."))
+  }
+
+  found = journeys.on_day(network, route.from, route.to, day, route.booking)
   for days_back, section in found.group_by(journey => journey.first.bus.days_back) {
     page.rows.push(Row {
       text: "Journeys {labels.of_service(day, days_back)}",
@@ -44,12 +49,17 @@ pub fn build(network: Network, route: Route, day: Day) -> Sheet {
   }
 
   if found.is_empty() {
-    page.notes.push(labels.warning("No direct bus or single change on this date."))
+    page.notes.push(labels.warning(none_found(route.booking)))
   } else {
     page.first_selected = 1
   }
 
   page
+}
+
+table none_found(booking: Booking) -> Str {
+  :possible   => "No direct bus or single change on this date."
+  :impossible => "No direct bus or single change without booking on this date."
 }
 
 // The journey's own row, and those of its rides if it's a change that has been expanded.

@@ -4,8 +4,15 @@ import ./made_town { Town }
 import ./network { Access }
 import ./reading { cells, read_number, read_time }
 
-fn page_of(network: Network, from: Str, to: Str, day: Day = on(11, 1)) -> Sheet {
-  build(network, Route { from: place_named(network, from), to: place_named(network, to) }, day)
+fn page_of(
+  network: Network,
+  from: Str,
+  to: Str,
+  day: Day = on(11, 1),
+  booking: Booking = :possible,
+) -> Sheet {
+  route = Route { from: place_named(network, from), to: place_named(network, to), booking }
+  build(network, route, day)
 }
 
 fn text_of(row: Row) -> Text { cells(row.text).join(" | ") }
@@ -97,6 +104,53 @@ test "booking and approximate times are pointed out, even on a change that isn't
   // Only boarding has to be booked there.
   expect listed(sample(), "Ylikylä", "Mäntylä")
     == ["07:20–07:30 | 10 min | line 10 to Koulukeskus · off: approximate"]
+}
+
+// The rows that `b` leaves, without their headings.
+fn unbooked(network: Network, from: Str, to: Str) -> List<Text> {
+  page = page_of(network, from, to, booking: :impossible)
+  expect page.notes[0].text == "Journeys that must be booked are hidden."
+  page.rows.filter(row => row.action is not none).map(row => text_of(row))
+}
+
+test "a journey isn't hidden because other passengers have to book" {
+  (from, to, count, first) = each(
+    ("Ylikylä", "Koulukeskus", 1, "07:20–07:50"),
+    ("Ylikylä", "Mäntylä", 1, "07:20–07:30"),
+    ("Satama", "Kirjasto", 24, "▸ 06:50–07:08"),
+  )
+  rows = unbooked(sample(), from, to)
+  expect rows == listed(sample(), from, to) and rows.size == count and rows[0].starts_with(first)
+}
+
+test "asking the driver isn't booking" {
+  network = sample_replacing("stop_times.txt", "mantyla,2,2,", "mantyla,2,3,")
+  expect unbooked(network, "Mäntylä", "Koulukeskus")
+    == ["07:30–07:50 | 20 min | line 10 to Koulukeskus · on: ask the driver, approximate"]
+}
+
+test "a journey is hidden if getting off has to be booked, even on its second ride" {
+  network = sample_replacing("stop_times.txt", "koulukeskus,4,,", "koulukeskus,4,,2")
+  (from, times) = each(("Ylikylä", "07:20–07:50"), ("Kirjasto", "▸ 07:28–07:50"))
+  expect listed(network, from, "Koulukeskus").map(row => row.starts_with(times)) == [true]
+  expect unbooked(network, from, "Koulukeskus") == []
+  expect unbooked(network, "Ylikylä", "Käpylä") == ["07:20–07:40 | 20 min | line 10 to Koulukeskus"]
+}
+
+test "a bus that has to be booked at one stop is still shown from the next" {
+  row = "1-express-1,05:15:00,05:15:00,satama,1,"
+  network = sample_replacing("stop_times.txt", row, "{row}2")
+  all = listed(network, "Satama", "Lentoasema")
+  expect all.size == 35 and unbooked(network, "Satama", "Lentoasema") == all[1..]
+  expect unbooked(network, "Kauppatori", "Lentoasema")[0].starts_with("05:18–05:35")
+}
+
+test "a change is shown if only a hidden journey is as good" {
+  network = sample_with("10,school,x,,0\n", "x,7:30:00,,ylikyla,1,2,\nx,8:00:00,,mk1,2,,\n")
+  expect listed(network, "Ylikylä", "Matkakeskus").map(row => row.starts_with("07:30–08:00"))
+    == [true]
+  expect unbooked(network, "Ylikylä", "Matkakeskus")
+    == ["▸ 07:20–08:26 | 1 h 6 min | lines 10 and 2 · 35 min at Käpylä"]
 }
 
 // A Saturday bus on line 2 that takes three minutes from Matkakeskus to Kirjasto.
@@ -239,9 +293,11 @@ test "the page reads back as the journeys that were found" (
   network = town.load()
   from = PlaceId.at(network.places, ends.0 % network.places.size)
   to = PlaceId.at(network.places, ends.1 % network.places.size)
-  found = journeys.on_day(network, from, to, on(date, 1), :possible)
+  booking = each(Booking.all)
+  found = journeys.on_day(network, from, to, on(date, 1), booking)
   expanded = Set.of(found.map(journey => Size(journey.departure())))
-  rows = build(network, Route { from, to, expanded }, on(date, 1)).rows
+  rows = build(network, Route { from, to, expanded, booking }, on(date, 1)).rows
+  expect booking is :possible or not rows.any(row => row.text.contains("book ahead"))
   var at = 0, service_date = 0
   for journey in found {
     if rows[at].action is none {

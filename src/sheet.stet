@@ -5,6 +5,7 @@ import extra/tui { Run, Style }
 import ./clock { Time }
 import ./days { Day }
 import ./network { DirectionId, PlaceId, TripId }
+import ./rides { Booking }
 
 // What a page is about.
 pub type Topic =
@@ -39,7 +40,12 @@ pub data Departure {
 
 // The journeys between two stops. No two changes on a page leave at once, so those that have been
 // expanded are named by their departures, and stay open on another date.
-pub data Route { from: PlaceId, to: PlaceId, expanded: Set<Size> = Set() }
+pub data Route {
+  from: PlaceId,
+  to: PlaceId,
+  expanded: Set<Size> = Set(),
+  booking: Booking = :possible,
+}
 
 // `switch_to` takes the place of the page that's on the screen.
 pub type Action =
@@ -47,6 +53,7 @@ pub type Action =
   | switch_to(Topic)
   | toggle(FoldId)
   | toggle_change(Size)
+  | toggle_booking
   | pick_day(Day)
   | ask_destination(PlaceId)
   | ask_time(Wish)

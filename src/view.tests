@@ -244,6 +244,7 @@ test "any keys leave something to see, at any size" (choices: List<u8>, columns:
     "t",
     "l7:30",
     "a",
+    "b",
   ]
   for choice in choices.first_items(30) {
     session.send_keys(keys[choice % keys.size], uses_alt: false)
@@ -703,9 +704,11 @@ test "the time dialog keeps the arrows, refuses what isn't a time, and can be ca
   expect screen_after("{keys}l7:30{left}{escape}") == screen_after(keys)
 }
 
-test "the help for journeys fits on one line" {
-  help = lines_with("quit", sample(), route("satama", "lento"))
-  expect help.size == 1 and help[0].contains("open") and help[0].contains("arrive")
+test "the help for journeys shows all of its keys at 80 columns" {
+  help = "r swap  l leave  a arrive  b booking  escape back  / search  d date"
+  expect screen_after(route("satama", "lento") + each("", "b"))
+    .ends_with("\nenter open  {help}\nq quit")
+  expect screen_after("{route("manty", "koulu")}b").ends_with("\n{help}  q quit")
 }
 
 test "expanding a change at the bottom of the screen brings its rides into view" {
@@ -718,4 +721,57 @@ test "expanding a change at the bottom of the screen brings its rides into view"
   }
 
   expect screen.contains("▾ 15:35–16:00") and screen.contains("15:46–16:00  14 min")
+}
+
+const hidden = "Journeys that must be booked are hidden."
+const none_left = "No direct bus or single change without booking on this date."
+
+// What the page says between its title and its rows.
+fn notes_after(keys: Str) -> List<Text> {
+  screen = screen_after(keys)
+  screen.cut_text("─").0.trim().lines()[2..].map(line => Text(line.trim()))
+}
+
+test "b hides the journeys that have to be booked, and brings them back" {
+  (to, times) = each(("koulu", "07:30–07:50"), ("matka", "07:30–08:26"))
+  keys = route("manty", to)
+  expect selected_after(keys).contains(times) and notes_after(keys) == []
+  expect not screen_after("{keys}b").contains(times)
+  expect notes_after("{keys}b") == [hidden, none_left]
+  expect screen_after("{keys}bb") == screen_after(keys)
+}
+
+test "b stays on through a change of date, r and a trip, but not for a new page" {
+  tuesday = "{route("manty", "koulu")}b{right}"
+  expect screen_after(tuesday).contains("Tue 12 Jan")
+    and notes_after(tuesday) == [hidden, none_left]
+  swapped = tuesday + each("r", "r\r{escape}", "r{go_to("13.1.")}")
+  expect selected_after(swapped).contains("15:10–15:30") and notes_after(swapped) == [hidden]
+  again = "{swapped}{escape}tkoulu\r"
+  expect selected_after(again).contains("07:30–07:50") and notes_after(again) == []
+}
+
+test "b leaves the warnings, the timetables and the trips as they were" {
+  epiphany = route("satama", "lento") + go_to("6.1.2027")
+  expect notes_after("{epiphany}b") == notes_after(epiphany)[..2] + [Text(hidden), Text(none_left)]
+  expect screen_after("{route("ylikyla", "koulu")}b\r")
+    == screen_after("{route("ylikyla", "koulu")}\r")
+  expect screen_after("{route("manty", "koulu")}b{escape}\r")
+    .contains("07:30  A  approximate, book ahead")
+}
+
+// The sample, where the first express of the day has to be booked at Satama.
+fn with_booked_express() -> Network {
+  row = "1-express-1,05:15:00,05:15:00,satama,1,"
+  sample_replacing("stop_times.txt", row, "{row}2")
+}
+
+fn selected_on(network: Network, keys: Str) -> Text { ui.highlighted_text(frame_on(network, keys)) }
+
+test "l and a choose among the journeys that b leaves" {
+  (network, keys) = (with_booked_express(), route("satama", "lento"))
+  expect selected_on(network, "{keys}{down}{down}l5:00\r").contains("05:15–05:35")
+  expect selected_on(network, "{keys}b{down}{down}l5:00\r").contains("06:10–06:38")
+  expect lines_with("No ", network, "{keys}ba6:00\r") == ["No listed journey arrives by 06:00."]
+  expect lines_with("No ", network, "{keys}ba6:00\rb") == []
 }
