@@ -135,11 +135,13 @@ pub fn App.act(edit self, action: Action) {
 }
 
 fn App.toggle_booking(edit self) {
-  if edit @pages.last() is some(page) and edit page.topic is :journeys(route) {
+  edit page = @pages.last() else return
+  if edit page.topic is :journeys(route) {
     route.booking = if route.booking is :possible { :impossible } else { :possible }
   }
 
-  @refresh()
+  built = build(@network.value, page.topic, @day)
+  page.show(built, same_journey(page, built))
 }
 
 pub fn App.go_back(edit self) {
@@ -161,9 +163,13 @@ fn App.open(edit self, topic: Topic) {
 fn App.refresh(edit self) {
   edit page = @pages.last() else return
   built = build(@network.value, page.topic, @day)
-  page.selected = row_after(page, built) else built.first_selected
-  page.sheet = Frozen.of(built)
-  page.notice = none
+  page.show(built, row_after(page, built))
+}
+
+fn Page.show(edit self, take built: Sheet, selected: Size?) {
+  @selected = selected else built.first_selected
+  @sheet = Frozen.of(built)
+  @notice = none
 }
 
 // Finds the selected row on another sheet. Two rides on a loop can differ only in their times.
@@ -174,6 +180,14 @@ fn row_after(page: Page, built: Sheet) -> Size? {
   }
 
   built.rows.find_where(row => row.action == action and row.times == times)
+}
+
+// The same for another sheet of the same date. Its times aren't enough here, since a change that's
+// hidden can give way to another that shares them.
+fn same_journey(page: Page, built: Sheet) -> Size? {
+  Row { journey: some(journey), action, .. } =
+    try page.sheet.rows.get(page.selected) else return none
+  built.rows.find_where(row => row.journey == journey and row.action == action)
 }
 
 fn build(network: Network, topic: Topic, day: Day) -> Sheet {

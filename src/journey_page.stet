@@ -42,9 +42,11 @@ pub fn build(network: Network, route: Route, day: Day) -> Sheet {
       style: sheet.heading,
     })
 
-    listed = section.flat_map(journey => entries(network, route, journey))
-    for at, text in sheet.aligned(listed.map(entry => entry.cells)) {
-      page.rows.push(Row { text, action: listed[at].action, times: listed[at].times })
+    listed =
+      section.flat_map(journey => entries(network, route, journey).map(entry => (journey, entry)))
+    for at, text in sheet.aligned(listed.map(((_, entry)) => entry.cells)) {
+      (journey, entry) = listed[at]
+      page.rows.push(Row { text, action: entry.action, times: entry.times, journey })
     }
   }
 

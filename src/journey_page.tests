@@ -309,6 +309,7 @@ test "the page reads back as the journeys that were found" (
     first = journey.first
     expect service_date == date - first.bus.days_back
     expect rows[at].times == Times { departure: first.departure, arrival: journey.arrival() }
+    expect rows[at].journey == journey
     second = journey.second else {
       _ = expect_ride(network, rows[at], first, from, to)
       at += 1
@@ -317,6 +318,7 @@ test "the page reads back as the journeys that were found" (
 
     said = expect_ride(network, rows[at + 1], first, from, second.from)
       + expect_ride(network, rows[at + 2], second, first.to, to)
+    expect rows[at + 1].journey == journey and rows[at + 2].journey == journey
     parts = after_times(rows[at], first.departure, second.arrival)
     numbers = [first, second].map(ride => network.lines[network.trips[ride.bus.trip].line].number)
     expect parts[0] == "lines {numbers.join(" and ")}"

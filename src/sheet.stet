@@ -5,7 +5,7 @@ import extra/tui { Run, Style }
 import ./clock { Time }
 import ./days { Day }
 import ./network { DirectionId, PlaceId, TripId }
-import ./rides { Booking }
+import ./rides { Booking, Journey }
 
 // What a page is about.
 pub type Topic =
@@ -76,8 +76,15 @@ pub data Sheet {
 // A calendar to show beside the rows. `running` is in order.
 pub data Dates { running: List<Day>, chosen: Day, first_month: time.YearMonth }
 
-// `action` is what Enter does on the row. Only a row that's a whole journey has `times`.
-pub data Row { text: Text, style: Style = Style {}, action: Action? = none, times: Times? = none }
+// `action` is what Enter does on the row. Only a row that's a whole journey has `times`, but the
+// rows of its rides have its `journey` too.
+pub data Row {
+  text: Text,
+  style: Style = Style {},
+  action: Action? = none,
+  times: Times? = none,
+  journey: Journey? = none,
+}
 
 // These are counted from the start of the chosen date.
 pub data Times { departure: Size, arrival: Size }

@@ -775,3 +775,27 @@ test "l and a choose among the journeys that b leaves" {
   expect lines_with("No ", network, "{keys}ba6:00\r") == ["No listed journey arrives by 06:00."]
   expect lines_with("No ", network, "{keys}ba6:00\rb") == []
 }
+
+test "b keeps the selection on its journey, or else moves it to the first" {
+  (network, keys) = (with_booked_express(), route("satama", "lento"))
+  expect selected_on(network, keys).contains("05:15–05:35")
+  expect selected_on(network, keys + each("b", "bb", "{up}b")).contains("06:10–06:38")
+  expect selected_on(network, "{keys}a16:00\r{each("b", "bb")}").contains("15:40–16:00")
+}
+
+test "b keeps the selection on a ride of an expanded change" {
+  keys = "{route("kirkko", "lento")}a16:00\r\r{down}{down}"
+  expect selected_after(keys + each("b", "bb")).contains("15:46–16:00")
+}
+
+test "b doesn't take another journey for the selected one, though their times are the same" {
+  network = sample_with(
+    "10,school,early,,0\n10,school,booked,,0\n",
+    "early,6:00:00,,ylikyla,1,,\nearly,6:10:00,,mk1,2,,\n"
+      + "booked,8:20:00,,kapyla,1,2,\nbooked,8:26:00,,mk1,2,,\n",
+  )
+  change = route("ylikyla", "matka") + down
+  expect selected_on(network, change).contains("07:20–08:26  1 h 6 min  lines 10 and 10")
+  expect lines_with("07:20–08:26  1 h 6 min  lines 10 and 2", network, "{change}b").size == 1
+  expect selected_on(network, change + each("b", "\r{down}b", "b{down}b")).contains("06:00–06:10")
+}
