@@ -4,6 +4,7 @@
 Line 1 leaves the first and line 2 reaches the second, and they share SHARED stops between, each of
 which has a twin. Each line's buses leave every GAP seconds. Line 3 is slow, but goes all the way.
 Line 4 has one trip, which takes 41 days, as a mistyped time would have it.
+Every seventh trip of each line has to be booked.
 """
 import os
 import time
@@ -50,9 +51,10 @@ write(
 write("trips.txt", "trip_id,route_id,service_id", (f"{n}-{slot},{n},daily" for n, slot in trips))
 write(
     "stop_times.txt",
-    "trip_id,departure_time,stop_id,stop_sequence",
+    "trip_id,departure_time,stop_id,stop_sequence,pickup_type",
     (
-        f"{line}-{slot},{clock(4 * 3600 + slot * GAP + leg * lines[line][1])},{stop},{leg}"
+        f"{line}-{slot},{clock(4 * 3600 + slot * GAP + leg * lines[line][1])},{stop},{leg},"
+        + ("2" if slot % 7 == 6 else "0")
         for line, slot in trips
         for leg, stop in enumerate(lines[line][0])
     ),
@@ -65,7 +67,9 @@ for keys, expected in [
     ("\r", "Alku → Loppu"),
     ("\x1b[C", "Tue 12 Jan 2027"),
     ("l5:00\r\r", "▾ 05:00"),
-    ("r", "No direct bus or single change on this date."),
+    ("b", "Journeys that must be booked are hidden."),
+    ("r", "No direct bus or single change without booking on this date."),
+    ("b", "No direct bus or single change on this date."),
 ]:
     started = time.monotonic()
     screen.press(keys, expected)
