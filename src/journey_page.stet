@@ -15,7 +15,19 @@ const max_name_columns = 76
 // A row whose cells haven't been lined up yet.
 type Entry { cells: List<Text>, action: Action, times: Times? = none }
 
+spec fn must_be_booked(network: Network, journey: Journey) -> Bool {
+  rides.is_booked(network, journey.first)
+    or (journey.second is some(second) and rides.is_booked(network, second))
+}
+
 pub fn build(network: Network, route: Route, day: Day) -> Sheet {
+  // A caller who can't book is never offered a journey that needs it.
+  claim every row in result.rows {
+    if route.booking is :impossible and row.journey is some(journey) {
+      not must_be_booked(network, journey)
+    }
+  }
+
   names =
     [route.from, route.to].map(end => tui.truncate(network.places[end].name, max_name_columns))
   reversed = Route { from: route.to, to: route.from, booking: route.booking }
@@ -37,17 +49,17 @@ pub fn build(network: Network, route: Route, day: Day) -> Sheet {
 
   found = journeys.on_day(network, route.from, route.to, day, route.booking)
   for days_back, section in found.group_by(journey => journey.first.bus.days_back) {
+    invariant every row in page.rows {
+      if row.journey is some(journey) { found.has(journey) }
+    }
+
+    prove every journey in section { found.has(journey) }
     page.rows.push(Row {
       text: "Journeys {labels.of_service(day, days_back)}",
       style: sheet.heading,
     })
 
-    listed =
-      section.flat_map(journey => entries(network, route, journey).map(entry => (journey, entry)))
-    for at, text in sheet.aligned(listed.map(((_, entry)) => entry.cells)) {
-      (journey, entry) = listed[at]
-      page.rows.push(Row { text, action: entry.action, times: entry.times, journey })
-    }
+    page.rows.append(rows_of(network, route, section))
   }
 
   if found.is_empty() {
@@ -62,6 +74,21 @@ pub fn build(network: Network, route: Route, day: Day) -> Sheet {
 table none_found(booking: Booking) -> Str {
   :possible   => "No direct bus or single change on this date."
   :impossible => "No direct bus or single change without booking on this date."
+}
+
+// The rows under one heading, in columns.
+fn rows_of(network: Network, route: Route, section: [Journey]) -> List<Row> {
+  claim every row in result { row.journey is some(journey) and section.has(journey) }
+
+  listed =
+    section.flat_map(journey => entries(network, route, journey).map(entry => (journey, entry)))
+  var rows = List<Row>()
+  for at, text in sheet.aligned(listed.map(((_, entry)) => entry.cells)) {
+    (journey, entry) = listed[at]
+    rows.push(Row { text, action: entry.action, times: entry.times, journey })
+  }
+
+  rows
 }
 
 // The journey's own row, and those of its rides if it's a change that has been expanded.
