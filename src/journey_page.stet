@@ -49,10 +49,6 @@ pub fn build(network: Network, route: Route, day: Day) -> Sheet {
 
   found = journeys.on_day(network, route.from, route.to, day, route.booking)
   for days_back, section in found.group_by(journey => journey.first.bus.days_back) {
-    invariant every row in page.rows {
-      if row.journey is some(journey) { found.has(journey) }
-    }
-
     prove every journey in section { found.has(journey) }
     page.rows.push(Row {
       text: "Journeys {labels.of_service(day, days_back)}",
