@@ -38,6 +38,7 @@ Enter expands a phrase, and opens a departure into its full trip, with the dates
 | A stop | `t` | Choose a destination, and list the journeys there |
 | Journeys | `r` | Swap the ends |
 | | `l` `a` | Leave at, or arrive by, a time: `7:30`, `07.30` or `0:30+1` |
+| | `b` | Hide the journeys that have to be booked, or bring them back |
 | A timetable | `e` | Expand or fold everything |
 | | `v` | One variant at a time |
 | A trip | `n` `p` | The next or previous date on which it runs |
@@ -52,6 +53,8 @@ On a stop's page, press `t` and choose a destination. Every direct ride is liste
         15:46–16:00  14 min  line 1 to Lentoasema (pika) · on: platform 1
 
 `on:` and `off:` have what the passenger must know at each end. Stops with the same name that are at most 300 metres apart are twins, like the two sides of a road. A twin serves at either end and for a change, and a ride that uses one gives its code.
+
+`b` hides each journey that says `book ahead` where the passenger gets on or off, and `l` and `a` then choose among the rest. A change that was left out only because a hidden journey was as good is listed in its place.
 
 ## When the feed can't answer
 These feeds still load, and the page says what to doubt:
@@ -81,6 +84,7 @@ On a stop, a line whose timetable has ended says `no timetable after 4 Jun 2027`
 - The dates found for a trip are exactly those on which it runs, or another of its line does with the same platforms, times and boarding rules. The weekdays, missing days and extra days that they're summed up in give back exactly those dates. Putting them into words and onto the calendar is only tested.
 - Every journey that's found for a date can be travelled. Each bus runs on its own service day, and lets passengers on and later off at those stops and times. The ends are the chosen stops or their twins, and a change takes 3 to 120 minutes at one stop or between twins. The first bus belongs to that date or an earlier one, and hasn't left before the date begins.
 - Every direct ride on such a first bus is found. So is every journey with a change, unless one that leaves no earlier and arrives no later is found, or can be made on a later service day. That the poorer changes are left out, which of a tie is kept, that nothing is listed twice, the order, the distance between two stops and putting journeys on a page are only tested.
+- While `b` is on, no journey that's put on the page has a ride that must be booked where the passenger gets on or off. The two points above then hold among the journeys that need no booking, so none of those is missed for one that's hidden. Putting a journey into words, the key itself, that it stays on, and where the selection goes are only tested.
 - `l` and `a` choose a row whose journey fits the time whenever there is one, and no other that fits is better. Reading the typed time, giving the rows their times and moving the selection are only tested.
 
 These hold for calls that return. Indexes and arithmetic that the compiler can't show to be safe are checked at run time, and so is the order of the dates that are put into words.
@@ -95,7 +99,7 @@ The tests generate small feeds with two lines, a station, loops, waits, boarding
 - Each kind of screen has to name just the date's unknown services, which are drawn and added to the sample.
 - The page on the screen has to be the chosen date's after any steps.
 
-Journeys are tested on generated towns with twins, whose buses crowd around midnight. Each date's journeys are compared with a model that tries every pair of rides on every date, and the page is read back from its words.
+Journeys are tested on generated towns with twins, whose buses crowd around midnight. Each date's journeys, with `b` off and on, are compared with a model that tries every pair of rides on every date, and the page is read back from its words.
 
 A trip's dates in words, and its calendar, are read back on generated sets of days.
 
