@@ -74,20 +74,34 @@ On a stop, a line whose timetable has ended says `no timetable after 4 Jun 2027`
 - A gap in the middle of a line's dates reads as days when nothing runs.
 
 ## What's proved
-- Expanding folded times gives exactly the original times, in their order. That regular times do get folded, putting a fold into words, and listing the right buses under it are only tested.
-- A dated exception overrides the weekly pattern, and on other days the pattern decides. A date's weekday is the one that the standard library gives.
-- If a feed loads, the number of trips is right: each that was read adds one for each of its runs, or is kept as having no fixed times, with its own line and calendar. The visits that are worked out for a trip are the stops that it serves, with the feed's times and boarding rules, except that the first has no arrival and the last no departure. When missing times are filled in, no arrival comes before the departure from the stop before. Reading the rows, sorting them, which of them count as served, the estimates' values, working out the runs from frequencies.txt and storing the result are only tested, and so is which feeds are refused.
-- Every trip is in exactly one variant of its own line. All of its visits can be read down the merged order, in its own order, so a loop's two visits never share a row. The line and each of those stops link to that direction. That the order is short, that trips with the same stops share a variant, and the choice of direction are only tested.
-- A row of the merged order has one call for each trip that stops there. Its time is when the bus leaves, or when it arrives if nobody may board.
-- Of those calls, a date gets exactly the ones that run on their own service day and haven't left before that date begins, in order of time within each service day. Putting them on a page is only tested.
-- The dates worked out for a line include every service day on which one of its trips runs, with fixed times or without, and on those dates its timetable is never found to have ended or not begun. That it is on the feed's other dates, the date that's named, and putting that on a page are only tested.
-- The dates found for a trip are exactly those on which it runs, or another of its line does with the same platforms, times and boarding rules. The weekdays, missing days and extra days that they're summed up in give back exactly those dates. Putting them into words and onto the calendar is only tested.
-- Every journey that's found for a date can be travelled. Each bus runs on its own service day, and lets passengers on and later off at those stops and times. The ends are the chosen stops or their twins, and a change takes 3 to 120 minutes at one stop or between twins. The first bus belongs to that date or an earlier one, and hasn't left before the date begins.
-- Every direct ride on such a first bus is found. So is every journey with a change, unless one that leaves no earlier and arrives no later is found, or can be made on a later service day. That the poorer changes are left out, which of a tie is kept, that nothing is listed twice, the order, the distance between two stops and putting journeys on a page are only tested.
-- While `b` is on, no journey that's put on the page has a ride that must be booked where the passenger gets on or off. The two points above then hold among the journeys that need no booking, so none of those is missed for one that's hidden. Putting a journey into words, the key itself, that it stays on, and where the selection goes are only tested.
-- `l` and `a` choose a row whose journey fits the time whenever there is one, and no other that fits is better. Reading the typed time, giving the rows their times and moving the selection are only tested.
+The proofs begin with the rows that were read from the feed, and end with the times, dates and journeys that are worked out from them. Reading the feed, and putting those answers on a page, are only tested unless a point says otherwise. So a page that left out a bus, or misprinted its time, would break no proof. A trip with no fixed times is in no timetable or journey.
 
-These hold for calls that return. Indexes and arithmetic that the compiler can't show to be safe are checked at run time, and so is the order of the dates that are put into words.
+**Loading**
+- A feed that loads has the right number of trips: one for each run. A trip with no fixed times is kept apart, with its line and calendar. Working out the runs from frequencies.txt, and storing each run's details, are only tested.
+- A trip's stops keep the feed's boarding rules, except that nobody boards at the last. They keep the feed's times, from leaving the first stop to reaching the last. Sorting the stops, and choosing those that count as served, are only tested.
+- When missing times are filled in, no bus reaches a stop before it has left the one before. The estimates themselves, and copying them into the trip, are only tested.
+
+**Lines and timetables**
+- Every trip is in exactly one variant of its own line, and the line and each of its stops lead to it. Its stops can all be read down the merged order, in its own order, so a loop's two visits never share a row. That the order is short, that trips with the same stops share a variant, and the choice of direction are only tested.
+- Each row of that order has every trip that stops there, once. The time is when the bus leaves, or when it arrives if nobody may board.
+- A date gets exactly those of a row's buses that run on their own service day, and haven't left before the date begins. Each service day's are in order of time.
+- Expanding folded times gives exactly the original times, in their order. That regular times do get folded is only tested.
+
+**Dates**
+- A dated exception overrides the weekly pattern, and on other days the pattern decides. Weekdays agree with the standard library's calendar.
+- A trip's dates are exactly those on which it runs, or another trip of its line does with the same platforms, times and boarding rules. Summing them up as weekdays, missing days and extra days changes none of them.
+- A line's timetable is never found to have ended, or not to have begun, on a service day when one of its trips runs, even one with no fixed times. Noticing that it has ended or not begun, and on which date, is only tested.
+
+**Journeys**
+
+A date's journeys are those whose first bus belongs to that service day or an earlier one, and hasn't left before the date begins.
+- Every journey that's found can be travelled by the feed's times. Each bus runs on its own service day, and lets passengers on and later off at those stops and times. The ends are the chosen stops or their twins, and a change takes 3 to 120 minutes, at one stop or between twins. The distance between twins is only tested, and a change can still be impossible when the clocks move (see Limits).
+- Every direct ride is found. So is every journey with a change, unless another leaves no earlier and arrives no later. That other one is then found, or begins on a later service day's bus. Leaving out the poorer changes, settling ties, listing nothing twice and the order are only tested.
+- When booked journeys are left out, both points hold among the rest, so none of those is missed because a booked one was as good.
+- While `b` is on, the page has no journey that must be booked where the passenger gets on or off. That it has all the others, and hides none while `b` is off, is only tested.
+- `l` and `a` choose a listed journey that fits the time whenever there is one. For `l`, no other that fits arrives sooner, and for `a`, none leaves later. Giving them the rows' times, and moving the selection, are only tested.
+
+It isn't proved that the program never stops with an error or runs too long. Indexes and arithmetic that the compiler can't show to be safe are checked as it runs, and so is the order of the dates that are put into words.
 
 ## What's only tested
 Reading and refusing feeds, finding unknown services, the search, the pages' wording and warnings, the screens and the keys.
