@@ -799,3 +799,80 @@ test "b doesn't take another journey for the selected one, though their times ar
   expect lines_with("07:20–08:26  1 h 6 min  lines 10 and 2", network, "{change}b").size == 1
   expect selected_on(network, change + each("b", "\r{down}b", "b{down}b")).contains("06:00–06:10")
 }
+
+const monday = "{right}{right}"
+
+// The sample, with these services' rows deleted from calendar.txt.
+fn sample_without_patterns(services: [Str]) -> Network {
+  var files = sample_lines()
+  files["calendar.txt"].retain(row => not services.any(service => row.starts_with("{service},")))
+  made_feed.load(files)
+}
+
+// Expects the page that these keys open on Monday to name just these lines as lacking a calendar,
+// or to have no such warning if that's none. Returns the screen.
+fn expect_no_calendar(lines: Str?, network: Network, keys: Str) -> Text {
+  var expected = List<Text>()
+  if lines is some(named) {
+    expected.push("Trips with no calendar aren't shown for {named}.")
+  }
+
+  expect lines_with("no calendar", network, monday + keys) == expected
+  frame_on(network, monday + keys).text()
+}
+
+test "a line whose weekly pattern is mistyped or lost says so, on every date" {
+  network = if each(true, false) {
+    sample_replacing("calendar.txt", "weekday", "wekday")
+  } else {
+    sample_without_patterns(["weekday"])
+  }
+
+  expect expect_no_calendar("line 1", network, "satama\r").contains("not served")
+  for keys in ["1\r", "1\rr", "1\r\r", "1\rr\r", "satama\rtlento\r", "1\r{go_to("1.1.2028")}"] {
+    _ = expect_no_calendar("line 1", network, Text(keys))
+  }
+
+  _ = expect_no_calendar("lines 1 and 2", network, "kirkko\r")
+  expect expect_no_calendar(none, network, "manty\r").contains("Stop Mäntylä")
+  expect expect_no_calendar("line 1", network, "satama\r{left}{left}").contains("37 departures")
+}
+
+test "only the lines that have lost a calendar are named" {
+  network = sample_without_patterns(["school"])
+  expect expect_no_calendar("line 10", network, "10\r")
+    .contains("Nothing runs this way on this date.")
+  _ = expect_no_calendar("line 10", network, each("manty\r", "satama\rtkoulu\r"))
+  expect expect_no_calendar("line 10", network, "kapyla\r").contains("24 departures")
+  expect expect_no_calendar(none, network, "satama\r").contains("Stop Satama")
+}
+
+test "a feed that has lost all of calendar.txt is warned of too" {
+  var files = sample_lines()
+  _ = files.swap_remove("calendar.txt")
+  _ = expect_no_calendar("lines 2 and 10", made_feed.load(files), "kapyla\r")
+}
+
+test "an added date or an empty pattern is a calendar" {
+  network = match each(0..4) {
+    0 => sample()
+    1 => sample_without_patterns(["sunday"])
+    2 => sample_without_patterns(["night"])
+    else => sample_replacing("calendar.txt", "school,1,1,1,1,1", "school,0,0,0,0,0")
+  }
+
+  for keys in ["1\r", "2\r", "10\r", "10\r\r", "kirkko\r", "kapyla\r", "satama\rtkoulu\r"] {
+    _ = expect_no_calendar(none, network, keys)
+  }
+}
+
+test "a page can warn of trips with no fixed times and of those with no calendar" {
+  var files = sample_lines()
+  files["calendar_dates.txt"].push("lost,20270301,2")
+  files["trips.txt"].extend(["1,weekday,x,,0", "1,lost,y,,0"])
+  keys = monday + each("1\r", "1\r\r", "satama\r", "satama\rtlento\r")
+  expect lines_with("Trips with", made_feed.load(files), keys) == [
+    "Trips with no fixed times aren't shown for line 1.",
+    "Trips with no calendar aren't shown for line 1.",
+  ]
+}
