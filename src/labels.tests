@@ -2,7 +2,7 @@
 import ./helpers { on, place_named, sample_lines }
 import ./journey_page
 import ./line_page
-import ./made_feed { Date, Feed, line_numbered }
+import ./made_feed { Calendar, Date, Feed, line_numbered }
 import ./model
 import ./reading { Section, cells, read_number, read_timetable, read_visit, weekday_of }
 import ./search { Index }
@@ -175,32 +175,99 @@ test "a line and its timetables warn on just the dates that it doesn't cover" (
   }
 }
 
-test "journeys are warned of just their ends and twins, as if those were one stop" (
-  feed: Feed,
-  date: Date,
-) {
-  // The stop c is renamed, and becomes b's twin.
-  var files = feed.files()
+// The stop c is renamed, and becomes b's twin.
+fn load_with_twins(take files: Map<Text, List<Text>>) -> Network {
   files["stops.txt"] = [
     "stop_id,stop_code,stop_name,location_type,parent_station,stop_lat,stop_lon",
     "a,a,a,1,,,", "a1,,a,0,a,,", "a2,,a,0,a,,", "b,b,b,,,60,25", "c,c,b,,,60,25", "d,d,d,,,60,25",
   ]
-  network = made_feed.load(files)
+  made_feed.load(files)
+}
+
+// Each has two ends, and then all the stops that serve for them.
+const twin_routes = [("a", "d", "ad"), ("a", "b", "abc"), ("c", "d", "bcd")]
+
+// The lines that have a bus at any of these stops, in order.
+fn lines_serving(feed: Feed, stops: Str) -> List<Text> {
+  there = model.buses(feed).filter(bus => bus.visits.any(visit => stops.contains(visit.stop.place)))
+  Set.of(there.map(bus => Text(bus.line.name))).keys().sorted()
+}
+
+test "journeys are warned of just their ends and twins, as if those were one stop" (
+  feed: Feed,
+  date: Date,
+) {
+  network = load_with_twins(feed.files())
   changed = model.changed_calls(feed, date)
-  for (from, to, all) in [("a", "d", "ad"), ("a", "b", "abc"), ("c", "d", "bcd")] {
+  for (from, to, all) in twin_routes {
     route = Route { from: place_named(network, from), to: place_named(network, to) }
     page = journey_page.build(network, route, on(date, 1))
     expect warned_dates(page, date)
       == service_dates(changed.filter(call => all.contains(call.visit().stop.place)))
 
-    there = model.buses(feed).filter(bus => bus.visits.any(visit => all.contains(visit.stop.place)))
-    lines = Set.of(there.map(bus => Text(bus.line.name))).keys().sorted()
+    lines = lines_serving(feed, all)
     expect notes_with("fixed times", page)
       == untimed_warning(lines.filter(line => model.runs_untimed(feed, line_numbered(line), date)))
     expect notes_with("no timetable", page) == lapse_warning(lines.filter(line => {
       model.nearest_covered(feed, line_numbered(line), date) is not none
     }))
   }
+}
+
+// What the feed still gives of a service. `dated` has no pattern to keep.
+data Kept { has_pattern: Bool, has_added_dates: Bool }
+
+// A removed date keeps each service declared, whatever it has lost.
+fn files_keeping(feed: Feed, kept: [Kept; 3]) -> Map<Text, List<Text>> {
+  var files = feed.files()
+  for at, calendar in Calendar.all {
+    id = "{calendar.name},"
+    files["calendar.txt"].retain(row => kept[at].has_pattern or not row.starts_with(id))
+    edit dates = files["calendar_dates.txt"]
+    dates.retain(
+      row => kept[at].has_added_dates or not (row.starts_with(id) and row.ends_with(",1"))
+    )
+    dates.push("{id}20270125,2")
+  }
+
+  files
+}
+
+// What a page of these lines should say, going by the feed's own rows.
+fn calendar_warning(files: Map<Text, List<Text>>, lines: [Text]) -> List<Text> {
+  giving = files["calendar.txt"] + files["calendar_dates.txt"].filter(row => row.ends_with(",1"))
+  services = giving.map(row => row.cut(',').0)
+  trips = files["trips.txt"].map(row => row.split(',').list())
+  lacking = lines.filter(line => trips.any(trip => trip[1] == line and not services.has(trip[2])))
+  shared_warning("Trips with no calendar aren't shown for", lacking)
+}
+
+test "a page warns of just its lines that have trips with no calendar" (
+  feed: Feed,
+  kept: [Kept; 3],
+  date: Date,
+) {
+  files = files_keeping(feed, kept)
+  network = load_with_twins(files)
+  for id: DirectionId, direction in network.directions {
+    expected = calendar_warning(files, [network.lines[direction.line].number])
+    for page in pages_of(network, id, on(date, 1)) {
+      expect notes_with("no calendar", page) == expected
+    }
+  }
+
+  for id: PlaceId, place in network.places {
+    expect notes_with("no calendar", stop_page.build(network, id, on(date, 1)))
+      == calendar_warning(files, lines_serving(feed, place.code))
+  }
+
+  for (from, to, all) in twin_routes {
+    route = Route { from: place_named(network, from), to: place_named(network, to) }
+    expect notes_with("no calendar", journey_page.build(network, route, on(date, 1)))
+      == calendar_warning(files, lines_serving(feed, all))
+  }
+
+  expect trip_pages(network, on(date, 1)).all(page => notes_with("no calendar", page) == [])
 }
 
 test "journeys name the lines that have no timetable in order, and three at most" (
