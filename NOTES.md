@@ -10,7 +10,7 @@
 4. A loop that visits a stop twice shows both visits.
 5. Every variant of a line can be read down the merged stop order, with all of its stops in its own order.
 6. The dates shown for a trip are exactly those on which it runs.
-7. No trip is dropped silently. A damaged feed is refused, with the place of the damage, and trips that have no fixed times are counted on the search screen, and warned of with their line on the dates when they run.
+7. No trip is dropped silently. A damaged feed is refused, with the place of the damage, and trips that have no fixed times are counted on the search screen, and warned of with their line on the dates when they run. A line's pages warn of trips with no calendar exactly when it has some.
 8. A warning that the feed can't answer is on exactly its own pages and dates, also after the date is changed on an open page. It never refuses a feed, or changes a bus or a time.
 9. Every journey shown can be travelled as shown, on that date.
 10. No journey is missed, unless one at least as good is listed on some date. While `b` is on, that holds among the journeys that need no booking.
@@ -37,12 +37,13 @@
 - A trip that runs on demand, or serves fewer than two stops, has no fixed times. It doesn't refuse the feed. On a date when its own calendar runs it, its line's pages and timetables warn of it, and so does each stop that lists the line.
 - If every trip of a line at a stop has lost its times, the stop doesn't list that line, and isn't warned of it. It may say "No line stops here."
 - A stop has one such warning for all of its lines, in order of number. It names three at most, and counts the rest.
+- A trip has no calendar if its service has neither a weekly pattern nor an added date. A pattern with no weekdays is still a pattern. Such a trip doesn't refuse the feed. With fixed times or not, it's warned of on every date, on the same pages as a trip with no fixed times, and the lines are named in the same way. On a page that has both warnings, this one is second.
 - Trips of one line that have the same platforms, times and boarding rules count as one trip when its dates are listed, even under different calendars. Stops that are only passed, a wait before the first boarding, and whether a time is approximate make no difference. Those dates are service days.
 - A trip's destination is its `trip_headsign`, or else its last stop. `stop_headsign` isn't read.
 - A date outside the feed's calendars gets a warning, and so does one on which an exception changes the line or stop that's open. If it changes the buses left from the night before, the warning names that day. A calendar that only lists dates has no exceptions.
 - A line covers the dates from the first to the last that any of its trips' calendars give, even those of trips with no fixed times. As for the whole feed, those are the ends of weekly patterns and the dates that are added.
 - On a date that the feed covers and a line doesn't, the line's pages and timetables warn of where its timetable ends or begins. On a stop, its rows say so in place of "not served". A row that has buses left from the line's last night still counts them.
-- A line whose calendars give no date at all has no end to name, and just says that nothing runs.
+- A line whose calendars give no date at all has no end to name. It says that nothing runs, and that its trips have no calendar.
 - A service is unknown if calendar_dates.txt names it, calendar.txt doesn't, and no trip uses it, not even one with no fixed times. It doesn't refuse the feed. Every screen warns of it on each date that its rows add or remove, even one outside the feed.
 - Unknown services share one warning, which names three at most and counts the rest. They're in the order of the Finnish alphabet, whatever their case.
 - A row that's too wide for the screen ends in `…`, and is shown in full while it's selected.
@@ -66,7 +67,7 @@
 - A second bus opens on its own service day, even if that's after the chosen date.
 - A typed time has an hour from 0 to 23 in one or two digits, `:` or `.`, two digits of minutes, and perhaps `+1`, but not `+2`. It's counted from the start of the chosen date.
 - `l` selects the first to arrive of the listed journeys that leave then or later, and on a tie the last to leave. `a` selects the last to leave of those that arrive by then, and on a tie the first to arrive. If none fits, the page says so until the selection or the page changes.
-- The page has the exception and untimed-trip warnings of both ends and their twins, as if they were one stop. The lines there that have ended or not begun share one more warning, which names them as for untimed trips. A line that serves neither end is never warned of.
+- The page has the exception, untimed-trip and no-calendar warnings of both ends and their twins, as if they were one stop. The lines there that have ended or not begun share one more warning, which names them as for untimed trips. A line that serves neither end is never warned of.
 - A journey has to be booked if one of its rides says `book ahead` where the passenger gets on or off. Asking the driver isn't booking, and neither is staying on the bus at a stop where others have to book.
 - While `b` is on, the journeys are found as if the rides that have to be booked didn't run. Under its usual warnings, the page says that they're hidden, even on a date that has none. If no journey is left, it says that there's none without booking.
 - When `b` is pressed, the selection stays on its journey, or on its ride of that journey, if that's still shown. Otherwise it goes to the first, even if another journey has the same times.

@@ -61,6 +61,7 @@ These feeds still load, and the page says what to doubt:
 
     Line 10's timetable in the feed ends on Fri 4 Jun 2027.
     Trips with no fixed times aren't shown for line 1.
+    Trips with no calendar aren't shown for line 1.
     This date has an exception for an unknown service: wekday.
 
 On a stop, a line whose timetable has ended says `no timetable after 4 Jun 2027` in place of `not served`. Journeys to or from that stop warn `The feed has no timetable on this date for line 10.` NOTES.md has the exact rules.
@@ -71,6 +72,7 @@ On a stop, a line whose timetable has ended says `no timetable after 4 Jun 2027`
 - `timepoint` isn't read, so a time that only that column calls approximate is shown as exact.
 - A trip that has lost only its later stops just ends early.
 - A mistyped service goes unnoticed if it spells a real one, and an unknown one is warned of only on its own dates.
+- A lost weekly pattern goes unnoticed if its service has an added date, since such a service may be meant to have no pattern.
 - A gap in the middle of a line's dates reads as days when nothing runs.
 
 ## What's proved
@@ -91,6 +93,7 @@ The proofs begin with the rows that were read from the feed, and end with the ti
 - A dated exception overrides the weekly pattern, and on other days the pattern decides. Weekdays agree with the standard library's calendar.
 - A trip's dates are exactly those on which it runs, or another trip of its line does with the same platforms, times and boarding rules. Summing them up as weekdays, missing days and extra days changes none of them.
 - A line's timetable is never found to have ended, or not to have begun, on a service day when one of its trips runs, even one with no fixed times. Noticing that it has ended or not begun, and on which date, is only tested.
+- The lines that are found to lack a calendar are exactly those that have a trip, with fixed times or not, whose service has neither a weekly pattern nor an added date. Warning of them on the right pages is only tested.
 
 **Journeys**
 
@@ -107,7 +110,7 @@ It isn't proved that the program never stops with an error or runs too long. Ind
 Reading and refusing feeds, finding unknown services, the search, the pages' wording and warnings, the screens and the keys.
 
 The tests generate small feeds with two lines, a station, loops, waits, boarding rules, missing times, frequencies and trips that are nearly alike. They load each one, and read its pages back from their words:
-- Each stop's expanded timetables, each line's diagram, each trip's stops and dates, and each page's warnings of exceptions, of untimed trips and of a line's dates are compared with a plain model.
+- Each stop's expanded timetables, each line's diagram, each trip's stops and dates, and each page's warnings of exceptions, of untimed trips, of lost calendars and of a line's dates are compared with a plain model.
 - Each phrase is compared with the rows under it, the counts on a line or a stop with the timetable that they open, and where a stop says that its buses go with their trips.
 - A feed has to be refused at the right line if it has a damaged header, a cell that can't be read, frequencies that overlap, or exceptions that disagree. The limits above have the damage that goes unnoticed.
 - Each kind of screen has to name just the date's unknown services, which are drawn and added to the sample.

@@ -40,6 +40,12 @@ pub fn Service.is_unusual_on(self, day: Day) -> Bool {
   weekly.weekdays.has(true) and @runs_on(day) != @usually_runs_on(day)
 }
 
+// A service that only has removed days has probably lost its weekly pattern. One that has an added
+// day may be meant to have none.
+pub fn Service.has_calendar(self) -> Bool {
+  @weekly is not none or @exceptions.values().has(:added)
+}
+
 // The days from `first` to `last` inclusive.
 pub data Span { first: Day, last: Day }
 

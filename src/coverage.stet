@@ -47,6 +47,34 @@ pub fn runs_untimed(network: Network, line: LineId, day: Day) -> Bool {
   )
 }
 
+// Whether the service has neither a weekly pattern nor an added day.
+spec fn is_lost(network: Network, id: ServiceId) -> Bool {
+  service = network.services.get(Int(id)) else return false
+  service.weekly is none and every _, exception in service.exceptions { exception is :removed }
+}
+
+// Picks out the lines that have a trip with no calendar.
+pub fn lacking_calendars(network: Network) -> Set<LineId> {
+  // Any such trip counts, with fixed times or not, and no other line is picked.
+  claim every line: LineId {
+    result.has(line)
+      == (network.trips.any(trip => trip.line == line and is_lost(network, trip.service))
+        or network.untimed_trips.any(trip => trip.line == line and is_lost(network, trip.service)))
+  }
+
+  has_calendar = network.services.map(service => service.has_calendar())
+  var lines = Set<LineId>()
+  for trip in network.trips {
+    if not has_calendar[Int(trip.service)] { lines.add(trip.line) }
+  }
+
+  for trip in network.untimed_trips {
+    if not has_calendar[Int(trip.service)] { lines.add(trip.line) }
+  }
+
+  lines
+}
+
 // Picks out the services that have no weekly pattern and no trip, as a mistyped id would.
 pub fn unknown_services(network: Network, ids: Map<Text, ServiceId>) -> List<(Text, ServiceId)> {
   var used = Set.of(network.trips.map(trip => trip.service))

@@ -196,7 +196,7 @@ fn lines_at(network: Network, places: [PlaceId]) -> List<LineId> {
   Set.of(directions_at(network, places).map(each => network.directions[each].line)).keys()
 }
 
-// Warns of exceptions and untimed trips at these places, as if they were one stop.
+// Warns of exceptions and of trips that can't be shown at these places, as if they were one stop.
 pub fn stop_notes(network: Network, places: [PlaceId], day: Day) -> List<Run> {
   var on_any_day = List<Call>()
   for place in places {
@@ -205,7 +205,7 @@ pub fn stop_notes(network: Network, places: [PlaceId], day: Day) -> List<Run> {
     }
   }
 
-  exception_notes(network, on_any_day, day) + untimed_notes(network, lines_at(network, places), day)
+  exception_notes(network, on_any_day, day) + unshown_notes(network, lines_at(network, places), day)
 }
 
 // Warns once of all the lines at these places whose timetables have ended, or haven't begun.
@@ -217,21 +217,28 @@ pub fn lapse_notes(network: Network, places: [PlaceId], day: Day) -> List<Run> {
 
 // Warns of what the feed can't tell of this line on this date.
 pub fn coverage_notes(network: Network, line: LineId, day: Day) -> List<Run> {
-  untimed = untimed_notes(network, [line], day)
+  unshown = unshown_notes(network, [line], day)
   edge = match coverage.lapse(network, line, day) {
     some(:ends(last)) => "ends on {days.full_text(last)}"
     some(:begins(first)) => "begins on {days.full_text(first)}"
-    none => return untimed
+    none => return unshown
   }
 
-  [warning("Line {short_line(network.lines[line])}'s timetable in the feed {edge}.")] + untimed
+  [warning("Line {short_line(network.lines[line])}'s timetable in the feed {edge}.")] + unshown
 }
 
-// Warns once of all those of these lines that run a trip on this date which no page can show.
-fn untimed_notes(network: Network, lines: [LineId], day: Day) -> List<Run> {
-  running = lines.filter(line => coverage.runs_untimed(network, line, day))
-  if running.is_empty() { return [] }
-  [warning("Trips with no fixed times aren't shown for {of_lines(network, running)}.")]
+// Warns of these lines' trips that no page can show. One with no calendar may have been meant for
+// any date.
+fn unshown_notes(network: Network, lines: [LineId], day: Day) -> List<Run> {
+  untimed = lines.filter(line => coverage.runs_untimed(network, line, day))
+  undated = lines.filter(line => network.lacking_calendars.has(line))
+  lack_notes(network, "fixed times", untimed) + lack_notes(network, "calendar", undated)
+}
+
+// Warns once of all these lines, whose trips lack the same thing.
+fn lack_notes(network: Network, lack: Str, lines: [LineId]) -> List<Run> {
+  if lines.is_empty() { return [] }
+  [warning("Trips with no {lack} aren't shown for {of_lines(network, lines)}.")]
 }
 
 // As in "line 1" or "lines 1, 2, 3 and 4 more".

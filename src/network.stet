@@ -23,6 +23,8 @@ pub data Network {
   untimed_trips: List<UntimedTrip> = [],
   // The days that the feed has calendars for.
   covered: Span? = none,
+  // The lines that have a trip with no calendar, which is on no date.
+  lacking_calendars: Set<LineId> = Set(),
   // The services that only calendar_dates.txt names, by their ids in alphabetical order.
   unknown_services: List<(Text, ServiceId)> = [],
 }
