@@ -876,3 +876,79 @@ test "a page can warn of trips with no fixed times and of those with no calendar
     "Trips with no calendar aren't shown for line 1.",
   ]
 }
+
+// Expects exactly these rows of the screen to have the phrase, and compares them by their cells.
+fn expect_rows(phrase: Str, network: Network, keys: Str, expected: [Str]) {
+  expect lines_with(phrase, network, keys).map(row => reading.cells(row).join(" | "))
+    == expected.map(row => Text(row))
+}
+
+test "a bus with no direction that runs the end of a loop goes the loop's way" {
+  var files = sample_lines()
+  for edit row in files["trips.txt"] { row = row.replace("Rengas,0", "Rengas,") }
+  files["trips.txt"].push("2,weekday,x,,")
+  files["stop_times.txt"].extend([
+    "x,6:35:00,,kapyla,1,,", "x,6:39:00,,uimahalli,2,,", "x,6:43:00,,kirkko,3,,",
+    "x,6:46:00,,mk3,4,,",
+  ])
+  network = made_feed.load(files)
+  line = frame_on(network, "{monday}2\r").text()
+  expect not line.contains("reverse") and line.contains("B  1 trip    Käpylä → Matkakeskus\n")
+  expect_rows("to Matkakeskus", network, "{monday}kapyla\r", [
+    "2 | to Matkakeskus | 25 departures | 06:35–18:35",
+  ])
+}
+
+// A feed that has only line 5, with daily trips and no direction_id. Each trip is its hour and its
+// stops, which are five minutes apart.
+fn line_5(trips: [(Int, Str)]) -> Network {
+  var files = Map<Text, List<Text>>()
+  files["routes.txt"] = ["route_id,route_short_name", "r,5"]
+  files["calendar.txt"] = [sample_lines()["calendar.txt"][0], "s,1,1,1,1,1,1,1,20270101,20271231"]
+  files["stops.txt"] = ["stop_id,stop_name"]
+  files["trips.txt"] = ["trip_id,route_id,service_id"]
+  files["stop_times.txt"] = ["trip_id,stop_sequence,stop_id,departure_time"]
+  for (hour, stops) in trips {
+    files["trips.txt"].push("{hour},r,s")
+    for at, stop in stops.words().list() {
+      files["stops.txt"].push_unique("{stop},{stop}")
+      files["stop_times.txt"].push("{hour},{at},{stop},{made_feed.written(hour * 3600 + at * 300)}")
+    }
+  }
+
+  made_feed.load(files)
+}
+
+test "on a ring that runs both ways, a short trip joins those that go its way" {
+  network = line_5([
+    (8, "Tori Kirkko Koulu Ranta Tori"),
+    (9, "Tori Ranta Koulu Kirkko Tori"),
+    (10, "Kirkko Tori"),
+  ])
+  expect_rows("1 trip", network, "{monday}5\r", ["A | 1 trip | Tori → Tori"])
+  expect lines_with("08:00", network, "{monday}5\r").size == 1
+  expect_rows("1 trip", network, "{monday}5\rr", [
+    "A | 1 trip | Tori → Tori",
+    "B | 1 trip | Kirkko → Tori",
+  ])
+  expect lines_with("09:15–10:00", network, "{monday}5\rr").size == 1
+}
+
+test "the two ways of a branch with no direction are told apart" {
+  trips: List<(Int, Str)> = [
+    (8, "Tori Kirkko Koulu Sairaala"),
+    (9, "Sairaala Koulu Kirkko Tori"),
+    (10, "Tori Mylly Ranta"),
+    (11, "Ranta Mylly Tori"),
+  ]
+  network = line_5(if each(true, false) { trips } else { trips.reversed() })
+  pages = ["5\r", "5\rr"].map(keys => frame_on(network, monday + keys).text()).sorted()
+  expect pages[0].contains("Line 5 to Sairaala or Ranta\n")
+    and pages[0].contains("2 departures  08:00–10:00")
+  expect pages[1].contains("Line 5 to Tori\n")
+    and pages[1].contains("2 arrivals")
+    and pages[1].contains("09:15–11:10")
+  expect pages.all(page => not page.contains("visit"))
+  expect lines_with("departure", network, "{monday}mylly\r").sorted()
+    == ["5  to Ranta  1 departure  10:05", "5  to Tori   1 departure  11:05"]
+}
