@@ -26,18 +26,24 @@ test "trips with no direction are told apart by the way that they run" {
     == ["Ylikylä Mäntylä Käpylä Koulukeskus", "Koulukeskus Käpylä Mäntylä Ylikylä"]
 }
 
-// Loads a line whose trips have no direction_id, and visit these stops. An id's first letter is the
+// A trip's direction_id, which may be empty, and the ids of its stops. An id's first letter is the
 // stop's name, so b1 and b2 are across the road from each other.
+data Working { way: Text = "", stops: List<Text> }
+
 fn undirected_line(trips: [List<Text>]) -> Network {
+  line_of(trips.map(stops => Working { stops }))
+}
+
+fn line_of(trips: [Working]) -> Network {
   var files = Map<Text, List<Text>>()
   files["routes.txt"] = ["route_id,route_short_name", "r,7"]
   files["calendar_dates.txt"] = ["service_id,date,exception_type", "s,20270109,1"]
   files["stops.txt"] = ["stop_id,stop_name"]
-  files["trips.txt"] = ["trip_id,route_id,service_id"]
+  files["trips.txt"] = ["trip_id,route_id,service_id,direction_id"]
   files["stop_times.txt"] = ["trip_id,stop_sequence,stop_id,departure_time"]
-  for trip, stops in trips {
-    files["trips.txt"].push("{trip},r,s")
-    for at, stop in stops {
+  for trip, working in trips {
+    files["trips.txt"].push("{trip},r,s,{working.way}")
+    for at, stop in working.stops {
       files["stops.txt"].push_unique("{stop},{stop.first_bytes(1)}")
       files["stop_times.txt"].push("{trip},{at},{stop},{at}:00:00")
     }
@@ -75,6 +81,110 @@ test "trips with no direction are together just if they run the same way" (
   for direction in directions {
     together = direction.variants.flat_map(variant => variant.trips)
     expect Set.of(together.map(trip => ways[Int(trip)])).size == 1
+  }
+}
+
+// Which direction each trip is in, by its place in the feed.
+fn sides_of(network: Network) -> List<Size> {
+  List.filled_by(network.trips.size, trip => {
+    network.directions.find_where(direction => {
+      direction.variants.any(variant => variant.trips.any(id => Int(id) == trip))
+    }) else panic("every trip has a direction")
+  })
+}
+
+// Two or more of the stops, with none skipped.
+data Cut { from: u8, count: u8, is_back: Bool }
+
+fn Cut.of(self, stops: [Text]) -> List<Text> {
+  from = @from % (stops.size - 1)
+  part = copy stops[from..from + 2 + @count % (stops.size - from - 1)]
+  if @is_back { part.reversed() } else { part }
+}
+
+type Branch = Int where 0 <= it < 3
+
+// Each branch leaves the hub h, and has a trip that runs all of it, one way or the other.
+test "on each branch, trips with no direction are together just if they run the same way" (
+  are_back: [Bool; 3],
+  others: List<(Branch, Cut)>,
+) {
+  branches = ["h a b c d", "h e f g", "h i j k"].map(stops => stops.words().map(stop => Text(stop)))
+  var trips = List<(Int, Bool, List<Text>)>()
+  for branch, is_back in are_back {
+    trips.push(
+      (branch, is_back, if is_back { branches[branch].reversed() } else { branches[branch] })
+    )
+  }
+
+  for (branch, cut) in others.first_items(8) {
+    trips.push((branch, cut.is_back, cut.of(branches[branch])))
+  }
+
+  sides = sides_of(undirected_line(trips.map(trip => trip.2)))
+  for at, (branch, is_back, _) in trips {
+    expect (sides[at] == sides[branch]) == (is_back == are_back[branch])
+  }
+}
+
+// There are so few names that these often make a loop.
+type Name = a | b | c | d | e
+
+// A trip has stops of its own, or runs part of an earlier one, perhaps on the other side of the
+// road.
+type Drawn = own(Name, Name, List<Name>) | part(u8, Cut)
+
+fn workings_of(drawn: [(Drawn, Bool, Bool?)]) -> List<Working> {
+  var workings = List<Working>()
+  for (how, is_across, is_inward) in drawn {
+    names: List<Text> = match how {
+      :own(first, second, rest) =>
+        ([first, second] + rest.first_items(6)).map(each => Text(each.name))
+      :part(_, _) if workings.is_empty() => continue
+      :part(of, cut) => cut.of(workings[of % workings.size].stops)
+    }
+
+    workings.push_unique(Working {
+      way: if is_inward is some(given) {
+        if given { "1" } else { "0" }
+      } else {
+        ""
+      },
+      stops: names.map(name => "{name.first_bytes(1)}{if is_across { 2 } else { 1 }}"),
+    })
+  }
+
+  workings
+}
+
+fn spelled(stops: [Text]) -> Text { stops.map(stop => stop.first_bytes(1)).join("") }
+
+test "a trip with no direction goes with the trips that it's a stretch of, or against their reverse" (
+  drawn: List<(Drawn, Bool, Bool?)>,
+) {
+  trips = workings_of(drawn.first_items(12))
+  if trips.is_empty() { return }
+  sides = sides_of(line_of(trips))
+  for at, trip in trips {
+    if trip.way != "" { continue }
+    var same = Set<Size>(), along = Set<Size>(), against = Set<Size>()
+    for other_at, other in trips {
+      is_placed = other.way != "" or (-other.stops.size, other_at) < (-trip.stops.size, at)
+      if not is_placed { continue }
+      if other.stops == trip.stops { same.add(sides[other_at]) }
+      if spelled(other.stops).contains(spelled(trip.stops)) { along.add(sides[other_at]) }
+      if spelled(other.stops.reversed()).contains(spelled(trip.stops)) {
+        against.add(sides[other_at])
+      }
+    }
+
+    if same.size == 1 {
+      expect same.has(sides[at])
+    } else if along.size == 1 {
+      expect along.has(sides[at])
+    } else if against.size == 1 {
+      expect not against.has(sides[at])
+    }
   }
 }
 
