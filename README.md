@@ -69,6 +69,7 @@ On a stop, a line whose timetable has ended says `no timetable after 4 Jun 2027`
 ## Limits
 - Times aren't moved when the clocks change. Saturday's 27:30 is shown as 03:30 on Sunday 28 March 2027, though Finnish clocks skip that hour. So on those two nights a wait or a time taken can be an hour out.
 - A journey has one change at most, and no walking except between twins or a station's platforms. `transfers.txt` isn't read, so every change needs 3 minutes, whatever it says.
+- The direction of a trip that has no `direction_id` is a guess from its stops, which `direction_id` settles. A trip that runs an unbroken stretch of another goes with it, or in the other direction if it runs that stretch backwards.
 - `timepoint` isn't read, so a time that only that column calls approximate is shown as exact.
 - A trip that has lost only its later stops just ends early.
 - A mistyped service goes unnoticed if it spells a real one, and an unknown one is warned of only on its own dates.

@@ -1,9 +1,11 @@
 // Sorts each line's trips into directions and variants, and merges each direction's stop order.
 import ./merging
 import ./network { Direction, DirectionId, LineId, Network, PlaceId, TripId, Variant }
+import ./stretches
 
-// A variant whose rows aren't known yet. `places` has positions in the network's list.
-type Course { places: List<Size>, trips: List<TripId> }
+// A variant whose rows aren't known yet. `places` has positions in the network's list, and `names`
+// has a number for each one's name, which is quicker to compare.
+type Course { places: List<Size>, names: List<Size>, trips: List<TripId> }
 
 // Whether these are the places that the trip visits, in its order.
 spec fn visits_just(network: Network, id: TripId, places: [Size]) -> Bool {
@@ -159,7 +161,8 @@ fn places_of(network: Network, trip: TripId) -> List<Size> {
   network.patterns[network.trips[trip].pattern].map(visit => Size(Int(network.place_of(visit))))
 }
 
-fn courses_of(network: Network, trips: [TripId]) -> List<Course> {
+// `numbers` has the names that the line's courses have used so far.
+fn courses_of(network: Network, trips: [TripId], edit numbers: Map<Text, Size>) -> List<Course> {
   claim are_followed(network, result) and are_among(result, trips)
   claim every trip: TripId { times_in(result, trip) == trips.count_of(trip) }
 
@@ -168,7 +171,10 @@ fn courses_of(network: Network, trips: [TripId]) -> List<Course> {
     by_places.get_or_insert(places_of(network, trip), []).push(trip)
   }
 
-  by_places.map((places, same) => Course { places, trips: same })
+  by_places.map((places, same) => {
+    names = places.map(place => numbers.get_or_insert(network.places[place].name, place))
+    Course { places, names, trips: same }
+  })
 }
 
 // A feed needn't give directions. A trip that has none goes with those that run its way.
@@ -179,9 +185,13 @@ fn by_direction(network: Network, trips: [TripId]) -> (List<Course>, List<Course
     times_in(result.0, trip) + times_in(result.1, trip) == trips.count_of(trip)
   }
 
-  var outward = courses_of(network, trips.filter(trip => network.trips[trip].direction == 0))
-  var inward = courses_of(network, trips.filter(trip => network.trips[trip].direction == 1))
-  undirected = courses_of(network, trips.filter(trip => network.trips[trip].direction is none))
+  var numbers = Map<Text, Size>()
+  var outward =
+    courses_of(network, trips.filter(trip => network.trips[trip].direction == 0), edit numbers)
+  var inward =
+    courses_of(network, trips.filter(trip => network.trips[trip].direction == 1), edit numbers)
+  undirected =
+    courses_of(network, trips.filter(trip => network.trips[trip].direction is none), edit numbers)
 
   // The longest go first, since they have the most stops to compare others with.
   longest_first = undirected.sorted_by(each => -each.places.size)
@@ -202,13 +212,21 @@ fn by_direction(network: Network, trips: [TripId]) -> (List<Course>, List<Course
   (outward, inward)
 }
 
-// A short working or an out-and-back loop may agree with neither side's longest course, so one that
-// has the very same stops decides first.
+// The first of these that tells the sides apart decides: a course with the very same stops, one
+// that this is a stretch of, and one that it's a stretch of when read backwards. Stretches go by
+// name, since a stop of the same name is usually across the road.
 fn is_inward(network: Network, course: Course, outward: [Course], inward: [Course]) -> Bool {
-  is_known_inward = inward.any(other => other.places == course.places)
-  is_known_outward = outward.any(other => other.places == course.places)
-  if is_known_inward != is_known_outward { return is_known_inward }
-  agreement(network, course, inward) > agreement(network, course, outward)
+  backward = course.names.reversed()
+  favors(inward, outward, other => other.places == course.places)
+    else favors(inward, outward, other => stretches.find(course.names, other.names) is not none)
+    else favors(outward, inward, other => stretches.find(backward, other.names) is not none)
+    else (agreement(network, course, inward) > agreement(network, course, outward))
+}
+
+// If just one side has a course that fits, returns whether it's the first.
+fn favors(first: [Course], second: [Course], fits: fn(Course) -> Bool) -> Bool? {
+  fits_first = first.any(fits)
+  if fits_first == second.any(fits) { none } else { fits_first }
 }
 
 // Counts the steps of `course` that go the same way as the longest of `others`, less those that go

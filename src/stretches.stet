@@ -1,0 +1,15 @@
+// A stretch of a trip is some or all of its stops, in order, with none skipped.
+
+// Returns where `part` first begins as a stretch of `whole`.
+pub fn find(part: [Size], whole: [Size]) -> Size? {
+  first = part.first() else return 0
+  for start in 0..whole.size - part.size + 1 {
+    // Nearly every start fails at once, and it's much quicker to test one stop than a slice.
+    if whole[start] == first and whole[start..start + part.size] == part { return start }
+  }
+
+  none
+}
+
+expect find([2, 4], [1, 2, 3, 2, 4]) == 3 and find([1, 2], [1, 2]) == 0
+expect find([1, 3], [1, 2, 3]) is none and find([1, 2, 3], [1, 2]) is none
