@@ -952,3 +952,35 @@ test "the two ways of a branch with no direction are told apart" {
   expect lines_with("departure", network, "{monday}mylly\r").sorted()
     == ["5  to Ranta  1 departure  10:05", "5  to Tori   1 departure  11:05"]
 }
+
+// The sample, with this many more weekday trips of line 2 that have these stop times.
+fn with_loop_trips(count: Int, halts: [Str]) -> Network {
+  var trips = "", times = ""
+  for trip in 0..count {
+    trips.add("2,weekday,x{trip},,0\n")
+    for at, halt in halts { times.add("x{trip},{halt},{at},,\n") }
+  }
+
+  sample_with(trips, times)
+}
+
+test "a bus that starts at a loop's second visit is listed there, however many do" {
+  count = each(1, 30)
+  network = with_loop_trips(count, ["6:51:00,,uimahalli", "6:55:00,,kirkko", "6:58:00,,mk3"])
+  line = frame_on(network, "{monday}2\r").text()
+  expect line.contains("Uimahalli → Matkakeskus\n") and not line.contains("not via")
+  expect_rows("visit", network, "{monday}uima\r", [
+    "2 | to Matkakeskus, visit 1 | 24 departures | 07:11–18:31",
+    "2 | to Matkakeskus, visit 2 | {24 + count} departures | 06:51–18:39",
+  ])
+  expect lines_with("visit", network, "{monday}uima\r\r") == [
+    "Departures on Mon 11 Jan · visit 1, toward Käpylä",
+    "Departures on Mon 11 Jan · visit 2, toward Kirkko",
+  ]
+}
+
+test "a bus that ends at a loop's first visit arrives there" {
+  network = with_loop_trips(1, ["6:45:00,,mk3", "6:48:00,,kirjasto", "6:51:00,,uimahalli"])
+  expect lines_with("Arrivals", network, "{monday}uima\r\r")
+    == ["Arrivals only on Mon 11 Jan · visit 1"]
+}
