@@ -188,6 +188,24 @@ test "a trip with no direction goes with the trips that it's a stretch of, or ag
   }
 }
 
+// The numbers with a space on each side, so that a stretch is a part of the text.
+fn spaced(numbers: [Int]) -> Text { " {numbers.map(number => "{number}").join(" ")} " }
+
+test "a variant that's a stretch of a longer one is on that stretch's rows" (
+  drawn: List<(Drawn, Bool, Bool?)>,
+) {
+  trips = workings_of(drawn.first_items(12))
+  if trips.is_empty() { return }
+  for direction in line_of(trips).directions {
+    rows = direction.variants.map(variant => spaced(variant.rows.map(row => Int(row))))
+    stops = direction.variants.map(each => spaced(each.rows.map(row => Int(direction.places[row]))))
+    for own, _ in direction.variants {
+      expect rows.any(other => other != rows[own] and other.contains(rows[own]))
+        == stops.any(other => other != stops[own] and other.contains(stops[own]))
+    }
+  }
+}
+
 test "a trip with no direction joins the variant that has its very stops" {
   network = sample_with(
     "1,weekday,x,,1\n1,saturday,y,,\n",

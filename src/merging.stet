@@ -4,6 +4,7 @@
 // that's due at that stop next shares the row. That's right whichever variant is chosen, so the
 // choice only decides how short and readable the order is.
 import graph
+import ./stretches
 
 // `stops` has the stop on each row. `rows` has, for each variant, the row of each of its visits.
 pub data Merged { stops: List<Size>, rows: List<List<Size>> }
@@ -22,6 +23,13 @@ pub fn merge(variants: [List<Size>]) -> Merged {
   claim result.rows.size == variants.size
   claim every at, variant in variants {
     result.rows[at].size == variant.size and begins(variant, result.stops, result.rows[at])
+  }
+
+  // A variant that's a stretch of a longer one is on a stretch of a longer one's rows.
+  claim every at, variant in variants {
+    if variants.any(longer => stretches.is_inside(variant, longer)) {
+      result.rows.any(longer => stretches.is_inside(result.rows[at], longer))
+    }
   }
 
   var stops = List<Size>(), rows = List.filled(variants.size, List<Size>())

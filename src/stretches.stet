@@ -1,5 +1,13 @@
 // A stretch of a trip is some or all of its stops, in order, with none skipped.
 
+pub spec fn is_at(part: [Size], whole: [Size], start: Int) -> Bool {
+  0 <= start <= whole.size - part.size and whole[start..start + part.size] == part
+}
+
+pub spec fn is_inside(part: [Size], whole: [Size]) -> Bool {
+  part.size < whole.size and any start in 0..whole.size + 1 { is_at(part, whole, start) }
+}
+
 // Returns where `part` first begins as a stretch of `whole`.
 pub fn find(part: [Size], whole: [Size]) -> Size? {
   first = part.first() else return 0
