@@ -27,6 +27,7 @@
 - A stop's rows and a timetable's title say where that date's buses go, or where they come from if nobody can board any. A line's title, the search and a row with no buses name the ends on any date.
 - If variants visit stops in different orders, a stop can have two rows, as in a loop. Its timetable always shows all of its rows.
 - A stretch of a trip is some or all of its stops, in order, with none skipped.
+- A variant that's a stretch of a longer one in its direction is on that stretch's rows, however many trips it has. That takes the very same stops, and not just their names.
 - Trips with no `direction_id` are placed longest first, beside those that have one or are already placed. The first of these that holds for just one direction decides: a trip there has the very same stops, and it joins that one; it's a stretch of a trip there, and joins that one; it's such a stretch when read backwards, and joins the other. Failing all three, it joins the direction whose longest trip it follows best, or the first on a tie. Except for the very same stops, a stop of the same name counts as the one across the road.
 - Three or more evenly spaced departures are folded. So are two to six whole minutes past the hour that come round at least three times. Seconds are shown if the feed has them, and are never rounded.
 - A phrase may mix variants, and names them. It never mixes service days, visits, or departures with arrivals.

@@ -70,6 +70,7 @@ On a stop, a line whose timetable has ended says `no timetable after 4 Jun 2027`
 - Times aren't moved when the clocks change. Saturday's 27:30 is shown as 03:30 on Sunday 28 March 2027, though Finnish clocks skip that hour. So on those two nights a wait or a time taken can be an hour out.
 - A journey has one change at most, and no walking except between twins or a station's platforms. `transfers.txt` isn't read, so every change needs 3 minutes, whatever it says.
 - The direction of a trip that has no `direction_id` is a guess from its stops, which `direction_id` settles. A trip that runs an unbroken stretch of another goes with it, or in the other direction if it runs that stretch backwards.
+- A variant that runs an unbroken stretch of a longer one is on that stretch's rows. If it fits in several places, it may be on any of them. Any other variant takes the first rows that fit, so on a loop it can be under the wrong visit.
 - `timepoint` isn't read, so a time that only that column calls approximate is shown as exact.
 - A trip that has lost only its later stops just ends early.
 - A mistyped service goes unnoticed if it spells a real one, and an unknown one is warned of only on its own dates.
@@ -86,6 +87,7 @@ The proofs begin with the rows that were read from the feed, and end with the ti
 
 **Lines and timetables**
 - Every trip is in exactly one variant of its own line, and the line and each of its stops lead to it. Its stops can all be read down the merged order, in its own order, so a loop's two visits never share a row. That the order is short, that trips with the same stops share a variant, and the choice of direction are only tested.
+- When stop orders are merged, one that's an unbroken stretch of a longer one gets an unbroken stretch of a longer one's rows. Passing each direction's variants to the merge, and keeping those rows, are only tested.
 - Each row of that order has every trip that stops there, once. The time is when the bus leaves, or when it arrives if nobody may board.
 - A date gets exactly those of a row's buses that run on their own service day, and haven't left before the date begins. Each service day's are in order of time.
 - Expanding folded times gives exactly the original times, in their order. That regular times do get folded is only tested.

@@ -2,12 +2,17 @@
 //
 // The order is built from the top. Each new row is the next stop of some variant, and every variant
 // that's due at that stop next shares the row. That's right whichever variant is chosen, so the
-// choice only decides how short and readable the order is.
+// choice only decides how short and readable the order is. A variant that's a stretch of a longer
+// one takes that one's rows, since on a loop the first rows that fit could be the wrong visit's.
 import graph
 import ./stretches
 
 // `stops` has the stop on each row. `rows` has, for each variant, the row of each of its visits.
 pub data Merged { stops: List<Size>, rows: List<List<Size>> }
+
+// The longest variant that another is a stretch of, which may be itself, and where on it that
+// starts.
+type Host { variant: Size, start: Size }
 
 // Whether reading `stops` downward, on these rows, gives the start of the variant.
 spec fn begins(variant: [Size], stops: [Size], rows: [Size]) -> Bool {
@@ -32,12 +37,35 @@ pub fn merge(variants: [List<Size>]) -> Merged {
     }
   }
 
+  hosts = List.filled_by(variants.size, at => host_of(variants, at))
   var stops = List<Size>(), rows = List.filled(variants.size, List<Size>())
   loop {
-    rests = List.filled_by(variants.size, at => variants[at][rows[at].size..])
-    stop = next_stop(rests) else return Merged { stops, rows }
+    // A variant has a say in the order only while its host is on its stretch.
+    rests = List.filled_by(variants.size, at => {
+      placed = rows[hosts[at].variant].size - hosts[at].start
+      if 0 <= placed < variants[at].size { variants[at][placed..] } else { [] }
+    })
+
+    stop = next_stop(rests) else break
     add_row(variants, edit stops, edit rows, stop)
   }
+
+  on_hosts = List.filled_by(variants.size, at => {
+    Host { variant, start } = hosts[at]
+    copy rows[variant][start..start + variants[at].size]
+  })
+
+  Merged { stops, rows: on_hosts }
+}
+
+fn host_of(variants: [List<Size>], own: Size) -> Host {
+  var host = Host { variant: own, start: 0 }
+  for at, other in variants {
+    if other.size <= variants[host.variant].size { continue }
+    if stretches.find(variants[own], other) is some(start) { host = Host { variant: at, start } }
+  }
+
+  host
 }
 
 fn add_row(

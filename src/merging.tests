@@ -29,6 +29,16 @@ test "a loop has a row for each visit, and other variants share them" {
   expect merged("aab") == "aab"
 }
 
+test "a stretch of a loop takes its rows, even if it comes first" {
+  expect merged(each("abcbda bda", "bda abcbda")) == "abcbda"
+  expect merge([[1, 3], [0, 1, 2, 1, 3]]).rows == [[3, 4], [0, 1, 2, 3, 4]]
+}
+
+test "a stretch brings forward only the branch that it's on" {
+  expect merged("xy abcd xycd") == "xyabcd"
+  expect merged("cd xyc abcd") == "xyabcd"
+}
+
 test "when variants disagree, the stop that moved is the one that's repeated" {
   expect merged("abcde adbce") == "adbcde"
 }

@@ -973,7 +973,9 @@ test "a bus that starts at a loop's second visit is listed there, however many d
     "2 | to Matkakeskus, visit 1 | 24 departures | 07:11–18:31",
     "2 | to Matkakeskus, visit 2 | {24 + count} departures | 06:51–18:39",
   ])
-  expect lines_with("visit", network, "{monday}uima\r\r") == [
+
+  // Thirty buses at one time don't fold, so the list has a scroll bar beside it.
+  expect lines_with("visit", network, "{monday}uima\r\r").map(row => reading.cells(row)[0]) == [
     "Departures on Mon 11 Jan · visit 1, toward Käpylä",
     "Departures on Mon 11 Jan · visit 2, toward Kirkko",
   ]
