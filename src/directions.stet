@@ -171,10 +171,12 @@ fn courses_of(network: Network, trips: [TripId], edit numbers: Map<Text, Size>) 
     by_places.get_or_insert(places_of(network, trip), []).push(trip)
   }
 
-  by_places.map((places, same) => {
-    names = places.map(place => numbers.get_or_insert(network.places[place].name, place))
-    Course { places, names, trips: same }
-  })
+  var courses = by_places.map((places, same) => Course { places, names: [], trips: same })
+  for edit course in courses {
+    course.names = course.places.map(at => numbers.get_or_insert(network.places[at].name, at))
+  }
+
+  courses
 }
 
 // A feed needn't give directions. A trip that has none goes with those that run its way.

@@ -38,6 +38,87 @@ pub fn merge(variants: [List<Size>]) -> Merged {
   }
 
   hosts = List.filled_by(variants.size, at => host_of(variants, at))
+  order = lay_out(variants, hosts)
+
+  // Each host has all of its rows, so no stretch runs off the end of them.
+  prove every at, host in hosts {
+    hosts[host.variant] == Host { variant: host.variant, start: 0 }
+      and order.rows[host.variant].size == variants[host.variant].size
+  } by {
+    hosts_itself(variants, at, host, hosts[host.variant])
+  }
+
+  rows = List.filled_by(variants.size, at => {
+    Host { variant, start } = hosts[at]
+    copy order.rows[variant][start..start + variants[at].size]
+  })
+
+  prove every at in 0..variants.size {
+    if variants.any(longer => stretches.is_inside(variants[at], longer)) {
+      stretches.is_inside(rows[at], rows[hosts[at].variant])
+    }
+  } by {
+    spec host = hosts[at]
+    prove rows[host.variant] == order.rows[host.variant]
+    prove stretches.is_at(rows[at], rows[host.variant], host.start)
+  }
+
+  Merged { stops: order.stops, rows }
+}
+
+spec fn is_host(variants: [List<Size>], own: Size, host: Host) -> Bool {
+  own < variants.size
+    and host.variant < variants.size
+    and stretches.is_at(variants[own], variants[host.variant], host.start)
+    and (host.variant == own or variants[host.variant].size > variants[own].size)
+    and every other in variants {
+      if stretches.is_inside(variants[own], other) { other.size <= variants[host.variant].size }
+    }
+}
+
+// A host is its own host, since a longer one would have been chosen in its place.
+proof fn hosts_itself(variants: [List<Size>], own: Size, host: Host, next: Host) {
+  require is_host(variants, own, host), is_host(variants, host.variant, next)
+  claim next.variant == host.variant and next.start == 0
+
+  stretches.nests(
+    variants[own],
+    variants[host.variant],
+    variants[next.variant],
+    host.start,
+    next.start,
+  )
+}
+
+fn host_of(variants: [List<Size>], own: Size) -> Host {
+  require own < variants.size
+  claim is_host(variants, own, result)
+
+  var host = Host { variant: own, start: 0 }
+  for at, other in variants {
+    invariant host.variant < variants.size
+    invariant stretches.is_at(variants[own], variants[host.variant], host.start)
+    invariant host.variant == own or variants[host.variant].size > variants[own].size
+    invariant every done in variants[..at] {
+      if stretches.is_inside(variants[own], done) { done.size <= variants[host.variant].size }
+    }
+
+    if other.size <= variants[host.variant].size { continue }
+    if stretches.find(variants[own], other) is some(start) { host = Host { variant: at, start } }
+  }
+
+  host
+}
+
+// Builds the order. Only the rows of the variants that are their own hosts are final.
+fn lay_out(variants: [List<Size>], hosts: [Host]) -> Merged {
+  require hosts.size == variants.size
+  claim result.rows.size == variants.size
+  claim every at, variant in variants { begins(variant, result.stops, result.rows[at]) }
+  claim every at, host in hosts {
+    if host.variant == at and host.start == 0 { result.rows[at].size == variants[at].size }
+  }
+
   var stops = List<Size>(), rows = List.filled(variants.size, List<Size>())
   loop {
     // A variant has a say in the order only while its host is on its stretch.
@@ -46,26 +127,9 @@ pub fn merge(variants: [List<Size>]) -> Merged {
       if 0 <= placed < variants[at].size { variants[at][placed..] } else { [] }
     })
 
-    stop = next_stop(rests) else break
+    stop = next_stop(rests) else return Merged { stops, rows }
     add_row(variants, edit stops, edit rows, stop)
   }
-
-  on_hosts = List.filled_by(variants.size, at => {
-    Host { variant, start } = hosts[at]
-    copy rows[variant][start..start + variants[at].size]
-  })
-
-  Merged { stops, rows: on_hosts }
-}
-
-fn host_of(variants: [List<Size>], own: Size) -> Host {
-  var host = Host { variant: own, start: 0 }
-  for at, other in variants {
-    if other.size <= variants[host.variant].size { continue }
-    if stretches.find(variants[own], other) is some(start) { host = Host { variant: at, start } }
-  }
-
-  host
 }
 
 fn add_row(

@@ -8,8 +8,19 @@ pub spec fn is_inside(part: [Size], whole: [Size]) -> Bool {
   part.size < whole.size and any start in 0..whole.size + 1 { is_at(part, whole, start) }
 }
 
+// A stretch of a stretch is a stretch of the whole.
+pub proof fn nests(part: [Size], middle: [Size], whole: [Size], inner: Int, outer: Int) {
+  require is_at(part, middle, inner), is_at(middle, whole, outer)
+  claim is_at(part, whole, outer + inner)
+}
+
 // Returns where `part` first begins as a stretch of `whole`.
 pub fn find(part: [Size], whole: [Size]) -> Size? {
+  claim if result is some(start) { is_at(part, whole, start) }
+  claim if result is none {
+    every start in 0..whole.size + 1 { not is_at(part, whole, start) }
+  }
+
   first = part.first() else return 0
   for start in 0..whole.size - part.size + 1 {
     // Nearly every start fails at once, and it's much quicker to test one stop than a slice.
