@@ -986,3 +986,42 @@ test "a bus that ends at a loop's first visit arrives there" {
   expect lines_with("Arrivals", network, "{monday}uima\r\r")
     == ["Arrivals only on Mon 11 Jan · visit 1"]
 }
+
+const kirkko_row =
+  "Stop  Kirkko (K203)  1 to Sairaala or Lentoasema · 1 to Satama · 2 to Matkakeskus"
+
+fn selected_lines(keys: Str) -> List<Text> {
+  selected_after(keys).lines().map(line => Text(line.trim()))
+}
+
+test "the selected row of a search is shown in full, over two lines" {
+  lines = selected_lines(each("kirkko", "satama\rtkirkko"))
+  expect lines.size == 2 and lines.join(" ") == kirkko_row
+}
+
+test "a row of the search is cut off only while it isn't selected" {
+  rows = lines_with("Stop  ", sample(), "k")
+  at = rows.find_where(row => row.contains("Kirkko")) else panic("k finds Kirkko")
+  expect rows[at].ends_with("…")
+  expect selected_lines("k{down.repeat(at)}").join(" ") == kirkko_row
+  for moved_on in [up, down] {
+    expect lines_with("Kirkko", sample(), "k{down.repeat(at)}{moved_on}") == [rows[at]]
+  }
+}
+
+test "a long row that's selected on the search's last line is shown in full" {
+  var files = sample_lines()
+  for at in 0..each(18, 19, 20, 40) { files["stops.txt"].push("x{at},,Kirja {at},,,0,,") }
+  var app = App.new(made_feed.load(files), on(9, 1)), session = ui.Session.new((80, 24))
+  var selected = ""
+  session.send_keys("kir", uses_alt: false)
+  while not selected.contains("Kirkko") {
+    selected = ui.highlighted_text(session.render((edit provider) => with ui.View = edit provider {
+      show(edit app, on(9, 1))
+    }))
+
+    session.send_keys(down, uses_alt: false)
+  }
+
+  expect selected.lines().map(line => line.trim()).join(" ") == kirkko_row
+}
