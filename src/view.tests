@@ -350,6 +350,32 @@ test "the selected row can be read in full, at any width" (
   }
 }
 
+type Height = Int where 12 <= it <= 24
+
+// What's highlighted, whichever way its lines are broken.
+fn read_selection(edit session: ui.Session, edit app: App) -> Text {
+  frame =
+    session.render((edit provider) => with ui.View = edit provider { show(edit app, on(8, 1)) })
+  ui.highlighted_text(frame).words().list().join("")
+}
+
+test "either search shows as much of its selected row as a wide screen would" (
+  is_destination: Bool,
+  choices: List<u8>,
+  columns: Width,
+  rows: Height,
+) {
+  var app = App.new(sample(), on(8, 1)), session = ui.Session.new((columns, rows))
+  if is_destination { session.send_keys("satama\rt", uses_alt: false) }
+  keys = [down, down, down, up, "\x1b[5~", "\x1b[6~", "k", "\x7f", right]
+  for choice in choices.first_items(20) {
+    session.send_keys(keys[choice % keys.size], uses_alt: false)
+    shown = read_selection(edit session, edit app)
+    var wide = ui.Session.new((200, 40))
+    expect shown == read_selection(edit wide, edit app)
+  }
+}
+
 // The lines of the screen that have this phrase, once these keys have been typed.
 fn lines_with(phrase: Str, network: Network, keys: Str) -> List<Text> {
   screen = frame_on(network, keys).text()
