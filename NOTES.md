@@ -48,7 +48,7 @@
 - A line whose calendars give no date at all has no end to name. It says that nothing runs, and that its trips have no calendar.
 - A service is unknown if calendar_dates.txt names it, calendar.txt doesn't, and no trip uses it, not even one with no fixed times. It doesn't refuse the feed. Every screen warns of it on each date that its rows add or remove, even one outside the feed.
 - Unknown services share one warning, which names three at most and counts the rest. They're in the order of the Finnish alphabet, whatever their case.
-- A row that's too wide for the screen ends in `…`, and is shown in full while it's selected.
+- A row that's too wide for the screen ends in `…`, and is shown in full while it's selected, in either search as on a page.
 - A date that's typed without a year is the next one, counting today.
 - The search ignores case and accents, so `jaa` finds Jäähalli.
 

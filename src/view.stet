@@ -147,11 +147,12 @@ fn search_screen(edit app: App) {
   Search { matches, selected, .. } = copy app.search()
   if matches.is_empty() { return ui.label(if_empty, style: muted) }
   app.search().selected = ui.list("matches", matches.size, selected, takes_focus: false, at => {
-    match_row(app.network.value, matches[at])
+    match_row(app.network.value, matches[at], at == selected)
   })
 }
 
-fn match_row(network: Network, found: Match) {
+// A row that's too wide is cut off until it's selected, as on a page.
+fn match_row(network: Network, found: Match, is_selected: Bool) {
   (kind, name, detail): (Str, Text, Text) = match found {
     :line(id) => {
       line = network.lines[id]
@@ -176,7 +177,7 @@ fn match_row(network: Network, found: Match) {
       tui.Run { text: name },
       tui.Run { text: "  {detail}", style: muted },
     ],
-    wraps: false,
+    wraps: is_selected,
   )
 }
 
