@@ -1,7 +1,7 @@
 # Notes
 
 ## Open questions about the spec
-- **May `b` show a change that isn't listed without it?** It does, if only journeys that have to be booked were as good. The ticket speaks only of hiding, but then rule 10 would break, and the page could say that there's no journey without booking when there is one.
+None.
 
 ## Rules that must always hold
 1. Expanding a folded timetable gives exactly the original departures. "Every 10 minutes" never invents a bus or hides one.
@@ -25,6 +25,7 @@
 - A variant is the trips that visit the same stops in the same order. Variants are lettered from the one with the most trips, and keep their letters and the stop order on every date.
 - A line lists only the variants that run on the date. The diagram has columns for ten, and a `+` where any other stops.
 - A stop's rows and a timetable's title say where that date's buses go, or where they come from if nobody can board any. A line's title, the search and a row with no buses name the ends on any date.
+- A line's and a stop's rows give counts and times with no remarks. Only timetables, trips and journeys say `approximate` or `book ahead`.
 - If variants visit stops in different orders, a stop can have two rows, as in a loop. Its timetable always shows all of its rows.
 - A stretch of a trip is some or all of its stops, in order, with none skipped.
 - A variant that's a stretch of a longer one in its direction is on that stretch's rows, however many trips it has. That takes the very same stops, and not just their names.
@@ -36,7 +37,7 @@
 - A bus is listed when it leaves a stop, or when it arrives if nobody may board. The first row of a trip in the feed is always timed by its departure, even if nobody may board there.
 - A stop that has no time gets one spread evenly between its neighbors. That time is marked approximate, as are trips from frequencies.txt that aren't `exact_times`.
 - Rows of frequencies.txt that overlap for one trip count as damage. One may begin just when another ends.
-- A trip that runs on demand, or serves fewer than two stops, has no fixed times. It doesn't refuse the feed. On a date when its own calendar runs it, its line's pages and timetables warn of it, and so does each stop that lists the line.
+- A trip that runs on demand at any of its stops, or serves fewer than two stops, has no fixed times. It doesn't refuse the feed. On a date when its own calendar runs it, its line's pages and timetables warn of it, and so does each stop that lists the line.
 - If every trip of a line at a stop has lost its times, the stop doesn't list that line, and isn't warned of it. It may say "No line stops here."
 - A stop has one such warning for all of its lines, in order of number. It names three at most, and counts the rest.
 - A trip has no calendar if its service has neither a weekly pattern nor an added date. A pattern with no weekdays is still a pattern. Such a trip doesn't refuse the feed. With fixed times or not, it's warned of on every date, on the same pages as a trip with no fixed times, and the lines are named in the same way. On a page that has both warnings, this one is second.
@@ -54,11 +55,11 @@
 
 ### Journeys
 - Twins are stops with exactly the same name, at most 300 metres apart on a sphere of the Earth's mean radius. A station goes by its own name and position. A twin's twin needn't be a twin.
-- A stop has no twin unless both of its coordinates are numbers, within ±90 and ±180 degrees.
+- A stop has no twin unless both of its coordinates are numbers, within ±90 and ±180 degrees. 0, 0 is a position like any other.
 - A twin serves as well as the stop itself, at either end and for a change. The search for a destination offers only stops, and neither the one that's open nor its twins.
 - A ride boards where that's allowed, at the bus's departure time, and leaves at a later visit where that's allowed, at its arrival time. Every direct ride is listed, so a loop gives one for each pair of visits.
 - A change is to a bus that leaves 3 to 120 minutes later, both included, from where the first ride ends. The two buses may belong to different service days.
-- A journey with a change is left out if another, even on another date, leaves no earlier, arrives no later, and either is direct or is better in one of those times.
+- A journey with a change is left out if another, even on another date, leaves no earlier, arrives no later, and either is direct or is better in one of those times. If that leaves a date with none, the page says that there's no direct bus or single change, and doesn't point to the other date.
 - Of the changes that share both times, only the one with the longest wait is listed, and it's the same one on every date. If the waits tie too, the first bus of the earlier service day wins, and then the earlier one in the feed.
 - A journey is on each date whose timetable shows its first bus at the boarding stop, under a heading for that bus's service day. Within a heading they're in order of departure and then arrival, and nothing is folded.
 - A row begins with its two times, so that no name can push them off the screen. For the same reason the title cuts each stop's name at 76 columns.
@@ -71,6 +72,6 @@
 - `l` selects the first to arrive of the listed journeys that leave then or later, and on a tie the last to leave. `a` selects the last to leave of those that arrive by then, and on a tie the first to arrive. If none fits, the page says so until the selection or the page changes.
 - The page has the exception, untimed-trip and no-calendar warnings of both ends and their twins, as if they were one stop. The lines there that have ended or not begun share one more warning, which names them as for untimed trips. A line that serves neither end is never warned of.
 - A journey has to be booked if one of its rides says `book ahead` where the passenger gets on or off. Asking the driver isn't booking, and neither is staying on the bus at a stop where others have to book.
-- While `b` is on, the journeys are found as if the rides that have to be booked didn't run. Under its usual warnings, the page says that they're hidden, even on a date that has none. If no journey is left, it says that there's none without booking.
+- While `b` is on, the journeys are found as if the rides that have to be booked didn't run, so `b` may show a change that isn't listed without it. Under its usual warnings, the page says that they're hidden, even on a date that has none. If no journey is left, it says that there's none without booking.
 - When `b` is pressed, the selection stays on its journey, or on its ride of that journey, if that's still shown. Otherwise it goes to the first, even if another journey has the same times.
 - `b` stays on through a change of date, `r`, and a trip that's opened and closed. A page that's opened with `t` starts with it off. Timetables and trips always show every bus.

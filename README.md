@@ -72,10 +72,12 @@ On a stop, a line whose timetable has ended says `no timetable after 4 Jun 2027`
 - The direction of a trip that has no `direction_id` is a guess from its stops, which `direction_id` settles. A trip that runs an unbroken stretch of another goes with it, or in the other direction if it runs that stretch backwards.
 - A variant that runs an unbroken stretch of a longer one is on that stretch's rows. If it fits in several places, it may be on any of them. Any other variant takes the first rows that fit, so on a loop it can be under the wrong visit.
 - `timepoint` isn't read, so a time that only that column calls approximate is shown as exact.
-- A trip that has lost only its later stops just ends early.
+- A trip that has lost only its later stops just ends early. Any other lost row that leaves a sound feed goes unnoticed too, such as a stop in the middle of a trip or a row of `frequencies.txt`.
+- A misspelled optional column counts as absent. With `pickup_type` misspelled, no bus has to be booked to board, and `b` keeps its journeys.
 - A mistyped service goes unnoticed if it spells a real one, and an unknown one is warned of only on its own dates.
 - A lost weekly pattern goes unnoticed if its service has an added date, since such a service may be meant to have no pattern.
-- A gap in the middle of a line's dates reads as days when nothing runs.
+- A gap in the middle of a line's dates reads as days when nothing runs. So do the days of a calendar that has ended, while another of the line's goes on.
+- The feed's first date has no buses left from the night before, and doesn't warn of that.
 
 ## What's proved
 The proofs begin with the rows that were read from the feed, and end with the times, dates and journeys that are worked out from them. Reading the feed, and putting those answers on a page, are only tested unless a point says otherwise. So a page that left out a bus, or misprinted its time, would break no proof. A trip with no fixed times is in no timetable or journey.
@@ -115,11 +117,13 @@ Reading and refusing feeds, finding unknown services, the search, the pages' wor
 The tests generate small feeds with two lines, a station, loops, waits, boarding rules, missing times, frequencies and trips that are nearly alike. They load each one, and read its pages back from their words:
 - Each stop's expanded timetables, each line's diagram, each trip's stops and dates, and each page's warnings of exceptions, of untimed trips, of lost calendars and of a line's dates are compared with a plain model.
 - Each phrase is compared with the rows under it, the counts on a line or a stop with the timetable that they open, and where a stop says that its buses go with their trips.
-- A feed has to be refused at the right line if it has a damaged header, a cell that can't be read, frequencies that overlap, or exceptions that disagree. The limits above have the damage that goes unnoticed.
+- A feed has to be refused at the right line if a header lacks a column that it needs or has one twice, or if it has a cell that can't be read, frequencies that overlap, or exceptions that disagree. Damage that leaves a sound feed can go unnoticed (see Limits).
 - Each kind of screen has to name just the date's unknown services, which are drawn and added to the sample.
 - The page on the screen has to be the chosen date's after any steps.
 
 Journeys are tested on generated towns with twins, whose buses crowd around midnight. Each date's journeys, with `b` off and on, are compared with a model that tries every pair of rides on every date, and the page is read back from its words.
+
+Directions are tested on generated lines with loops, branches and stops on both sides of the road.
 
 A trip's dates in words, and its calendar, are read back on generated sets of days.
 

@@ -1,4 +1,5 @@
 # Reviews
+The five bugs below have been fixed, and the owner has settled the questions as built. NOTES.md and README.md have those rules.
 
 ## 9 January 2027, of 7ca0a46
 I found two bugs. Neither gives a wrong time or loses a bus.
