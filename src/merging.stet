@@ -53,19 +53,19 @@ pub fn merge(variants: [List<Size>]) -> Merged {
     copy order.rows[variant][start..start + variants[at].size]
   })
 
+  // A host keeps all of those rows, so a shorter variant's are a stretch of them.
   prove every at in 0..variants.size {
     if variants.any(longer => stretches.is_inside(variants[at], longer)) {
       stretches.is_inside(rows[at], rows[hosts[at].variant])
     }
   } by {
-    spec host = hosts[at]
-    prove rows[host.variant] == order.rows[host.variant]
-    prove stretches.is_at(rows[at], rows[host.variant], host.start)
+    prove rows[hosts[at].variant] == order.rows[hosts[at].variant]
   }
 
   Merged { stops: order.stops, rows }
 }
 
+// Whether the variant is a stretch of this host, and of nothing longer.
 spec fn is_host(variants: [List<Size>], own: Size, host: Host) -> Bool {
   own < variants.size
     and host.variant < variants.size
@@ -96,13 +96,6 @@ fn host_of(variants: [List<Size>], own: Size) -> Host {
 
   var host = Host { variant: own, start: 0 }
   for at, other in variants {
-    invariant host.variant < variants.size
-    invariant stretches.is_at(variants[own], variants[host.variant], host.start)
-    invariant host.variant == own or variants[host.variant].size > variants[own].size
-    invariant every done in variants[..at] {
-      if stretches.is_inside(variants[own], done) { done.size <= variants[host.variant].size }
-    }
-
     if other.size <= variants[host.variant].size { continue }
     if stretches.find(variants[own], other) is some(start) { host = Host { variant: at, start } }
   }

@@ -4,6 +4,7 @@ pub spec fn is_at(part: [Size], whole: [Size], start: Int) -> Bool {
   0 <= start <= whole.size - part.size and whole[start..start + part.size] == part
 }
 
+// Whether `part` is a stretch of `whole`, and shorter than it.
 pub spec fn is_inside(part: [Size], whole: [Size]) -> Bool {
   part.size < whole.size and any start in 0..whole.size + 1 { is_at(part, whole, start) }
 }
