@@ -3,6 +3,7 @@
 
 It has 500 lines with six variants each way, 10,000 stops, and TRIPS trips of about 40 stops.
 As many trips again have lost their stop times, and 10,000 services are unknown.
+Each line also has a trip with no calendar.
 """
 import itertools
 import os
@@ -47,7 +48,7 @@ write(
 write(
     "calendar_dates.txt",
     "service_id,date,exception_type",
-    (f"x{n},202701{day},2" for n in range(10_000) for day in range(12, 32)),
+    ["gone,20270101,2"] + [f"x{n},202701{day},2" for n in range(10_000) for day in range(12, 32)],
 )
 write(
     "trips.txt",
@@ -55,6 +56,7 @@ write(
     itertools.chain(
         (f"trip{trip},r{line},{way},c{calendar}" for trip, line, way, calendar, _ in trips()),
         (f"lost{trip},r{line},{way},c1" for trip, line, way, _, _ in trips()),
+        (f"undated{line},r{line},0,gone" for line in range(LINES)),
     ),
 )
 write(
@@ -73,6 +75,7 @@ for keys, expected in [
     ("/pysakki 9999\r", "Stop Pysäkki 9999"),
     ("", "unknown services: x0, x1, x10 and 9997 more."),
     ("d10.1.2028\r", "Trips with no fixed times aren't shown for lines 498 and 499."),
+    ("", "Trips with no calendar aren't shown for lines 498 and 499."),
     ("t", "To stop:"),
     ("pysakki 30\r", "lines 499 and 0"),
 ]:
