@@ -1,24 +1,11 @@
-// A Session runs the view on the sample feed, with no terminal.
 import ./helpers { on, sample, sample_lines, sample_replacing, sample_with }
 import ./made_feed
 import ./reading
-
-const left = "\x1b[D"
-const right = "\x1b[C"
-const up = "\x1b[A"
-const down = "\x1b[B"
-const escape = "\x1b"
-const ctrl_d = "\x04"
-
-// Returns the screen after these keys are typed on Saturday 9 January 2027.
-fn frame_on(network: Network, keys: Str) -> tui.Frame {
-  var app = App.new(network, on(9, 1)), session = ui.Session.new((80, 24))
-  session.send_keys(keys, uses_alt: false)
-  session.render((edit provider) => with ui.View = edit provider { show(edit app, on(9, 1)) })
+import ./screen {
+  Screen, backspace, ctrl_d, down, end_key, escape, go_to, journeys_between, left, lines_with,
+  monday, notes_after, page_down, page_up, right, rows_with, screen_after, selected_after, shows,
+  trimmed_lines, up,
 }
-
-fn screen_after(keys: Str) -> Text { frame_on(sample(), keys).text() }
-fn selected_after(keys: Str) -> Text { ui.highlighted_text(frame_on(sample(), keys)) }
 
 test "Left and Right change the date" {
   expect screen_after("").contains("Sat 9 Jan 2027")
@@ -32,11 +19,6 @@ test "typing narrows the list, and Escape clears it" {
   expect selected_after("{down}{down}kir").contains("Kirjasto")
   expect screen_after("q").contains("No line or stop matches.")
   expect screen_after("q{escape}") == screen_after("")
-}
-
-// Whether these lines are on the screen, one straight after another.
-fn shows(screen: Str, expected: Str) -> Bool {
-  screen.lines().map(line => line.trim()).join("\n").contains(expected)
 }
 
 test "a line shows its variants in one stop order" {
@@ -222,7 +204,7 @@ test "the date dialog keeps the arrows, refuses what isn't a date, and can be ca
 type Side = Int where 1 <= it <= 120
 
 test "any keys leave something to see, at any size" (choices: List<u8>, columns: Side, rows: Side) {
-  var app = App.new(sample(), on(8, 1)), session = ui.Session.new((columns, rows))
+  var screen = Screen.new(sample(), on(8, 1), (columns, rows))
   keys = [
     "\r",
     "\r",
@@ -247,16 +229,15 @@ test "any keys leave something to see, at any size" (choices: List<u8>, columns:
     "b",
   ]
   for choice in choices.first_items(30) {
-    session.send_keys(keys[choice % keys.size], uses_alt: false)
-    _ = session.render((edit provider) => with ui.View = edit provider { show(edit app, on(8, 1)) })
-    if app.pages.last() is some(page) {
+    _ = screen.press(keys[choice % keys.size])
+    if screen.app.pages.last() is some(page) {
       expect page.selected < page.sheet.rows.size or not page.sheet.notes.is_empty()
     }
   }
 }
 
 test "trips that can't be shown are owned up to" {
-  screen = frame_on(sample_with("2,saturday,flexible,,\n", ""), "").text()
+  screen = screen_after("", sample_with("2,saturday,flexible,,\n", ""))
   expect screen.contains("Not shown: 1 trip with no fixed times in the feed.")
 }
 
@@ -271,7 +252,7 @@ test "a trip says where it waits, and what limits getting off" {
       x,9:20:00,9:25:00,kirkko,5,,
       """,
   )
-  screen = frame_on(network, "2\r\r\r").text()
+  screen = screen_after("2\r\r\r", network)
   expect screen.contains("09:00  Matkakeskus  platform 3")
   expect screen.contains("09:03  Kirjasto     boarding only")
   expect screen.contains("09:10  Uimahalli    arrives 09:06")
@@ -288,7 +269,7 @@ test "variants that don't fit in the diagram are marked, and still counted" {
     }
   }
 
-  screen = frame_on(sample_with(trips, times), "10\r\x1b[F").text()
+  screen = screen_after("10\r{end_key}", sample_with(trips, times))
   expect screen.lines()
     .any(line => line.contains("+  Myllymäki (K206)") and line.contains("2 departures"))
 }
@@ -313,13 +294,13 @@ test "a stop isn't said to lead to a branch that has no bus on the date" {
 
 test "a platform that has no platform_code is still named, and can be found" {
   network = sample_replacing("stops.txt", "Matkakeskus,62.500,26.000,0,mk,2", "Postitalo,,,0,mk,")
-  expect frame_on(network, "matka\r{down}\r").text().contains("A  at Postitalo (K102)  Satama")
-  expect ui.highlighted_text(frame_on(network, "posti")).contains("Stop  Matkakeskus")
+  expect screen_after("matka\r{down}\r", network).contains("A  at Postitalo (K102)  Satama")
+  expect selected_after("posti", network).contains("Stop  Matkakeskus")
 }
 
 test "a long name on a trip doesn't hide that another stop has to be booked" {
   network = sample_replacing("stops.txt", "Ylikylä", "Ylikylän terveyskeskuksen pääovi")
-  expect ui.highlighted_text(frame_on(network, "10{left}\r{down}\r\r")).contains("ahead")
+  expect selected_after("10{left}\r{down}\r\r", network).contains("ahead")
 }
 
 type Width = Int where 40 <= it <= 100
@@ -329,20 +310,18 @@ test "the selected row can be read in full, at any width" (
   choices: List<u8>,
   columns: Width,
 ) {
-  var app = App.new(sample(), on(8, 1)), session = ui.Session.new((columns, 40))
-  app.search().selected = start % app.search().matches.size
-  app.open_match()
+  var screen = Screen.new(sample(), on(8, 1), (columns, 40))
+  screen.app.search().selected = start % screen.app.search().matches.size
+  screen.app.open_match()
   keys = ["\r", "\r", down, down, up, right, "e"]
   for choice in choices.first_items(12) {
-    session.send_keys(keys[choice % keys.size], uses_alt: false)
-    frame =
-      session.render((edit provider) => with ui.View = edit provider { show(edit app, on(8, 1)) })
-    page = app.pages.last() else return
+    selected = screen.select(keys[choice % keys.size])
+    page = screen.app.pages.last() else return
     row = page.sheet.rows.get(page.selected) else continue
 
     // The calendar's chosen day is highlighted too, and may come between the row's lines.
     var unread = row.text.replace(" ", "").char_list().reversed()
-    for char in ui.highlighted_text(frame).chars {
+    for char in selected.chars {
       if unread.last() == char { _ = unread.pop() }
     }
 
@@ -352,38 +331,23 @@ test "the selected row can be read in full, at any width" (
 
 type Height = Int where 12 <= it <= 24
 
-// What's highlighted, whichever way its lines are broken.
-fn read_selection(edit session: ui.Session, edit app: App) -> Text {
-  frame =
-    session.render((edit provider) => with ui.View = edit provider { show(edit app, on(8, 1)) })
-  ui.highlighted_text(frame).words().list().join("")
-}
-
 test "either search shows as much of its selected row as a wide screen would" (
   is_destination: Bool,
   choices: List<u8>,
   columns: Width,
   rows: Height,
 ) {
-  var app = App.new(sample(), on(8, 1)), session = ui.Session.new((columns, rows))
-  if is_destination { session.send_keys("satama\rt", uses_alt: false) }
-  keys = [down, down, down, up, "\x1b[5~", "\x1b[6~", "k", "\x7f", right]
+  var screen = Screen.new(sample(), on(8, 1), (columns, rows))
+  if is_destination { _ = screen.press("satama\rt") }
+  keys = [down, down, down, up, page_up, page_down, "k", backspace, right]
   for choice in choices.first_items(20) {
-    session.send_keys(keys[choice % keys.size], uses_alt: false)
-    shown = read_selection(edit session, edit app)
-    var wide = ui.Session.new((200, 40))
-    expect shown == read_selection(edit wide, edit app)
+    shown = screen.select(keys[choice % keys.size])
+    var wide = screen.at_size((200, 40))
+
+    // It doesn't matter where the lines are broken.
+    expect shown.words().list().join("") == wide.select("").words().list().join("")
   }
 }
-
-// The lines of the screen that have this phrase, once these keys have been typed.
-fn lines_with(phrase: Str, network: Network, keys: Str) -> List<Text> {
-  screen = frame_on(network, keys).text()
-  screen.lines().filter(line => line.contains(phrase)).map(line => Text(line.trim()))
-}
-
-// The keys that go to a date on any screen.
-fn go_to(date: Str) -> Text { "{ctrl_d}{date}\r" }
 
 fn sample_without_times(trips: [Str]) -> Network {
   var files = sample_lines()
@@ -394,9 +358,9 @@ fn sample_without_times(trips: [Str]) -> Network {
 test "a line that has lost a trip says so, on the dates when that trip runs" {
   network = sample_without_times(["1-airport"])
   page = each("1\r", "1\rr", "1\r\r", "kirkko\r")
-  expect lines_with("Trips with", network, page + go_to("11.1.2027"))
+  expect lines_with("Trips with", page + go_to("11.1.2027"), network)
     == ["Trips with no fixed times aren't shown for line 1."]
-  expect lines_with("Trips with", network, page + go_to("11.1.2027") + left.repeat(each(2, 5)))
+  expect lines_with("Trips with", page + go_to("11.1.2027") + left.repeat(each(2, 5)), network)
     == []
 }
 
@@ -409,13 +373,13 @@ test "other lines, their stops, a trip and the search aren't warned of that trip
     ("1\r\r\r", "05:15 from Satama"),
     ("", "Not shown: 1 trip with no fixed times in the feed."),
   )
-  screen = frame_on(network, go_to("11.1.2027") + keys).text()
+  screen = screen_after(go_to("11.1.2027") + keys, network)
   expect screen.contains(title) and not screen.contains("Trips with")
 }
 
 test "a stop has one warning for all of its lines that have lost trips" {
   network = sample_without_times(["1-airport", "2-late"])
-  expect lines_with("Trips with", network, "kirkko\r{right}{right}")
+  expect lines_with("Trips with", "kirkko\r{monday}", network)
     == ["Trips with no fixed times aren't shown for lines 1 and 2."]
 }
 
@@ -424,13 +388,13 @@ const line_10_begins = "Line 10's timetable in the feed begins on Thu 7 Jan 2027
 
 test "a line warns of a date that its own timetable doesn't reach" {
   page = each("10\r", "10\rr", "10\r{down}{down}\r")
-  expect lines_with("in the feed", sample(), page + go_to("6.1.2027")) == [line_10_begins]
+  expect lines_with("in the feed", page + go_to("6.1.2027")) == [line_10_begins]
   for date in ["5.6.", "16.8."] {
-    expect lines_with("in the feed", sample(), page + go_to(date)) == [line_10_ends]
+    expect lines_with("in the feed", page + go_to(date)) == [line_10_ends]
   }
 
   for date in ["7.1.2027", "2.3.", "4.6.", "1.1.2028"] {
-    expect lines_with("in the feed", sample(), page + go_to(date)) == []
+    expect lines_with("in the feed", page + go_to(date)) == []
   }
 
   expect screen_after(page + go_to("4.6.") + right).contains(line_10_ends)
@@ -439,7 +403,7 @@ test "a line warns of a date that its own timetable doesn't reach" {
 
 // What each row of Käpylä says of its buses on this date, after its line's number.
 fn kapyla_on(date: Str) -> List<Text> {
-  rows = lines_with("  to ", sample(), "kapyla\r{go_to(date)}").map(row => reading.cells(row))
+  rows = lines_with("  to ", "kapyla\r{go_to(date)}").map(row => reading.cells(row))
   rows.map(cells => "{cells[0]}: {cells[2]}")
 }
 
@@ -456,17 +420,17 @@ test "an added date stretches a line's timetable, and nothing runs in the gap" {
   var files = sample_lines()
   files["calendar_dates.txt"].push("school,20270811,1")
   network = made_feed.load(files)
-  in_gap = frame_on(network, "10\r{go_to("7.6.")}").text()
+  in_gap = screen_after("10\r{go_to("7.6.")}", network)
   expect in_gap.contains("Nothing runs this way") and not in_gap.contains("in the feed")
-  added = frame_on(network, "10\r{go_to("11.8.")}").text()
+  added = screen_after("10\r{go_to("11.8.")}", network)
   expect added.contains("1 departure") and not added.contains("in the feed")
-  expect lines_with("in the feed", network, "10\r{go_to("11.8.")}{right}")
+  expect lines_with("in the feed", "10\r{go_to("11.8.")}{right}", network)
     == ["Line 10's timetable in the feed ends on Wed 11 Aug 2027."]
 }
 
 test "a line that has no timetable doesn't push another's times toward the edge" {
   network = sample_with("10,school,x,,0\n", "x,9:00:00,,kirkko,1,,\nx,9:30:00,,koulukeskus,2,,\n")
-  screen = frame_on(network, "kirkko\r{go_to("14.8.")}{down}").text()
+  screen = screen_after("kirkko\r{go_to("14.8.")}{down}", network)
   expect screen.contains("no timetable after 4 Jun 2027")
   expect screen.contains("1   to Sairaala     36 departures  07:05–02:55+1 + 3 from Fri")
 }
@@ -481,10 +445,10 @@ test "every screen warns of a mistyped service, on its date" {
     ("1\r\r\r", "05:15 from Satama"),
   )
   on_the_eve = go_to("24.12.") + keys
-  expect frame_on(network, on_the_eve).text().contains(title)
-  expect lines_with("unknown", network, on_the_eve)
+  expect screen_after(on_the_eve, network).contains(title)
+  expect lines_with("unknown", on_the_eve, network)
     == ["This date has an exception for an unknown service: wekday."]
-  expect lines_with("unknown", network, on_the_eve + each(left, right)) == []
+  expect lines_with("unknown", on_the_eve + each(left, right), network) == []
 }
 
 test "mistyped services share one warning" {
@@ -493,7 +457,7 @@ test "mistyped services share one warning" {
     "weekday,20271224,2\nsunday,",
     "wekday,20271224,2\nsundy,",
   )
-  expect lines_with("unknown", network, go_to("24.12."))
+  expect lines_with("unknown", go_to("24.12."), network)
     == ["This date has exceptions for unknown services: sundy and wekday."]
 }
 
@@ -505,7 +469,7 @@ test "a service that has only a weekly pattern, or only a trip, isn't unknown" {
     row = row.replace("weekday,1-express-2", "fair,1-express-2")
   }
 
-  screen = frame_on(made_feed.load(files), "1\r\r{go_to("24.12.")}").text()
+  screen = screen_after("1\r\r{go_to("24.12.")}", made_feed.load(files))
   expect screen.contains("15:40") and not screen.contains("unknown")
 }
 
@@ -569,7 +533,7 @@ test "each screen warns of just the unknown services that name its date" (
       [a, b, c, ..] => ["{several} {a}, {b}, {c} and {unknown.size - 3} more."]
     }
 
-    expect lines_with("unknown", network, keys) == expected
+    expect lines_with("unknown", keys, network) == expected
   }
 }
 
@@ -580,29 +544,24 @@ test "a last stop where nobody may get off stays listed, and says so" {
     "express-1,05:35:00,05:35:00,lentoasema,4,,1",
   )
   keys = "{go_to("11.1.")}lentoasema\r\r"
-  expect lines_with("Arrivals", network, keys) == ["Arrivals only on Mon 11 Jan"]
-  expect lines_with("05:35", network, keys).map(row => reading.cells(row))
-    == [["05:35", "C", "no getting off", "Lentoasema (pika)"]]
-  expect lines_with("16:00", network, keys).map(row => reading.cells(row))
-    == [["16:00", "C", "Lentoasema (pika)"]]
-  expect lines_with("no getting off", network, "{keys}\r")
+  expect lines_with("Arrivals", keys, network) == ["Arrivals only on Mon 11 Jan"]
+  expect rows_with("05:35", keys, network) == ["05:35 | C | no getting off | Lentoasema (pika)"]
+  expect rows_with("16:00", keys, network) == ["16:00 | C | Lentoasema (pika)"]
+  expect lines_with("no getting off", "{keys}\r", network)
       .map(row => row.starts_with("05:35  Lentoasema"))
     == [true]
 }
-
-// The keys that open the journeys between two stops, on Monday 11 January.
-fn route(from: Str, to: Str) -> Text { "{right}{right}{from}\rt{to}\r" }
 
 test "t asks for a destination, among the stops that aren't this one or its twins" {
   var files = sample_lines()
   files["stops.txt"].push("near,K303,Kirkko,62.479,25.980,0,,\nfar,K403,Kirkko,62.490,25.980,0,,")
   network = made_feed.load(files)
-  offered = lines_with("Stop  ", network, "k203\rtkirk")
+  offered = lines_with("Stop  ", "k203\rtkirk", network)
   expect offered == ["Stop  Kirkko (K403)"]
-  expect lines_with("From", network, "k203\rt") == ["From Kirkko (K203)"]
-  expect lines_with("Stop  ", network, "k203\rt").size == network.places.size - 2
-  expect lines_with("Line  ", network, "k203\rt{each("", "1")}") == []
-  expect lines_with("matches", network, "k203\rtk303\r") == ["No other stop matches."]
+  expect lines_with("From", "k203\rt", network) == ["From Kirkko (K203)"]
+  expect lines_with("Stop  ", "k203\rt", network).size == network.places.size - 2
+  expect lines_with("Line  ", "k203\rt{each("", "1")}", network) == []
+  expect lines_with("matches", "k203\rtk303\r", network) == ["No other stop matches."]
 }
 
 test "letters go into that search, and Escape cancels it" {
@@ -614,13 +573,13 @@ test "letters go into that search, and Escape cancels it" {
 }
 
 test "Enter opens the journeys, r swaps their ends, and the usual keys work" {
-  keys = route("satama", "lento")
+  keys = journeys_between("satama", "lento")
   expect screen_after(keys).contains("Satama → Lentoasema\n")
   expect selected_after(keys).contains("05:15–05:35")
-  expect screen_after("{keys}{down}r") == screen_after(route("lento", "satama"))
-  expect screen_after(keys + escape) == screen_after("{right}{right}satama\r")
-  expect screen_after(keys + escape + escape) == screen_after("{right}{right}satama")
-  expect screen_after("{keys}/") == screen_after("{right}{right}")
+  expect screen_after("{keys}{down}r") == screen_after(journeys_between("lento", "satama"))
+  expect screen_after(keys + escape) == screen_after("{monday}satama\r")
+  expect screen_after(keys + escape + escape) == screen_after("{monday}satama")
+  expect screen_after("{keys}/") == screen_after(monday)
   expect screen_after("{keys}d9.1.\r") == screen_after(keys + left + left)
   expect shows(screen_after(keys + left + left), """
     Journeys on Sat 9 Jan
@@ -630,13 +589,13 @@ test "Enter opens the journeys, r swaps their ends, and the usual keys work" {
 }
 
 test "Enter opens a direct ride's trip at its boarding visit" {
-  keys = "{route("uima", "kirkko")}{down}\r"
+  keys = "{journeys_between("uima", "kirkko")}{down}\r"
   expect screen_after(keys).contains("Line 2 to Rengas · 07:05 from Matkakeskus")
   expect selected_after(keys).contains("07:19  Uimahalli")
 }
 
 test "Enter expands a change, and each of its rides opens its trip" {
-  change = route("kirkko", "lento") + down.repeat(22)
+  change = journeys_between("kirkko", "lento") + down.repeat(22)
   expect shows(screen_after("{change}\r{down}{down}"), """
     ▾ 15:35–16:00    25 min  lines 1 and 1 · 8 min at Matkakeskus
     15:35–15:38  3 min   line 1 to Sairaala · off: platform 1
@@ -648,24 +607,22 @@ test "Enter expands a change, and each of its rides opens its trip" {
   expect selected_after(second).contains("15:46  Matkakeskus")
   expect selected_after(second + right + escape).contains("15:46–16:00")
   expect selected_after("{change}\r\r") == selected_after(change)
-  at_the_top = route("satama", "kirjasto")
+  at_the_top = journeys_between("satama", "kirjasto")
   expect screen_after("{at_the_top}\r\r") == screen_after(at_the_top)
 }
-
-const end_key = "\x1b[F"
 
 test "a second bus opens on its own service day, even one after the chosen date" {
   network = sample_with("2,saturday,x,,0\n", "x,3:01:00,,mk3,1,,\nx,3:04:00,,kirjasto,2,,\n")
   keys = "{left}satama\rtkirjasto\r{end_key}\r{end_key}\r"
-  expect lines_with("uns on", network, keys) == ["Runs on Sat 9 Jan 2027."]
-  expect lines_with("uns on", network, "{keys}n") == ["Runs on Sat 16 Jan 2027."]
-  expect frame_on(network, "{keys}n").text().contains("← Fri 15 Jan 2027 →")
+  expect lines_with("uns on", keys, network) == ["Runs on Sat 9 Jan 2027."]
+  expect lines_with("uns on", "{keys}n", network) == ["Runs on Sat 16 Jan 2027."]
+  expect screen_after("{keys}n", network).contains("← Fri 15 Jan 2027 →")
 }
 
 test "the selection stays on its ride, though another boards at the same visit" {
   network = sample_with("2,night,x,,0\n", "x,6:00:00,,kirjasto,1,,\nx,6:03:00,,uimahalli,2,,\n")
   keys = "{left}{left}kirjasto\rtuima\r{down}{each(Text(right), "{right}{left}")}"
-  expect ui.highlighted_text(frame_on(network, keys)).contains("07:08–07:19")
+  expect selected_after(keys, network).contains("07:08–07:19")
 }
 
 test "both times show at 80 columns, however long the names" {
@@ -675,33 +632,33 @@ test "both times show at 80 columns, however long the names" {
   for edit row in files["routes.txt"] { row = row.replace("1,1,", "1,,{long}") }
   for edit row in files["trips.txt"] { row = row.replace("Rengas", long) }
   network = made_feed.load(files)
-  keys = route("k201", "k210")
-  expect lines_with("▸ 06:50–07:08  18 min", network, keys).size == 1
-  expect lines_with("07:05–07:08  3 min", network, "{keys}\r{down}{down}").size == 1
-  expect lines_with("06:50–06:58  8 min", network, "{keys}\r{down}").size == 1
+  keys = journeys_between("k201", "k210")
+  expect lines_with("▸ 06:50–07:08  18 min", keys, network).size == 1
+  expect lines_with("07:05–07:08  3 min", "{keys}\r{down}{down}", network).size == 1
+  expect lines_with("06:50–06:58  8 min", "{keys}\r{down}", network).size == 1
 }
 
 test "journeys have the warnings of their ends, also after the date is changed" {
   epiphany = go_to("6.1.2027")
-  warnings = lines_with("exception", sample(), route("satama", "lento") + epiphany)
-  expect warnings.size == 2 and warnings == lines_with("exception", sample(), "satama\r{epiphany}")
+  warnings = lines_with("exception", journeys_between("satama", "lento") + epiphany)
+  expect warnings.size == 2 and warnings == lines_with("exception", "satama\r{epiphany}")
 
-  keys = route("ylikyla", "matka")
-  expect lines_with("The feed", sample(), keys + go_to("16.8.") + each("", "r"))
+  keys = journeys_between("ylikyla", "matka")
+  expect lines_with("The feed", keys + go_to("16.8.") + each("", "r"))
     == ["The feed has no timetable on this date for line 10."]
-  expect lines_with("The feed", sample(), keys + go_to("5.6.") + left) == []
+  expect lines_with("The feed", keys + go_to("5.6.") + left) == []
 }
 
 test "l selects the first journey to arrive, and a the last to leave" {
-  keys = route("satama", "lento")
+  keys = journeys_between("satama", "lento")
   expect selected_after(keys + each("l15.20\r", "l15:40\r", "a16:00\r")).contains("15:40–16:00")
   expect selected_after("{keys}a15:59\r").contains("15:15–15:43")
-  expect selected_after("{route("uima", "kirkko")}l7:00\r").contains("07:19–07:23")
-  expect selected_after("{route("kirjasto", "uima")}a7:20\r").contains("07:08–07:11")
+  expect selected_after("{journeys_between("uima", "kirkko")}l7:00\r").contains("07:19–07:23")
+  expect selected_after("{journeys_between("kirjasto", "uima")}a7:20\r").contains("07:08–07:11")
 }
 
 test "they choose among whole journeys, and not an expanded change's rides" {
-  expanded = "{route("kirkko", "lento")}a16:00\r\r"
+  expanded = "{journeys_between("kirkko", "lento")}a16:00\r\r"
   expect selected_after("{expanded}{down}a16:00\r").contains("▾ 15:35–16:00")
   expect selected_after("{expanded}l15:36\r").contains("15:50–16:13")
 }
@@ -713,54 +670,45 @@ test "a typed time is counted from the start of the chosen date" {
 }
 
 test "if no journey fits, the page says so and keeps its selection" {
-  keys = route("satama", "lento") + down
+  keys = journeys_between("satama", "lento") + down
   (asked, said) = each(
     ("a5:00\r", "No listed journey arrives by 05:00."),
     ("l21:00\r", "No listed journey leaves at 21:00 or later."),
   )
-  expect lines_with("No ", sample(), keys + asked) == [said]
+  expect lines_with("No ", keys + asked) == [said]
   expect selected_after(keys + asked) == selected_after(keys)
-  expect lines_with("No ", sample(), keys + asked + each(down, right, "r", "l6:00\r")) == []
+  expect lines_with("No ", keys + asked + each(down, right, "r", "l6:00\r")) == []
   expect screen_after(keys + go_to("6.1.2027") + asked).contains(said)
 }
 
 test "the time dialog keeps the arrows, refuses what isn't a time, and can be canceled" {
-  keys = route("satama", "lento")
+  keys = journeys_between("satama", "lento")
   expect screen_after("{keys}{each("l", "a")}7:60\r").contains("That isn't a time.")
   expect screen_after("{keys}l7:30{left}{escape}") == screen_after(keys)
 }
 
 test "the help for journeys shows all of its keys at 80 columns" {
   help = "r swap  l leave  a arrive  b booking  escape back  / search  d date"
-  expect screen_after(route("satama", "lento") + each("", "b"))
+  expect screen_after(journeys_between("satama", "lento") + each("", "b"))
     .ends_with("\nenter open  {help}\nq quit")
-  expect screen_after("{route("manty", "koulu")}b").ends_with("\n{help}  q quit")
+  expect screen_after("{journeys_between("manty", "koulu")}b").ends_with("\n{help}  q quit")
 }
 
 test "expanding a change at the bottom of the screen brings its rides into view" {
-  var app = App.new(sample(), on(9, 1)), session = ui.Session.new((80, 24)), screen = ""
-  for keys in [route("kirkko", "lento"), "a16:00\r", "\r"] {
-    session.send_keys(keys, uses_alt: false)
-    screen = session
-      .render((edit provider) => with ui.View = edit provider { show(edit app, on(9, 1)) })
-      .text()
+  var screen = Screen.new(sample()), shown = ""
+  for keys in [journeys_between("kirkko", "lento"), "a16:00\r", "\r"] {
+    shown = screen.press(keys).text()
   }
 
-  expect screen.contains("▾ 15:35–16:00") and screen.contains("15:46–16:00  14 min")
+  expect shown.contains("▾ 15:35–16:00") and shown.contains("15:46–16:00  14 min")
 }
 
 const hidden = "Journeys that must be booked are hidden."
 const none_left = "No direct bus or single change without booking on this date."
 
-// What the page says between its title and its rows.
-fn notes_after(keys: Str) -> List<Text> {
-  screen = screen_after(keys)
-  screen.cut_text("─").0.trim().lines()[2..].map(line => Text(line.trim()))
-}
-
 test "b hides the journeys that have to be booked, and brings them back" {
   (to, times) = each(("koulu", "07:30–07:50"), ("matka", "07:30–08:26"))
-  keys = route("manty", to)
+  keys = journeys_between("manty", to)
   expect selected_after(keys).contains(times) and notes_after(keys) == []
   expect not screen_after("{keys}b").contains(times)
   expect notes_after("{keys}b") == [hidden, none_left]
@@ -768,7 +716,7 @@ test "b hides the journeys that have to be booked, and brings them back" {
 }
 
 test "b stays on through a change of date, r and a trip, but not for a new page" {
-  tuesday = "{route("manty", "koulu")}b{right}"
+  tuesday = "{journeys_between("manty", "koulu")}b{right}"
   expect screen_after(tuesday).contains("Tue 12 Jan")
     and notes_after(tuesday) == [hidden, none_left]
   swapped = tuesday + each("r", "r\r{escape}", "r{go_to("13.1.")}")
@@ -778,11 +726,11 @@ test "b stays on through a change of date, r and a trip, but not for a new page"
 }
 
 test "b leaves the warnings, the timetables and the trips as they were" {
-  epiphany = route("satama", "lento") + go_to("6.1.2027")
+  epiphany = journeys_between("satama", "lento") + go_to("6.1.2027")
   expect notes_after("{epiphany}b") == notes_after(epiphany)[..2] + [Text(hidden), Text(none_left)]
-  expect screen_after("{route("ylikyla", "koulu")}b\r")
-    == screen_after("{route("ylikyla", "koulu")}\r")
-  expect screen_after("{route("manty", "koulu")}b{escape}\r")
+  expect screen_after("{journeys_between("ylikyla", "koulu")}b\r")
+    == screen_after("{journeys_between("ylikyla", "koulu")}\r")
+  expect screen_after("{journeys_between("manty", "koulu")}b{escape}\r")
     .contains("07:30  A  approximate, book ahead")
 }
 
@@ -792,25 +740,23 @@ fn with_booked_express() -> Network {
   sample_replacing("stop_times.txt", row, "{row}2")
 }
 
-fn selected_on(network: Network, keys: Str) -> Text { ui.highlighted_text(frame_on(network, keys)) }
-
 test "l and a choose among the journeys that b leaves" {
-  (network, keys) = (with_booked_express(), route("satama", "lento"))
-  expect selected_on(network, "{keys}{down}{down}l5:00\r").contains("05:15–05:35")
-  expect selected_on(network, "{keys}b{down}{down}l5:00\r").contains("06:10–06:38")
-  expect lines_with("No ", network, "{keys}ba6:00\r") == ["No listed journey arrives by 06:00."]
-  expect lines_with("No ", network, "{keys}ba6:00\rb") == []
+  (network, keys) = (with_booked_express(), journeys_between("satama", "lento"))
+  expect selected_after("{keys}{down}{down}l5:00\r", network).contains("05:15–05:35")
+  expect selected_after("{keys}b{down}{down}l5:00\r", network).contains("06:10–06:38")
+  expect lines_with("No ", "{keys}ba6:00\r", network) == ["No listed journey arrives by 06:00."]
+  expect lines_with("No ", "{keys}ba6:00\rb", network) == []
 }
 
 test "b keeps the selection on its journey, or else moves it to the first" {
-  (network, keys) = (with_booked_express(), route("satama", "lento"))
-  expect selected_on(network, keys).contains("05:15–05:35")
-  expect selected_on(network, keys + each("b", "bb", "{up}b")).contains("06:10–06:38")
-  expect selected_on(network, "{keys}a16:00\r{each("b", "bb")}").contains("15:40–16:00")
+  (network, keys) = (with_booked_express(), journeys_between("satama", "lento"))
+  expect selected_after(keys, network).contains("05:15–05:35")
+  expect selected_after(keys + each("b", "bb", "{up}b"), network).contains("06:10–06:38")
+  expect selected_after("{keys}a16:00\r{each("b", "bb")}", network).contains("15:40–16:00")
 }
 
 test "b keeps the selection on a ride of an expanded change" {
-  keys = "{route("kirkko", "lento")}a16:00\r\r{down}{down}"
+  keys = "{journeys_between("kirkko", "lento")}a16:00\r\r{down}{down}"
   expect selected_after(keys + each("b", "bb")).contains("15:46–16:00")
 }
 
@@ -820,13 +766,12 @@ test "b doesn't take another journey for the selected one, though their times ar
     "early,6:00:00,,ylikyla,1,,\nearly,6:10:00,,mk1,2,,\n"
       + "booked,8:20:00,,kapyla,1,2,\nbooked,8:26:00,,mk1,2,,\n",
   )
-  change = route("ylikyla", "matka") + down
-  expect selected_on(network, change).contains("07:20–08:26  1 h 6 min  lines 10 and 10")
-  expect lines_with("07:20–08:26  1 h 6 min  lines 10 and 2", network, "{change}b").size == 1
-  expect selected_on(network, change + each("b", "\r{down}b", "b{down}b")).contains("06:00–06:10")
+  change = journeys_between("ylikyla", "matka") + down
+  expect selected_after(change, network).contains("07:20–08:26  1 h 6 min  lines 10 and 10")
+  expect lines_with("07:20–08:26  1 h 6 min  lines 10 and 2", "{change}b", network).size == 1
+  expect selected_after(change + each("b", "\r{down}b", "b{down}b"), network)
+    .contains("06:00–06:10")
 }
-
-const monday = "{right}{right}"
 
 // The sample, with these services' rows deleted from calendar.txt.
 fn sample_without_patterns(services: [Str]) -> Network {
@@ -843,8 +788,8 @@ fn expect_no_calendar(lines: Str?, network: Network, keys: Str) -> Text {
     expected.push("Trips with no calendar aren't shown for {named}.")
   }
 
-  expect lines_with("no calendar", network, monday + keys) == expected
-  frame_on(network, monday + keys).text()
+  expect lines_with("no calendar", monday + keys, network) == expected
+  screen_after(monday + keys, network)
 }
 
 test "a line whose weekly pattern is mistyped or lost says so, on every date" {
@@ -897,16 +842,10 @@ test "a page can warn of trips with no fixed times and of those with no calendar
   files["calendar_dates.txt"].push("lost,20270301,2")
   files["trips.txt"].extend(["1,weekday,x,,0", "1,lost,y,,0"])
   keys = monday + each("1\r", "1\r\r", "satama\r", "satama\rtlento\r")
-  expect lines_with("Trips with", made_feed.load(files), keys) == [
+  expect lines_with("Trips with", keys, made_feed.load(files)) == [
     "Trips with no fixed times aren't shown for line 1.",
     "Trips with no calendar aren't shown for line 1.",
   ]
-}
-
-// Expects exactly these rows of the screen to have the phrase, and compares them by their cells.
-fn expect_rows(phrase: Str, network: Network, keys: Str, expected: [Str]) {
-  expect lines_with(phrase, network, keys).map(row => reading.cells(row).join(" | "))
-    == expected.map(row => Text(row))
 }
 
 test "a bus with no direction that runs the end of a loop goes the loop's way" {
@@ -918,11 +857,10 @@ test "a bus with no direction that runs the end of a loop goes the loop's way" {
     "x,6:46:00,,mk3,4,,",
   ])
   network = made_feed.load(files)
-  line = frame_on(network, "{monday}2\r").text()
+  line = screen_after("{monday}2\r", network)
   expect not line.contains("reverse") and line.contains("B  1 trip    Käpylä → Matkakeskus\n")
-  expect_rows("to Matkakeskus", network, "{monday}kapyla\r", [
-    "2 | to Matkakeskus | 25 departures | 06:35–18:35",
-  ])
+  expect rows_with("to Matkakeskus", "{monday}kapyla\r", network)
+    == ["2 | to Matkakeskus | 25 departures | 06:35–18:35"]
 }
 
 // A feed that has only line 5, with daily trips and no direction_id. Each trip is its hour and its
@@ -951,13 +889,11 @@ test "on a ring that runs both ways, a short trip joins those that go its way" {
     (9, "Tori Ranta Koulu Kirkko Tori"),
     (10, "Kirkko Tori"),
   ])
-  expect_rows("1 trip", network, "{monday}5\r", ["A | 1 trip | Tori → Tori"])
-  expect lines_with("08:00", network, "{monday}5\r").size == 1
-  expect_rows("1 trip", network, "{monday}5\rr", [
-    "A | 1 trip | Tori → Tori",
-    "B | 1 trip | Kirkko → Tori",
-  ])
-  expect lines_with("09:15–10:00", network, "{monday}5\rr").size == 1
+  expect rows_with("1 trip", "{monday}5\r", network) == ["A | 1 trip | Tori → Tori"]
+  expect lines_with("08:00", "{monday}5\r", network).size == 1
+  expect rows_with("1 trip", "{monday}5\rr", network)
+    == ["A | 1 trip | Tori → Tori", "B | 1 trip | Kirkko → Tori"]
+  expect lines_with("09:15–10:00", "{monday}5\rr", network).size == 1
 }
 
 test "the two ways of a branch with no direction are told apart" {
@@ -968,14 +904,14 @@ test "the two ways of a branch with no direction are told apart" {
     (11, "Ranta Mylly Tori"),
   ]
   network = line_5(if each(true, false) { trips } else { trips.reversed() })
-  pages = ["5\r", "5\rr"].map(keys => frame_on(network, monday + keys).text()).sorted()
+  pages = ["5\r", "5\rr"].map(keys => screen_after(monday + keys, network)).sorted()
   expect pages[0].contains("Line 5 to Sairaala or Ranta\n")
     and pages[0].contains("2 departures  08:00–10:00")
   expect pages[1].contains("Line 5 to Tori\n")
     and pages[1].contains("2 arrivals")
     and pages[1].contains("09:15–11:10")
   expect pages.all(page => not page.contains("visit"))
-  expect lines_with("departure", network, "{monday}mylly\r").sorted()
+  expect lines_with("departure", "{monday}mylly\r", network).sorted()
     == ["5  to Ranta  1 departure  10:05", "5  to Tori   1 departure  11:05"]
 }
 
@@ -993,15 +929,15 @@ fn with_loop_trips(count: Int, halts: [Str]) -> Network {
 test "a bus that starts at a loop's second visit is listed there, however many do" {
   count = each(1, 30)
   network = with_loop_trips(count, ["6:51:00,,uimahalli", "6:55:00,,kirkko", "6:58:00,,mk3"])
-  line = frame_on(network, "{monday}2\r").text()
+  line = screen_after("{monday}2\r", network)
   expect line.contains("Uimahalli → Matkakeskus\n") and not line.contains("not via")
-  expect_rows("visit", network, "{monday}uima\r", [
+  expect rows_with("visit", "{monday}uima\r", network) == [
     "2 | to Matkakeskus, visit 1 | 24 departures | 07:11–18:31",
     "2 | to Matkakeskus, visit 2 | {24 + count} departures | 06:51–18:39",
-  ])
+  ]
 
   // Thirty buses at one time don't fold, so the list has a scroll bar beside it.
-  expect lines_with("visit", network, "{monday}uima\r\r").map(row => reading.cells(row)[0]) == [
+  expect lines_with("visit", "{monday}uima\r\r", network).map(row => reading.cells(row)[0]) == [
     "Departures on Mon 11 Jan · visit 1, toward Käpylä",
     "Departures on Mon 11 Jan · visit 2, toward Kirkko",
   ]
@@ -1009,45 +945,33 @@ test "a bus that starts at a loop's second visit is listed there, however many d
 
 test "a bus that ends at a loop's first visit arrives there" {
   network = with_loop_trips(1, ["6:45:00,,mk3", "6:48:00,,kirjasto", "6:51:00,,uimahalli"])
-  expect lines_with("Arrivals", network, "{monday}uima\r\r")
+  expect lines_with("Arrivals", "{monday}uima\r\r", network)
     == ["Arrivals only on Mon 11 Jan · visit 1"]
 }
 
 const kirkko_row =
   "Stop  Kirkko (K203)  1 to Sairaala or Lentoasema · 1 to Satama · 2 to Matkakeskus"
 
-fn selected_lines(keys: Str) -> List<Text> {
-  selected_after(keys).lines().map(line => Text(line.trim()))
-}
-
 test "the selected row of a search is shown in full, over two lines" {
-  lines = selected_lines(each("kirkko", "satama\rtkirkko"))
+  lines = trimmed_lines(selected_after(each("kirkko", "satama\rtkirkko")))
   expect lines.size == 2 and lines.join(" ") == kirkko_row
 }
 
 test "a row of the search is cut off only while it isn't selected" {
-  rows = lines_with("Stop  ", sample(), "k")
+  rows = lines_with("Stop  ", "k")
   at = rows.find_where(row => row.contains("Kirkko")) else panic("k finds Kirkko")
   expect rows[at].ends_with("…")
-  expect selected_lines("k{down.repeat(at)}").join(" ") == kirkko_row
+  expect trimmed_lines(selected_after("k{down.repeat(at)}")).join(" ") == kirkko_row
   for moved_on in [up, down] {
-    expect lines_with("Kirkko", sample(), "k{down.repeat(at)}{moved_on}") == [rows[at]]
+    expect lines_with("Kirkko", "k{down.repeat(at)}{moved_on}") == [rows[at]]
   }
 }
 
 test "a long row that's selected on the search's last line is shown in full" {
   var files = sample_lines()
   for at in 0..each(18, 19, 20, 40) { files["stops.txt"].push("x{at},,Kirja {at},,,0,,") }
-  var app = App.new(made_feed.load(files), on(9, 1)), session = ui.Session.new((80, 24))
-  var selected = ""
-  session.send_keys("kir", uses_alt: false)
-  while not selected.contains("Kirkko") {
-    selected = ui.highlighted_text(session.render((edit provider) => with ui.View = edit provider {
-      show(edit app, on(9, 1))
-    }))
-
-    session.send_keys(down, uses_alt: false)
-  }
-
-  expect selected.lines().map(line => line.trim()).join(" ") == kirkko_row
+  var screen = Screen.new(made_feed.load(files))
+  var selected = screen.select("kir")
+  while not selected.contains("Kirkko") { selected = screen.select(down) }
+  expect trimmed_lines(selected).join(" ") == kirkko_row
 }
