@@ -1,8 +1,10 @@
 // Compares the lines of small generated feeds with the timetables that they open, and the model.
-import ./helpers { on }
+// Then it opens the sample's on the screen.
+import ./helpers { on, sample_with }
 import ./made_feed { Date, Feed }
 import ./model
 import ./reading { cells, read_number, read_timetable, weekday_of }
+import ./screen { end_key, left, screen_after, shows }
 import ./timetable_page
 
 // The pages that the clerk reaches by opening each line, and then pressing r.
@@ -131,4 +133,52 @@ test "a variant is said to miss only the stops that it goes by" (feed: Feed, dat
         == if missed.size <= 2 { missed } else { missed[..2] + ["1", "more"] }
     }
   }
+}
+
+test "a line shows its variants in one stop order" {
+  expect shows(screen_after("1\r{left}"), """
+    A  41 trips  Satama → Sairaala
+    B  33 trips  Satama → Lentoasema, not via Myllymäki or Sairaala
+    C  2 trips   Satama → Lentoasema, not via Kirkko, Yliopisto or 4 more
+    A B C  Satama (K201)         76 departures  05:15–02:50+1
+    A B C  Kauppatori (K202)     76 departures  05:18–02:53+1
+    A B │  Kirkko (K203)         74 departures  06:05–02:55+1
+    A B C  Matkakeskus           76 departures  05:21–02:58+1
+    A B │  Yliopisto (K204)      74 departures  06:12–03:02+1
+    A B │  Jäähalli (K205)       74 departures  06:15–03:05+1
+    A │ │  Myllymäki (K206)      41 departures  06:18–03:08+1
+    A │ │  Sairaala (K207)       41 arrivals    06:22–03:12+1
+    B │  Teollisuustie (K208)  33 departures  06:30–21:05
+    B C  Lentoasema (K209)     35 arrivals    05:35–21:13
+    """)
+}
+
+test "it shows only what runs on the date, with what's left of the night before" {
+  saturday = screen_after("1\r")
+  expect saturday.contains("A  36 trips + 4 from Fri") and not saturday.contains("B ")
+  expect saturday.contains("Satama (K201)         37 departures  05:15–02:50+1 + 3 from Fri")
+  expect saturday.contains("Teollisuustie (K208)  not served")
+  expect screen_after("2\r").contains("Nothing runs this way on this date.")
+}
+
+test "a loop shows both visits" {
+  expect shows(screen_after("2\r{left}"), """
+    A  Uimahalli (K211), visit 1  24 departures  07:11–18:31
+    A  Käpylä (K212)              24 departures  07:15–18:35
+    A  Uimahalli (K211), visit 2  24 departures  07:19–18:39
+    """)
+}
+
+test "variants that don't fit in the diagram are marked, and still counted" {
+  var trips = "", times = ""
+  for stop in ["satama", "kauppatori", "kirkko", "yliopisto", "jaahalli", "myllymaki"] {
+    for end in ["sairaala", "lentoasema"] {
+      trips.add("10,saturday,{stop}-{end},,0\n")
+      times.add("{stop}-{end},9:00:00,,{stop},1,,\n{stop}-{end},9:30:00,,{end},2,,\n")
+    }
+  }
+
+  screen = screen_after("10\r{end_key}", sample_with(trips, times))
+  expect screen.lines()
+    .any(line => line.contains("+  Myllymäki (K206)") and line.contains("2 departures"))
 }

@@ -28,6 +28,9 @@ pub fn go_to(date: Str) -> Text { "{ctrl_d}{date}\r" }
 // The keys that open the journeys between two stops, on Monday.
 pub fn journeys_between(from: Str, to: Str) -> Text { "{monday}{from}\rt{to}\r" }
 
+// A screen that has room for a row on a few lines.
+pub type Width = Int where 40 <= it <= 100
+
 // A program that's running, for a test that looks at the screen between keys.
 pub type Screen { pub app: App, session: ui.Session, today: Day }
 

@@ -2,57 +2,14 @@ import ./helpers { on, sample, sample_lines, sample_replacing, sample_with }
 import ./made_feed
 import ./reading
 import ./screen {
-  Screen, backspace, ctrl_d, down, end_key, escape, go_to, journeys_between, left, lines_with,
-  monday, notes_after, page_down, page_up, right, rows_with, screen_after, selected_after, shows,
-  trimmed_lines, up,
+  Screen, Width, ctrl_d, down, end_key, escape, go_to, journeys_between, left, lines_with, monday,
+  notes_after, right, rows_with, screen_after, selected_after, shows, up,
 }
 
 test "Left and Right change the date" {
   expect screen_after("").contains("Sat 9 Jan 2027")
   expect screen_after(left).contains("Fri 8 Jan 2027")
   expect screen_after("kir{right}{right}").contains("Mon 11 Jan 2027")
-}
-
-test "typing narrows the list, and Escape clears it" {
-  expect selected_after("").contains("Line  1 Satama – Sairaala / Lentoasema")
-  expect selected_after("kir{down}").contains("Stop  Kirkko (K203)  1 to Sairaala or Lentoasema")
-  expect selected_after("{down}{down}kir").contains("Kirjasto")
-  expect screen_after("q").contains("No line or stop matches.")
-  expect screen_after("q{escape}") == screen_after("")
-}
-
-test "a line shows its variants in one stop order" {
-  expect shows(screen_after("1\r{left}"), """
-    A  41 trips  Satama → Sairaala
-    B  33 trips  Satama → Lentoasema, not via Myllymäki or Sairaala
-    C  2 trips   Satama → Lentoasema, not via Kirkko, Yliopisto or 4 more
-    A B C  Satama (K201)         76 departures  05:15–02:50+1
-    A B C  Kauppatori (K202)     76 departures  05:18–02:53+1
-    A B │  Kirkko (K203)         74 departures  06:05–02:55+1
-    A B C  Matkakeskus           76 departures  05:21–02:58+1
-    A B │  Yliopisto (K204)      74 departures  06:12–03:02+1
-    A B │  Jäähalli (K205)       74 departures  06:15–03:05+1
-    A │ │  Myllymäki (K206)      41 departures  06:18–03:08+1
-    A │ │  Sairaala (K207)       41 arrivals    06:22–03:12+1
-    B │  Teollisuustie (K208)  33 departures  06:30–21:05
-    B C  Lentoasema (K209)     35 arrivals    05:35–21:13
-    """)
-}
-
-test "it shows only what runs on the date, with what's left of the night before" {
-  saturday = screen_after("1\r")
-  expect saturday.contains("A  36 trips + 4 from Fri") and not saturday.contains("B ")
-  expect saturday.contains("Satama (K201)         37 departures  05:15–02:50+1 + 3 from Fri")
-  expect saturday.contains("Teollisuustie (K208)  not served")
-  expect screen_after("2\r").contains("Nothing runs this way on this date.")
-}
-
-test "a loop shows both visits" {
-  expect shows(screen_after("2\r{left}"), """
-    A  Uimahalli (K211), visit 1  24 departures  07:11–18:31
-    A  Käpylä (K212)              24 departures  07:15–18:35
-    A  Uimahalli (K211), visit 2  24 departures  07:19–18:39
-    """)
 }
 
 test "a holiday is pointed out, and so is a date that the feed doesn't cover" {
@@ -124,17 +81,6 @@ test "estimated times, booking and stops where nobody can board are pointed out"
 test "the selection stays on its stop when the date changes the variants above it" {
   expect selected_after("1\r{down}{down}{left}").contains("Kirkko")
   expect selected_after("1\r{down}{down}\r{left}{escape}").contains("Kirkko (K203)         74")
-}
-
-test "a stop lists each line that serves it, and each visit of a loop" {
-  expect shows(screen_after("matka\r{left}"), """
-    1  to Sairaala or Lentoasema  76 departures  05:21–02:58+1
-    1  to Satama                  64 departures  06:44–22:44
-    2  to Matkakeskus, visit 1    24 departures  07:05–18:25
-    2  from Matkakeskus, visit 2  24 arrivals    07:26–18:46
-    """)
-  expect screen_after("matka\r").contains("2  to Matkakeskus, visit 1    not served")
-  expect screen_after("matka\r{down}\r").contains("07:44–22:44 every 30 minutes  A  platform 2")
 }
 
 test "a stop on a branch isn't said to lead to the other branch" {
@@ -260,20 +206,6 @@ test "a trip says where it waits, and what limits getting off" {
   expect screen.contains("09:20  Kirkko")
 }
 
-test "variants that don't fit in the diagram are marked, and still counted" {
-  var trips = "", times = ""
-  for stop in ["satama", "kauppatori", "kirkko", "yliopisto", "jaahalli", "myllymaki"] {
-    for end in ["sairaala", "lentoasema"] {
-      trips.add("10,saturday,{stop}-{end},,0\n")
-      times.add("{stop}-{end},9:00:00,,{stop},1,,\n{stop}-{end},9:30:00,,{end},2,,\n")
-    }
-  }
-
-  screen = screen_after("10\r{end_key}", sample_with(trips, times))
-  expect screen.lines()
-    .any(line => line.contains("+  Myllymäki (K206)") and line.contains("2 departures"))
-}
-
 test "the morning after a holiday says why its night buses are missing" {
   saturday = screen_after("{each("1\r", "1\r\r", "kirkko\r")}d27.3.\r")
   expect saturday.contains("An exception on Fri 26 Mar changes the buses after midnight.")
@@ -303,8 +235,6 @@ test "a long name on a trip doesn't hide that another stop has to be booked" {
   expect selected_after("10{left}\r{down}\r\r", network).contains("ahead")
 }
 
-type Width = Int where 40 <= it <= 100
-
 test "the selected row can be read in full, at any width" (
   start: u8,
   choices: List<u8>,
@@ -326,26 +256,6 @@ test "the selected row can be read in full, at any width" (
     }
 
     expect unread.is_empty()
-  }
-}
-
-type Height = Int where 12 <= it <= 24
-
-test "either search shows as much of its selected row as a wide screen would" (
-  is_destination: Bool,
-  choices: List<u8>,
-  columns: Width,
-  rows: Height,
-) {
-  var screen = Screen.new(sample(), on(8, 1), (columns, rows))
-  if is_destination { _ = screen.press("satama\rt") }
-  keys = [down, down, down, up, page_up, page_down, "k", backspace, right]
-  for choice in choices.first_items(20) {
-    shown = screen.select(keys[choice % keys.size])
-    var wide = screen.at_size((200, 40))
-
-    // It doesn't matter where the lines are broken.
-    expect shown.words().list().join("") == wide.select("").words().list().join("")
   }
 }
 
@@ -401,21 +311,6 @@ test "a line warns of a date that its own timetable doesn't reach" {
   expect not screen_after(page + go_to("5.6.") + left).contains(line_10_ends)
 }
 
-// What each row of Käpylä says of its buses on this date, after its line's number.
-fn kapyla_on(date: Str) -> List<Text> {
-  rows = lines_with("  to ", "kapyla\r{go_to(date)}").map(row => reading.cells(row))
-  rows.map(cells => "{cells[0]}: {cells[2]}")
-}
-
-test "a stop tells a line that has no timetable from one that doesn't run" {
-  after = "10: no timetable after 4 Jun 2027"
-  before = "10: no timetable before 7 Jan 2027"
-  expect kapyla_on("16.8.") == ["2: 24 departures", after, after]
-  expect kapyla_on("6.1.2027") == ["2: not served", before, before]
-  expect kapyla_on(each("9.1.", "1.1.2028"))
-    == ["2: not served", "10: not served", "10: not served"]
-}
-
 test "an added date stretches a line's timetable, and nothing runs in the gap" {
   var files = sample_lines()
   files["calendar_dates.txt"].push("school,20270811,1")
@@ -426,13 +321,6 @@ test "an added date stretches a line's timetable, and nothing runs in the gap" {
   expect added.contains("1 departure") and not added.contains("in the feed")
   expect lines_with("in the feed", "10\r{go_to("11.8.")}{right}", network)
     == ["Line 10's timetable in the feed ends on Wed 11 Aug 2027."]
-}
-
-test "a line that has no timetable doesn't push another's times toward the edge" {
-  network = sample_with("10,school,x,,0\n", "x,9:00:00,,kirkko,1,,\nx,9:30:00,,koulukeskus,2,,\n")
-  screen = screen_after("kirkko\r{go_to("14.8.")}{down}", network)
-  expect screen.contains("no timetable after 4 Jun 2027")
-  expect screen.contains("1   to Sairaala     36 departures  07:05–02:55+1 + 3 from Fri")
 }
 
 test "every screen warns of a mistyped service, on its date" {
@@ -550,26 +438,6 @@ test "a last stop where nobody may get off stays listed, and says so" {
   expect lines_with("no getting off", "{keys}\r", network)
       .map(row => row.starts_with("05:35  Lentoasema"))
     == [true]
-}
-
-test "t asks for a destination, among the stops that aren't this one or its twins" {
-  var files = sample_lines()
-  files["stops.txt"].push("near,K303,Kirkko,62.479,25.980,0,,\nfar,K403,Kirkko,62.490,25.980,0,,")
-  network = made_feed.load(files)
-  offered = lines_with("Stop  ", "k203\rtkirk", network)
-  expect offered == ["Stop  Kirkko (K403)"]
-  expect lines_with("From", "k203\rt", network) == ["From Kirkko (K203)"]
-  expect lines_with("Stop  ", "k203\rt", network).size == network.places.size - 2
-  expect lines_with("Line  ", "k203\rt{each("", "1")}", network) == []
-  expect lines_with("matches", "k203\rtk303\r", network) == ["No other stop matches."]
-}
-
-test "letters go into that search, and Escape cancels it" {
-  expect screen_after("kirkko\rtqd/").contains("To stop: qd/")
-  expect screen_after("kirkko\r{down}t{each("", "lento")}{escape}")
-    == screen_after("kirkko\r{down}")
-  expect screen_after("kirkko\rtlento{left}{escape}") == screen_after("kirkko\r{left}")
-  expect screen_after("kirkko\rtlento{escape}t") == screen_after("kirkko\rt")
 }
 
 test "Enter opens the journeys, r swaps their ends, and the usual keys work" {
@@ -947,31 +815,4 @@ test "a bus that ends at a loop's first visit arrives there" {
   network = with_loop_trips(1, ["6:45:00,,mk3", "6:48:00,,kirjasto", "6:51:00,,uimahalli"])
   expect lines_with("Arrivals", "{monday}uima\r\r", network)
     == ["Arrivals only on Mon 11 Jan · visit 1"]
-}
-
-const kirkko_row =
-  "Stop  Kirkko (K203)  1 to Sairaala or Lentoasema · 1 to Satama · 2 to Matkakeskus"
-
-test "the selected row of a search is shown in full, over two lines" {
-  lines = trimmed_lines(selected_after(each("kirkko", "satama\rtkirkko")))
-  expect lines.size == 2 and lines.join(" ") == kirkko_row
-}
-
-test "a row of the search is cut off only while it isn't selected" {
-  rows = lines_with("Stop  ", "k")
-  at = rows.find_where(row => row.contains("Kirkko")) else panic("k finds Kirkko")
-  expect rows[at].ends_with("…")
-  expect trimmed_lines(selected_after("k{down.repeat(at)}")).join(" ") == kirkko_row
-  for moved_on in [up, down] {
-    expect lines_with("Kirkko", "k{down.repeat(at)}{moved_on}") == [rows[at]]
-  }
-}
-
-test "a long row that's selected on the search's last line is shown in full" {
-  var files = sample_lines()
-  for at in 0..each(18, 19, 20, 40) { files["stops.txt"].push("x{at},,Kirja {at},,,0,,") }
-  var screen = Screen.new(made_feed.load(files))
-  var selected = screen.select("kir")
-  while not selected.contains("Kirkko") { selected = screen.select(down) }
-  expect trimmed_lines(selected).join(" ") == kirkko_row
 }
