@@ -1,10 +1,11 @@
 // Compares the wording that pages share with the buses of small generated feeds.
-import ./helpers { on, place_named, sample_lines }
+import ./helpers { on, place_named, sample, sample_lines, sample_replacing }
 import ./journey_page
 import ./line_page
 import ./made_feed { Calendar, Date, Feed, line_numbered }
 import ./model
 import ./reading { Section, cells, read_number, read_timetable, read_visit, weekday_of }
+import ./screen { down, left, screen_after, selected_after }
 import ./search { Index }
 import ./sheet { Departure, Route, Sheet, Timetable }
 import ./stop_page
@@ -337,6 +338,17 @@ test "a stop and its timetables say just where the date's buses go" (feed: Feed,
   }
 }
 
+test "a stop on a branch isn't said to lead to the other branch" {
+  expect screen_after("mylly\r").contains("1  to Sairaala  36 departures")
+}
+
+test "a stop isn't said to lead to a branch that has no bus on the date" {
+  expect screen_after("kirkko\r").contains("1  to Sairaala  ")
+  expect screen_after("kirkko\r\r").contains("Kirkko (K203) · Line 1 to Sairaala\n")
+  expect screen_after("kirkko\r\r{left}").contains("Line 1 to Sairaala or Lentoasema\n")
+  expect screen_after("mylly\r\r{left}").contains("Myllymäki (K206) · Line 1 to Sairaala\n")
+}
+
 // Which of the ways to tell it from its station a feed gives a platform.
 data Marks { has_name: Bool, has_code: Bool, has_number: Bool }
 
@@ -373,4 +385,10 @@ test "a platform is told apart and found by whatever the feed gives it" (
       expect said.filter(word => word[0] is 'A'..='Z') == (expected.get(visit.stop.name) else [])
     }
   }
+}
+
+test "a platform that has no platform_code is still named, and can be found" {
+  network = sample_replacing("stops.txt", "Matkakeskus,62.500,26.000,0,mk,2", "Postitalo,,,0,mk,")
+  expect screen_after("matka\r{down}\r", network).contains("A  at Postitalo (K102)  Satama")
+  expect selected_after("posti", network).contains("Stop  Matkakeskus")
 }

@@ -1,9 +1,13 @@
 // Compares the timetables of small generated feeds with a plain reading of the spec.
-import ./helpers { on, outward, sample_lines, sample_with }
+// Then it opens the sample's on the screen.
+import ./helpers { on, outward, sample_lines, sample_replacing, sample_with }
 import ./made_feed { Date, Feed }
 import ./model
 import ./network { DirectionId, PlaceId }
 import ./reading { Details, Phrase, read_timetable }
+import ./screen {
+  down, go_to, left, lines_with, right, rows_with, screen_after, selected_after, shows, up,
+}
 import ./trip_page
 
 // All that a timetable says of one bus.
@@ -198,4 +202,72 @@ test "six buses an hour at uneven minutes are one phrase" {
   page = build(network, Timetable { direction: outward(network, "7"), row: 0 }, on(11, 1))
   expect page.rows.map(row => reading.cells(row.text)[0])
     == ["Departures on Mon 11 Jan", "▸ 07:00–09:50 hourly at :00, :05, :15, :30, :35 and :50"]
+}
+
+test "a stop on a line opens into folded departures, with the night before on top" {
+  expect shows(screen_after("1\r\r"), """
+    Departures left from the service of Fri 8 Jan
+    ▸ 00:50–02:50 every hour  A  Sairaala
+    Departures on Sat 9 Jan
+    05:15                         C  Lentoasema (pika)
+    ▸ 07:00–22:00 every 30 minutes  A  Sairaala
+    ▸ 22:50–02:50+1 every hour      A  Sairaala
+    """)
+}
+
+test "Enter expands a fold, and folds it again" {
+  expect shows(screen_after("1\r\r\r"), """
+    ▾ 00:50–02:50 every hour  A  Sairaala
+    00:50                 A  Sairaala
+    01:50                 A  Sairaala
+    02:50                 A  Sairaala
+    Departures on Sat 9 Jan
+    """)
+  expect screen_after("1\r\r\r\r") == screen_after("1\r\r")
+}
+
+test "e expands every fold, and folds them all again" {
+  expect screen_after("1\r\re").contains("▾ 07:00–22:00")
+  expect screen_after("1\r\r\ree") == screen_after("1\r\r")
+}
+
+test "v shows one variant at a time, as does opening one from the line" {
+  expect screen_after("1\r\r{left}").contains("06:00–09:00 every 10 minutes  A B")
+  only_b = screen_after("1\r\r{left}vv")
+  expect only_b.contains("Only B") and only_b.contains("06:10–08:50 every 20 minutes  B")
+  expect screen_after("1\r\r{left}vvvv") == screen_after("1\r\r{left}")
+  expect screen_after("1{left}\r{up}{up}\r") == only_b
+  expect screen_after("1\r\r{left}vv{right}")
+    .contains("Only other variants stop here on this date.")
+}
+
+test "a loop's timetable has both visits, and starts on the one that was opened" {
+  expect shows(screen_after("2{left}\r{down.repeat(each(2, 4))}\r"), """
+    Departures on Fri 8 Jan · visit 1, toward Käpylä
+    ▸ 07:11–18:31 hourly at :11 and :31  A  Rengas
+    Departures on Fri 8 Jan · visit 2, toward Kirkko
+    ▸ 07:19–18:39 hourly at :19 and :39  A  Rengas
+    """)
+  expect selected_after("2{left}\r{down.repeat(4)}\r").contains("07:19–18:39")
+  expect screen_after("2{left}\r\r").contains("Arrivals only on Fri 8 Jan · visit 2")
+}
+
+test "estimated times, booking and stops where nobody can board are pointed out" {
+  expect screen_after("10{left}\r{down}\r").contains("07:30  A  approximate, book ahead")
+  expect screen_after("10{left}\rr{down}{down}\r").contains("Arrivals only on Fri 8 Jan")
+}
+
+test "a last stop where nobody may get off stays listed, and says so" {
+  network = sample_replacing(
+    "stop_times.txt",
+    "express-1,05:35:00,05:35:00,lentoasema,4,,",
+    "express-1,05:35:00,05:35:00,lentoasema,4,,1",
+  )
+  keys = "{go_to("11.1.")}lentoasema\r\r"
+  expect lines_with("Arrivals", keys, network) == ["Arrivals only on Mon 11 Jan"]
+  expect rows_with("05:35", keys, network) == ["05:35 | C | no getting off | Lentoasema (pika)"]
+  expect rows_with("16:00", keys, network) == ["16:00 | C | Lentoasema (pika)"]
+  expect lines_with("no getting off", "{keys}\r", network)
+      .map(row => row.starts_with("05:35  Lentoasema"))
+    == [true]
 }

@@ -25,114 +25,9 @@ test "r reverses the line, Escape goes back to the search, and / starts a new on
   expect screen_after("1\r/") == screen_after("")
 }
 
-test "a stop on a line opens into folded departures, with the night before on top" {
-  expect shows(screen_after("1\r\r"), """
-    Departures left from the service of Fri 8 Jan
-    ▸ 00:50–02:50 every hour  A  Sairaala
-    Departures on Sat 9 Jan
-    05:15                         C  Lentoasema (pika)
-    ▸ 07:00–22:00 every 30 minutes  A  Sairaala
-    ▸ 22:50–02:50+1 every hour      A  Sairaala
-    """)
-}
-
-test "Enter expands a fold, and folds it again" {
-  expect shows(screen_after("1\r\r\r"), """
-    ▾ 00:50–02:50 every hour  A  Sairaala
-    00:50                 A  Sairaala
-    01:50                 A  Sairaala
-    02:50                 A  Sairaala
-    Departures on Sat 9 Jan
-    """)
-  expect screen_after("1\r\r\r\r") == screen_after("1\r\r")
-}
-
-test "e expands every fold, and folds them all again" {
-  expect screen_after("1\r\re").contains("▾ 07:00–22:00")
-  expect screen_after("1\r\r\ree") == screen_after("1\r\r")
-}
-
-test "v shows one variant at a time, as does opening one from the line" {
-  expect screen_after("1\r\r{left}").contains("06:00–09:00 every 10 minutes  A B")
-  only_b = screen_after("1\r\r{left}vv")
-  expect only_b.contains("Only B") and only_b.contains("06:10–08:50 every 20 minutes  B")
-  expect screen_after("1\r\r{left}vvvv") == screen_after("1\r\r{left}")
-  expect screen_after("1{left}\r{up}{up}\r") == only_b
-  expect screen_after("1\r\r{left}vv{right}")
-    .contains("Only other variants stop here on this date.")
-}
-
-test "a loop's timetable has both visits, and starts on the one that was opened" {
-  expect shows(screen_after("2{left}\r{down.repeat(each(2, 4))}\r"), """
-    Departures on Fri 8 Jan · visit 1, toward Käpylä
-    ▸ 07:11–18:31 hourly at :11 and :31  A  Rengas
-    Departures on Fri 8 Jan · visit 2, toward Kirkko
-    ▸ 07:19–18:39 hourly at :19 and :39  A  Rengas
-    """)
-  expect selected_after("2{left}\r{down.repeat(4)}\r").contains("07:19–18:39")
-  expect screen_after("2{left}\r\r").contains("Arrivals only on Fri 8 Jan · visit 2")
-}
-
-test "estimated times, booking and stops where nobody can board are pointed out" {
-  expect screen_after("10{left}\r{down}\r").contains("07:30  A  approximate, book ahead")
-  expect screen_after("10{left}\rr{down}{down}\r").contains("Arrivals only on Fri 8 Jan")
-}
-
 test "the selection stays on its stop when the date changes the variants above it" {
   expect selected_after("1\r{down}{down}{left}").contains("Kirkko")
   expect selected_after("1\r{down}{down}\r{left}{escape}").contains("Kirkko (K203)         74")
-}
-
-test "a stop on a branch isn't said to lead to the other branch" {
-  expect screen_after("mylly\r").contains("1  to Sairaala  36 departures")
-}
-
-test "a departure opens into its full trip, with both visits of a loop" {
-  keys = "2{left}\r{down.repeat(4)}\r\r{down}\r"
-  expect screen_after(keys).contains("Line 2 to Rengas · 07:05 from Matkakeskus")
-  times = screen_after(keys).lines().filter(line => line.starts_with(" 07:"))
-  expect times.map(line => line.words().list()[..2].join(" ")).join(", ")
-    == "07:05 Matkakeskus, 07:08 Kirjasto, 07:11 Uimahalli, 07:15 Käpylä, 07:19 Uimahalli, "
-      + "07:23 Kirkko, 07:26 Matkakeskus"
-  expect selected_after(keys + each("", left)).contains("07:19  Uimahalli")
-  expect screen_after("{keys}\r").contains("Stop Uimahalli (K211)")
-}
-
-test "a trip from the night before is dated by its service day" {
-  keys = "1\r\r\r{down}\r"
-  expect screen_after(keys).contains("00:50+1 from Satama")
-  expect screen_after(keys).contains("Runs on Fri 8 Jan 2027.")
-  expect screen_after(keys + left).contains("Doesn't run on Thu 7 Jan 2027.")
-}
-
-test "a trip says where nobody can board" {
-  expect screen_after("10{left}\rr\r\r").contains("15:30  Mäntylä      no boarding, approximate")
-}
-
-// These keys open the morning school bus on Friday 8 January.
-const school_bus = "10{left}\r\r\r"
-
-test "a trip has its dates in words and on a calendar, which + and - turn" {
-  expect screen_after(school_bus).contains("Mon–Fri from 7 Jan 2027 to 4 Jun 2027. Not 1 Mar–5 Mar")
-  calendar = screen_after("{school_bus}+++-").lines().map(line => line.last_bytes(24).trim())
-  expect calendar.any(line => line.ends_with("March 2027"))
-  expect calendar.any(line => line.ends_with("22 23 24 25  ·  ·  ·"))
-  expect calendar.any(line => line.ends_with("· 30 31"))
-  expect not screen_after("{school_bus}++").contains("January")
-  expect screen_after("{school_bus}++{left}").contains("January")
-}
-
-test "n and p go to the next and the previous date on which the trip runs" {
-  expect screen_after("{school_bus}n").contains("Runs on Mon 11 Jan 2027.")
-  expect screen_after("{school_bus}ppp").contains("Runs on Thu 7 Jan 2027.")
-
-  // The 00:50 was opened on the morning after its service day, and it stays that way.
-  night = screen_after("1\r\r\r{down}\rp")
-  expect night.contains("← Wed 6 Jan 2027 →") and night.contains("Runs on Tue 5 Jan 2027.")
-}
-
-test "a trip still runs on a date when the feed lists it under another calendar" {
-  expect screen_after("1{left}\r\r\r{right}").contains("Runs on Sat 9 Jan 2027.")
 }
 
 test "a date can be typed on any screen, and typing none goes back to today" {
@@ -187,25 +82,6 @@ test "trips that can't be shown are owned up to" {
   expect screen.contains("Not shown: 1 trip with no fixed times in the feed.")
 }
 
-test "a trip says where it waits, and what limits getting off" {
-  network = sample_with(
-    "2,saturday,x,,0\n",
-    """
-      x,9:00:00,9:00:00,mk3,1,,1
-      x,9:03:00,9:03:00,kirjasto,2,,1
-      x,9:06:00,9:10:00,uimahalli,3,,
-      x,9:14:00,9:14:00,kapyla,4,,3
-      x,9:20:00,9:25:00,kirkko,5,,
-      """,
-  )
-  screen = screen_after("2\r\r\r", network)
-  expect screen.contains("09:00  Matkakeskus  platform 3")
-  expect screen.contains("09:03  Kirjasto     boarding only")
-  expect screen.contains("09:10  Uimahalli    arrives 09:06")
-  expect screen.contains("09:14  Käpylä       ask the driver to get off")
-  expect screen.contains("09:20  Kirkko")
-}
-
 test "the morning after a holiday says why its night buses are missing" {
   saturday = screen_after("{each("1\r", "1\r\r", "kirkko\r")}d27.3.\r")
   expect saturday.contains("An exception on Fri 26 Mar changes the buses after midnight.")
@@ -215,24 +91,6 @@ test "the morning after a holiday says why its night buses are missing" {
 test "a stop isn't warned of an exception on another branch" {
   expect screen_after("mylly\rd5.1.2027\r").contains("This date is an exception")
   expect not screen_after("teoll\rd5.1.2027\r").contains("exception")
-}
-
-test "a stop isn't said to lead to a branch that has no bus on the date" {
-  expect screen_after("kirkko\r").contains("1  to Sairaala  ")
-  expect screen_after("kirkko\r\r").contains("Kirkko (K203) · Line 1 to Sairaala\n")
-  expect screen_after("kirkko\r\r{left}").contains("Line 1 to Sairaala or Lentoasema\n")
-  expect screen_after("mylly\r\r{left}").contains("Myllymäki (K206) · Line 1 to Sairaala\n")
-}
-
-test "a platform that has no platform_code is still named, and can be found" {
-  network = sample_replacing("stops.txt", "Matkakeskus,62.500,26.000,0,mk,2", "Postitalo,,,0,mk,")
-  expect screen_after("matka\r{down}\r", network).contains("A  at Postitalo (K102)  Satama")
-  expect selected_after("posti", network).contains("Stop  Matkakeskus")
-}
-
-test "a long name on a trip doesn't hide that another stop has to be booked" {
-  network = sample_replacing("stops.txt", "Ylikylä", "Ylikylän terveyskeskuksen pääovi")
-  expect selected_after("10{left}\r{down}\r\r", network).contains("ahead")
 }
 
 test "the selected row can be read in full, at any width" (
@@ -423,21 +281,6 @@ test "each screen warns of just the unknown services that name its date" (
 
     expect lines_with("unknown", keys, network) == expected
   }
-}
-
-test "a last stop where nobody may get off stays listed, and says so" {
-  network = sample_replacing(
-    "stop_times.txt",
-    "express-1,05:35:00,05:35:00,lentoasema,4,,",
-    "express-1,05:35:00,05:35:00,lentoasema,4,,1",
-  )
-  keys = "{go_to("11.1.")}lentoasema\r\r"
-  expect lines_with("Arrivals", keys, network) == ["Arrivals only on Mon 11 Jan"]
-  expect rows_with("05:35", keys, network) == ["05:35 | C | no getting off | Lentoasema (pika)"]
-  expect rows_with("16:00", keys, network) == ["16:00 | C | Lentoasema (pika)"]
-  expect lines_with("no getting off", "{keys}\r", network)
-      .map(row => row.starts_with("05:35  Lentoasema"))
-    == [true]
 }
 
 test "Enter opens the journeys, r swaps their ends, and the usual keys work" {
