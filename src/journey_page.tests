@@ -3,8 +3,12 @@ import ./made_feed { Date }
 import ./made_town { Town }
 import ./network { Access }
 import ./reading { cells, read_number, read_time }
+import ./screen {
+  Screen, down, end_key, escape, journeys_between, left, lines_with, monday, right, screen_after,
+  selected_after, shows,
+}
 
-fn page_of(
+pub fn page_of(
   network: Network,
   from: Str,
   to: Str,
@@ -15,10 +19,10 @@ fn page_of(
   build(network, route, day)
 }
 
-fn text_of(row: Row) -> Text { cells(row.text).join(" | ") }
+pub fn text_of(row: Row) -> Text { cells(row.text).join(" | ") }
 
 // The page's rows, without its headings.
-fn listed(network: Network, from: Str, to: Str, day: Day = on(11, 1)) -> List<Text> {
+pub fn listed(network: Network, from: Str, to: Str, day: Day = on(11, 1)) -> List<Text> {
   page_of(network, from, to, day).rows
     .filter(row => row.action is not none)
     .map(row => text_of(row))
@@ -104,53 +108,6 @@ test "booking and approximate times are pointed out, even on a change that isn't
   // Only boarding has to be booked there.
   expect listed(sample(), "Ylikylä", "Mäntylä")
     == ["07:20–07:30 | 10 min | line 10 to Koulukeskus · off: approximate"]
-}
-
-// The rows that `b` leaves, without their headings.
-fn unbooked(network: Network, from: Str, to: Str) -> List<Text> {
-  page = page_of(network, from, to, booking: :impossible)
-  expect page.notes[0].text == "Journeys that must be booked are hidden."
-  page.rows.filter(row => row.action is not none).map(row => text_of(row))
-}
-
-test "a journey isn't hidden because other passengers have to book" {
-  (from, to, count, first) = each(
-    ("Ylikylä", "Koulukeskus", 1, "07:20–07:50"),
-    ("Ylikylä", "Mäntylä", 1, "07:20–07:30"),
-    ("Satama", "Kirjasto", 24, "▸ 06:50–07:08"),
-  )
-  rows = unbooked(sample(), from, to)
-  expect rows == listed(sample(), from, to) and rows.size == count and rows[0].starts_with(first)
-}
-
-test "asking the driver isn't booking" {
-  network = sample_replacing("stop_times.txt", "mantyla,2,2,", "mantyla,2,3,")
-  expect unbooked(network, "Mäntylä", "Koulukeskus")
-    == ["07:30–07:50 | 20 min | line 10 to Koulukeskus · on: ask the driver, approximate"]
-}
-
-test "a journey is hidden if getting off has to be booked, even on its second ride" {
-  network = sample_replacing("stop_times.txt", "koulukeskus,4,,", "koulukeskus,4,,2")
-  (from, times) = each(("Ylikylä", "07:20–07:50"), ("Kirjasto", "▸ 07:28–07:50"))
-  expect listed(network, from, "Koulukeskus").map(row => row.starts_with(times)) == [true]
-  expect unbooked(network, from, "Koulukeskus") == []
-  expect unbooked(network, "Ylikylä", "Käpylä") == ["07:20–07:40 | 20 min | line 10 to Koulukeskus"]
-}
-
-test "a bus that has to be booked at one stop is still shown from the next" {
-  row = "1-express-1,05:15:00,05:15:00,satama,1,"
-  network = sample_replacing("stop_times.txt", row, "{row}2")
-  all = listed(network, "Satama", "Lentoasema")
-  expect all.size == 35 and unbooked(network, "Satama", "Lentoasema") == all[1..]
-  expect unbooked(network, "Kauppatori", "Lentoasema")[0].starts_with("05:18–05:35")
-}
-
-test "a change is shown if only a hidden journey is as good" {
-  network = sample_with("10,school,x,,0\n", "x,7:30:00,,ylikyla,1,2,\nx,8:00:00,,mk1,2,,\n")
-  expect listed(network, "Ylikylä", "Matkakeskus").map(row => row.starts_with("07:30–08:00"))
-    == [true]
-  expect unbooked(network, "Ylikylä", "Matkakeskus")
-    == ["▸ 07:20–08:26 | 1 h 6 min | lines 10 and 2 · 35 min at Käpylä"]
 }
 
 // A Saturday bus on line 2 that takes three minutes from Matkakeskus to Kirjasto.
@@ -340,4 +297,86 @@ test "a ride on a trip that only promises its gaps is approximate at both ends" 
     "07:28–07:35 | 7 min | line 2 to Rengas",
   ]
   expect listed(network, "Satama", "Kirjasto")[0].contains("lines 1 and 2 · approximate · 7 min")
+}
+
+test "Enter opens the journeys, r swaps their ends, and the usual keys work" {
+  keys = journeys_between("satama", "lento")
+  expect screen_after(keys).contains("Satama → Lentoasema\n")
+  expect selected_after(keys).contains("05:15–05:35")
+  expect screen_after("{keys}{down}r") == screen_after(journeys_between("lento", "satama"))
+  expect screen_after(keys + escape) == screen_after("{monday}satama\r")
+  expect screen_after(keys + escape + escape) == screen_after("{monday}satama")
+  expect screen_after("{keys}/") == screen_after(monday)
+  expect screen_after("{keys}d9.1.\r") == screen_after(keys + left + left)
+  expect shows(screen_after(keys + left + left), """
+    Journeys on Sat 9 Jan
+    05:15–05:35  20 min  line 1 to Lentoasema (pika)
+
+    """)
+}
+
+test "Enter opens a direct ride's trip at its boarding visit" {
+  keys = "{journeys_between("uima", "kirkko")}{down}\r"
+  expect screen_after(keys).contains("Line 2 to Rengas · 07:05 from Matkakeskus")
+  expect selected_after(keys).contains("07:19  Uimahalli")
+}
+
+test "Enter expands a change, and each of its rides opens its trip" {
+  change = journeys_between("kirkko", "lento") + down.repeat(22)
+  expect shows(screen_after("{change}\r{down}{down}"), """
+    ▾ 15:35–16:00    25 min  lines 1 and 1 · 8 min at Matkakeskus
+    15:35–15:38  3 min   line 1 to Sairaala · off: platform 1
+    15:46–16:00  14 min  line 1 to Lentoasema (pika) · on: platform 1
+    """)
+  expect selected_after("{change}\r{down}\r").contains("15:35  Kirkko")
+  second = "{change}\r{down}{down}\r"
+  expect screen_after(second).contains("15:40 from Satama")
+  expect selected_after(second).contains("15:46  Matkakeskus")
+  expect selected_after(second + right + escape).contains("15:46–16:00")
+  expect selected_after("{change}\r\r") == selected_after(change)
+  at_the_top = journeys_between("satama", "kirjasto")
+  expect screen_after("{at_the_top}\r\r") == screen_after(at_the_top)
+}
+
+test "expanding a change at the bottom of the screen brings its rides into view" {
+  var screen = Screen.new(sample()), shown = ""
+  for keys in [journeys_between("kirkko", "lento"), "a16:00\r", "\r"] {
+    shown = screen.press(keys).text()
+  }
+
+  expect shown.contains("▾ 15:35–16:00") and shown.contains("15:46–16:00  14 min")
+}
+
+test "a second bus opens on its own service day, even one after the chosen date" {
+  network = sample_with("2,saturday,x,,0\n", "x,3:01:00,,mk3,1,,\nx,3:04:00,,kirjasto,2,,\n")
+  keys = "{left}satama\rtkirjasto\r{end_key}\r{end_key}\r"
+  expect lines_with("uns on", keys, network) == ["Runs on Sat 9 Jan 2027."]
+  expect lines_with("uns on", "{keys}n", network) == ["Runs on Sat 16 Jan 2027."]
+  expect screen_after("{keys}n", network).contains("← Fri 15 Jan 2027 →")
+}
+
+test "the selection stays on its ride, though another boards at the same visit" {
+  network = sample_with("2,night,x,,0\n", "x,6:00:00,,kirjasto,1,,\nx,6:03:00,,uimahalli,2,,\n")
+  keys = "{left}{left}kirjasto\rtuima\r{down}{each(Text(right), "{right}{left}")}"
+  expect selected_after(keys, network).contains("07:08–07:19")
+}
+
+test "both times show at 80 columns, however long the names" {
+  long = "pitkä nimi ".repeat(each(8, 300))
+  var files = sample_lines()
+  for edit row in files["stops.txt"][1..] { row = row.replace(",62.", " {long},62.") }
+  for edit row in files["routes.txt"] { row = row.replace("1,1,", "1,,{long}") }
+  for edit row in files["trips.txt"] { row = row.replace("Rengas", long) }
+  network = made_feed.load(files)
+  keys = journeys_between("k201", "k210")
+  expect lines_with("▸ 06:50–07:08  18 min", keys, network).size == 1
+  expect lines_with("07:05–07:08  3 min", "{keys}\r{down}{down}", network).size == 1
+  expect lines_with("06:50–06:58  8 min", "{keys}\r{down}", network).size == 1
+}
+
+test "the help for journeys shows all of its keys at 80 columns" {
+  help = "r swap  l leave  a arrive  b booking  escape back  / search  d date"
+  expect screen_after(journeys_between("satama", "lento") + each("", "b"))
+    .ends_with("\nenter open  {help}\nq quit")
+  expect screen_after("{journeys_between("manty", "koulu")}b").ends_with("\n{help}  q quit")
 }

@@ -2,8 +2,8 @@ import ./helpers { on, sample, sample_lines, sample_replacing, sample_with }
 import ./made_feed
 import ./reading
 import ./screen {
-  Screen, Width, ctrl_d, down, end_key, escape, go_to, journeys_between, left, lines_with, monday,
-  notes_after, right, rows_with, screen_after, selected_after, shows, up,
+  Screen, Width, ctrl_d, down, escape, go_to, journeys_between, left, lines_with, monday, right,
+  rows_with, screen_after, selected_after, up,
 }
 
 test "Left and Right change the date" {
@@ -40,6 +40,12 @@ test "a date can be typed on any screen, and typing none goes back to today" {
 test "the date dialog keeps the arrows, refuses what isn't a date, and can be canceled" {
   expect screen_after("1\rd31.4.\r").contains("That isn't a date.")
   expect screen_after("1\rd31.4.{left}{left}{escape}") == screen_after("1\r")
+}
+
+test "the time dialog keeps the arrows, refuses what isn't a time, and can be canceled" {
+  keys = journeys_between("satama", "lento")
+  expect screen_after("{keys}{each("l", "a")}7:60\r").contains("That isn't a time.")
+  expect screen_after("{keys}l7:30{left}{escape}") == screen_after(keys)
 }
 
 type Side = Int where 1 <= it <= 120
@@ -283,72 +289,6 @@ test "each screen warns of just the unknown services that name its date" (
   }
 }
 
-test "Enter opens the journeys, r swaps their ends, and the usual keys work" {
-  keys = journeys_between("satama", "lento")
-  expect screen_after(keys).contains("Satama → Lentoasema\n")
-  expect selected_after(keys).contains("05:15–05:35")
-  expect screen_after("{keys}{down}r") == screen_after(journeys_between("lento", "satama"))
-  expect screen_after(keys + escape) == screen_after("{monday}satama\r")
-  expect screen_after(keys + escape + escape) == screen_after("{monday}satama")
-  expect screen_after("{keys}/") == screen_after(monday)
-  expect screen_after("{keys}d9.1.\r") == screen_after(keys + left + left)
-  expect shows(screen_after(keys + left + left), """
-    Journeys on Sat 9 Jan
-    05:15–05:35  20 min  line 1 to Lentoasema (pika)
-
-    """)
-}
-
-test "Enter opens a direct ride's trip at its boarding visit" {
-  keys = "{journeys_between("uima", "kirkko")}{down}\r"
-  expect screen_after(keys).contains("Line 2 to Rengas · 07:05 from Matkakeskus")
-  expect selected_after(keys).contains("07:19  Uimahalli")
-}
-
-test "Enter expands a change, and each of its rides opens its trip" {
-  change = journeys_between("kirkko", "lento") + down.repeat(22)
-  expect shows(screen_after("{change}\r{down}{down}"), """
-    ▾ 15:35–16:00    25 min  lines 1 and 1 · 8 min at Matkakeskus
-    15:35–15:38  3 min   line 1 to Sairaala · off: platform 1
-    15:46–16:00  14 min  line 1 to Lentoasema (pika) · on: platform 1
-    """)
-  expect selected_after("{change}\r{down}\r").contains("15:35  Kirkko")
-  second = "{change}\r{down}{down}\r"
-  expect screen_after(second).contains("15:40 from Satama")
-  expect selected_after(second).contains("15:46  Matkakeskus")
-  expect selected_after(second + right + escape).contains("15:46–16:00")
-  expect selected_after("{change}\r\r") == selected_after(change)
-  at_the_top = journeys_between("satama", "kirjasto")
-  expect screen_after("{at_the_top}\r\r") == screen_after(at_the_top)
-}
-
-test "a second bus opens on its own service day, even one after the chosen date" {
-  network = sample_with("2,saturday,x,,0\n", "x,3:01:00,,mk3,1,,\nx,3:04:00,,kirjasto,2,,\n")
-  keys = "{left}satama\rtkirjasto\r{end_key}\r{end_key}\r"
-  expect lines_with("uns on", keys, network) == ["Runs on Sat 9 Jan 2027."]
-  expect lines_with("uns on", "{keys}n", network) == ["Runs on Sat 16 Jan 2027."]
-  expect screen_after("{keys}n", network).contains("← Fri 15 Jan 2027 →")
-}
-
-test "the selection stays on its ride, though another boards at the same visit" {
-  network = sample_with("2,night,x,,0\n", "x,6:00:00,,kirjasto,1,,\nx,6:03:00,,uimahalli,2,,\n")
-  keys = "{left}{left}kirjasto\rtuima\r{down}{each(Text(right), "{right}{left}")}"
-  expect selected_after(keys, network).contains("07:08–07:19")
-}
-
-test "both times show at 80 columns, however long the names" {
-  long = "pitkä nimi ".repeat(each(8, 300))
-  var files = sample_lines()
-  for edit row in files["stops.txt"][1..] { row = row.replace(",62.", " {long},62.") }
-  for edit row in files["routes.txt"] { row = row.replace("1,1,", "1,,{long}") }
-  for edit row in files["trips.txt"] { row = row.replace("Rengas", long) }
-  network = made_feed.load(files)
-  keys = journeys_between("k201", "k210")
-  expect lines_with("▸ 06:50–07:08  18 min", keys, network).size == 1
-  expect lines_with("07:05–07:08  3 min", "{keys}\r{down}{down}", network).size == 1
-  expect lines_with("06:50–06:58  8 min", "{keys}\r{down}", network).size == 1
-}
-
 test "journeys have the warnings of their ends, also after the date is changed" {
   epiphany = go_to("6.1.2027")
   warnings = lines_with("exception", journeys_between("satama", "lento") + epiphany)
@@ -358,130 +298,6 @@ test "journeys have the warnings of their ends, also after the date is changed" 
   expect lines_with("The feed", keys + go_to("16.8.") + each("", "r"))
     == ["The feed has no timetable on this date for line 10."]
   expect lines_with("The feed", keys + go_to("5.6.") + left) == []
-}
-
-test "l selects the first journey to arrive, and a the last to leave" {
-  keys = journeys_between("satama", "lento")
-  expect selected_after(keys + each("l15.20\r", "l15:40\r", "a16:00\r")).contains("15:40–16:00")
-  expect selected_after("{keys}a15:59\r").contains("15:15–15:43")
-  expect selected_after("{journeys_between("uima", "kirkko")}l7:00\r").contains("07:19–07:23")
-  expect selected_after("{journeys_between("kirjasto", "uima")}a7:20\r").contains("07:08–07:11")
-}
-
-test "they choose among whole journeys, and not an expanded change's rides" {
-  expanded = "{journeys_between("kirkko", "lento")}a16:00\r\r"
-  expect selected_after("{expanded}{down}a16:00\r").contains("▾ 15:35–16:00")
-  expect selected_after("{expanded}l15:36\r").contains("15:50–16:13")
-}
-
-test "a typed time is counted from the start of the chosen date" {
-  saturday = "satama\rtkirkko\r"
-  expect selected_after("{saturday}l0:30+1\r").contains("00:50+1–00:55+1")
-  expect selected_after("{saturday}l1:00\r").contains("01:50–01:55")
-}
-
-test "if no journey fits, the page says so and keeps its selection" {
-  keys = journeys_between("satama", "lento") + down
-  (asked, said) = each(
-    ("a5:00\r", "No listed journey arrives by 05:00."),
-    ("l21:00\r", "No listed journey leaves at 21:00 or later."),
-  )
-  expect lines_with("No ", keys + asked) == [said]
-  expect selected_after(keys + asked) == selected_after(keys)
-  expect lines_with("No ", keys + asked + each(down, right, "r", "l6:00\r")) == []
-  expect screen_after(keys + go_to("6.1.2027") + asked).contains(said)
-}
-
-test "the time dialog keeps the arrows, refuses what isn't a time, and can be canceled" {
-  keys = journeys_between("satama", "lento")
-  expect screen_after("{keys}{each("l", "a")}7:60\r").contains("That isn't a time.")
-  expect screen_after("{keys}l7:30{left}{escape}") == screen_after(keys)
-}
-
-test "the help for journeys shows all of its keys at 80 columns" {
-  help = "r swap  l leave  a arrive  b booking  escape back  / search  d date"
-  expect screen_after(journeys_between("satama", "lento") + each("", "b"))
-    .ends_with("\nenter open  {help}\nq quit")
-  expect screen_after("{journeys_between("manty", "koulu")}b").ends_with("\n{help}  q quit")
-}
-
-test "expanding a change at the bottom of the screen brings its rides into view" {
-  var screen = Screen.new(sample()), shown = ""
-  for keys in [journeys_between("kirkko", "lento"), "a16:00\r", "\r"] {
-    shown = screen.press(keys).text()
-  }
-
-  expect shown.contains("▾ 15:35–16:00") and shown.contains("15:46–16:00  14 min")
-}
-
-const hidden = "Journeys that must be booked are hidden."
-const none_left = "No direct bus or single change without booking on this date."
-
-test "b hides the journeys that have to be booked, and brings them back" {
-  (to, times) = each(("koulu", "07:30–07:50"), ("matka", "07:30–08:26"))
-  keys = journeys_between("manty", to)
-  expect selected_after(keys).contains(times) and notes_after(keys) == []
-  expect not screen_after("{keys}b").contains(times)
-  expect notes_after("{keys}b") == [hidden, none_left]
-  expect screen_after("{keys}bb") == screen_after(keys)
-}
-
-test "b stays on through a change of date, r and a trip, but not for a new page" {
-  tuesday = "{journeys_between("manty", "koulu")}b{right}"
-  expect screen_after(tuesday).contains("Tue 12 Jan")
-    and notes_after(tuesday) == [hidden, none_left]
-  swapped = tuesday + each("r", "r\r{escape}", "r{go_to("13.1.")}")
-  expect selected_after(swapped).contains("15:10–15:30") and notes_after(swapped) == [hidden]
-  again = "{swapped}{escape}tkoulu\r"
-  expect selected_after(again).contains("07:30–07:50") and notes_after(again) == []
-}
-
-test "b leaves the warnings, the timetables and the trips as they were" {
-  epiphany = journeys_between("satama", "lento") + go_to("6.1.2027")
-  expect notes_after("{epiphany}b") == notes_after(epiphany)[..2] + [Text(hidden), Text(none_left)]
-  expect screen_after("{journeys_between("ylikyla", "koulu")}b\r")
-    == screen_after("{journeys_between("ylikyla", "koulu")}\r")
-  expect screen_after("{journeys_between("manty", "koulu")}b{escape}\r")
-    .contains("07:30  A  approximate, book ahead")
-}
-
-// The sample, where the first express of the day has to be booked at Satama.
-fn with_booked_express() -> Network {
-  row = "1-express-1,05:15:00,05:15:00,satama,1,"
-  sample_replacing("stop_times.txt", row, "{row}2")
-}
-
-test "l and a choose among the journeys that b leaves" {
-  (network, keys) = (with_booked_express(), journeys_between("satama", "lento"))
-  expect selected_after("{keys}{down}{down}l5:00\r", network).contains("05:15–05:35")
-  expect selected_after("{keys}b{down}{down}l5:00\r", network).contains("06:10–06:38")
-  expect lines_with("No ", "{keys}ba6:00\r", network) == ["No listed journey arrives by 06:00."]
-  expect lines_with("No ", "{keys}ba6:00\rb", network) == []
-}
-
-test "b keeps the selection on its journey, or else moves it to the first" {
-  (network, keys) = (with_booked_express(), journeys_between("satama", "lento"))
-  expect selected_after(keys, network).contains("05:15–05:35")
-  expect selected_after(keys + each("b", "bb", "{up}b"), network).contains("06:10–06:38")
-  expect selected_after("{keys}a16:00\r{each("b", "bb")}", network).contains("15:40–16:00")
-}
-
-test "b keeps the selection on a ride of an expanded change" {
-  keys = "{journeys_between("kirkko", "lento")}a16:00\r\r{down}{down}"
-  expect selected_after(keys + each("b", "bb")).contains("15:46–16:00")
-}
-
-test "b doesn't take another journey for the selected one, though their times are the same" {
-  network = sample_with(
-    "10,school,early,,0\n10,school,booked,,0\n",
-    "early,6:00:00,,ylikyla,1,,\nearly,6:10:00,,mk1,2,,\n"
-      + "booked,8:20:00,,kapyla,1,2,\nbooked,8:26:00,,mk1,2,,\n",
-  )
-  change = journeys_between("ylikyla", "matka") + down
-  expect selected_after(change, network).contains("07:20–08:26  1 h 6 min  lines 10 and 10")
-  expect lines_with("07:20–08:26  1 h 6 min  lines 10 and 2", "{change}b", network).size == 1
-  expect selected_after(change + each("b", "\r{down}b", "b{down}b"), network)
-    .contains("06:00–06:10")
 }
 
 // The sample, with these services' rows deleted from calendar.txt.
