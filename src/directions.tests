@@ -1,5 +1,7 @@
-import ./helpers { sample, sample_with }
+import ./helpers { on, sample, sample_lines, sample_with }
 import ./made_feed { Feed }
+import ./reading
+import ./screen { lines_with, monday, rows_with, screen_after }
 
 // Returns the stop order of each of this line's directions.
 fn stop_orders(number: Str) -> List<Text> {
@@ -127,6 +129,73 @@ test "on each branch, trips with no direction are together just if they run the 
   }
 }
 
+test "a bus with no direction that runs the end of a loop goes the loop's way" {
+  var files = sample_lines()
+  for edit row in files["trips.txt"] { row = row.replace("Rengas,0", "Rengas,") }
+  files["trips.txt"].push("2,weekday,x,,")
+  files["stop_times.txt"].extend([
+    "x,6:35:00,,kapyla,1,,", "x,6:39:00,,uimahalli,2,,", "x,6:43:00,,kirkko,3,,",
+    "x,6:46:00,,mk3,4,,",
+  ])
+  network = made_feed.load(files)
+  line = screen_after("{monday}2\r", network)
+  expect not line.contains("reverse") and line.contains("B  1 trip    Käpylä → Matkakeskus\n")
+  expect rows_with("to Matkakeskus", "{monday}kapyla\r", network)
+    == ["2 | to Matkakeskus | 25 departures | 06:35–18:35"]
+}
+
+// A feed that has only line 5, with daily trips and no direction_id. Each trip is its hour and its
+// stops, which are five minutes apart.
+fn line_5(trips: [(Int, Str)]) -> Network {
+  var files = Map<Text, List<Text>>()
+  files["routes.txt"] = ["route_id,route_short_name", "r,5"]
+  files["calendar.txt"] = [sample_lines()["calendar.txt"][0], "s,1,1,1,1,1,1,1,20270101,20271231"]
+  files["stops.txt"] = ["stop_id,stop_name"]
+  files["trips.txt"] = ["trip_id,route_id,service_id"]
+  files["stop_times.txt"] = ["trip_id,stop_sequence,stop_id,departure_time"]
+  for (hour, stops) in trips {
+    files["trips.txt"].push("{hour},r,s")
+    for at, stop in stops.words().list() {
+      files["stops.txt"].push_unique("{stop},{stop}")
+      files["stop_times.txt"].push("{hour},{at},{stop},{made_feed.written(hour * 3600 + at * 300)}")
+    }
+  }
+
+  made_feed.load(files)
+}
+
+test "on a ring that runs both ways, a short trip joins those that go its way" {
+  network = line_5([
+    (8, "Tori Kirkko Koulu Ranta Tori"),
+    (9, "Tori Ranta Koulu Kirkko Tori"),
+    (10, "Kirkko Tori"),
+  ])
+  expect rows_with("1 trip", "{monday}5\r", network) == ["A | 1 trip | Tori → Tori"]
+  expect lines_with("08:00", "{monday}5\r", network).size == 1
+  expect rows_with("1 trip", "{monday}5\rr", network)
+    == ["A | 1 trip | Tori → Tori", "B | 1 trip | Kirkko → Tori"]
+  expect lines_with("09:15–10:00", "{monday}5\rr", network).size == 1
+}
+
+test "the two ways of a branch with no direction are told apart" {
+  trips: List<(Int, Str)> = [
+    (8, "Tori Kirkko Koulu Sairaala"),
+    (9, "Sairaala Koulu Kirkko Tori"),
+    (10, "Tori Mylly Ranta"),
+    (11, "Ranta Mylly Tori"),
+  ]
+  network = line_5(if each(true, false) { trips } else { trips.reversed() })
+  pages = ["5\r", "5\rr"].map(keys => screen_after(monday + keys, network)).sorted()
+  expect pages[0].contains("Line 5 to Sairaala or Ranta\n")
+    and pages[0].contains("2 departures  08:00–10:00")
+  expect pages[1].contains("Line 5 to Tori\n")
+    and pages[1].contains("2 arrivals")
+    and pages[1].contains("09:15–11:10")
+  expect pages.all(page => not page.contains("visit"))
+  expect lines_with("departure", "{monday}mylly\r", network).sorted()
+    == ["5  to Ranta  1 departure  10:05", "5  to Tori   1 departure  11:05"]
+}
+
 // There are so few names that these often make a loop.
 type Name = a | b | c | d | e
 
@@ -204,6 +273,40 @@ test "a variant that's a stretch of a longer one is on that stretch's rows" (
         == stops.any(other => other != stops[own] and other.contains(stops[own]))
     }
   }
+}
+
+// The sample, with this many more weekday trips of line 2 that have these stop times.
+fn with_loop_trips(count: Int, halts: [Str]) -> Network {
+  var trips = "", times = ""
+  for trip in 0..count {
+    trips.add("2,weekday,x{trip},,0\n")
+    for at, halt in halts { times.add("x{trip},{halt},{at},,\n") }
+  }
+
+  sample_with(trips, times)
+}
+
+test "a bus that starts at a loop's second visit is listed there, however many do" {
+  count = each(1, 30)
+  network = with_loop_trips(count, ["6:51:00,,uimahalli", "6:55:00,,kirkko", "6:58:00,,mk3"])
+  line = screen_after("{monday}2\r", network)
+  expect line.contains("Uimahalli → Matkakeskus\n") and not line.contains("not via")
+  expect rows_with("visit", "{monday}uima\r", network) == [
+    "2 | to Matkakeskus, visit 1 | 24 departures | 07:11–18:31",
+    "2 | to Matkakeskus, visit 2 | {24 + count} departures | 06:51–18:39",
+  ]
+
+  // Thirty buses at one time don't fold, so the list has a scroll bar beside it.
+  expect lines_with("visit", "{monday}uima\r\r", network).map(row => reading.cells(row)[0]) == [
+    "Departures on Mon 11 Jan · visit 1, toward Käpylä",
+    "Departures on Mon 11 Jan · visit 2, toward Kirkko",
+  ]
+}
+
+test "a bus that ends at a loop's first visit arrives there" {
+  network = with_loop_trips(1, ["6:45:00,,mk3", "6:48:00,,kirjasto", "6:51:00,,uimahalli"])
+  expect lines_with("Arrivals", "{monday}uima\r\r", network)
+    == ["Arrivals only on Mon 11 Jan · visit 1"]
 }
 
 test "a trip with no direction joins the variant that has its very stops" {
