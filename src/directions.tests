@@ -3,6 +3,38 @@ import ./made_feed { Feed }
 import ./reading
 import ./screen { lines_with, monday, rows_with, screen_after }
 
+// A trip's direction_id, which may be empty, and the ids of its stops. An id is the stop's name,
+// perhaps with a digit, so b1 and b2 are across the road from each other.
+data Working { way: Text = "", stops: List<Text>, hour: Int = 0 }
+
+fn leaving_at(hour: Int, stops: Str) -> Working {
+  Working { stops: stops.words().map(stop => Text(stop)), hour }
+}
+
+// A feed that has only line 5, whose trips run daily and take five minutes from stop to stop.
+fn line_of(trips: [Working]) -> Network {
+  var files = Map<Text, List<Text>>()
+  files["routes.txt"] = ["route_id,route_short_name", "r,5"]
+  files["calendar.txt"] = [sample_lines()["calendar.txt"][0], "s,1,1,1,1,1,1,1,20270101,20271231"]
+  files["stops.txt"] = ["stop_id,stop_name"]
+  files["trips.txt"] = ["trip_id,route_id,service_id,direction_id"]
+  files["stop_times.txt"] = ["trip_id,stop_sequence,stop_id,departure_time"]
+  for trip, working in trips {
+    files["trips.txt"].push("{trip},r,s,{working.way}")
+    for at, stop in working.stops {
+      time = made_feed.written(working.hour * 3600 + at * 300)
+      files["stops.txt"].push_unique("{stop},{stop.trim_suffix("1").trim_suffix("2")}")
+      files["stop_times.txt"].push("{trip},{at},{stop},{time}")
+    }
+  }
+
+  made_feed.load(files)
+}
+
+fn undirected_line(trips: [List<Text>]) -> Network {
+  line_of(trips.map(stops => Working { stops }))
+}
+
 // Returns the stop order of each of this line's directions.
 fn stop_orders(number: Str) -> List<Text> {
   network = sample()
@@ -26,32 +58,6 @@ test "a loop lists both visits" {
 test "trips with no direction are told apart by the way that they run" {
   expect stop_orders("10")
     == ["Ylikylä Mäntylä Käpylä Koulukeskus", "Koulukeskus Käpylä Mäntylä Ylikylä"]
-}
-
-// A trip's direction_id, which may be empty, and the ids of its stops. An id's first letter is the
-// stop's name, so b1 and b2 are across the road from each other.
-data Working { way: Text = "", stops: List<Text> }
-
-fn undirected_line(trips: [List<Text>]) -> Network {
-  line_of(trips.map(stops => Working { stops }))
-}
-
-fn line_of(trips: [Working]) -> Network {
-  var files = Map<Text, List<Text>>()
-  files["routes.txt"] = ["route_id,route_short_name", "r,7"]
-  files["calendar_dates.txt"] = ["service_id,date,exception_type", "s,20270109,1"]
-  files["stops.txt"] = ["stop_id,stop_name"]
-  files["trips.txt"] = ["trip_id,route_id,service_id,direction_id"]
-  files["stop_times.txt"] = ["trip_id,stop_sequence,stop_id,departure_time"]
-  for trip, working in trips {
-    files["trips.txt"].push("{trip},r,s,{working.way}")
-    for at, stop in working.stops {
-      files["stops.txt"].push_unique("{stop},{stop.first_bytes(1)}")
-      files["stop_times.txt"].push("{trip},{at},{stop},{at}:00:00")
-    }
-  }
-
-  made_feed.load(files)
 }
 
 test "trips with no direction are told apart when each side of the road has its own stops" {
@@ -144,31 +150,11 @@ test "a bus with no direction that runs the end of a loop goes the loop's way" {
     == ["2 | to Matkakeskus | 25 departures | 06:35–18:35"]
 }
 
-// A feed that has only line 5, with daily trips and no direction_id. Each trip is its hour and its
-// stops, which are five minutes apart.
-fn line_5(trips: [(Int, Str)]) -> Network {
-  var files = Map<Text, List<Text>>()
-  files["routes.txt"] = ["route_id,route_short_name", "r,5"]
-  files["calendar.txt"] = [sample_lines()["calendar.txt"][0], "s,1,1,1,1,1,1,1,20270101,20271231"]
-  files["stops.txt"] = ["stop_id,stop_name"]
-  files["trips.txt"] = ["trip_id,route_id,service_id"]
-  files["stop_times.txt"] = ["trip_id,stop_sequence,stop_id,departure_time"]
-  for (hour, stops) in trips {
-    files["trips.txt"].push("{hour},r,s")
-    for at, stop in stops.words().list() {
-      files["stops.txt"].push_unique("{stop},{stop}")
-      files["stop_times.txt"].push("{hour},{at},{stop},{made_feed.written(hour * 3600 + at * 300)}")
-    }
-  }
-
-  made_feed.load(files)
-}
-
 test "on a ring that runs both ways, a short trip joins those that go its way" {
-  network = line_5([
-    (8, "Tori Kirkko Koulu Ranta Tori"),
-    (9, "Tori Ranta Koulu Kirkko Tori"),
-    (10, "Kirkko Tori"),
+  network = line_of([
+    leaving_at(8, "Tori Kirkko Koulu Ranta Tori"),
+    leaving_at(9, "Tori Ranta Koulu Kirkko Tori"),
+    leaving_at(10, "Kirkko Tori"),
   ])
   expect rows_with("1 trip", "{monday}5\r", network) == ["A | 1 trip | Tori → Tori"]
   expect lines_with("08:00", "{monday}5\r", network).size == 1
@@ -178,13 +164,13 @@ test "on a ring that runs both ways, a short trip joins those that go its way" {
 }
 
 test "the two ways of a branch with no direction are told apart" {
-  trips: List<(Int, Str)> = [
-    (8, "Tori Kirkko Koulu Sairaala"),
-    (9, "Sairaala Koulu Kirkko Tori"),
-    (10, "Tori Mylly Ranta"),
-    (11, "Ranta Mylly Tori"),
+  trips: List<Working> = [
+    leaving_at(8, "Tori Kirkko Koulu Sairaala"),
+    leaving_at(9, "Sairaala Koulu Kirkko Tori"),
+    leaving_at(10, "Tori Mylly Ranta"),
+    leaving_at(11, "Ranta Mylly Tori"),
   ]
-  network = line_5(if each(true, false) { trips } else { trips.reversed() })
+  network = line_of(if each(true, false) { trips } else { trips.reversed() })
   pages = ["5\r", "5\rr"].map(keys => screen_after(monday + keys, network)).sorted()
   expect pages[0].contains("Line 5 to Sairaala or Ranta\n")
     and pages[0].contains("2 departures  08:00–10:00")
