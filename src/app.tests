@@ -31,7 +31,7 @@ test "the page on the screen is always the chosen date's" (
   start: u8,
   steps: List<Step>,
 ) {
-  var app = App.new(made_feed.load(feed.files()), on(date, 1))
+  var app = App.new(feed.files().load(), on(date, 1))
   app.search().selected = start % app.search().matches.size
   app.open_match()
   for step in steps.first_items(30) {

@@ -1,5 +1,5 @@
 // What `b` does on the page of journeys. journeys.tests compares what it leaves with the model.
-import ./helpers { on, sample, sample_replacing, sample_with }
+import ./feeds { sample, sample_files }
 import ./journey_page { listed, page_of, text_of }
 import ./network { Network }
 import ./screen {
@@ -13,7 +13,7 @@ const none_left = "No direct bus or single change without booking on this date."
 // The sample, where the first express of the day has to be booked at Satama.
 fn with_booked_express() -> Network {
   row = "1-express-1,05:15:00,05:15:00,satama,1,"
-  sample_replacing("stop_times.txt", row, "{row}2")
+  sample_files().replacing("stop_times.txt", row, "{row}2").load()
 }
 
 // The rows that `b` leaves, without their headings.
@@ -34,13 +34,13 @@ test "a journey isn't hidden because other passengers have to book" {
 }
 
 test "asking the driver isn't booking" {
-  network = sample_replacing("stop_times.txt", "mantyla,2,2,", "mantyla,2,3,")
+  network = sample_files().replacing("stop_times.txt", "mantyla,2,2,", "mantyla,2,3,").load()
   expect unbooked(network, "Mäntylä", "Koulukeskus")
     == ["07:30–07:50 | 20 min | line 10 to Koulukeskus · on: ask the driver, approximate"]
 }
 
 test "a journey is hidden if getting off has to be booked, even on its second ride" {
-  network = sample_replacing("stop_times.txt", "koulukeskus,4,,", "koulukeskus,4,,2")
+  network = sample_files().replacing("stop_times.txt", "koulukeskus,4,,", "koulukeskus,4,,2").load()
   (from, times) = each(("Ylikylä", "07:20–07:50"), ("Kirjasto", "▸ 07:28–07:50"))
   expect listed(network, from, "Koulukeskus").map(row => row.starts_with(times)) == [true]
   expect unbooked(network, from, "Koulukeskus") == []
@@ -55,7 +55,9 @@ test "a bus that has to be booked at one stop is still shown from the next" {
 }
 
 test "a change is shown if only a hidden journey is as good" {
-  network = sample_with("10,school,x,,0\n", "x,7:30:00,,ylikyla,1,2,\nx,8:00:00,,mk1,2,,\n")
+  network = sample_files()
+    .adding_trips("10,school,x,,0", "x,7:30:00,,ylikyla,1,2,\nx,8:00:00,,mk1,2,,")
+    .load()
   expect listed(network, "Ylikylä", "Matkakeskus").map(row => row.starts_with("07:30–08:00"))
     == [true]
   expect unbooked(network, "Ylikylä", "Matkakeskus")
@@ -111,11 +113,13 @@ test "b keeps the selection on a ride of an expanded change" {
 }
 
 test "b doesn't take another journey for the selected one, though their times are the same" {
-  network = sample_with(
-    "10,school,early,,0\n10,school,booked,,0\n",
-    "early,6:00:00,,ylikyla,1,,\nearly,6:10:00,,mk1,2,,\n"
-      + "booked,8:20:00,,kapyla,1,2,\nbooked,8:26:00,,mk1,2,,\n",
-  )
+  network = sample_files()
+    .adding_trips(
+      "10,school,early,,0\n10,school,booked,,0",
+      "early,6:00:00,,ylikyla,1,,\nearly,6:10:00,,mk1,2,,\n"
+        + "booked,8:20:00,,kapyla,1,2,\nbooked,8:26:00,,mk1,2,,",
+    )
+    .load()
   change = journeys_between("ylikyla", "matka") + down
   expect selected_after(change, network).contains("07:20–08:26  1 h 6 min  lines 10 and 10")
   expect lines_with("07:20–08:26  1 h 6 min  lines 10 and 2", "{change}b", network).size == 1

@@ -1,4 +1,5 @@
-import ./helpers { on, outward, sample, sample_with }
+import ./feeds { sample, sample_files }
+import ./helpers { on, outward }
 
 // Returns the times on this row of a line, for each service day that the date shows.
 fn times(number: Str, row: Size, day: Day) -> List<List<Text>> {
@@ -58,14 +59,12 @@ test "midnight itself belongs to the new date, and a long trip reaches several d
 
 // A Saturday bus on line 2 that waits at its second stop from 23:58 to 24:03.
 fn with_midnight_wait(pickup_type: Int) -> Network {
-  sample_with(
-    "2,saturday,x,,0\n",
+  halts = """
+    x,23:55:00,23:55:00,mk3,1,,
+    x,23:58:00,24:03:00,kirjasto,2,{pickup_type},
+    x,24:06:00,24:06:00,uimahalli,3,,
     """
-      x,23:55:00,23:55:00,mk3,1,,
-      x,23:58:00,24:03:00,kirjasto,2,{pickup_type},
-      x,24:06:00,24:06:00,uimahalli,3,,
-      """,
-  )
+  sample_files().adding_trips("2,saturday,x,,0", halts).load()
 }
 
 test "a bus that waits past midnight is listed when it leaves, on both dates" {

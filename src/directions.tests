@@ -1,4 +1,4 @@
-import ./helpers { on, sample, sample_lines, sample_with }
+import ./feeds { Files, sample, sample_files, written }
 import ./made_feed { Feed }
 import ./reading
 import ./screen { lines_with, monday, rows_with, screen_after }
@@ -15,20 +15,23 @@ fn leaving_at(hour: Int, stops: Str) -> Working {
 fn line_of(trips: [Working]) -> Network {
   var files = Map<Text, List<Text>>()
   files["routes.txt"] = ["route_id,route_short_name", "r,5"]
-  files["calendar.txt"] = [sample_lines()["calendar.txt"][0], "s,1,1,1,1,1,1,1,20270101,20271231"]
+  files["calendar.txt"] = [
+    sample_files().lines["calendar.txt"][0],
+    "s,1,1,1,1,1,1,1,20270101,20271231",
+  ]
   files["stops.txt"] = ["stop_id,stop_name"]
   files["trips.txt"] = ["trip_id,route_id,service_id,direction_id"]
   files["stop_times.txt"] = ["trip_id,stop_sequence,stop_id,departure_time"]
   for trip, working in trips {
     files["trips.txt"].push("{trip},r,s,{working.way}")
     for at, stop in working.stops {
-      time = made_feed.written(working.hour * 3600 + at * 300)
+      time = written(working.hour * 3600 + at * 300)
       files["stops.txt"].push_unique("{stop},{stop.trim_suffix("1").trim_suffix("2")}")
       files["stop_times.txt"].push("{trip},{at},{stop},{time}")
     }
   }
 
-  made_feed.load(files)
+  Files { lines: files }.load()
 }
 
 fn undirected_line(trips: [List<Text>]) -> Network {
@@ -136,14 +139,16 @@ test "on each branch, trips with no direction are together just if they run the 
 }
 
 test "a bus with no direction that runs the end of a loop goes the loop's way" {
-  var files = sample_lines()
-  for edit row in files["trips.txt"] { row = row.replace("Rengas,0", "Rengas,") }
-  files["trips.txt"].push("2,weekday,x,,")
-  files["stop_times.txt"].extend([
-    "x,6:35:00,,kapyla,1,,", "x,6:39:00,,uimahalli,2,,", "x,6:43:00,,kirkko,3,,",
-    "x,6:46:00,,mk3,4,,",
-  ])
-  network = made_feed.load(files)
+  halts = """
+    x,6:35:00,,kapyla,1,,
+    x,6:39:00,,uimahalli,2,,
+    x,6:43:00,,kirkko,3,,
+    x,6:46:00,,mk3,4,,
+    """
+  network = sample_files()
+    .replacing("trips.txt", "Rengas,0", "Rengas,")
+    .adding_trips("2,weekday,x,,", halts)
+    .load()
   line = screen_after("{monday}2\r", network)
   expect not line.contains("reverse") and line.contains("B  1 trip    Käpylä → Matkakeskus\n")
   expect rows_with("to Matkakeskus", "{monday}kapyla\r", network)
@@ -269,7 +274,7 @@ fn with_loop_trips(count: Int, halts: [Str]) -> Network {
     for at, halt in halts { times.add("x{trip},{halt},{at},,\n") }
   }
 
-  sample_with(trips, times)
+  sample_files().adding_trips(trips, times).load()
 }
 
 test "a bus that starts at a loop's second visit is listed there, however many do" {
@@ -296,16 +301,18 @@ test "a bus that ends at a loop's first visit arrives there" {
 }
 
 test "a trip with no direction joins the variant that has its very stops" {
-  network = sample_with(
-    "1,weekday,x,,1\n1,saturday,y,,\n",
-    "x,9:00:00,,kapyla,1,,\nx,9:05:00,,kirjasto,2,,\ny,9:00:00,,kapyla,1,,\ny,9:05:00,,kirjasto,2,,",
-  )
+  network = sample_files()
+    .adding_trips(
+      "1,weekday,x,,1\n1,saturday,y,,",
+      "x,9:00:00,,kapyla,1,,\nx,9:05:00,,kirjasto,2,,\ny,9:00:00,,kapyla,1,,\ny,9:05:00,,kirjasto,2,,",
+    )
+    .load()
   last_two = [2, 1].map(back => TripId.at(network.trips, network.trips.size - back))
   expect network.directions.any(each => each.variants.any(variant => variant.trips == last_two))
 }
 
 test "trips keep the direction that the feed gives, and the busiest variant is first" (feed: Feed) {
-  network = made_feed.load(feed.files())
+  network = feed.files().load()
   for direction in network.directions {
     trips = direction.variants.flat_map(variant => variant.trips)
     expect Set.of(trips.filter_map(trip => network.trips[trip].direction)).size <= 1

@@ -1,7 +1,8 @@
 import io
 import system { FakeDisk }
 import ./clock
-import ./helpers { on, sample_lines }
+import ./feeds { sample_files }
+import ./helpers { on }
 import ./made_feed { Feed }
 import ./model
 
@@ -82,9 +83,9 @@ test "stops, lines and calendars that make no sense are refused" {
 }
 
 test "a date that's both added and removed is refused, whichever comes first" {
-  var files = sample_lines()
-  files["calendar_dates.txt"].push(each("weekday,20271224,1", "sunday,20271224,2"))
-  expect made_feed.load(files) fails Damage {
+  clash = each("weekday,20271224,1", "sunday,20271224,2")
+  files = sample_files().adding("calendar_dates.txt", clash)
+  expect files.load() fails Damage {
     place: "calendar_dates.txt, line 38",
     reason: `date "20271224" is both added and removed`,
   }
@@ -196,7 +197,7 @@ test "frequencies that make no sense are refused" {
 }
 
 test "every trip of a generated feed is loaded or counted" (feed: Feed) {
-  network = made_feed.load(feed.files())
+  network = feed.files().load()
   expect network.trips.size == model.buses(feed).size
   expect network.untimed_trips.size == feed.trips().count(trip => {
     trip.halts.count(halt => halt.pickup is not :forbidden or halt.drop_off is not :forbidden) < 2
@@ -219,7 +220,7 @@ test "a damaged cell refuses the feed, and its line is named" (
   column: u8,
 ) {
   var files = feed.files()
-  edit lines = files["{checked.name}.txt"]
+  edit lines = files.lines["{checked.name}.txt"]
   if lines.size == 1 { return }
   at = 1 + row % (lines.size - 1)
   var cells = lines[at].split(',').map(cell => Text(cell))
@@ -227,7 +228,7 @@ test "a damaged cell refuses the feed, and its line is named" (
   lines[at] = cells.join(",")
 
   var place = "nowhere"
-  _ = made_feed.load(files) catch Damage(damage) { place = damage.place }
+  _ = files.load() catch Damage(damage) { place = damage.place }
   expect place == "{checked.name}.txt, line {at + 1}"
 }
 
@@ -273,7 +274,7 @@ test "a file that doesn't begin with a sound header is refused there" (
   damage: HeaderDamage,
 ) {
   var files = feed.files()
-  edit lines = files["{headed.name}.txt"]
+  edit lines = files.lines["{headed.name}.txt"]
   columns = lines[0].split(',').map(name => Text(name))
   match damage {
     :cut_short(at) => {
@@ -289,7 +290,7 @@ test "a file that doesn't begin with a sound header is refused there" (
   }
 
   var place = "nowhere"
-  _ = made_feed.load(files) catch Damage(found) { place = found.place }
+  _ = files.load() catch Damage(found) { place = found.place }
   expect place == "{headed.name}.txt, line 1"
 }
 

@@ -1,4 +1,5 @@
-import ./helpers { on, place_named, sample, sample_lines, sample_replacing, sample_with }
+import ./feeds { sample, sample_files }
+import ./helpers { on, place_named }
 import ./made_feed { Date }
 import ./made_town { Town }
 import ./network { Access }
@@ -112,7 +113,9 @@ test "booking and approximate times are pointed out, even on a change that isn't
 
 // A Saturday bus on line 2 that takes three minutes from Matkakeskus to Kirjasto.
 fn with_early_bus(leaves: Str, arrives: Str) -> Network {
-  sample_with("2,saturday,x,,0\n", "x,{leaves}:00,,mk3,1,,\nx,{arrives}:00,,kirjasto,2,,\n")
+  sample_files()
+    .adding_trips("2,saturday,x,,0", "x,{leaves}:00,,mk3,1,,\nx,{arrives}:00,,kirjasto,2,,")
+    .load()
 }
 
 test "a change between service days is on both dates, under the first bus's" {
@@ -139,13 +142,12 @@ test "the wait decides which night bus makes the change" {
 
 // Line 1's buses to Satama call at a second Kirkko, which has these rows of stops.txt.
 fn with_second_kirkko(stops: Str) -> Network {
-  var files = sample_lines()
-  files["stops.txt"].push(stops)
-  for edit row in files["stop_times.txt"] {
+  var files = sample_files().adding("stops.txt", stops)
+  for edit row in files.lines["stop_times.txt"] {
     if row.starts_with("1-back-") { row = row.replace(",kirkko,", ",kirkko2,") }
   }
 
-  made_feed.load(files)
+  files.load()
 }
 
 test "a twin serves at either end and for a change, and is named by its code" {
@@ -291,7 +293,7 @@ test "the page reads back as the journeys that were found" (
 }
 
 test "a ride on a trip that only promises its gaps is approximate at both ends" {
-  network = sample_replacing("frequencies.txt", "18:06:00,3600,1", "18:06:00,3600,0")
+  network = sample_files().replacing("frequencies.txt", "18:06:00,3600,1", "18:06:00,3600,0").load()
   expect listed(network, "Kirjasto", "Käpylä")[..2] == [
     "07:08–07:15 | 7 min | line 2 to Rengas · on: approximate · off: approximate",
     "07:28–07:35 | 7 min | line 2 to Rengas",
@@ -348,7 +350,9 @@ test "expanding a change at the bottom of the screen brings its rides into view"
 }
 
 test "a second bus opens on its own service day, even one after the chosen date" {
-  network = sample_with("2,saturday,x,,0\n", "x,3:01:00,,mk3,1,,\nx,3:04:00,,kirjasto,2,,\n")
+  network = sample_files()
+    .adding_trips("2,saturday,x,,0", "x,3:01:00,,mk3,1,,\nx,3:04:00,,kirjasto,2,,")
+    .load()
   keys = "{left}satama\rtkirjasto\r{end_key}\r{end_key}\r"
   expect lines_with("uns on", keys, network) == ["Runs on Sat 9 Jan 2027."]
   expect lines_with("uns on", "{keys}n", network) == ["Runs on Sat 16 Jan 2027."]
@@ -356,18 +360,20 @@ test "a second bus opens on its own service day, even one after the chosen date"
 }
 
 test "the selection stays on its ride, though another boards at the same visit" {
-  network = sample_with("2,night,x,,0\n", "x,6:00:00,,kirjasto,1,,\nx,6:03:00,,uimahalli,2,,\n")
+  network = sample_files()
+    .adding_trips("2,night,x,,0", "x,6:00:00,,kirjasto,1,,\nx,6:03:00,,uimahalli,2,,")
+    .load()
   keys = "{left}{left}kirjasto\rtuima\r{down}{each(Text(right), "{right}{left}")}"
   expect selected_after(keys, network).contains("07:08–07:19")
 }
 
 test "both times show at 80 columns, however long the names" {
   long = "pitkä nimi ".repeat(each(8, 300))
-  var files = sample_lines()
-  for edit row in files["stops.txt"][1..] { row = row.replace(",62.", " {long},62.") }
-  for edit row in files["routes.txt"] { row = row.replace("1,1,", "1,,{long}") }
-  for edit row in files["trips.txt"] { row = row.replace("Rengas", long) }
-  network = made_feed.load(files)
+  network = sample_files()
+    .replacing("stops.txt", ",62.", " {long},62.")
+    .replacing("routes.txt", "1,1,", "1,,{long}")
+    .replacing("trips.txt", "Rengas", long)
+    .load()
   keys = journeys_between("k201", "k210")
   expect lines_with("▸ 06:50–07:08  18 min", keys, network).size == 1
   expect lines_with("07:05–07:08  3 min", "{keys}\r{down}{down}", network).size == 1

@@ -1,4 +1,5 @@
-import ./helpers { on, place_named, sample_with }
+import ./feeds { sample_files }
+import ./helpers { on, place_named }
 import ./journey_model as model
 import ./made_town { Town, modeled }
 
@@ -84,7 +85,7 @@ fn times_with(trips: [Str], day: Day, booking: Booking = :possible) -> List<Text
     times.add("x{id},{arrival},,{to},2,,\n")
   }
 
-  network = sample_with(rows, times)
+  network = sample_files().adding_trips(rows, times).load()
   on_day(network, place_named(network, "Ylikylä"), place_named(network, "Sairaala"), day, booking)
     .map(each => "{clock.text(each.departure())}–{clock.text(each.arrival())} {each.wait() else 0}")
 }

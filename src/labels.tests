@@ -1,5 +1,6 @@
 // Compares the wording that pages share with the buses of small generated feeds, and of the sample.
-import ./helpers { on, sample_replacing }
+import ./feeds { sample_files }
+import ./helpers { on }
 import ./made_feed { Date, Feed }
 import ./model
 import ./reading { Section, cells, read_timetable, read_visit }
@@ -31,7 +32,7 @@ fn expect_heading(heading: Str, network: Network, sections: [Section], date: Dat
 }
 
 test "a stop and its timetables say just where the date's buses go" (feed: Feed, date: Date) {
-  network = made_feed.load(feed.files())
+  network = feed.files().load()
   for id: PlaceId, _ in network.places {
     for row in stop_page.build(network, id, on(date, 1)).rows {
       some(:open(:timetable(opens))) = row.action else panic("each row opens a timetable")
@@ -76,7 +77,7 @@ test "a platform is told apart and found by whatever the feed gives it" (
   marks: (Marks, Marks),
 ) {
   var files = feed.files(), expected = Map<Text, List<Text>>(), searches = List<Text>()
-  edit stops = files["stops.txt"]
+  edit stops = files.lines["stops.txt"]
   stops = ["stop_id,stop_name,location_type,parent_station,stop_code,platform_code", "a,Hub,1,,,"]
   for id in ["b", "c", "d"] { stops.push("{id},{id},,,X{id},") }
   for (id, given) in [("a1", marks.0), ("a2", marks.1)] {
@@ -88,7 +89,7 @@ test "a platform is told apart and found by whatever the feed gives it" (
     expected[id] = if given.has_number { ["N{id}"] } else { own }
   }
 
-  network = made_feed.load(files)
+  network = files.load()
   for typed in searches {
     [:place(id)] = Index.new(network).find(typed) else panic("{typed} isn't found")
     expect network.places[id].name == "Hub"
@@ -107,7 +108,9 @@ test "a platform is told apart and found by whatever the feed gives it" (
 }
 
 test "a platform that has no platform_code is still named, and can be found" {
-  network = sample_replacing("stops.txt", "Matkakeskus,62.500,26.000,0,mk,2", "Postitalo,,,0,mk,")
+  network = sample_files()
+    .replacing("stops.txt", "Matkakeskus,62.500,26.000,0,mk,2", "Postitalo,,,0,mk,")
+    .load()
   expect screen_after("matka\r{down}\r", network).contains("A  at Postitalo (K102)  Satama")
   expect selected_after("posti", network).contains("Stop  Matkakeskus")
 }

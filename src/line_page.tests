@@ -1,6 +1,7 @@
 // Compares the lines of small generated feeds with the timetables that they open, and the model.
 // Then it opens the sample's on the screen.
-import ./helpers { on, sample_with }
+import ./feeds { sample_files }
+import ./helpers { on }
 import ./made_feed { Date, Feed }
 import ./model
 import ./reading { cells, read_number, read_timetable, weekday_of }
@@ -31,7 +32,7 @@ fn Sheet.legend(self) -> [Row] { @rows[..@first_selected] }
 fn Sheet.stops(self) -> [Row] { @rows[@first_selected..] }
 
 test "a line's stops sum up their timetables, and lead to every bus" (feed: Feed, date: Date) {
-  network = made_feed.load(feed.files())
+  network = feed.files().load()
   var bus_count = 0
   for page in pages(network, date) {
     for row in page.stops() {
@@ -52,7 +53,7 @@ fn read_service_days(trips: Str, date: Date) -> List<Text> {
 }
 
 test "a variant's count is that of the timetable that it opens" (feed: Feed, date: Date) {
-  network = made_feed.load(feed.files())
+  network = feed.files().load()
   for page in pages(network, date) {
     for row in page.legend() {
       [letter, trips, _] = cells(row.text) else panic("{row.text} isn't a variant")
@@ -87,7 +88,7 @@ fn read_column(page: Sheet, letter: Str, indent: Size) -> List<Text> {
 }
 
 test "every bus on the road can be read down the diagram" (feed: Feed, date: Date) {
-  network = made_feed.load(feed.files())
+  network = feed.files().load()
   var shown = List<Text>()
   for page in pages(network, date) {
     var indent: Size = 0, courses = Set<List<Text>>()
@@ -117,7 +118,7 @@ test "every bus on the road can be read down the diagram" (feed: Feed, date: Dat
 }
 
 test "a variant is said to miss only the stops that it goes by" (feed: Feed, date: Date) {
-  network = made_feed.load(feed.files())
+  network = feed.files().load()
   for page in pages(network, date) {
     for row in page.legend() {
       timetable = timetable_of(row)
@@ -178,7 +179,7 @@ test "variants that don't fit in the diagram are marked, and still counted" {
     }
   }
 
-  screen = screen_after("10\r{end_key}", sample_with(trips, times))
+  screen = screen_after("10\r{end_key}", sample_files().adding_trips(trips, times).load())
   expect screen.lines()
     .any(line => line.contains("+  Myllymäki (K206)") and line.contains("2 departures"))
 }

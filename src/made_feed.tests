@@ -1,7 +1,6 @@
+import ./feeds { Files, written }
+
 // Small feeds for tests to generate, and the GTFS files that hold them. Times are in seconds.
-import system { FakeDisk }
-import ./gtfs
-import ./network { Network }
 
 // The station a has two platforms.
 pub table Stop | place: Str | platform: Str {
@@ -163,18 +162,13 @@ pub fn Trip.times_from(self, start: Int) -> List<(Int, Int)> {
   times
 }
 
-pub fn written(time: Int) -> Text {
-  "{time / 3600}:{(time / 60 % 60).zero_pad(2)}:{(time % 60).zero_pad(2)}"
-}
-
 table flag(value: Bool?) -> Str {
   some(true)  => "1"
   some(false) => "0"
   none        => ""
 }
 
-// The lines of each file, by its name.
-pub fn Feed.files(self) -> Map<Text, List<Text>> {
+pub fn Feed.files(self) -> Files {
   var dates: List<Text> = ["service_id,date,exception_type", "dated,20270120,1"]
   for (calendar, date), is_added in @exceptions {
     dates.push("{calendar.name},202701{date.zero_pad(2)},{if is_added { 1 } else { 2 }}")
@@ -217,11 +211,5 @@ pub fn Feed.files(self) -> Map<Text, List<Text>> {
   files["trips.txt"] = trips
   files["frequencies.txt"] = frequencies
   files["stop_times.txt"] = stop_times
-  files
-}
-
-pub fn load(files: Map<Text, List<Text>>) -> Network {
-  var disk = FakeDisk.new()
-  for name, lines in files { disk.files["feed/{name}"] = lines.join("\n").into_bytes() }
-  with Fs, Disk, FileInfo, FileControl = take disk { gtfs.load("feed") }
+  Files { lines: files }
 }

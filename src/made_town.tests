@@ -1,8 +1,8 @@
 // Feeds for testing journeys. A made feed has too few stops, and too few buses that meet. A town
 // has twins, and its buses crowd around midnight, at times that often tie or just miss each other.
 import random { Rng }
+import ./feeds { Files, written }
 import ./journey_model
-import ./made_feed
 import ./network { Network }
 import ./rides { Ride }
 
@@ -57,7 +57,7 @@ pub fn Town.load(self) -> Network {
     files["stop_times.txt"].append(stop_times(edit rng, trip))
   }
 
-  made_feed.load(files)
+  Files { lines: files }.load()
 }
 
 fn stop_times(edit rng: Rng, trip: Int) -> List<Text> {
@@ -68,7 +68,7 @@ fn stop_times(edit rng: Rng, trip: Int) -> List<Text> {
     arrival = time
     time += pick(edit rng, [0, 0, 0, 0, 0, 0, 1, 180])
     has_times = at == 0 or at == count - 1 or rng.chance(0.8)
-    given = if has_times { "{made_feed.written(arrival)},{made_feed.written(time)}" } else { "," }
+    given = if has_times { "{written(arrival)},{written(time)}" } else { "," }
     rules = [0, 0, 0, 0, 0, 1, 2, 3]
     stop = pick(edit rng, stop_ids)
     rows.push("{trip},{at},{stop},{given},{pick(edit rng, rules)},{pick(edit rng, rules)}")

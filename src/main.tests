@@ -2,10 +2,10 @@
 import sockets { FakeSignals }
 import system { FakeEnv, FakeLog, FakeStdin, FakeStdout }
 import unix { FakeTerminal }
-import ./helpers { sample_disk }
+import ./feeds { sample_files }
 
-with Env = FakeEnv { vars: Map(), arguments: ["sample", "--date", "2027-01-08"] },
-  Fs, Disk, FileInfo, FileControl = sample_disk(),
+with Env = FakeEnv { vars: Map(), arguments: ["feed", "--date", "2027-01-08"] },
+  Fs, Disk, FileInfo, FileControl = sample_files().disk(),
   Log = FakeLog.new(),
   Signals = FakeSignals.new(),
   Stdin = FakeStdin { input: [], stays_open: true },
@@ -40,7 +40,7 @@ test "it says so if there's no terminal" {
 
 test "a damaged feed is refused before the screen opens" {
   run_as_written()
-  Fs.files["sample/trips.txt"].extend("9,weekday,extra,,\n")
+  Fs.files["feed/trips.txt"].extend("\n9,weekday,extra,,\n")
   expect main() == 1 and Stdout.out.is_empty()
   expect Log.lines.any(
     line => line.contains(`trips.txt, line 18: route_id "9" isn't in routes.txt`)
@@ -49,6 +49,6 @@ test "a damaged feed is refused before the screen opens" {
 
 test "it names a file that's missing" {
   run_as_written()
-  io.remove("sample/stop_times.txt")
-  expect main() == 1 and Log.lines.any(line => line.contains("sample/stop_times.txt"))
+  io.remove("feed/stop_times.txt")
+  expect main() == 1 and Log.lines.any(line => line.contains("feed/stop_times.txt"))
 }

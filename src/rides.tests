@@ -1,5 +1,6 @@
 import ./clock
-import ./helpers { on, place_named, sample }
+import ./feeds { sample }
+import ./helpers { on, place_named }
 import ./journey_model
 import ./made_feed { Date }
 import ./made_town { Town, modeled }

@@ -1,5 +1,6 @@
 import ./clock
-import ./helpers { on, sample, sample_with }
+import ./feeds { sample, sample_files }
+import ./helpers { on }
 import ./reading { read_number }
 
 // Describes the days of the sample's first trip that starts at this time.
@@ -24,10 +25,12 @@ test "the same journey under two calendars has the days of both" {
 // A Saturday bus on line 2 is at Kirkko at 9:00, Kirjasto at 9:05 and Käpylä at 9:10. Returns
 // whether its dates take in those of a Sunday bus that has this line and these stop times.
 fn is_joined_by(line: Str, stop_times: Str) -> Bool {
-  network = sample_with(
-    "2,saturday,x,,0\n{line},sunday,y,,0\n",
-    "x,9:00:00,,kirkko,1,,\nx,9:05:00,,kirjasto,2,,\nx,9:10:00,,kapyla,3,,\n{stop_times}",
-  )
+  network = sample_files()
+    .adding_trips(
+      "2,saturday,x,,0\n{line},sunday,y,,0",
+      "x,9:00:00,,kirkko,1,,\nx,9:05:00,,kirjasto,2,,\nx,9:10:00,,kapyla,3,,\n{stop_times}",
+    )
+    .load()
   running = of_trip(network, TripId.at(network.trips, network.trips.size - 2))
   expect running.has(on(9, 1))
   running.has(on(10, 1))

@@ -3,7 +3,8 @@ import extra/term_ui as ui
 import extra/tui { Frame }
 import ./app { App }
 import ./days { Day }
-import ./helpers { on, sample }
+import ./feeds { sample }
+import ./helpers { on }
 import ./network { Network }
 import ./reading
 import ./view

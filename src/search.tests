@@ -1,5 +1,5 @@
-import ./helpers { on, sample, sample_lines }
-import ./made_feed
+import ./feeds { sample, sample_files }
+import ./helpers { on }
 import ./screen {
   Screen, Width, backspace, down, escape, left, lines_with, page_down, page_up, right, screen_after,
   selected_after, trimmed_lines, up,
@@ -43,9 +43,8 @@ test "typing narrows the list, and Escape clears it" {
 }
 
 test "t asks for a destination, among the stops that aren't this one or its twins" {
-  var files = sample_lines()
-  files["stops.txt"].push("near,K303,Kirkko,62.479,25.980,0,,\nfar,K403,Kirkko,62.490,25.980,0,,")
-  network = made_feed.load(files)
+  namesakes = "near,K303,Kirkko,62.479,25.980,0,,\nfar,K403,Kirkko,62.490,25.980,0,,"
+  network = sample_files().adding("stops.txt", namesakes).load()
   offered = lines_with("Stop  ", "k203\rtkirk", network)
   expect offered == ["Stop  Kirkko (K403)"]
   expect lines_with("From", "k203\rt", network) == ["From Kirkko (K203)"]
@@ -81,9 +80,9 @@ test "a row of the search is cut off only while it isn't selected" {
 }
 
 test "a long row that's selected on the search's last line is shown in full" {
-  var files = sample_lines()
-  for at in 0..each(18, 19, 20, 40) { files["stops.txt"].push("x{at},,Kirja {at},,,0,,") }
-  var screen = Screen.new(made_feed.load(files))
+  var files = sample_files()
+  for at in 0..each(18, 19, 20, 40) { files = files.adding("stops.txt", "x{at},,Kirja {at},,,0,,") }
+  var screen = Screen.new(files.load())
   var selected = screen.select("kir")
   while not selected.contains("Kirkko") { selected = screen.select(down) }
   expect trimmed_lines(selected).join(" ") == kirkko_row

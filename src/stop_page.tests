@@ -1,6 +1,7 @@
 // Compares the stops of small generated feeds with the timetables that they open, and the model.
 // Then it opens the sample's on the screen.
-import ./helpers { on, sample_with }
+import ./feeds { sample_files }
+import ./helpers { on }
 import ./made_feed { Date, Feed, line_numbered }
 import ./model
 import ./reading
@@ -14,7 +15,7 @@ fn why_empty(feed: Feed, number: Str, date: Date) -> Text {
 }
 
 test "a stop's rows sum up their timetables, and lead to every bus" (feed: Feed, date: Date) {
-  network = made_feed.load(feed.files())
+  network = feed.files().load()
   for id: PlaceId, place in network.places {
     var bus_count = 0
     for row in build(network, id, on(date, 1)).rows {
@@ -56,7 +57,9 @@ test "a stop tells a line that has no timetable from one that doesn't run" {
 }
 
 test "a line that has no timetable doesn't push another's times toward the edge" {
-  network = sample_with("10,school,x,,0\n", "x,9:00:00,,kirkko,1,,\nx,9:30:00,,koulukeskus,2,,\n")
+  network = sample_files()
+    .adding_trips("10,school,x,,0", "x,9:00:00,,kirkko,1,,\nx,9:30:00,,koulukeskus,2,,")
+    .load()
   screen = screen_after("kirkko\r{go_to("14.8.")}{down}", network)
   expect screen.contains("no timetable after 4 Jun 2027")
   expect screen.contains("1   to Sairaala     36 departures  07:05–02:55+1 + 3 from Fri")

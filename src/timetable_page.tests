@@ -1,6 +1,7 @@
 // Compares the timetables of small generated feeds with a plain reading of the spec.
 // Then it opens the sample's on the screen.
-import ./helpers { on, outward, sample_lines, sample_replacing, sample_with }
+import ./feeds { sample_files }
+import ./helpers { on, outward }
 import ./made_feed { Date, Feed }
 import ./model
 import ./network { DirectionId, PlaceId }
@@ -64,7 +65,7 @@ fn shown(network: Network, id: PlaceId, day: Day) -> List<Told> {
 fn in_order(buses: [Told]) -> List<Text> { buses.map(bus => "{bus}").sorted() }
 
 test "every stop shows exactly the buses that run" (feed: Feed, date: Date) {
-  network = made_feed.load(feed.files())
+  network = feed.files().load()
   for id: PlaceId, place in network.places {
     expect in_order(shown(network, id, on(date, 1))) == in_order(modeled(feed, place.name, date))
   }
@@ -101,7 +102,7 @@ fn timetables(network: Network) -> List<Timetable> {
 }
 
 test "a phrase says just what the rows under it say" (feed: Feed, date: Date) {
-  network = made_feed.load(feed.files())
+  network = feed.files().load()
   for timetable in timetables(network) {
     folded = read_timetable(build(network, timetable, on(date, 1)))
     open = read_timetable(build(network, Timetable { ..timetable, is_expanded: true }, on(date, 1)))
@@ -118,7 +119,7 @@ test "a phrase says just what the rows under it say" (feed: Feed, date: Date) {
 }
 
 test "Enter on a phrase expands that one alone" (feed: Feed, date: Date) {
-  network = made_feed.load(feed.files())
+  network = feed.files().load()
   for timetable in timetables(network) {
     for at, row in build(network, timetable, on(date, 1)).rows {
       some(:toggle(fold)) = row.action else continue
@@ -130,7 +131,7 @@ test "Enter on a phrase expands that one alone" (feed: Feed, date: Date) {
 }
 
 test "v goes through the variants, which have each bus once between them" (feed: Feed, date: Date) {
-  network = made_feed.load(feed.files())
+  network = feed.files().load()
   for timetable in timetables(network) {
     var page = build(network, Timetable { ..timetable, is_expanded: true }, on(date, 1))
     all = read_timetable(page).flat_map(section => section.listed)
@@ -148,17 +149,16 @@ test "v goes through the variants, which have each bus once between them" (feed:
 }
 
 test "one bus's platform or booking isn't said of a whole phrase" {
-  network = sample_with(
-    "2,saturday,x,,0\n2,saturday,y,,0\n2,saturday,z,,0\n",
+  halts = """
+    x,9:00:00,,mk3,1,3,
+    x,9:03:00,,kirjasto,2,,
+    y,9:10:00,,mk1,1,2,
+    y,9:13:00,,kirjasto,2,,
+    z,9:20:00,,mk3,1,3,
+    z,9:23:00,,kirjasto,2,,
     """
-      x,9:00:00,,mk3,1,3,
-      x,9:03:00,,kirjasto,2,,
-      y,9:10:00,,mk1,1,2,
-      y,9:13:00,,kirjasto,2,,
-      z,9:20:00,,mk3,1,3,
-      z,9:23:00,,kirjasto,2,,
-      """,
-  )
+  network =
+    sample_files().adding_trips("2,saturday,x,,0\n2,saturday,y,,0\n2,saturday,z,,0", halts).load()
   page = build(network, Timetable { direction: outward(network, "2"), row: 0 }, on(9, 1))
   expect reading.cells(page.rows[1].text) == [
     "▸ 09:00–09:20 every 10 minutes",
@@ -170,35 +170,34 @@ test "one bus's platform or booking isn't said of a whole phrase" {
 
 test "a phrase says whether all of its buses let nobody off, or only some" {
   (rule, remark) = each(("1", "no getting off"), ("", "some no getting off"))
-  network = sample_with(
-    "2,saturday,x,,0\n2,saturday,y,,0\n2,saturday,z,,0\n",
+  halts = """
+    x,9:00:00,,mk3,1,,
+    x,9:03:00,,kirjasto,2,,1
+    y,9:10:00,,mk3,1,,
+    y,9:13:00,,kirjasto,2,,{rule}
+    z,9:20:00,,mk3,1,,
+    z,9:23:00,,kirjasto,2,,1
     """
-      x,9:00:00,,mk3,1,,
-      x,9:03:00,,kirjasto,2,,1
-      y,9:10:00,,mk3,1,,
-      y,9:13:00,,kirjasto,2,,{rule}
-      z,9:20:00,,mk3,1,,
-      z,9:23:00,,kirjasto,2,,1
-      """,
-  )
+  network =
+    sample_files().adding_trips("2,saturday,x,,0\n2,saturday,y,,0\n2,saturday,z,,0", halts).load()
   page = build(network, Timetable { direction: outward(network, "2"), row: 1 }, on(9, 1))
   expect reading.cells(page.rows[1].text)
     == ["▸ 09:03–09:23 every 10 minutes", "B", remark, "Kirjasto"]
 }
 
 test "six buses an hour at uneven minutes are one phrase" {
-  var files = sample_lines()
-  files["routes.txt"].push("7,7,,3")
+  var files = sample_files()
+  files = files.adding("routes.txt", "7,7,,3")
   for hour in 7..=9 {
     for past in [0, 5, 15, 30, 35, 50] {
       id = "7-{hour}-{past}"
-      files["trips.txt"].push("7,weekday,{id},,0")
-      files["stop_times.txt"].push("{id},{hour}:{past.zero_pad(2)}:00,,satama,1,,")
-      files["stop_times.txt"].push("{id},{hour}:{(past + 5).zero_pad(2)}:00,,kirkko,2,,")
+      files = files.adding("trips.txt", "7,weekday,{id},,0")
+      files = files.adding("stop_times.txt", "{id},{hour}:{past.zero_pad(2)}:00,,satama,1,,")
+      files = files.adding("stop_times.txt", "{id},{hour}:{(past + 5).zero_pad(2)}:00,,kirkko,2,,")
     }
   }
 
-  network = made_feed.load(files)
+  network = files.load()
   page = build(network, Timetable { direction: outward(network, "7"), row: 0 }, on(11, 1))
   expect page.rows.map(row => reading.cells(row.text)[0])
     == ["Departures on Mon 11 Jan", "▸ 07:00–09:50 hourly at :00, :05, :15, :30, :35 and :50"]
@@ -258,11 +257,13 @@ test "estimated times, booking and stops where nobody can board are pointed out"
 }
 
 test "a last stop where nobody may get off stays listed, and says so" {
-  network = sample_replacing(
-    "stop_times.txt",
-    "express-1,05:35:00,05:35:00,lentoasema,4,,",
-    "express-1,05:35:00,05:35:00,lentoasema,4,,1",
-  )
+  network = sample_files()
+    .replacing(
+      "stop_times.txt",
+      "express-1,05:35:00,05:35:00,lentoasema,4,,",
+      "express-1,05:35:00,05:35:00,lentoasema,4,,1",
+    )
+    .load()
   keys = "{go_to("11.1.")}lentoasema\r\r"
   expect lines_with("Arrivals", keys, network) == ["Arrivals only on Mon 11 Jan"]
   expect rows_with("05:35", keys, network) == ["05:35 | C | no getting off | Lentoasema (pika)"]

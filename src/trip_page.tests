@@ -1,6 +1,7 @@
 // Compares the trips of small generated feeds with a plain reading of the spec.
 // Then it opens the sample's on the screen.
-import ./helpers { on, sample_replacing, sample_with }
+import ./feeds { sample_files }
+import ./helpers { on }
 import ./made_feed { Date, Feed }
 import ./model { Bus }
 import ./network { TripId }
@@ -10,7 +11,7 @@ import ./screen { down, left, right, screen_after, selected_after }
 // Opens each trip on this date, and gives it with the bus that it should be. The loader and the
 // model both keep the feed's order.
 fn opened(feed: Feed, date: Date, days_back: Size) -> List<(Sheet, Bus)> {
-  network = made_feed.load(feed.files())
+  network = feed.files().load()
   buses = model.buses(feed)
   expect network.trips.size == buses.size
   List.filled_by(buses.size, at => {
@@ -93,16 +94,14 @@ test "a trip says where nobody can board" {
 }
 
 test "a trip says where it waits, and what limits getting off" {
-  network = sample_with(
-    "2,saturday,x,,0\n",
+  halts = """
+    x,9:00:00,9:00:00,mk3,1,,1
+    x,9:03:00,9:03:00,kirjasto,2,,1
+    x,9:06:00,9:10:00,uimahalli,3,,
+    x,9:14:00,9:14:00,kapyla,4,,3
+    x,9:20:00,9:25:00,kirkko,5,,
     """
-      x,9:00:00,9:00:00,mk3,1,,1
-      x,9:03:00,9:03:00,kirjasto,2,,1
-      x,9:06:00,9:10:00,uimahalli,3,,
-      x,9:14:00,9:14:00,kapyla,4,,3
-      x,9:20:00,9:25:00,kirkko,5,,
-      """,
-  )
+  network = sample_files().adding_trips("2,saturday,x,,0", halts).load()
   screen = screen_after("2\r\r\r", network)
   expect screen.contains("09:00  Matkakeskus  platform 3")
   expect screen.contains("09:03  Kirjasto     boarding only")
@@ -112,7 +111,8 @@ test "a trip says where it waits, and what limits getting off" {
 }
 
 test "a long name on a trip doesn't hide that another stop has to be booked" {
-  network = sample_replacing("stops.txt", "Ylikylä", "Ylikylän terveyskeskuksen pääovi")
+  network =
+    sample_files().replacing("stops.txt", "Ylikylä", "Ylikylän terveyskeskuksen pääovi").load()
   expect selected_after("10{left}\r{down}\r\r", network).contains("ahead")
 }
 

@@ -1,11 +1,9 @@
-import ./helpers { place_named, sample_lines }
-import ./made_feed
+import ./feeds { sample_files }
+import ./helpers { place_named }
 
 // The codes of a stop and its twins, once these rows are added to the sample's stops.
 fn codes_for(name: Str, rows: [Text]) -> List<Text> {
-  var files = sample_lines()
-  files["stops.txt"].extend(rows)
-  network = made_feed.load(files)
+  network = sample_files().adding("stops.txt", rows.join("\n")).load()
   with_twins(network, place_named(network, name)).map(place => network.places[place].code)
 }
 

@@ -1,6 +1,7 @@
 // What every screen shares: the date, the dialogs, going back and the selection. A page's own keys
 // are tested with that page.
-import ./helpers { on, sample }
+import ./feeds { sample }
+import ./helpers { on }
 import ./screen {
   Screen, Width, ctrl_d, down, escape, journeys_between, left, right, screen_after, selected_after,
   up,

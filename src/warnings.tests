@@ -1,6 +1,7 @@
 // Each warning in turn: first on the sample's screens, and then on the pages of generated feeds.
 import ./days { Day }
-import ./helpers { on, place_named, sample, sample_lines, sample_replacing, sample_with }
+import ./feeds { Files, sample, sample_files }
+import ./helpers { on, place_named }
 import ./journey_page
 import ./line_page
 import ./made_feed { Calendar, Date, Feed, line_numbered }
@@ -61,12 +62,17 @@ table Number | text: Str {
 }
 
 // The stop c is renamed, and becomes b's twin.
-fn load_with_twins(take files: Map<Text, List<Text>>) -> Network {
-  files["stops.txt"] = [
-    "stop_id,stop_code,stop_name,location_type,parent_station,stop_lat,stop_lon",
-    "a,a,a,1,,,", "a1,,a,0,a,,", "a2,,a,0,a,,", "b,b,b,,,60,25", "c,c,b,,,60,25", "d,d,d,,,60,25",
-  ]
-  made_feed.load(files)
+fn load_with_twins(files: Files) -> Network {
+  stops = """
+    stop_id,stop_code,stop_name,location_type,parent_station,stop_lat,stop_lon
+    a,a,a,1,,,
+    a1,,a,0,a,,
+    a2,,a,0,a,,
+    b,b,b,,,60,25
+    c,c,b,,,60,25
+    d,d,d,,,60,25
+    """
+  files.having("stops.txt", stops).load()
 }
 
 // Each has two ends, and then all the stops that serve for them.
@@ -112,7 +118,7 @@ fn service_dates(calls: [model.Call]) -> List<Int> {
 }
 
 test "a page warns of just the exceptions that change its buses" (feed: Feed, date: Date) {
-  network = made_feed.load(feed.files())
+  network = feed.files().load()
   changed = model.changed_calls(feed, date)
   for id: PlaceId, place in network.places {
     expect warned_dates(stop_page.build(network, id, on(date, 1)), date)
@@ -136,7 +142,8 @@ test "a page warns of just the exceptions that change its buses" (feed: Feed, da
 // Unknown services
 
 test "every screen warns of a mistyped service, on its date" {
-  network = sample_replacing("calendar_dates.txt", "weekday,20271224", "wekday,20271224")
+  network =
+    sample_files().replacing("calendar_dates.txt", "weekday,20271224", "wekday,20271224").load()
   (keys, title) = each(
     ("", "Line or stop:"),
     ("1\r", "Line 1 to"),
@@ -152,24 +159,20 @@ test "every screen warns of a mistyped service, on its date" {
 }
 
 test "mistyped services share one warning" {
-  network = sample_replacing(
-    "calendar_dates.txt",
-    "weekday,20271224,2\nsunday,",
-    "wekday,20271224,2\nsundy,",
-  )
+  network = sample_files()
+    .replacing("calendar_dates.txt", "weekday,20271224", "wekday,20271224")
+    .replacing("calendar_dates.txt", "sunday,20271224", "sundy,20271224")
+    .load()
   expect lines_with("unknown", go_to("24.12."), network)
     == ["This date has exceptions for unknown services: sundy and wekday."]
 }
 
 test "a service that has only a weekly pattern, or only a trip, isn't unknown" {
-  var files = sample_lines()
-  files["calendar.txt"].push("spare,1,1,1,1,1,0,0,20270101,20271231")
-  files["calendar_dates.txt"].extend(["spare,20271224,2", "fair,20271224,1"])
-  for edit row in files["trips.txt"] {
-    row = row.replace("weekday,1-express-2", "fair,1-express-2")
-  }
-
-  screen = screen_after("1\r\r{go_to("24.12.")}", made_feed.load(files))
+  files = sample_files()
+    .adding("calendar.txt", "spare,1,1,1,1,1,0,0,20270101,20271231")
+    .adding("calendar_dates.txt", "spare,20271224,2\nfair,20271224,1")
+    .replacing("trips.txt", "weekday,1-express-2", "fair,1-express-2")
+  screen = screen_after("1\r\r{go_to("24.12.")}", files.load())
   expect screen.contains("15:40") and not screen.contains("unknown")
 }
 
@@ -194,23 +197,24 @@ table Holiday | in_feed: Str | typed: Str {
 }
 
 fn sample_with_services(rows: [(Extra, Holiday, Bool)], known: Map<Extra, Known>) -> Network {
-  var files = sample_lines()
+  var files = sample_files()
   for (extra, holiday, is_added) in rows {
-    files["calendar_dates.txt"].push("{extra.id},{holiday.in_feed},{if is_added { 1 } else { 2 }}")
+    kind = if is_added { 1 } else { 2 }
+    files = files.adding("calendar_dates.txt", "{extra.id},{holiday.in_feed},{kind}")
   }
 
   for extra, how in known {
     if how is :weekly {
-      files["calendar.txt"].push("{extra.id},0,0,0,0,0,0,0,20270101,20270101")
+      files = files.adding("calendar.txt", "{extra.id},0,0,0,0,0,0,0,20270101,20270101")
     } else if rows.any(row => row.0 == extra) {
-      files["trips.txt"].push("10,{extra.id},{extra.name},,0")
+      files = files.adding("trips.txt", "10,{extra.id},{extra.name},,0")
       if how is :untimed_trip { continue }
-      files["stop_times.txt"].push("{extra.name},9:00:00,,ylikyla,1,,")
-      files["stop_times.txt"].push("{extra.name},9:10:00,,mantyla,2,,")
+      files = files.adding("stop_times.txt", "{extra.name},9:00:00,,ylikyla,1,,")
+      files = files.adding("stop_times.txt", "{extra.name},9:10:00,,mantyla,2,,")
     }
   }
 
-  made_feed.load(files)
+  files.load()
 }
 
 test "each screen warns of just the unknown services that name its date" (
@@ -240,18 +244,12 @@ test "each screen warns of just the unknown services that name its date" (
 // Trips with no fixed times
 
 test "trips that can't be shown are owned up to" {
-  screen = screen_after("", sample_with("2,saturday,flexible,,\n", ""))
+  screen = screen_after("", sample_files().adding("trips.txt", "2,saturday,flexible,,").load())
   expect screen.contains("Not shown: 1 trip with no fixed times in the feed.")
 }
 
-fn sample_without_times(trips: [Str]) -> Network {
-  var files = sample_lines()
-  files["stop_times.txt"].retain(row => not trips.any(trip => row.starts_with("{trip},")))
-  made_feed.load(files)
-}
-
 test "a line that has lost a trip says so, on the dates when that trip runs" {
-  network = sample_without_times(["1-airport"])
+  network = sample_files().without_rows("stop_times.txt", ["1-airport"]).load()
   page = each("1\r", "1\rr", "1\r\r", "kirkko\r")
   expect lines_with("Trips with", page + go_to("11.1.2027"), network)
     == ["Trips with no fixed times aren't shown for line 1."]
@@ -260,7 +258,7 @@ test "a line that has lost a trip says so, on the dates when that trip runs" {
 }
 
 test "other lines, their stops, a trip and the search aren't warned of that trip" {
-  network = sample_without_times(["1-airport"])
+  network = sample_files().without_rows("stop_times.txt", ["1-airport"]).load()
   (keys, title) = each(
     ("2\r", "Line 2 to Matkakeskus"),
     ("kirkko\r{down}{down}\r", "Kirkko (K203) · Line 2"),
@@ -273,7 +271,7 @@ test "other lines, their stops, a trip and the search aren't warned of that trip
 }
 
 test "a stop has one warning for all of its lines that have lost trips" {
-  network = sample_without_times(["1-airport", "2-late"])
+  network = sample_files().without_rows("stop_times.txt", ["1-airport", "2-late"]).load()
   expect lines_with("Trips with", "kirkko\r{monday}", network)
     == ["Trips with no fixed times aren't shown for lines 1 and 2."]
 }
@@ -284,7 +282,7 @@ fn untimed_warning(lines: [Text]) -> List<Text> {
 }
 
 test "a page warns of just its lines whose untimed trips run on the date" (feed: Feed, date: Date) {
-  network = made_feed.load(feed.files())
+  network = feed.files().load()
   for id: DirectionId, direction in network.directions {
     own: List<Text> = [network.lines[direction.line].number]
     expected =
@@ -308,20 +306,20 @@ test "a page warns of just its lines whose untimed trips run on the date" (feed:
 test "a stop names its lines with untimed trips in order, and three at most" (
   routes: List<(Number, Bool)>,
 ) {
-  var files = sample_lines()
+  var files = sample_files()
   for at, (number, has_lost) in routes.first_items(8) {
-    files["routes.txt"].push("r{at},{number.text},,3")
+    files = files.adding("routes.txt", "r{at},{number.text},,3")
     for (way, from, to) in [(0, "satama", "kirkko"), (1, "kirkko", "satama")] {
-      files["trips.txt"].push("r{at},sunday,t{at}-{way},,{way}")
-      files["stop_times.txt"].push("t{at}-{way},9:00:00,,{from},1,,")
-      files["stop_times.txt"].push("t{at}-{way},9:05:00,,{to},2,,")
+      files = files.adding("trips.txt", "r{at},sunday,t{at}-{way},,{way}")
+      files = files.adding("stop_times.txt", "t{at}-{way},9:00:00,,{from},1,,")
+      files = files.adding("stop_times.txt", "t{at}-{way},9:05:00,,{to},2,,")
       if has_lost {
-        files["trips.txt"].push("r{at},weekday,lost{at}-{way},,{way}")
+        files = files.adding("trips.txt", "r{at},weekday,lost{at}-{way},,{way}")
       }
     }
   }
 
-  network = made_feed.load(files)
+  network = files.load()
   [:place(id), ..] = Index.new(network).find("kirkko") else panic("the sample has Kirkko")
   losing = routes.first_items(8).filter(route => route.1).sorted_by(route => Int(route.0))
   expect notes_with("fixed times", stop_page.build(network, id, on(11, 1)))
@@ -329,13 +327,6 @@ test "a stop names its lines with untimed trips in order, and three at most" (
 }
 
 // Trips with no calendar
-
-// The sample, with these services' rows deleted from calendar.txt.
-fn sample_without_patterns(services: [Str]) -> Network {
-  var files = sample_lines()
-  files["calendar.txt"].retain(row => not services.any(service => row.starts_with("{service},")))
-  made_feed.load(files)
-}
 
 // Expects the page that these keys open on Monday to name just these lines as lacking a calendar,
 // or to have no such warning if that's none. Returns the screen.
@@ -351,9 +342,9 @@ fn expect_no_calendar(lines: Str?, network: Network, keys: Str) -> Text {
 
 test "a line whose weekly pattern is mistyped or lost says so, on every date" {
   network = if each(true, false) {
-    sample_replacing("calendar.txt", "weekday", "wekday")
+    sample_files().replacing("calendar.txt", "weekday", "wekday").load()
   } else {
-    sample_without_patterns(["weekday"])
+    sample_files().without_rows("calendar.txt", ["weekday"]).load()
   }
 
   expect expect_no_calendar("line 1", network, "satama\r").contains("not served")
@@ -367,7 +358,7 @@ test "a line whose weekly pattern is mistyped or lost says so, on every date" {
 }
 
 test "only the lines that have lost a calendar are named" {
-  network = sample_without_patterns(["school"])
+  network = sample_files().without_rows("calendar.txt", ["school"]).load()
   expect expect_no_calendar("line 10", network, "10\r")
     .contains("Nothing runs this way on this date.")
   _ = expect_no_calendar("line 10", network, each("manty\r", "satama\rtkoulu\r"))
@@ -376,17 +367,16 @@ test "only the lines that have lost a calendar are named" {
 }
 
 test "a feed that has lost all of calendar.txt is warned of too" {
-  var files = sample_lines()
-  _ = files.swap_remove("calendar.txt")
-  _ = expect_no_calendar("lines 2 and 10", made_feed.load(files), "kapyla\r")
+  files = sample_files().without_file("calendar.txt")
+  _ = expect_no_calendar("lines 2 and 10", files.load(), "kapyla\r")
 }
 
 test "an added date or an empty pattern is a calendar" {
   network = match each(0..4) {
     0 => sample()
-    1 => sample_without_patterns(["sunday"])
-    2 => sample_without_patterns(["night"])
-    else => sample_replacing("calendar.txt", "school,1,1,1,1,1", "school,0,0,0,0,0")
+    1 => sample_files().without_rows("calendar.txt", ["sunday"]).load()
+    2 => sample_files().without_rows("calendar.txt", ["night"]).load()
+    else => sample_files().replacing("calendar.txt", "school,1,1,1,1,1", "school,0,0,0,0,0").load()
   }
 
   for keys in ["1\r", "2\r", "10\r", "10\r\r", "kirkko\r", "kapyla\r", "satama\rtkoulu\r"] {
@@ -395,11 +385,11 @@ test "an added date or an empty pattern is a calendar" {
 }
 
 test "a page can warn of trips with no fixed times and of those with no calendar" {
-  var files = sample_lines()
-  files["calendar_dates.txt"].push("lost,20270301,2")
-  files["trips.txt"].extend(["1,weekday,x,,0", "1,lost,y,,0"])
+  files = sample_files()
+    .adding("calendar_dates.txt", "lost,20270301,2")
+    .adding("trips.txt", "1,weekday,x,,0\n1,lost,y,,0")
   keys = monday + each("1\r", "1\r\r", "satama\r", "satama\rtlento\r")
-  expect lines_with("Trips with", keys, made_feed.load(files)) == [
+  expect lines_with("Trips with", keys, files.load()) == [
     "Trips with no fixed times aren't shown for line 1.",
     "Trips with no calendar aren't shown for line 1.",
   ]
@@ -409,12 +399,12 @@ test "a page can warn of trips with no fixed times and of those with no calendar
 data Kept { has_pattern: Bool, has_added_dates: Bool }
 
 // A removed date keeps each service declared, whatever it has lost.
-fn files_keeping(feed: Feed, kept: [Kept; 3]) -> Map<Text, List<Text>> {
+fn files_keeping(feed: Feed, kept: [Kept; 3]) -> Files {
   var files = feed.files()
   for at, calendar in Calendar.all {
     id = "{calendar.name},"
-    files["calendar.txt"].retain(row => kept[at].has_pattern or not row.starts_with(id))
-    edit dates = files["calendar_dates.txt"]
+    files.lines["calendar.txt"].retain(row => kept[at].has_pattern or not row.starts_with(id))
+    edit dates = files.lines["calendar_dates.txt"]
     dates.retain(
       row => kept[at].has_added_dates or not (row.starts_with(id) and row.ends_with(",1"))
     )
@@ -425,10 +415,11 @@ fn files_keeping(feed: Feed, kept: [Kept; 3]) -> Map<Text, List<Text>> {
 }
 
 // What a page of these lines should say, going by the feed's own rows.
-fn calendar_warning(files: Map<Text, List<Text>>, lines: [Text]) -> List<Text> {
-  giving = files["calendar.txt"] + files["calendar_dates.txt"].filter(row => row.ends_with(",1"))
+fn calendar_warning(files: Files, lines: [Text]) -> List<Text> {
+  added = files.lines["calendar_dates.txt"].filter(row => row.ends_with(",1"))
+  giving = files.lines["calendar.txt"] + added
   services = giving.map(row => row.cut(',').0)
-  trips = files["trips.txt"].map(row => row.split(',').list())
+  trips = files.lines["trips.txt"].map(row => row.split(',').list())
   lacking = lines.filter(line => trips.any(trip => trip[1] == line and not services.has(trip[2])))
   shared_warning("Trips with no calendar aren't shown for", lacking)
 }
@@ -482,9 +473,7 @@ test "a line warns of a date that its own timetable doesn't reach" {
 }
 
 test "an added date stretches a line's timetable, and nothing runs in the gap" {
-  var files = sample_lines()
-  files["calendar_dates.txt"].push("school,20270811,1")
-  network = made_feed.load(files)
+  network = sample_files().adding("calendar_dates.txt", "school,20270811,1").load()
   in_gap = screen_after("10\r{go_to("7.6.")}", network)
   expect in_gap.contains("Nothing runs this way") and not in_gap.contains("in the feed")
   added = screen_after("10\r{go_to("11.8.")}", network)
@@ -497,7 +486,7 @@ test "a line and its timetables warn on just the dates that it doesn't cover" (
   feed: Feed,
   drawn: Date,
 ) {
-  network = made_feed.load(feed.files())
+  network = feed.files().load()
 
   // The others are on each side of where the calendars begin and end.
   for date in [Int(drawn), 3, 4, 10, 11, 19, 20, 21] {
@@ -563,17 +552,15 @@ test "journeys are warned of just their ends and twins, as if those were one sto
 test "journeys name the lines that have no timetable in order, and three at most" (
   routes: List<(Number, Bool)>,
 ) {
-  var files = sample_lines()
+  var files = sample_files()
   for at, (number, is_at_origin) in routes.first_items(8) {
-    files["routes.txt"].push("r{at},{number.text},,3")
-    files["trips.txt"].push("r{at},school,t{at},,0")
-    files["stop_times.txt"].push(
-      "t{at},9:00:00,,{if is_at_origin { "satama" } else { "kirkko" }},1,,"
-    )
-    files["stop_times.txt"].push("t{at},9:05:00,,ylikyla,2,,")
+    files = files.adding("routes.txt", "r{at},{number.text},,3")
+    files = files.adding("trips.txt", "r{at},school,t{at},,0")
+    from = if is_at_origin { "satama" } else { "kirkko" }
+    files = files.adding("stop_times.txt", "t{at},9:00:00,,{from},1,,\nt{at},9:05:00,,ylikyla,2,,")
   }
 
-  network = made_feed.load(files)
+  network = files.load()
   route = Route { from: place_named(network, "Satama"), to: place_named(network, "Kirkko") }
   lapsed = routes.first_items(8).map(each => each.0).sorted_by(number => Int(number))
   expect notes_with("no timetable", journey_page.build(network, route, each(on(5, 1), on(16, 8))))
