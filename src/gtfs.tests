@@ -1,12 +1,8 @@
-import io
-import system { FakeDisk }
 import ./clock
-import ./feeds { sample_files }
+import ./feeds { Files, sample_files }
 import ./helpers { on }
 import ./made_feed { Feed }
 import ./model
-
-with Fs, Disk, FileInfo, FileControl = FakeDisk.new()
 
 const calendar_header =
   "service_id,monday,tuesday,wednesday,thursday,friday,saturday,sunday,start_date,end_date\n"
@@ -16,59 +12,51 @@ const dates_header = "service_id,date,exception_type\n"
 const times_header =
   "trip_id,stop_sequence,stop_id,arrival_time,departure_time,pickup_type,drop_off_type\n"
 
-fn write(file: Str, contents: Str) { Fs.files["feed/{file}"] = copy contents.bytes }
-
 // A small feed with nothing wrong, for each test to change.
-fn write_feed() {
-  write("stops.txt", "stop_id,stop_name\na,Asema\nb,Koulu\nc,Ranta\nd,Tori")
-  write("routes.txt", "route_id,route_short_name\nr,1")
-  write("calendar.txt", "{calendar_header}work,1,1,1,1,1,0,0,20270104,20270129")
-  write("trips.txt", "trip_id,route_id,service_id\nt,r,work")
-  write("stop_times.txt", "{times_header}t,1,a,6:00:00,6:00:00,,\nt,2,b,6:05:00,6:05:00,,")
+fn small_feed() -> Files {
+  Files {}
+    .having("stops.txt", "stop_id,stop_name\na,Asema\nb,Koulu\nc,Ranta\nd,Tori")
+    .having("routes.txt", "route_id,route_short_name\nr,1")
+    .having("calendar.txt", "{calendar_header}work,1,1,1,1,1,0,0,20270104,20270129")
+    .having("trips.txt", "trip_id,route_id,service_id\nt,r,work")
+    .having("stop_times.txt", "{times_header}t,1,a,6:00:00,6:00:00,,\nt,2,b,6:05:00,6:05:00,,")
 }
 
 // Returns what's wrong with the small feed once this file is put in it.
 fn damage_with(file: Str, contents: Str) -> Text {
-  write_feed()
-  write(file, contents)
-  _ = load("feed") catch Damage(damage) { return "{damage.place}: {damage.reason}" }
+  files = small_feed().having(file, contents)
+  _ = files.load() catch Damage(damage) { return "{damage.place}: {damage.reason}" }
   "nothing"
 }
 
 test "platforms belong to their station, and entrances are ignored" {
-  write_feed()
-  write(
-    "stops.txt",
+  contents = """
+    stop_id,stop_name,location_type,parent_station,platform_code
+    a,Asema 1,0,s,1
+    b,Asema 2,,s,2
+    door,,2,s,
+    s,Asema,1,,
+    c,Ranta,,,
     """
-      stop_id,stop_name,location_type,parent_station,platform_code
-      a,Asema 1,0,s,1
-      b,Asema 2,,s,2
-      door,,2,s,
-      s,Asema,1,,
-      c,Ranta,,,
-      """,
-  )
-  network = load("feed")
+  network = small_feed().having("stops.txt", contents).load()
   expect network.places.map(place => place.name) == ["Asema", "Ranta"]
   expect network.stops.map(stop => "{network.places[stop.place].name}/{stop.platform}")
     == ["Asema/1", "Asema/2", "Ranta/"]
 }
 
 test "a service is a weekly pattern, dated exceptions, or both" {
-  write_feed()
-  write("calendar_dates.txt", "{dates_header}work,20270106,2\nfair,20270107,1\nwork,20270109,1")
-  services = load("feed").services
+  dates = "{dates_header}work,20270106,2\nfair,20270107,1\nwork,20270109,1"
+  services = small_feed().having("calendar_dates.txt", dates).load().services
   week = [4, 5, 6, 7, 8, 9, 10]
   expect services.map(service => week.filter(day => service.runs_on(on(day, 1))))
     == [[4, 5, 7, 8, 9], [7]]
 }
 
 test "either calendar file will do, but a feed needs one" {
-  write_feed()
-  io.remove("feed/calendar.txt")
-  expect load("feed") fails Damage { place: "calendar.txt", .. }
-  write("calendar_dates.txt", "{dates_header}work,20270106,1")
-  expect load("feed").services.size == 1
+  files = small_feed().without_file("calendar.txt")
+  expect files.load() fails Damage { place: "calendar.txt", .. }
+  expect files.having("calendar_dates.txt", "{dates_header}work,20270106,1").load().services.size
+    == 1
 }
 
 test "stops, lines and calendars that make no sense are refused" {
@@ -112,9 +100,7 @@ test "exceptions load unless two of them disagree" (drawn: List<(Bool, Date, Boo
 
 // Describes each trip of the small feed, once it has these stop times.
 fn trips_with(stop_times: Str) -> List<Text> {
-  write_feed()
-  write("stop_times.txt", times_header + stop_times)
-  described(load("feed"))
+  described(small_feed().having("stop_times.txt", times_header + stop_times).load())
 }
 
 fn described(network: Network) -> List<Text> {
@@ -145,10 +131,10 @@ test "a stop where nobody gets on or off isn't a visit" {
 }
 
 test "trips that have no timetable are counted" {
-  write_feed()
-  write("trips.txt", "trip_id,route_id,service_id\nt,r,work\nempty,r,work")
-  write("stop_times.txt", "trip_id,location_id,start_pickup_drop_off_window\nt,zone,8:00:00")
-  network = load("feed")
+  network = small_feed()
+    .adding("trips.txt", "empty,r,work")
+    .having("stop_times.txt", "trip_id,location_id,start_pickup_drop_off_window\nt,zone,8:00:00")
+    .load()
   expect network.trips.is_empty() and network.untimed_trips.size == 2
 }
 
@@ -172,12 +158,8 @@ test "trips that make no sense are refused" {
 const frequencies_header = "trip_id,start_time,end_time,headway_secs,exact_times\n"
 
 test "frequencies repeat a trip, up to but not at their end" {
-  write_feed()
-  write(
-    "frequencies.txt",
-    "{frequencies_header}t,23:00:00,24:00:00,1800,1\nt,24:00:00,24:50:00,2700,",
-  )
-  network = load("feed")
+  rows = "t,23:00:00,24:00:00,1800,1\nt,24:00:00,24:50:00,2700,"
+  network = small_feed().having("frequencies.txt", frequencies_header + rows).load()
   expect described(network) == [
     "Asema 23:00, Koulu 23:05 (to Koulu)",
     "Asema 23:30, Koulu 23:35 (to Koulu)",
@@ -233,24 +215,19 @@ test "a damaged cell refuses the feed, and its line is named" (
 }
 
 test "a trip that's partly on demand is counted, and not shown with stops missing" {
-  write_feed()
-  write(
-    "stop_times.txt",
+  contents = """
+    trip_id,stop_sequence,stop_id,departure_time,start_pickup_drop_off_window
+    t,1,a,6:00:00,
+    t,2,b,,6:00:00
+    t,3,c,6:30:00,
     """
-      trip_id,stop_sequence,stop_id,departure_time,start_pickup_drop_off_window
-      t,1,a,6:00:00,
-      t,2,b,,6:00:00
-      t,3,c,6:30:00,
-      """,
-  )
-  network = load("feed")
+  network = small_feed().having("stop_times.txt", contents).load()
   expect network.trips.is_empty() and network.untimed_trips.size == 1
 }
 
 test "a file of holidays or frequencies that has lost its header is refused" {
   expect damage_with("calendar_dates.txt", each("404 Not Found\n", "work,20270106,2\n"))
     == "calendar_dates.txt, line 1: the header has no service_id"
-  io.remove("feed/calendar_dates.txt")
   expect damage_with("frequencies.txt", "trip_id,sta")
     == "frequencies.txt, line 1: the header has no start_time"
 }
@@ -305,10 +282,10 @@ type Hours = Int where 1 <= it <= 4
 
 // Each row is for one of two trips, and has its first hour, its length and the hours between buses.
 test "a trip has at most one frequency at any time" (drawn: List<(Bool, Hour, Hours, Hours)>) {
-  write_feed()
-  write("trips.txt", "trip_id,route_id,service_id\ntrue,r,work\nfalse,r,work")
   stop_times = ["true", "false"].map(id => "{id},1,a,6:00:00,,,\n{id},2,b,6:05:00,,,\n")
-  write("stop_times.txt", times_header + stop_times.join(""))
+  files = small_feed()
+    .having("trips.txt", "trip_id,route_id,service_id\ntrue,r,work\nfalse,r,work")
+    .having("stop_times.txt", times_header + stop_times.join(""))
 
   var rows = "", covered = Set<(Bool, Int)>(), starts = List<Int>(), first_clash: Text? = none
   for at, (id, first, length, headway) in drawn.first_items(6) {
@@ -321,8 +298,7 @@ test "a trip has at most one frequency at any time" (drawn: List<(Bool, Hour, Ho
     }
   }
 
-  write("frequencies.txt", frequencies_header + rows)
-  network = load("feed") catch Damage(damage) {
+  network = files.having("frequencies.txt", frequencies_header + rows).load() catch Damage(damage) {
     expect first_clash == damage.place
     return
   }
