@@ -8,22 +8,12 @@ Every seventh trip of each line has to be booked.
 """
 import os
 import time
+from feed import CALENDAR_HEADER, clock, write
 from terminal import Terminal
 
 DEPARTURES = 2000
 SHARED = int(os.environ.get("SHARED", 60))
 GAP = int(os.environ.get("GAP", 40))
-
-
-def write(name, header, rows):
-    with open(os.path.join("feed", name), "w") as file:
-        file.write(header + "\n")
-        file.writelines(row + "\n" for row in rows)
-
-
-def clock(seconds):
-    return f"{seconds // 3600}:{seconds // 60 % 60:02}:{seconds % 60:02}"
-
 
 east, west = ([f"{side}{n}" for n in range(SHARED)] for side in "ew")
 # Each line has its stops, the seconds between them, and its number of trips.
@@ -35,7 +25,6 @@ lines = {
 }
 trips = [(line, slot) for line, (_, _, count) in lines.items() for slot in range(count)]
 
-os.mkdir("feed")
 write(
     "stops.txt",
     "stop_id,stop_code,stop_name,stop_lat,stop_lon",
@@ -45,7 +34,7 @@ write(
 write("routes.txt", "route_id,route_short_name", (f"{line},{line}" for line in lines))
 write(
     "calendar.txt",
-    "service_id,monday,tuesday,wednesday,thursday,friday,saturday,sunday,start_date,end_date",
+    CALENDAR_HEADER,
     ["daily,1,1,1,1,1,1,1,20270101,20271231"],
 )
 write("trips.txt", "trip_id,route_id,service_id", (f"{n}-{slot},{n},daily" for n, slot in trips))

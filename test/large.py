@@ -8,16 +8,11 @@ Each line also has a trip with no calendar.
 import itertools
 import os
 import time
+from feed import CALENDAR_HEADER, clock, write
 from terminal import Terminal
 
 TRIPS = int(os.environ.get("TRIPS", 100_000))
 LINES, STOPS, LENGTH = 500, 10_000, 40
-
-
-def write(name, header, rows):
-    with open(os.path.join("feed", name), "w") as file:
-        file.write(header + "\n")
-        file.writelines(row + "\n" for row in rows)
 
 
 def trips():
@@ -28,21 +23,20 @@ def trips():
 
 
 def stop_times():
-    clock = [f"{minute // 60}:{minute % 60:02}:00" for minute in range(48 * 60)]
+    times = [clock(minute * 60) for minute in range(48 * 60)]
     for trip, line, direction, _, slot in trips():
         legs = [leg for leg in range(LENGTH) if leg != 5 + slot % 6]
         for leg in legs:
             stop = (line * 20 + (LENGTH - 1 - leg if direction else leg)) % STOPS
-            at = clock[18 * 60 + slot * 5 + leg]
+            at = times[18 * 60 + slot * 5 + leg]
             yield f"trip{trip},{at},{at},s{stop},{leg},0,0"
 
 
-os.mkdir("feed")
 write("stops.txt", "stop_id,stop_name", (f"s{n},Pysäkki {n}" for n in range(STOPS)))
 write("routes.txt", "route_id,route_short_name", (f"r{n},{n}" for n in range(LINES)))
 write(
     "calendar.txt",
-    "service_id,monday,tuesday,wednesday,thursday,friday,saturday,sunday,start_date,end_date",
+    CALENDAR_HEADER,
     (f"c{n},1,1,1,1,1,0,0,{2027 + n}0101,{9999 if n == 0 else 2027 + n}1231" for n in range(9)),
 )
 write(
