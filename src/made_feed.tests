@@ -1,6 +1,5 @@
-import ./feeds { Files, written }
-
 // Small feeds for tests to generate, and the GTFS files that hold them. Times are in seconds.
+import ./feeds { Files, written }
 
 // The station a has two platforms.
 pub table Stop | place: Str | platform: Str {
