@@ -340,6 +340,13 @@ test "Enter expands a change, and each of its rides opens its trip" {
   expect screen_after("{at_the_top}\r\r") == screen_after(at_the_top)
 }
 
+test "an expanded change stays so on another date, but not once the ends have been swapped" {
+  tuesday = "{journeys_between("satama", "kirjasto")}\r{right}"
+  expect screen_after(tuesday).contains("Journeys on Tue 12 Jan")
+  expect selected_after(tuesday).contains("▾ 06:50–07:08")
+  expect screen_after("{tuesday}rr").contains("▸ 06:50–07:08")
+}
+
 test "expanding a change at the bottom of the screen brings its rides into view" {
   var screen = Screen.new(sample()), shown = ""
   for keys in [journeys_between("kirkko", "lento"), "a16:00\r", "\r"] {

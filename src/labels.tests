@@ -4,7 +4,7 @@ import ./helpers { on }
 import ./made_feed { Date, Feed }
 import ./model
 import ./reading { Section, cells, read_timetable, read_visit }
-import ./screen { down, left, screen_after, selected_after }
+import ./screen { down, journeys_between, left, lines_with, monday, screen_after, selected_after }
 import ./search { Index }
 import ./sheet { Timetable }
 import ./stop_page
@@ -113,4 +113,19 @@ test "a platform that has no platform_code is still named, and can be found" {
     .load()
   expect screen_after("matka\r{down}\r", network).contains("A  at Postitalo (K102)  Satama")
   expect selected_after("posti", network).contains("Stop  Matkakeskus")
+}
+
+test "a line that has no number goes by its name" {
+  network = sample_files().replacing("routes.txt", "2,2,", "2,,").load()
+  expect lines_with("Line  ", monday, network) == [
+    "Line  1 Satama – Sairaala / Lentoasema",
+    "Line  10 Ylikylä – Koulukeskus",
+    "Line  Keskustan rengas",
+  ]
+  expect lines_with("Line ", "{monday}rengas\r", network)
+    == ["Line Keskustan rengas to Matkakeskus"]
+  expect lines_with("departures", "{monday}kirjasto\r", network)
+    == ["Keskustan rengas  to Matkakeskus  24 departures  07:08–18:28"]
+  expect selected_after(journeys_between("kirjasto", "kapyla"), network).trim()
+    == "07:08–07:15  7 min  line Keskustan rengas to Rengas"
 }

@@ -76,10 +76,13 @@ pub fn rows_with(phrase: Str, keys: Str, network: Network? = none) -> List<Text>
   lines_with(phrase, keys, network).map(row => reading.cells(row).join(" | "))
 }
 
-// What the page says between its title and its rows.
-pub fn notes_after(keys: Str) -> List<Text> {
-  trimmed_lines(screen_after(keys).cut_text("─").0.trim())[2..]
+// What a page says between the top bar and its rows.
+pub fn heading_after(keys: Str, network: Network? = none) -> List<Text> {
+  trimmed_lines(screen_after(keys, network).cut_text("─").0.trim())[1..]
 }
+
+// The same without the title, where no warning is above that.
+pub fn notes_after(keys: Str) -> List<Text> { heading_after(keys)[1..] }
 
 pub fn trimmed_lines(shown: Str) -> List<Text> { shown.lines().map(line => Text(line.trim())) }
 

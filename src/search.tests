@@ -1,8 +1,8 @@
 import ./feeds { sample, sample_files }
 import ./helpers { on }
 import ./screen {
-  Screen, Width, backspace, down, escape, left, lines_with, page_down, page_up, right, screen_after,
-  selected_after, trimmed_lines, up,
+  Screen, Width, backspace, down, escape, left, lines_with, monday, page_down, page_up, right,
+  screen_after, selected_after, trimmed_lines, up,
 }
 
 fn found(typed: Str) -> Text {
@@ -31,6 +31,11 @@ test "a stop is found by its code, and a station by a platform's" {
   expect found("k203") == "Kirkko" and found("K102") == "Matkakeskus"
 }
 
+test "the start of a code finds stops in order of name, and a station once" {
+  expect found("k21") == "Kirjasto Koulukeskus Käpylä Mäntylä Uimahalli Ylikylä"
+  expect found("k1") == "Matkakeskus"
+}
+
 expect number_order("2") < number_order("10") < number_order("10A") < number_order("U")
 expect name_order("Zeta") < name_order("Åbo") < name_order("Ähtäri") < name_order("Öja")
 
@@ -40,6 +45,20 @@ test "typing narrows the list, and Escape clears it" {
   expect selected_after("{down}{down}kir").contains("Kirjasto")
   expect screen_after("q").contains("No line or stop matches.")
   expect screen_after("q{escape}") == screen_after("")
+}
+
+test "a line with no trips and a stop with no line are found, and say that they have nothing" {
+  network = sample_files()
+    .adding("routes.txt", "7,7,Uusi linja,3")
+    .adding("stops.txt", "uusikyla,K216,Uusikylä,,,0,,")
+    .load()
+  keys = "{monday}uusi"
+  expect lines_with("Uusi", keys, network)
+    == ["Stop  Uusikylä (K216)", "Line  7 Uusi linja  no timetable"]
+  expect screen_after("{keys}{down}\r", network) == screen_after(keys + down, network)
+  expect lines_with("No ", "{keys}\r", network) == ["No line stops here."]
+  expect lines_with("No ", "{keys}\rtsatama\r", network)
+    == ["No direct bus or single change on this date."]
 }
 
 test "t asks for a destination, among the stops that aren't this one or its twins" {

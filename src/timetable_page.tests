@@ -1,13 +1,13 @@
 // Compares the timetables of small generated feeds with a plain reading of the spec.
 // Then it opens the sample's on the screen.
-import ./feeds { sample_files }
+import ./feeds { sample, sample_files }
 import ./helpers { on, outward }
 import ./made_feed { Date, Feed }
 import ./model
 import ./network { DirectionId, PlaceId }
 import ./reading { Details, Phrase, read_timetable }
 import ./screen {
-  down, go_to, left, lines_with, right, rows_with, screen_after, selected_after, shows, up,
+  Screen, down, go_to, left, lines_with, right, rows_with, screen_after, selected_after, shows, up,
 }
 import ./trip_page
 
@@ -223,6 +223,15 @@ test "Enter expands a fold, and folds it again" {
     Departures on Sat 9 Jan
     """)
   expect screen_after("1\r\r\r\r") == screen_after("1\r\r")
+}
+
+test "a fold that has been expanded stays so on another date, and the others stay folded" {
+  var screen = Screen.new(sample(), on(11, 1), (80, 40))
+  expect screen.select("1\r\r{down}\r").starts_with("▾ 06:00–09:00 every 10 minutes")
+  tuesday = screen.press(right).text()
+  expect tuesday.contains("Tue 12 Jan") and tuesday.contains("▾ 06:00–09:00 every 10 minutes")
+  expect tuesday.lines().count(line => line.starts_with("     0")) == 19
+  expect tuesday.contains("▸ 09:15–15:30 every 15 minutes")
 }
 
 test "e expands every fold, and folds them all again" {

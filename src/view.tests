@@ -3,8 +3,8 @@
 import ./feeds { sample }
 import ./helpers { on }
 import ./screen {
-  Screen, Width, ctrl_d, down, escape, journeys_between, left, right, screen_after, selected_after,
-  up,
+  Screen, Width, backspace, ctrl_d, down, escape, journeys_between, left, monday, right,
+  screen_after, selected_after, up,
 }
 
 test "Left and Right change the date" {
@@ -17,6 +17,13 @@ test "r reverses the line, Escape goes back to the search, and / starts a new on
   expect screen_after("1\rr").contains("Line 1 to Satama")
   expect screen_after("1\rr{escape}") == screen_after("1")
   expect screen_after("1\r/") == screen_after("")
+}
+
+test "Backspace goes back a page at a time, and then edits the search" {
+  keys = "{monday}1\r\r"
+  expect screen_after(keys + backspace) == screen_after("{monday}1\r")
+  expect screen_after(keys + backspace.repeat(2)) == screen_after("{monday}1")
+  expect screen_after(keys + backspace.repeat(3)) == screen_after(monday)
 }
 
 test "the selection stays on its stop when the date changes the variants above it" {

@@ -8,7 +8,10 @@ import ./made_feed { Calendar, Date, Feed, line_numbered }
 import ./model
 import ./network { DirectionId, Network, PlaceId, TripId }
 import ./reading { cells, read_number, weekday_of }
-import ./screen { down, go_to, journeys_between, left, lines_with, monday, right, screen_after }
+import ./screen {
+  down, go_to, heading_after, journeys_between, left, lines_with, monday, right, rows_with,
+  screen_after,
+}
 import ./search { Index }
 import ./sheet { Departure, Route, Sheet, Timetable }
 import ./stop_page
@@ -371,6 +374,18 @@ test "a feed that has lost all of calendar.txt is warned of too" {
   _ = expect_no_calendar("lines 2 and 10", files.load(), "kapyla\r")
 }
 
+test "a feed that has no dates at all loads, and says so above the title" {
+  network =
+    sample_files().without_file("calendar.txt").replacing("calendar_dates.txt", ",1", ",2").load()
+  expect heading_after("{monday}2\r", network) == [
+    "The feed has no dates.",
+    "Line 2 to Matkakeskus · Keskustan rengas",
+    "Trips with no calendar aren't shown for line 2.",
+    "Nothing runs this way on this date.",
+  ]
+  expect rows_with("  to ", "{monday}kirjasto\r", network) == ["2 | to Matkakeskus | not served"]
+}
+
 test "an added date or an empty pattern is a calendar" {
   network = match each(0..4) {
     0 => sample()
@@ -522,6 +537,24 @@ test "journeys have the warnings of their ends, also after the date is changed" 
   expect lines_with("The feed", keys + go_to("16.8.") + each("", "r"))
     == ["The feed has no timetable on this date for line 10."]
   expect lines_with("The feed", keys + go_to("5.6.") + left) == []
+}
+
+test "a page that has every warning at once has them in order" {
+  network = sample_files()
+    .adding("calendar_dates.txt", "lost,20270301,2\nwekday,20270106,2")
+    .adding("trips.txt", "1,lost,x,,0\n1,sunday,y,,0")
+    .load()
+  expect heading_after("{go_to("6.1.2027")}satama\rtkoulu\rb", network) == [
+    "This date has an exception for an unknown service: wekday.",
+    "Satama → Koulukeskus",
+    "This date is an exception to the weekly timetable.",
+    "An exception on Tue 5 Jan changes the buses after midnight.",
+    "Trips with no fixed times aren't shown for line 1.",
+    "Trips with no calendar aren't shown for line 1.",
+    "The feed has no timetable on this date for line 10.",
+    "Journeys that must be booked are hidden.",
+    "No direct bus or single change without booking on this date.",
+  ]
 }
 
 fn lapse_warning(lines: [Text]) -> List<Text> {
