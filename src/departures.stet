@@ -1,7 +1,8 @@
 // What really runs at a stop on a chosen date.
 import ./clock { Time, whole_day }
 import ./days { Day }
-import ./network { Direction, Network, PlaceId, TripId, Variant }
+import ./network { Direction, DirectionId, Network, PlaceId, TripId, Variant }
+import ./search
 
 // One trip's halt at a stop. `position` says which of the trip's visits it is, and `time` is
 // counted from the start of the trip's service day.
@@ -60,6 +61,13 @@ pub fn calls_at_place(network: Network, direction: Direction, place: PlaceId) ->
   }
 
   calls
+}
+
+// Returns the directions that visit any of these places, in the order in which a stop lists them.
+pub fn directions_at(network: Network, places: [PlaceId]) -> List<DirectionId> {
+  Set.of(places.flat_map(place => network.places[place].directions)).keys().sorted_by(each => {
+    (search.number_order(network.lines[network.directions[each].line].number), Int(each))
+  })
 }
 
 fn call_of(network: Network, variant: Size, trip: TripId, position: Size) -> Call {

@@ -8,6 +8,7 @@ import ./network { Network, PlaceId, Stop }
 import ./rides { Booking, Journey, Ride }
 import ./sheet { Action, Departure, Route, Row, Sheet, Shortcut, Times }
 import ./twins
+import ./warnings
 
 // A longer name could fill the screen with the title, and leave no room for the times.
 const max_name_columns = 76
@@ -34,7 +35,6 @@ pub fn build(network: Network, route: Route, day: Day) -> Sheet {
   ends = twins.with_twins(network, route.from) + twins.with_twins(network, route.to)
   var page = Sheet {
     title: names.join(" → "),
-    notes: labels.stop_notes(network, ends, day) + labels.lapse_notes(network, ends, day),
     shortcuts: [
       Shortcut { key: 'r', help: "swap", action: :switch_to(:journeys(reversed)) },
       Shortcut { key: 'l', help: "leave", action: :ask_time(:leave_at) },
@@ -43,9 +43,8 @@ pub fn build(network: Network, route: Route, day: Day) -> Sheet {
     ],
   }
 
-  if route.booking is :impossible {
-    page.notes.push(labels.warning("Journeys that must be booked are hidden."))
-  }
+  page.warn(warnings.on_journeys(network, ends, day))
+  if route.booking is :impossible { page.warn(["Journeys that must be booked are hidden."]) }
 
   found = journeys.on_day(network, route.from, route.to, day, route.booking)
   for days_back, section in found.group_by(journey => journey.first.bus.days_back) {
@@ -58,11 +57,7 @@ pub fn build(network: Network, route: Route, day: Day) -> Sheet {
     page.rows.append(rows_of(network, route, section))
   }
 
-  if found.is_empty() {
-    page.notes.push(labels.warning(none_found(route.booking)))
-  } else {
-    page.first_selected = 1
-  }
+  if found.is_empty() { page.warn([none_found(route.booking)]) } else { page.first_selected = 1 }
 
   page
 }

@@ -1,14 +1,9 @@
 // The wording that several pages share.
-import extra/tui { Run }
 import ./clock
 import ./coverage { Lapse }
 import ./days { Day }
 import ./departures { Call }
-import ./network {
-  Access, Direction, DirectionId, Line, LineId, Network, Place, PlaceId, Stop, TripId,
-}
-import ./search
-import ./sheet
+import ./network { Access, Direction, Line, Network, Place, Stop, TripId }
 import ./words
 
 pub fn of_line(line: Line) -> Text { "{line.number} {line.name}".trim() }
@@ -169,82 +164,6 @@ pub table of_access(access: Access) -> Str? {
   :by_booking         => "book ahead"
   :on_request         => "ask the driver"
   :regular or :closed => none
-}
-
-pub fn warning(text: Str) -> Run { Run { text, style: sheet.warning } }
-
-// Warns of each service day on which an exception adds one of these calls to this date, or takes
-// one from it.
-pub fn exception_notes(network: Network, calls: [Call], day: Day) -> List<Run> {
-  departures.unusual_service_days(network, calls, day).map(service_day => {
-    if service_day == day {
-      return warning("This date is an exception to the weekly timetable.")
-    }
-
-    warning("An exception on {days.short_text(service_day)} changes the buses after midnight.")
-  })
-}
-
-// Returns the directions that visit any of these places, in the order in which a stop lists them.
-pub fn directions_at(network: Network, places: [PlaceId]) -> List<DirectionId> {
-  Set.of(places.flat_map(place => network.places[place].directions)).keys().sorted_by(each => {
-    (search.number_order(network.lines[network.directions[each].line].number), Int(each))
-  })
-}
-
-fn lines_at(network: Network, places: [PlaceId]) -> List<LineId> {
-  Set.of(directions_at(network, places).map(each => network.directions[each].line)).keys()
-}
-
-// Warns of exceptions and of trips that can't be shown at these places, as if they were one stop.
-pub fn stop_notes(network: Network, places: [PlaceId], day: Day) -> List<Run> {
-  var on_any_day = List<Call>()
-  for place in places {
-    for each in network.places[place].directions {
-      on_any_day.append(departures.calls_at_place(network, network.directions[each], place))
-    }
-  }
-
-  exception_notes(network, on_any_day, day) + unshown_notes(network, lines_at(network, places), day)
-}
-
-// Warns once of all the lines at these places whose timetables have ended, or haven't begun.
-pub fn lapse_notes(network: Network, places: [PlaceId], day: Day) -> List<Run> {
-  lapsed = lines_at(network, places).filter(line => coverage.lapse(network, line, day) is not none)
-  if lapsed.is_empty() { return [] }
-  [warning("The feed has no timetable on this date for {of_lines(network, lapsed)}.")]
-}
-
-// Warns of what the feed can't tell of this line on this date.
-pub fn coverage_notes(network: Network, line: LineId, day: Day) -> List<Run> {
-  unshown = unshown_notes(network, [line], day)
-  edge = match coverage.lapse(network, line, day) {
-    some(:ends(last)) => "ends on {days.full_text(last)}"
-    some(:begins(first)) => "begins on {days.full_text(first)}"
-    none => return unshown
-  }
-
-  [warning("Line {short_line(network.lines[line])}'s timetable in the feed {edge}.")] + unshown
-}
-
-// Warns of these lines' trips that no page can show. One with no calendar may have been meant for
-// any date.
-fn unshown_notes(network: Network, lines: [LineId], day: Day) -> List<Run> {
-  untimed = lines.filter(line => coverage.runs_untimed(network, line, day))
-  undated = lines.filter(line => network.lacking_calendars.has(line))
-  lack_notes(network, "fixed times", untimed) + lack_notes(network, "calendar", undated)
-}
-
-// Warns once of all these lines, whose trips lack the same thing.
-fn lack_notes(network: Network, lack: Str, lines: [LineId]) -> List<Run> {
-  if lines.is_empty() { return [] }
-  [warning("Trips with no {lack} aren't shown for {of_lines(network, lines)}.")]
-}
-
-// As in "line 1" or "lines 1, 2, 3 and 4 more".
-fn of_lines(network: Network, lines: [LineId]) -> Text {
-  names = lines.map(line => short_line(network.lines[line]))
-  "{if names.size == 1 { "line" } else { "lines" }} {words.some_of(names, 3)}"
 }
 
 expect letter(0) == "A" and letter(25) == "Z" and letter(26) == "A2"

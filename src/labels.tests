@@ -3,6 +3,7 @@ import ./feeds { sample_files }
 import ./helpers { on }
 import ./made_feed { Date, Feed }
 import ./model
+import ./network { PlaceId }
 import ./reading { Section, cells, read_timetable, read_visit }
 import ./screen { down, journeys_between, left, lines_with, monday, screen_after, selected_after }
 import ./search { Index }

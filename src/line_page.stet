@@ -4,6 +4,7 @@ import ./departures { Call }
 import ./labels
 import ./network { Direction, DirectionId, Network }
 import ./sheet { Row, Sheet, Shortcut, Timetable }
+import ./warnings
 
 // More columns than this would push the stops off the screen. Every variant is still listed.
 const max_diagram_columns = 10
@@ -19,8 +20,7 @@ pub fn build(network: Network, id: DirectionId, day: Day) -> Sheet {
 
   on_any_day =
     List.filled_by(direction.places.size, row => departures.calls_at(network, direction, row))
-  page.notes = labels.exception_notes(network, on_any_day.flat_map(calls => calls), day)
-  page.notes.append(labels.coverage_notes(network, direction.line, day))
+  page.warn(warnings.on_line(network, direction.line, on_any_day.flat_map(calls => calls), day))
   by_row = on_any_day.map(calls => departures.on_day(network, calls, day))
 
   // A trip that's on the road at all on this date reaches its last stop then or later.
@@ -33,9 +33,7 @@ pub fn build(network: Network, id: DirectionId, day: Day) -> Sheet {
     legend.push([labels.letter(variant), trips, labels.of_variant(network, direction, variant)])
   }
 
-  if running.is_empty() {
-    page.notes.push(labels.warning("Nothing runs this way on this date."))
-  }
+  if running.is_empty() { page.warn(["Nothing runs this way on this date."]) }
 
   for at, text in sheet.aligned(legend) {
     row = direction.variants[running[at]].rows[0]

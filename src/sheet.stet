@@ -73,6 +73,11 @@ pub data Sheet {
   dates: Dates? = none,
 }
 
+// Adds notes that stand out as warnings.
+pub fn Sheet.warn(edit self, texts: [Text]) {
+  @notes.append(texts.map(text => Run { text, style: warning }))
+}
+
 // A calendar to show beside the rows. `running` is in order.
 pub data Dates { running: List<Day>, chosen: Day, first_month: time.YearMonth }
 

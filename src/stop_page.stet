@@ -5,17 +5,18 @@ import ./departures
 import ./labels
 import ./network { Network, PlaceId }
 import ./sheet { Row, Sheet, Shortcut, Timetable }
+import ./warnings
 
 pub fn build(network: Network, id: PlaceId, day: Day) -> Sheet {
   place = network.places[id]
   var page = Sheet {
     title: "Stop {labels.of_place(place)}",
-    notes: labels.stop_notes(network, [id], day),
     shortcuts: [Shortcut { key: 't', help: "to another stop", action: :ask_destination(id) }],
   }
 
+  page.warn(warnings.on_stop(network, [id], day))
   var cells = List<List<Text>>()
-  for each in labels.directions_at(network, [id]) {
+  for each in departures.directions_at(network, [id]) {
     direction = network.directions[each]
     lapse = coverage.lapse(network, direction.line, day)
     for row, visited in direction.places {
@@ -34,6 +35,6 @@ pub fn build(network: Network, id: PlaceId, day: Day) -> Sheet {
   }
 
   for at, text in sheet.aligned(cells) { page.rows[at].text = text }
-  if page.rows.is_empty() { page.notes.push(labels.warning("No line stops here.")) }
+  if page.rows.is_empty() { page.warn(["No line stops here."]) }
   page
 }

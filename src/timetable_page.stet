@@ -1,13 +1,14 @@
 // One direction of a line at one stop: its departures on the date, folded into phrases.
 import extra/tui { Run }
+import ./clock
 import ./days { Day }
 import ./departures { Call }
 import ./folding
 import ./labels
 import ./network { Direction, Network }
 import ./sheet { Action, Departure, FoldId, Row, Sheet, Shortcut, Timetable }
+import ./warnings
 import ./words
-import ./clock
 
 // Calls that may be folded together. A phrase never mixes two visits or two service days, or
 // departures with trips that nobody can board.
@@ -26,20 +27,19 @@ pub fn build(network: Network, timetable: Timetable, day: Day) -> Sheet {
   on_any_day = departures.calls_at_place(network, direction, place)
   var page = Sheet {
     title: "{labels.of_place(network.places[place])} · Line {line} {way}",
-    notes: labels.exception_notes(network, on_any_day, day),
     shortcuts: shortcuts(timetable, all),
   }
 
-  page.notes.append(labels.coverage_notes(network, direction.line, day))
+  page.warn(warnings.on_line(network, direction.line, on_any_day, day))
   if timetable.only_variant is some(variant) {
     text = "Only {labels.letter(variant)}: {labels.of_variant(network, direction, variant)}"
     page.notes.push(Run { text, style: sheet.heading })
   }
 
   if all.is_empty() {
-    page.notes.push(labels.warning("Nothing stops here on this date."))
+    page.warn(["Nothing stops here on this date."])
   } else if shown.is_empty() {
-    page.notes.push(labels.warning("Only other variants stop here on this date."))
+    page.warn(["Only other variants stop here on this date."])
   }
 
   var first_selected: Size? = none

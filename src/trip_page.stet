@@ -62,7 +62,7 @@ fn status(is_running: Bool, service_day: Day) -> Run {
   if is_running {
     Run { text: "Runs on {date}.", style: Style { color: :green } }
   } else {
-    labels.warning("Doesn't run on {date}.")
+    Run { text: "Doesn't run on {date}.", style: sheet.warning }
   }
 }
 

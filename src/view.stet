@@ -3,21 +3,22 @@ import extra/term_ui as ui
 import extra/tui { Style }
 import ./app { App, Page, Search }
 import ./clock
-import ./coverage
 import ./days { Day }
 import ./labels
 import ./month_grid
 import ./network { Network }
 import ./search { Match }
 import ./sheet { Wish, muted, warning }
-import ./words
+import ./warnings
 
 // This runs again after every key, so it changes the state only inside a handler.
 pub fn show(edit app: App, today: Day) {
   top_bar(app)
   ui.column(height: :fill, padding: (1, 0), () => {
-    coverage_warning(app)
-    unknown_service_warning(app)
+    for text in warnings.on_every_screen(app.network.value, app.day) {
+      ui.text(text, style: warning)
+    }
+
     match copy app.pages.last() {
       some(page) if not app.is_searching() =>
         ui.component("page {app.pages.size}", () => page_screen(edit app, page))
@@ -96,27 +97,6 @@ fn top_bar(app: App) {
   })
 }
 
-// Without this, a date that the feed doesn't reach would look like a day with no buses.
-fn coverage_warning(app: App) {
-  span = app.network.covered else return ui.text("The feed has no dates.", style: warning)
-  if span.has(app.day) { return }
-  dates = "{days.full_text(span.first)} to {days.full_text(span.last)}"
-  ui.text("The feed only covers {dates}.", style: warning)
-}
-
-// The exception may have been meant for any line, so every screen has this.
-fn unknown_service_warning(app: App) {
-  ids = coverage.unknown_on(app.network.value, app.day)
-  if ids.is_empty() { return }
-  what = if ids.size == 1 {
-    "an exception for an unknown service"
-  } else {
-    "exceptions for unknown services"
-  }
-
-  ui.text("This date has {what}: {words.some_of(ids, 3)}.", style: warning)
-}
-
 fn search_screen(edit app: App) {
   Search { from, query: before, .. } = copy app.search()
   if from is some(origin) {
@@ -138,11 +118,7 @@ fn search_screen(edit app: App) {
   if from is not none and ui.is_pressed(:escape, help: "cancel") { return app.cancel_destination() }
   if not query.is_empty() and ui.is_pressed(:escape, help: "clear") { query.clear() }
   if query != before { app.search_for(query) }
-  if not app.network.untimed_trips.is_empty() {
-    trips = app.network.untimed_trips.size.with_noun("trip", "trips")
-    ui.text("Not shown: {trips} with no fixed times in the feed.", style: warning)
-  }
-
+  for text in warnings.on_search(app.network.value) { ui.text(text, style: warning) }
   ui.separator()
   Search { matches, selected, .. } = copy app.search()
   if matches.is_empty() { return ui.label(if_empty, style: muted) }

@@ -1,12 +1,11 @@
 // Each warning in turn: first on the sample's screens, and then on the pages of generated feeds.
-import ./days { Day }
 import ./feeds { Files, sample, sample_files }
 import ./helpers { on, place_named }
 import ./journey_page
 import ./line_page
 import ./made_feed { Calendar, Date, Feed, line_numbered }
 import ./model
-import ./network { DirectionId, Network, PlaceId, TripId }
+import ./network { DirectionId, TripId }
 import ./reading { cells, read_number, weekday_of }
 import ./screen {
   down, go_to, heading_after, journeys_between, left, lines_with, monday, right, rows_with,
