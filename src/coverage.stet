@@ -48,18 +48,20 @@ pub fn runs_untimed(network: Network, line: LineId, day: Day) -> Bool {
 }
 
 // Whether the service has neither a weekly pattern nor an added day.
-spec fn is_lost(network: Network, id: ServiceId) -> Bool {
+spec fn has_no_calendar(network: Network, id: ServiceId) -> Bool {
   service = network.services.get(Int(id)) else return false
   service.weekly is none and every _, exception in service.exceptions { exception is :removed }
 }
 
 // Picks out the lines that have a trip with no calendar.
-pub fn lacking_calendars(network: Network) -> Set<LineId> {
+pub fn no_calendar_lines(network: Network) -> Set<LineId> {
   // Any such trip counts, with fixed times or not, and no other line is picked.
   claim every line: LineId {
     result.has(line)
-      == (network.trips.any(trip => trip.line == line and is_lost(network, trip.service))
-        or network.untimed_trips.any(trip => trip.line == line and is_lost(network, trip.service)))
+      == (network.trips.any(trip => trip.line == line and has_no_calendar(network, trip.service))
+        or network.untimed_trips.any(
+          trip => trip.line == line and has_no_calendar(network, trip.service)
+        ))
   }
 
   has_calendar = network.services.map(service => service.has_calendar())

@@ -14,7 +14,7 @@ pub fn load(folder: Path) -> Network {
   gtfs_trips.read(folder, stops, lines, services, edit network)
   directions.add_all(edit network)
   coverage.add_spans(edit network)
-  network.lacking_calendars = coverage.lacking_calendars(network)
+  network.no_calendar_lines = coverage.no_calendar_lines(network)
   network.unknown_services = coverage.unknown_services(network, services)
   network
 }

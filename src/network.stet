@@ -24,7 +24,7 @@ pub data Network {
   // The days that the feed has calendars for.
   covered: Span? = none,
   // The lines that have a trip with no calendar, which is on no date.
-  lacking_calendars: Set<LineId> = Set(),
+  no_calendar_lines: Set<LineId> = Set(),
   // The services that only calendar_dates.txt names, by their ids in alphabetical order.
   unknown_services: List<(Text, ServiceId)> = [],
 }

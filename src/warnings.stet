@@ -95,9 +95,9 @@ fn exceptions(network: Network, calls: [Call], day: Day) -> List<Text> {
 // any date.
 fn unshown_trips(network: Network, lines: [LineId], day: Day) -> List<Text> {
   untimed = lines.filter(line => coverage.runs_untimed(network, line, day))
-  undated = lines.filter(line => network.lacking_calendars.has(line))
+  no_calendar = lines.filter(line => network.no_calendar_lines.has(line))
   naming_lines(network, "Trips with no fixed times aren't shown", untimed)
-    + naming_lines(network, "Trips with no calendar aren't shown", undated)
+    + naming_lines(network, "Trips with no calendar aren't shown", no_calendar)
 }
 
 // One warning for all of these lines, if there are any. It ends as in "for line 1." or "for lines

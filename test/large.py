@@ -49,8 +49,8 @@ write(
     "trip_id,route_id,direction_id,service_id",
     itertools.chain(
         (f"trip{trip},r{line},{way},c{calendar}" for trip, line, way, calendar, _ in trips()),
-        (f"lost{trip},r{line},{way},c1" for trip, line, way, _, _ in trips()),
-        (f"undated{line},r{line},0,gone" for line in range(LINES)),
+        (f"untimed{trip},r{line},{way},c1" for trip, line, way, _, _ in trips()),
+        (f"no-calendar{line},r{line},0,gone" for line in range(LINES)),
     ),
 )
 write(
