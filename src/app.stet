@@ -6,7 +6,7 @@ import ./journey_page
 import ./line_page
 import ./network { Network, PlaceId }
 import ./search { Index, Match }
-import ./sheet { Action, Route, Row, Sheet, Topic, Wish }
+import ./sheet { Action, JourneyQuery, Row, Sheet, Topic, Wish }
 import ./stop_page
 import ./timetable_page
 import ./trip_page
@@ -83,7 +83,11 @@ pub fn App.open_match(edit self) {
     some(:place(id)) => {
       @destination_search = none
       @open(
-        if from is some(origin) { :journeys(Route { from: origin, to: id }) } else { :stop(id) }
+        if from is some(origin) {
+          :journeys(JourneyQuery { from: origin, to: id })
+        } else {
+          :stop(id)
+        }
       )
     }
     none => {}
@@ -124,8 +128,8 @@ pub fn App.act(edit self, action: Action) {
       @refresh()
     }
     :toggle_change(departure) => {
-      if edit @pages.last() is some(page) and edit page.topic is :journeys(route) {
-        if not route.expanded.add(departure) { _ = route.expanded.swap_remove(departure) }
+      if edit @pages.last() is some(page) and edit page.topic is :journeys(query) {
+        if not query.expanded.add(departure) { _ = query.expanded.swap_remove(departure) }
       }
 
       @refresh()
@@ -136,8 +140,8 @@ pub fn App.act(edit self, action: Action) {
 
 fn App.toggle_booking(edit self) {
   edit page = @pages.last() else return
-  if edit page.topic is :journeys(route) {
-    route.booking = if route.booking is :possible { :impossible } else { :possible }
+  if edit page.topic is :journeys(query) {
+    query.booking = if query.booking is :possible { :impossible } else { :possible }
   }
 
   built = build(@network.value, page.topic, @day)
@@ -196,6 +200,6 @@ fn build(network: Network, topic: Topic, day: Day) -> Sheet {
     :stop(place) => stop_page.build(network, place, day)
     :timetable(timetable) => timetable_page.build(network, timetable, day)
     :trip(departure) => trip_page.build(network, departure, day)
-    :journeys(route) => journey_page.build(network, route, day)
+    :journeys(query) => journey_page.build(network, query, day)
   }
 }

@@ -6,7 +6,7 @@ import ./journeys
 import ./labels
 import ./network { Network, PlaceId, Stop }
 import ./rides { Booking, Journey, Ride }
-import ./sheet { Action, Departure, Route, Row, Sheet, Shortcut, Times }
+import ./sheet { Action, Departure, JourneyQuery, Row, Sheet, Shortcut, Times }
 import ./twins
 import ./warnings
 
@@ -21,18 +21,18 @@ spec fn must_be_booked(network: Network, journey: Journey) -> Bool {
     or (journey.second is some(second) and rides.is_booked(network, second))
 }
 
-pub fn build(network: Network, route: Route, day: Day) -> Sheet {
+pub fn build(network: Network, query: JourneyQuery, day: Day) -> Sheet {
   // A caller who can't book is never offered a journey that needs it.
   claim every row in result.rows {
-    if route.booking is :impossible and row.journey is some(journey) {
+    if query.booking is :impossible and row.journey is some(journey) {
       not must_be_booked(network, journey)
     }
   }
 
   names =
-    [route.from, route.to].map(end => tui.truncate(network.places[end].name, max_name_columns))
-  reversed = Route { from: route.to, to: route.from, booking: route.booking }
-  ends = twins.with_twins(network, route.from) + twins.with_twins(network, route.to)
+    [query.from, query.to].map(end => tui.truncate(network.places[end].name, max_name_columns))
+  reversed = JourneyQuery { from: query.to, to: query.from, booking: query.booking }
+  ends = twins.with_twins(network, query.from) + twins.with_twins(network, query.to)
   var page = Sheet {
     title: names.join(" → "),
     shortcuts: [
@@ -44,9 +44,9 @@ pub fn build(network: Network, route: Route, day: Day) -> Sheet {
   }
 
   page.warn(warnings.on_journeys(network, ends, day))
-  if route.booking is :impossible { page.warn(["Journeys that must be booked are hidden."]) }
+  if query.booking is :impossible { page.warn(["Journeys that must be booked are hidden."]) }
 
-  found = journeys.on_day(network, route.from, route.to, day, route.booking)
+  found = journeys.on_day(network, query.from, query.to, day, query.booking)
   for days_back, section in found.group_by(journey => journey.first.bus.days_back) {
     prove every journey in section { found.has(journey) }
     page.rows.push(Row {
@@ -54,10 +54,10 @@ pub fn build(network: Network, route: Route, day: Day) -> Sheet {
       style: sheet.heading,
     })
 
-    page.rows.append(rows_of(network, route, section))
+    page.rows.append(rows_of(network, query, section))
   }
 
-  if found.is_empty() { page.warn([none_found(route.booking)]) } else { page.first_selected = 1 }
+  if found.is_empty() { page.warn([none_found(query.booking)]) } else { page.first_selected = 1 }
 
   page
 }
@@ -68,11 +68,11 @@ table none_found(booking: Booking) -> Str {
 }
 
 // The rows under one heading, in columns.
-fn rows_of(network: Network, route: Route, section: [Journey]) -> List<Row> {
+fn rows_of(network: Network, query: JourneyQuery, section: [Journey]) -> List<Row> {
   claim every row in result { row.journey is some(journey) and section.has(journey) }
 
   listed =
-    section.flat_map(journey => entries(network, route, journey).map(entry => (journey, entry)))
+    section.flat_map(journey => entries(network, query, journey).map(entry => (journey, entry)))
   var rows = List<Row>()
   for at, text in sheet.aligned(listed.map(((_, entry)) => entry.cells)) {
     (journey, entry) = listed[at]
@@ -83,13 +83,13 @@ fn rows_of(network: Network, route: Route, section: [Journey]) -> List<Row> {
 }
 
 // The journey's own row, and those of its rides if it's a change that has been expanded.
-fn entries(network: Network, route: Route, journey: Journey) -> List<Entry> {
+fn entries(network: Network, query: JourneyQuery, journey: Journey) -> List<Entry> {
   times = Times { departure: journey.departure(), arrival: journey.arrival() }
   first = journey.first
   second = journey.second
-    else return [Entry { ..of_ride(network, first, route.from, route.to, "  "), times }]
+    else return [Entry { ..of_ride(network, first, query.from, query.to, "  "), times }]
 
-  is_open = route.expanded.has(times.departure)
+  is_open = query.expanded.has(times.departure)
   var listed: List<Entry> = [
     Entry {
       cells: time_cells(times, if is_open { "▾ " } else { "▸ " })
@@ -100,8 +100,8 @@ fn entries(network: Network, route: Route, journey: Journey) -> List<Entry> {
   ]
 
   if is_open {
-    listed.push(of_ride(network, first, route.from, second.from, "    "))
-    listed.push(of_ride(network, second, first.to, route.to, "    "))
+    listed.push(of_ride(network, first, query.from, second.from, "    "))
+    listed.push(of_ride(network, second, first.to, query.to, "    "))
   }
 
   listed

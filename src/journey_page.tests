@@ -16,8 +16,8 @@ pub fn page_of(
   day: Day = on(11, 1),
   booking: Booking = :possible,
 ) -> Sheet {
-  route = Route { from: place_named(network, from), to: place_named(network, to), booking }
-  build(network, route, day)
+  query = JourneyQuery { from: place_named(network, from), to: place_named(network, to), booking }
+  build(network, query, day)
 }
 
 pub fn text_of(row: Row) -> Text { cells(row.text).join(" | ") }
@@ -34,8 +34,8 @@ fn changes_in(rows: [Text]) -> List<Text> { rows.filter(row => row.starts_with("
 // The rides of the page's first change.
 fn first_change(network: Network, from: Str, to: Str) -> List<Text> {
   expanded = Set.of(page_of(network, from, to).rows.filter_map(row => row.times?.departure))
-  route = Route { from: place_named(network, from), to: place_named(network, to), expanded }
-  rows = build(network, route, on(11, 1)).rows.filter(row => row.text.starts_with("    "))
+  query = JourneyQuery { from: place_named(network, from), to: place_named(network, to), expanded }
+  rows = build(network, query, on(11, 1)).rows.filter(row => row.text.starts_with("    "))
   rows[..2].map(row => text_of(row))
 }
 
@@ -255,7 +255,7 @@ test "the page reads back as the journeys that were found" (
   booking = each(Booking.all)
   found = journeys.on_day(network, from, to, on(date, 1), booking)
   expanded = Set.of(found.map(journey => Size(journey.departure())))
-  rows = build(network, Route { from, to, expanded, booking }, on(date, 1)).rows
+  rows = build(network, JourneyQuery { from, to, expanded, booking }, on(date, 1)).rows
   expect booking is :possible or not rows.any(row => row.text.contains("book ahead"))
   var at = 0, service_date = 0
   for journey in found {

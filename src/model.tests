@@ -154,7 +154,7 @@ pub fn changed_calls(feed: Feed, date: Int) -> List<Call> {
 
 // The bus's platforms, times and boarding rules. Where passengers first get on, it doesn't matter
 // to them how long it has been standing there.
-fn Bus.journey(self) -> List<Visit> {
+fn Bus.schedule(self) -> List<Visit> {
   var visits = @visits.map(visit => Visit { ..visit, is_approximate: false })
   visits[0].arrival = visits[0].time()
   visits
@@ -162,7 +162,7 @@ fn Bus.journey(self) -> List<Visit> {
 
 // The dates on which the feed runs this bus, under any calendar.
 pub fn dates_of(feed: Feed, bus: Bus) -> List<Int> {
-  same = buses(feed).filter(other => other.line == bus.line and other.journey() == bus.journey())
+  same = buses(feed).filter(other => other.line == bus.line and other.schedule() == bus.schedule())
   List
     .filled_by(31, at => at + 1)
     .filter(date => same.any(other => runs(feed, other.calendar, date)))

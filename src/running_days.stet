@@ -23,8 +23,8 @@ spec fn are_one_trip(network: Network, a: Trip, b: Trip) -> Bool {
   }
 }
 
-// Feeds often list the same journey once for each calendar, such as Monday to Thursday and then
-// Friday. To a passenger those are one trip, so this returns the days of them all.
+// Feeds often list the same trip once for each calendar, such as Monday to Thursday and then
+// Friday. To a passenger those are one, so this returns the days of them all.
 pub fn of_trip(network: Network, id: TripId) -> List<Day> {
   claim every day: Day {
     result.has(day) == any other in network.trips {
@@ -44,18 +44,18 @@ pub fn of_trip(network: Network, id: TripId) -> List<Day> {
 
   trip = network.trips[id]
   services = network.trips.filter_map(other => {
-    if is_same_journey(network, trip, other) { other.service } else { none }
+    if is_same_trip(network, trip, other) { other.service } else { none }
   })
 
-  // A trip is the same journey as itself, so its own calendar is among these.
-  prove is_same_journey(network, trip, trip) and services.has(trip.service)
+  // A trip is the same as itself, so its own calendar is among these.
+  prove is_same_trip(network, trip, trip) and services.has(trip.service)
 
   of_services(Set.of(services).map(service => network.services[service]))
 }
 
-// Comparing patterns wouldn't do. The same journey has another if the feed begins it at a depot, or
+// Comparing patterns wouldn't do. The same trip has another if the feed begins it at a depot, or
 // leaves out one of its times.
-fn is_same_journey(network: Network, trip: Trip, other: Trip) -> Bool {
+fn is_same_trip(network: Network, trip: Trip, other: Trip) -> Bool {
   claim result == are_one_trip(network, trip, other)
   claim if trip == other { result }
 

@@ -17,7 +17,7 @@ test "holidays and breaks are named" {
     == "Fri and Sat from 1 Jan 2027 to 31 Dec 2027. Not 26 Mar or 24 Dec–25 Dec. Also 5 Jan."
 }
 
-test "the same journey under two calendars has the days of both" {
+test "the same trip under two calendars has the days of both" {
   expect described("05:15").starts_with("Mon–Sat from 2 Jan 2027")
   expect described("15:40").starts_with("Mon–Fri from 4 Jan 2027")
 }
@@ -46,7 +46,7 @@ test "a bus that only starts at the same time doesn't lend its dates" {
   expect not is_joined_by("2", on_sunday.replace("2,,", each("2,2,", "2,,1")))
 }
 
-test "a journey is the same if it comes from a depot, or has one of its times estimated" {
+test "a trip is the same if it comes from a depot, or has one of its times estimated" {
   expect is_joined_by("2", "y,8:45:00,,satama,0,1,1\n{on_sunday}")
   expect is_joined_by("2", on_sunday.replace("9:05:00", ""))
 }

@@ -13,7 +13,7 @@ pub type Topic =
   | stop(PlaceId)
   | timetable(Timetable)
   | trip(Departure)
-  | journeys(Route)
+  | journeys(JourneyQuery)
 
 // The timetable of the stop on this row of the merged order.
 pub data Timetable {
@@ -40,7 +40,7 @@ pub data Departure {
 
 // The journeys between two stops. No two changes on a page leave at once, so those that have been
 // expanded are named by their departures, and stay open on another date.
-pub data Route {
+pub data JourneyQuery {
   from: PlaceId,
   to: PlaceId,
   expanded: Set<Size> = Set(),

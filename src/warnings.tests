@@ -12,7 +12,7 @@ import ./screen {
   screen_after,
 }
 import ./search { Index }
-import ./sheet { Departure, Route, Sheet, Timetable }
+import ./sheet { Departure, JourneyQuery, Sheet, Timetable }
 import ./stop_page
 import ./timetable_page
 import ./trip_page
@@ -78,7 +78,7 @@ fn load_with_twins(files: Files) -> Network {
 }
 
 // Each has two ends, and then all the stops that serve for them.
-const twin_routes = [("a", "d", "ad"), ("a", "b", "abc"), ("c", "d", "bcd")]
+const twin_ends = [("a", "d", "ad"), ("a", "b", "abc"), ("c", "d", "bcd")]
 
 // The lines that have a bus at any of these stops, in order.
 fn lines_serving(feed: Feed, stops: Str) -> List<Text> {
@@ -457,9 +457,9 @@ test "a page warns of just its lines that have trips with no calendar" (
       == calendar_warning(files, lines_serving(feed, place.code))
   }
 
-  for (from, to, all) in twin_routes {
-    route = Route { from: place_named(network, from), to: place_named(network, to) }
-    expect notes_with("no calendar", journey_page.build(network, route, on(date, 1)))
+  for (from, to, all) in twin_ends {
+    query = JourneyQuery { from: place_named(network, from), to: place_named(network, to) }
+    expect notes_with("no calendar", journey_page.build(network, query, on(date, 1)))
       == calendar_warning(files, lines_serving(feed, all))
   }
 
@@ -566,9 +566,9 @@ test "journeys are warned of just their ends and twins, as if those were one sto
 ) {
   network = load_with_twins(feed.files())
   changed = model.changed_calls(feed, date)
-  for (from, to, all) in twin_routes {
-    route = Route { from: place_named(network, from), to: place_named(network, to) }
-    page = journey_page.build(network, route, on(date, 1))
+  for (from, to, all) in twin_ends {
+    query = JourneyQuery { from: place_named(network, from), to: place_named(network, to) }
+    page = journey_page.build(network, query, on(date, 1))
     expect warned_dates(page, date)
       == service_dates(changed.filter(call => all.contains(call.visit().stop.place)))
 
@@ -593,8 +593,8 @@ test "journeys name the lines that have no timetable in order, and three at most
   }
 
   network = files.load()
-  route = Route { from: place_named(network, "Satama"), to: place_named(network, "Kirkko") }
+  query = JourneyQuery { from: place_named(network, "Satama"), to: place_named(network, "Kirkko") }
   lapsed = routes.first_items(8).map(each => each.0).sorted_by(number => Int(number))
-  expect notes_with("no timetable", journey_page.build(network, route, each(on(5, 1), on(16, 8))))
+  expect notes_with("no timetable", journey_page.build(network, query, each(on(5, 1), on(16, 8))))
     == lapse_warning(lapsed.map(number => Text(number.text)))
 }
