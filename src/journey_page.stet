@@ -6,15 +6,12 @@ import ./journeys
 import ./labels
 import ./network { Network, PlaceId, Stop }
 import ./rides { Booking, Journey, Ride }
-import ./sheet { Action, Departure, JourneyQuery, Row, Sheet, Shortcut, Times }
+import ./sheet { Departure, Entry, JourneyQuery, Row, Sheet, Shortcut, Times }
 import ./twins
 import ./warnings
 
 // A longer name could fill the screen with the title, and leave no room for the times.
 const max_name_columns = 76
-
-// A row whose cells haven't been lined up yet.
-type Entry { cells: List<Text>, action: Action, times: Times? = none }
 
 spec fn must_be_booked(network: Network, journey: Journey) -> Bool {
   rides.is_booked(network, journey.first)
@@ -71,23 +68,17 @@ table none_found(booking: Booking) -> Str {
 fn rows_of(network: Network, query: JourneyQuery, section: [Journey]) -> List<Row> {
   claim every row in result { row.journey is some(journey) and section.has(journey) }
 
-  listed =
-    section.flat_map(journey => entries(network, query, journey).map(entry => (journey, entry)))
-  var rows = List<Row>()
-  for at, text in sheet.aligned(listed.map(((_, entry)) => entry.cells)) {
-    (journey, entry) = listed[at]
-    rows.push(Row { text, action: entry.action, times: entry.times, journey })
-  }
-
-  rows
+  sheet.aligned(section.flat_map(journey => entries(network, query, journey)))
 }
 
 // The journey's own row, and those of its rides if it's a change that has been expanded.
 fn entries(network: Network, query: JourneyQuery, journey: Journey) -> List<Entry> {
+  claim every entry in result { entry.journey == journey }
+
   times = Times { departure: journey.departure(), arrival: journey.arrival() }
   first = journey.first
   second = journey.second
-    else return [Entry { ..of_ride(network, first, query.from, query.to, "  "), times }]
+    else return [Entry { ..of_ride(network, first, query.from, query.to, "  "), times, journey }]
 
   is_open = query.expanded.has(times.departure)
   var listed: List<Entry> = [
@@ -96,12 +87,13 @@ fn entries(network: Network, query: JourneyQuery, journey: Journey) -> List<Entr
         + [of_change(network, first, second)],
       action: :toggle_change(times.departure),
       times,
+      journey,
     },
   ]
 
   if is_open {
-    listed.push(of_ride(network, first, query.from, second.from, "    "))
-    listed.push(of_ride(network, second, first.to, query.to, "    "))
+    listed.push(Entry { ..of_ride(network, first, query.from, second.from, "    "), journey })
+    listed.push(Entry { ..of_ride(network, second, first.to, query.to, "    "), journey })
   }
 
   listed

@@ -3,7 +3,7 @@ import ./days { Day }
 import ./departures { Call }
 import ./labels
 import ./network { Direction, DirectionId, Network }
-import ./sheet { Row, Sheet, Shortcut, Timetable }
+import ./sheet { Entry, Row, Sheet, Shortcut, Timetable }
 import ./warnings
 
 // More columns than this would push the stops off the screen. Every variant is still listed.
@@ -24,23 +24,22 @@ pub fn build(network: Network, id: DirectionId, day: Day) -> Sheet {
   by_row = on_any_day.map(calls => departures.on_day(network, calls, day))
 
   // A trip that's on the road at all on this date reaches its last stop then or later.
-  var running = List<Size>(), legend = List<List<Text>>()
+  var running = List<Size>(), legend = List<Entry>()
   for variant, each in direction.variants {
     ending = by_row[each.last_row()].map(calls => calls.filter(call => call.variant == variant))
     if ending.all(calls => calls.is_empty()) { continue }
     running.push(variant)
     trips = ending[0].size.with_noun("trip", "trips") + labels.overnight(ending, day)
-    legend.push([labels.letter(variant), trips, labels.of_variant(network, direction, variant)])
+    timetable = Timetable { direction: id, row: each.rows[0], only_variant: variant }
+    legend.push(Entry {
+      cells: [labels.letter(variant), trips, labels.of_variant(network, direction, variant)],
+      style: sheet.heading,
+      action: :open(:timetable(timetable)),
+    })
   }
 
   if running.is_empty() { page.warn(["Nothing runs this way on this date."]) }
-
-  for at, text in sheet.aligned(legend) {
-    row = direction.variants[running[at]].rows[0]
-    timetable = Timetable { direction: id, row, only_variant: running[at] }
-    page.rows.push(Row { text, style: sheet.heading, action: :open(:timetable(timetable)) })
-  }
-
+  page.rows = sheet.aligned(legend)
   page.first_selected = page.rows.size
   page.rows.append(stop_rows(network, id, running, by_row, day))
   page
@@ -54,20 +53,12 @@ fn stop_rows(
   day: Day,
 ) -> List<Row> {
   direction = network.directions[id]
-  texts = sheet.aligned(List.filled_by(by_row.size, row => {
-    [diagram(direction, running, row), labels.of_row(network, direction, row)]
-      + labels.summary(by_row[row], day)
+  sheet.aligned(List.filled_by(by_row.size, row => Entry {
+    cells: [diagram(direction, running, row), labels.of_row(network, direction, row)]
+      + labels.summary(by_row[row], day),
+    style: sheet.style_for(by_row[row]),
+    action: :open(:timetable(Timetable { direction: id, row })),
   }))
-
-  List.filled_by(by_row.size, row => {
-    var shown = Row {
-      text: texts[row],
-      action: :open(:timetable(Timetable { direction: id, row })),
-    }
-
-    if by_row[row].all(calls => calls.is_empty()) { shown.style = sheet.muted }
-    shown
-  })
 }
 
 // A variant's column has its letter where it stops, and a bar where it goes by.

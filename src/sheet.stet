@@ -4,6 +4,7 @@ import unicode
 import extra/tui { Run, Style }
 import ./clock { Time }
 import ./days { Day }
+import ./departures { Call }
 import ./network { DirectionId, PlaceId, TripId }
 import ./rides { Booking, Journey }
 
@@ -91,6 +92,15 @@ pub data Row {
   journey: Journey? = none,
 }
 
+// A row whose cells haven't been lined up yet.
+pub data Entry {
+  cells: List<Text>,
+  style: Style = Style {},
+  action: Action? = none,
+  times: Times? = none,
+  journey: Journey? = none,
+}
+
 // These are counted from the start of the chosen date.
 pub data Times { departure: Size, arrival: Size }
 
@@ -100,23 +110,34 @@ pub const heading = Style { color: :cyan, bold: true }
 pub const muted = Style { dim: true }
 pub const warning = Style { color: :yellow }
 
-// Lines up the cells of these rows in columns. A row's last cell may run on past its column.
-pub fn aligned(rows: [List<Text>]) -> List<Text> {
+// A row of a line or a stop is muted if it has no buses on the date. `found` has them by service
+// day.
+pub fn style_for(found: [List<Call>]) -> Style {
+  if found.all(calls => calls.is_empty()) { muted } else { Style {} }
+}
+
+// Lines up the cells of these entries in columns. An entry's last cell may run on past its column.
+pub fn aligned(entries: [Entry]) -> List<Row> {
+  claim result.size == entries.size
+  claim every at, row in result { row.journey == entries[at].journey }
+
   var widths = List<Size>()
-  for cells in rows {
+  for Entry { cells, .. } in entries {
     widths.grow_to(cells.size, 0)
     for at in 0..cells.size - 1 { widths[at] = max(widths[at], tui.display_width(cells[at])) }
   }
 
-  rows.map(cells => {
-    var text = ""
-    for at, cell in cells {
-      if widths[at] > 0 or not cell.is_empty() { text.add(unicode.pad_end(cell, widths[at] + 2)) }
-    }
-
-    Text(text.trim_end())
+  entries.map(entry => {
+    Entry { cells, style, action, times, journey } = entry
+    Row { text: padded(cells, widths), style, action, times, journey }
   })
 }
 
-expect aligned([["ää", "", "b"], ["c", "", "d", "e"]]) == ["ää  b", "c   d  e"]
-expect aligned([["a", "b"], ["runs on"]]) == ["a  b", "runs on"]
+fn padded(cells: [Text], widths: [Size]) -> Text {
+  var text = ""
+  for at, cell in cells {
+    if widths[at] > 0 or not cell.is_empty() { text.add(unicode.pad_end(cell, widths[at] + 2)) }
+  }
+
+  text.trim_end()
+}

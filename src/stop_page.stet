@@ -4,7 +4,7 @@ import ./days { Day }
 import ./departures
 import ./labels
 import ./network { Network, PlaceId }
-import ./sheet { Row, Sheet, Shortcut, Timetable }
+import ./sheet { Entry, Sheet, Shortcut, Timetable }
 import ./warnings
 
 pub fn build(network: Network, id: PlaceId, day: Day) -> Sheet {
@@ -15,26 +15,25 @@ pub fn build(network: Network, id: PlaceId, day: Day) -> Sheet {
   }
 
   page.warn(warnings.on_stop(network, [id], day))
-  var cells = List<List<Text>>()
+  var entries = List<Entry>()
   for each in departures.directions_at(network, [id]) {
     direction = network.directions[each]
+    line = labels.short_line(network.lines[direction.line])
     lapse = coverage.lapse(network, direction.line, day)
     for row, visited in direction.places {
       if visited != id { continue }
       found = departures.on_day(network, departures.calls_at(network, direction, row), day)
       var way = labels.heading_of(network, direction, row, found.flat_map(calls => calls))
       if labels.visit(direction, row) is some(visit) { way.add(", {visit}") }
-      cells.push(
-        [labels.short_line(network.lines[direction.line]), way] + labels.summary(found, day, lapse)
-      )
-
-      var shown = Row { text: "", action: :open(:timetable(Timetable { direction: each, row })) }
-      if found.all(calls => calls.is_empty()) { shown.style = sheet.muted }
-      page.rows.push(shown)
+      entries.push(Entry {
+        cells: [line, way] + labels.summary(found, day, lapse),
+        style: sheet.style_for(found),
+        action: :open(:timetable(Timetable { direction: each, row })),
+      })
     }
   }
 
-  for at, text in sheet.aligned(cells) { page.rows[at].text = text }
+  page.rows = sheet.aligned(entries)
   if page.rows.is_empty() { page.warn(["No line stops here."]) }
   page
 }

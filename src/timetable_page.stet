@@ -6,16 +6,13 @@ import ./departures { Call }
 import ./folding
 import ./labels
 import ./network { Direction, Network }
-import ./sheet { Action, Departure, FoldId, Row, Sheet, Shortcut, Timetable }
+import ./sheet { Action, Departure, Entry, FoldId, Row, Sheet, Shortcut, Timetable }
 import ./warnings
 import ./words
 
 // Calls that may be folded together. A phrase never mixes two visits or two service days, or
 // departures with trips that nobody can board.
 type Section { row: Size, can_board: Bool, days_back: Size, calls: List<Call> }
-
-// A row whose cells haven't been lined up yet.
-type Entry { cells: List<Text>, action: Action }
 
 pub fn build(network: Network, timetable: Timetable, day: Day) -> Sheet {
   direction = network.directions[timetable.direction]
@@ -46,10 +43,7 @@ pub fn build(network: Network, timetable: Timetable, day: Day) -> Sheet {
   for section in shown {
     page.rows.push(Row { text: heading(network, direction, section, day), style: sheet.heading })
     if section.row == timetable.row and first_selected is none { first_selected = page.rows.size }
-    listed = entries(network, timetable, section)
-    for at, text in sheet.aligned(listed.map(entry => entry.cells)) {
-      page.rows.push(Row { text, action: listed[at].action })
-    }
+    page.rows.append(sheet.aligned(entries(network, timetable, section)))
   }
 
   page.first_selected = first_selected else 0

@@ -6,7 +6,7 @@ import ./days { Day }
 import ./labels
 import ./network { Network, Trip, Visit }
 import ./running_days
-import ./sheet { Dates, Departure, Row, Sheet, Shortcut }
+import ./sheet { Dates, Departure, Entry, Row, Sheet, Shortcut }
 
 pub fn build(network: Network, departure: Departure, day: Day) -> Sheet {
   trip = network.trips[departure.trip]
@@ -69,17 +69,16 @@ fn status(is_running: Bool, service_day: Day) -> Run {
 fn stop_rows(network: Network, departure: Departure) -> List<Row> {
   trip = network.trips[departure.trip]
   visits = network.patterns[trip.pattern]
-  texts = sheet.aligned(List.filled_by(visits.size, at => {
+  sheet.aligned(List.filled_by(visits.size, at => {
     remarks = limits(trip, visits, at) + labels.remarks(network, departure.trip, at)
-    name = network.places[network.place_of(visits[at])].name
-    [clock.text(trip.start + visits[at].time()), name, remarks.join(", ")]
+    place = network.place_of(visits[at])
+    shown_time = clock.text(trip.start + visits[at].time())
+    Entry {
+      cells: [shown_time, network.places[place].name, remarks.join(", ")],
+      style: Style { bold: at == departure.position },
+      action: :open(:stop(place)),
+    }
   }))
-
-  List.filled_by(visits.size, at => Row {
-    text: texts[at],
-    style: Style { bold: at == departure.position },
-    action: :open(:stop(network.place_of(visits[at]))),
-  })
 }
 
 // What limits getting on or off along the way. At the two ends, that goes without saying.
