@@ -4,7 +4,7 @@ import ./clock
 import ./days { Day }
 import ./journeys
 import ./labels
-import ./network { Network, PlaceId, Stop }
+import ./network { Access, Network, PlaceId, Stop }
 import ./rides { Booking, Journey, Ride }
 import ./sheet { Departure, Entry, JourneyQuery, Row, Sheet, Shortcut, Times }
 import ./twins
@@ -110,14 +110,12 @@ fn time_cells(times: Times, prefix: Str) -> List<Text> {
 // As in "lines 10 and 2 · book ahead · 35 min at Käpylä".
 fn of_change(network: Network, first: Ride, second: Ride) -> Text {
   var parts: List<Text> = ["lines {line_of(network, first)} and {line_of(network, second)}"]
-  said = [first, second].flat_map(ride => {
-    conditions(network, ride, ride.on) + conditions(network, ride, ride.off)
+  ends = [first, second].flat_map(ride => {
+    [ride.on, ride.off].map(position => terms_at(network, ride, position))
   })
 
-  for remark in ["book ahead", "approximate"] {
-    if said.any(each => each == remark) { parts.push(remark) }
-  }
-
+  if ends.any(end => end.access is :by_booking) { parts.push(labels.book_ahead) }
+  if ends.any(end => end.is_approximate) { parts.push(labels.approximate) }
   wait = clock.duration_text(second.departure - first.arrival)
   parts.push("{wait} at {network.places[first.to].name}")
   parts.join(" · ")
@@ -128,7 +126,8 @@ fn of_change(network: Network, first: Ride, second: Ride) -> Text {
 fn of_ride(network: Network, ride: Ride, from: PlaceId, to: PlaceId, indent: Str) -> Entry {
   var text = "line {line_of(network, ride)} to {network.trips[ride.bus.trip].destination}"
   for (end, position, expected) in [("on", ride.on, from), ("off", ride.off, to)] {
-    said = whereabouts(network, ride, position, expected) + conditions(network, ride, position)
+    said =
+      whereabouts(network, ride, position, expected) + terms_at(network, ride, position).remarks()
     if not said.is_empty() { text.add(" · {end}: {said.join(", ")}") }
   }
 
@@ -165,13 +164,21 @@ fn of_twin(network: Network, stop: Stop, expected: PlaceId) -> Text {
   if code.is_empty() or code == network.places[expected].code { "other stop" } else { code }
 }
 
-// What the passenger has to do at this end of the ride, and whether its time can be relied on.
-fn conditions(network: Network, ride: Ride, position: Size) -> List<Text> {
+// What the passenger has to do at one end of a ride, and whether its time can be relied on.
+type Terms { access: Access, is_approximate: Bool }
+
+fn terms_at(network: Network, ride: Ride, position: Size) -> Terms {
   trip = network.trips[ride.bus.trip]
   visit = network.patterns[trip.pattern][position]
+  Terms {
+    access: if position == ride.on { visit.pickup } else { visit.drop_off },
+    is_approximate: visit.is_estimated or trip.is_approximate,
+  }
+}
+
+fn Terms.remarks(self) -> List<Text> {
   var said = List<Text>()
-  access = if position == ride.on { visit.pickup } else { visit.drop_off }
-  if labels.of_access(access) is some(condition) { said.push(condition) }
-  if visit.is_estimated or trip.is_approximate { said.push("approximate") }
+  if labels.of_access(@access) is some(condition) { said.push(condition) }
+  if @is_approximate { said.push(labels.approximate) }
   said
 }

@@ -134,11 +134,14 @@ pub fn of_service(day: Day, days_back: Size) -> Text {
   if days_back == 0 { "on {service_day}" } else { "left from the service of {service_day}" }
 }
 
+pub const approximate = "approximate"
+pub const book_ahead = "book ahead"
+
 // What a passenger has to be told about this visit of a trip, beyond its time.
 pub fn remarks(network: Network, trip: TripId, position: Size) -> List<Text> {
   halt = network.patterns[network.trips[trip].pattern][position]
   var said = List<Text>()
-  if halt.is_estimated or network.trips[trip].is_approximate { said.push("approximate") }
+  if halt.is_estimated or network.trips[trip].is_approximate { said.push(approximate) }
   if of_platform(network, network.stops[halt.stop]) is some(platform) { said.push(platform) }
   access = if halt.pickup is :closed { halt.drop_off } else { halt.pickup }
   if of_access(access) is some(condition) { said.push(condition) }
@@ -161,7 +164,7 @@ pub fn of_platform(network: Network, stop: Stop) -> Text? {
 }
 
 pub table of_access(access: Access) -> Str? {
-  :by_booking         => "book ahead"
+  :by_booking         => book_ahead
   :on_request         => "ask the driver"
   :regular or :closed => none
 }
