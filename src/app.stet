@@ -178,12 +178,13 @@ fn Page.show(edit self, take built: Sheet, selected: Size?) {
 
 // Finds the selected row on another sheet. Two rides on a loop can differ only in their times.
 fn row_after(page: Page, built: Sheet) -> Size? {
-  Row { action: some(action), times, .. } = try page.sheet.rows.get(page.selected) else return none
-  if built.rows.get(page.selected) is some(row) and row.action == action and row.times == times {
+  selected = try page.sheet.rows.get(page.selected)
+  (action, times) = (try selected.action, selected.times())
+  if built.rows.get(page.selected) is some(row) and row.action == action and row.times() == times {
     return page.selected
   }
 
-  built.rows.find_where(row => row.action == action and row.times == times)
+  built.rows.find_where(row => row.action == action and row.times() == times)
 }
 
 // The same for another sheet of the same date. Its times aren't enough here, since a change that's

@@ -2,6 +2,17 @@
 import ./clock
 import ./sheet { Row, Times, Wish }
 
+// When the row's journey leaves and arrives. One ride of a change is no journey to choose.
+spec fn times_of(row: Row) -> Times? {
+  journey = try row.journey
+  last = journey.second else journey.first
+  if row.is_part {
+    none
+  } else {
+    Times { departure: journey.first.departure, arrival: last.arrival }
+  }
+}
+
 spec fn keeps_time(times: Times, wish: Wish, time: Int) -> Bool {
   if wish is :leave_at { time <= times.departure } else { times.arrival <= time }
 }
@@ -17,13 +28,14 @@ spec fn suits_better(a: Times, b: Times, wish: Wish) -> Bool {
 // Returns the row of the journey that suits best, or none if no journey fits.
 pub fn best_row(rows: [Row], wish: Wish, time: Size) -> Size? {
   claim if result is some(at) {
-    rows.get(at)?.times is some(chosen) and keeps_time(chosen, wish, time)
+    at < rows.size and times_of(rows[at]) is some(chosen) and keeps_time(chosen, wish, time)
   }
 
   claim every row in rows {
-    if row.times is some(other) and keeps_time(other, wish, time) {
+    if times_of(row) is some(other) and keeps_time(other, wish, time) {
       result is some(at)
-        and rows.get(at)?.times is some(chosen)
+        and at < rows.size
+        and times_of(rows[at]) is some(chosen)
         and not suits_better(other, chosen, wish)
     }
   }
@@ -31,14 +43,14 @@ pub fn best_row(rows: [Row], wish: Wish, time: Size) -> Size? {
   var fitting = List<(Size, Times)>()
   for at, row in rows {
     invariant every done in rows[..at] {
-      if done.times is some(times) and keeps_time(times, wish, time) {
+      if times_of(done) is some(times) and keeps_time(times, wish, time) {
         any each in fitting { each.1 == times }
       }
     }
 
-    invariant every each in fitting { rows.get(each.0)?.times == each.1 }
+    invariant every each in fitting { each.0 < rows.size and times_of(rows[each.0]) == each.1 }
 
-    if row.times is some(times) and fits(times, wish, time) { fitting.push((at, times)) }
+    if row.times() is some(times) and fits(times, wish, time) { fitting.push((at, times)) }
   }
 
   (try fitting.min_by(each => rank(each.1, wish))).0

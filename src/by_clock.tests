@@ -1,26 +1,39 @@
+import ./feeds { sample }
+import ./helpers { on, place_named }
+import ./journeys
+import ./rides { Journey, Ride }
 import ./screen { down, go_to, journeys_between, lines_with, right, screen_after, selected_after }
 
 // With so few times, journeys often tie.
 type Minute = Int where 0 <= it <= 4
 
+fn any_ride() -> Ride {
+  network = sample()
+  (from, to) = (place_named(network, "Satama"), place_named(network, "Kirkko"))
+  journeys.on_day(network, from, to, on(11, 1), :possible)[0].first
+}
+
 test "the chosen journey fits, and none that fits is better" (
   drawn: List<(Minute, Minute)?>,
   time: Minute,
 ) {
+  ride = any_ride()
   rows = drawn.map(each => Row {
     text: "",
-    times: each.map(((departure, arrival)) => Times { departure, arrival }),
+    journey: each.map(((departure, arrival)) => Journey {
+      first: Ride { ..ride, departure, arrival },
+    }),
   })
 
-  all = rows.filter_map(row => row.times)
+  all = drawn.filter_map(each => each.map(((departure, arrival)) => Times { departure, arrival }))
   later = all.filter(times => times.departure >= time)
   first_arrival = later.map(times => times.arrival).min()
-  expect best_row(rows, :leave_at, time).map(at => rows[at].times else panic("it's a journey"))
+  expect best_row(rows, :leave_at, time).map(at => rows[at].times() else panic("it's a journey"))
     == later.filter(times => times.arrival == first_arrival).max_by(times => times.departure)
 
   in_time = all.filter(times => times.arrival <= time)
   last_departure = in_time.map(times => times.departure).max()
-  expect best_row(rows, :arrive_by, time).map(at => rows[at].times else panic("it's a journey"))
+  expect best_row(rows, :arrive_by, time).map(at => rows[at].times() else panic("it's a journey"))
     == in_time.filter(times => times.departure == last_departure).min_by(times => times.arrival)
 }
 

@@ -6,7 +6,7 @@ import ./journeys
 import ./labels
 import ./network { Access, Network, PlaceId, Stop }
 import ./rides { Booking, Journey, Ride }
-import ./sheet { Departure, Entry, JourneyQuery, Row, Sheet, Shortcut, Times }
+import ./sheet { Departure, Entry, JourneyQuery, Row, Sheet, Shortcut }
 import ./twins
 import ./warnings
 
@@ -75,35 +75,25 @@ fn rows_of(network: Network, query: JourneyQuery, section: [Journey]) -> List<Ro
 fn entries(network: Network, query: JourneyQuery, journey: Journey) -> List<Entry> {
   claim every entry in result { entry.journey == journey }
 
-  times = Times { departure: journey.departure(), arrival: journey.arrival() }
   first = journey.first
-  second = journey.second
-    else return [Entry { ..of_ride(network, first, query.from, query.to, "  "), times, journey }]
-
-  is_open = query.expanded.has(times.departure)
-  var listed: List<Entry> = [
-    Entry {
-      cells: time_cells(times, if is_open { "▾ " } else { "▸ " })
-        + [of_change(network, first, second)],
-      action: :toggle_change(times.departure),
-      times,
-      journey,
-    },
+  second = journey.second else return [of_ride(network, journey, first, query.from, query.to)]
+  is_open = query.expanded.has(journey.departure())
+  times = time_cells(if is_open { "▾ " } else { "▸ " }, journey.departure(), journey.arrival())
+  cells = times + [of_change(network, first, second)]
+  change = Entry { cells, action: :toggle_change(journey.departure()), journey }
+  if not is_open { return [change] }
+  [
+    change,
+    of_ride(network, journey, first, query.from, second.from),
+    of_ride(network, journey, second, first.to, query.to),
   ]
-
-  if is_open {
-    listed.push(Entry { ..of_ride(network, first, query.from, second.from, "    "), journey })
-    listed.push(Entry { ..of_ride(network, second, first.to, query.to, "    "), journey })
-  }
-
-  listed
 }
 
 // These come first in a row, so that no name can push them off the screen.
-fn time_cells(times: Times, prefix: Str) -> List<Text> {
+fn time_cells(prefix: Str, departure: Size, arrival: Size) -> List<Text> {
   [
-    "{prefix}{clock.text(times.departure)}–{clock.text(times.arrival)}",
-    clock.duration_text(times.arrival - times.departure),
+    "{prefix}{clock.text(departure)}–{clock.text(arrival)}",
+    clock.duration_text(arrival - departure),
   ]
 }
 
@@ -123,7 +113,9 @@ fn of_change(network: Network, first: Ride, second: Ride) -> Text {
 
 // As in "line 1 to Satama · on: K303 · off: platform 2". The passenger is at `from`, and is making
 // for `to`, though the ride may use their twins.
-fn of_ride(network: Network, ride: Ride, from: PlaceId, to: PlaceId, indent: Str) -> Entry {
+fn of_ride(network: Network, journey: Journey, ride: Ride, from: PlaceId, to: PlaceId) -> Entry {
+  claim result.journey == journey
+
   var text = "line {line_of(network, ride)} to {network.trips[ride.bus.trip].destination}"
   for (end, position, expected) in [("on", ride.on, from), ("off", ride.off, to)] {
     said =
@@ -131,9 +123,10 @@ fn of_ride(network: Network, ride: Ride, from: PlaceId, to: PlaceId, indent: Str
     if not said.is_empty() { text.add(" · {end}: {said.join(", ")}") }
   }
 
-  times = Times { departure: ride.departure, arrival: ride.arrival }
+  is_part = journey.second is not none
+  cells = time_cells(if is_part { "    " } else { "  " }, ride.departure, ride.arrival) + [text]
   departure = Departure { trip: ride.bus.trip, position: ride.on, days_back: ride.bus.days_back }
-  Entry { cells: time_cells(times, indent) + [text], action: :open(:trip(departure)) }
+  Entry { cells, action: :open(:trip(departure)), journey, is_part }
 }
 
 fn line_of(network: Network, ride: Ride) -> Text {

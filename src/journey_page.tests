@@ -8,6 +8,7 @@ import ./screen {
   Screen, down, end_key, escape, journeys_between, left, lines_with, monday, right, screen_after,
   selected_after, shows,
 }
+import ./sheet { Times }
 
 pub fn page_of(
   network: Network,
@@ -33,7 +34,10 @@ fn changes_in(rows: [Text]) -> List<Text> { rows.filter(row => row.starts_with("
 
 // The rides of the page's first change.
 fn first_change(network: Network, from: Str, to: Str) -> List<Text> {
-  expanded = Set.of(page_of(network, from, to).rows.filter_map(row => row.times?.departure))
+  expanded = Set.of(
+    page_of(network, from, to).rows
+      .filter_map(row => row.times().map(times => Size(times.departure)))
+  )
   query = JourneyQuery { from: place_named(network, from), to: place_named(network, to), expanded }
   rows = build(network, query, on(11, 1)).rows.filter(row => row.text.starts_with("    "))
   rows[..2].map(row => text_of(row))
@@ -267,7 +271,7 @@ test "the page reads back as the journeys that were found" (
 
     first = journey.first
     expect service_date == date - first.bus.days_back
-    expect rows[at].times == Times { departure: first.departure, arrival: journey.arrival() }
+    expect rows[at].times() == Times { departure: first.departure, arrival: journey.arrival() }
     expect rows[at].journey == journey
     second = journey.second else {
       _ = expect_ride(network, rows[at], first, from, to)

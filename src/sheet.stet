@@ -82,14 +82,14 @@ pub fn Sheet.warn(edit self, texts: [Text]) {
 // A calendar to show beside the rows. `running` is in order.
 pub data Dates { running: List<Day>, chosen: Day, first_month: time.YearMonth }
 
-// `action` is what Enter does on the row. Only a row that's a whole journey has `times`, but the
-// rows of its rides have its `journey` too.
+// `action` is what Enter does on the row. Each ride of an expanded change has a row too, which has
+// the whole `journey` and `is_part`.
 pub data Row {
   text: Text,
   style: Style = Style {},
   action: Action? = none,
-  times: Times? = none,
   journey: Journey? = none,
+  is_part: Bool = false,
 }
 
 // A row whose cells haven't been lined up yet.
@@ -97,12 +97,22 @@ pub data Entry {
   cells: List<Text>,
   style: Style = Style {},
   action: Action? = none,
-  times: Times? = none,
   journey: Journey? = none,
+  is_part: Bool = false,
 }
 
 // These are counted from the start of the chosen date.
-pub data Times { departure: Size, arrival: Size }
+pub data Times { departure: Int, arrival: Int }
+
+// Only a row that's a whole journey has these.
+pub fn Row.times(self) -> Times? {
+  journey = try @journey
+  if @is_part {
+    none
+  } else {
+    Times { departure: journey.departure(), arrival: journey.arrival() }
+  }
+}
 
 pub data Shortcut { key: Char, help: Text, action: Action }
 
@@ -128,8 +138,8 @@ pub fn aligned(entries: [Entry]) -> List<Row> {
   }
 
   entries.map(entry => {
-    Entry { cells, style, action, times, journey } = entry
-    Row { text: padded(cells, widths), style, action, times, journey }
+    Entry { cells, style, action, journey, is_part } = entry
+    Row { text: padded(cells, widths), style, action, journey, is_part }
   })
 }
 
