@@ -134,18 +134,15 @@ pub fn App.act(edit self, action: Action) {
 
       @refresh()
     }
-    :toggle_booking => @toggle_booking()
-  }
-}
+    :toggle_booking => {
+      if edit @pages.last() is some(page) and edit page.topic is :journeys(query) {
+        query.booking = if query.booking is :possible { :impossible } else { :possible }
+      }
 
-fn App.toggle_booking(edit self) {
-  edit page = @pages.last() else return
-  if edit page.topic is :journeys(query) {
-    query.booking = if query.booking is :possible { :impossible } else { :possible }
+      // A change that's hidden can give way to another that has the same times.
+      @refresh(:same_buses)
+    }
   }
-
-  built = build(@network.value, page.topic, @day)
-  page.show(built, same_journey(page, built))
 }
 
 pub fn App.go_back(edit self) {
@@ -164,35 +161,34 @@ fn App.open(edit self, topic: Topic) {
 }
 
 // Rebuilds the page that's on the screen. The selection follows its row, if that's still there.
-fn App.refresh(edit self) {
+fn App.refresh(edit self, likeness: Likeness = :same_times) {
   edit page = @pages.last() else return
   built = build(@network.value, page.topic, @day)
-  page.show(built, row_after(page, built))
+  page.selected = page.selection_on(built, likeness) else built.first_selected
+  page.sheet = Frozen.of(built)
+  page.notice = none
 }
 
-fn Page.show(edit self, take built: Sheet, selected: Size?) {
-  @selected = selected else built.first_selected
-  @sheet = Frozen.of(built)
-  @notice = none
-}
-
-// Finds the selected row on another sheet. Two rides on a loop can differ only in their times.
-fn row_after(page: Page, built: Sheet) -> Size? {
-  selected = try page.sheet.rows.get(page.selected)
-  (action, times) = (try selected.action, selected.times())
-  if built.rows.get(page.selected) is some(row) and row.action == action and row.times() == times {
-    return page.selected
+// Finds the selected row on another sheet.
+fn Page.selection_on(self, built: Sheet, likeness: Likeness) -> Size? {
+  selected = try @sheet.rows.get(@selected)
+  if selected.action is none { return none }
+  if built.rows.get(@selected) is some(row) and are_alike(row, selected, likeness) {
+    return @selected
   }
 
-  built.rows.find_where(row => row.action == action and row.times() == times)
+  built.rows.find_where(row => are_alike(row, selected, likeness))
 }
 
-// The same for another sheet of the same date. Its times aren't enough here, since a change that's
-// hidden can give way to another that shares them.
-fn same_journey(page: Page, built: Sheet) -> Size? {
-  Row { journey: some(journey), action, .. } =
-    try page.sheet.rows.get(page.selected) else return none
-  built.rows.find_where(row => row.journey == journey and row.action == action)
+// What a journey's row has to keep, besides its action, for the selection to follow it. The action
+// isn't enough, since two rides on a loop can differ only in their times.
+type Likeness = same_times | same_buses
+
+fn are_alike(a: Row, b: Row, likeness: Likeness) -> Bool {
+  a.action == b.action and match likeness {
+    :same_times => a.times() == b.times()
+    :same_buses => a.journey == b.journey
+  }
 }
 
 fn build(network: Network, topic: Topic, day: Day) -> Sheet {
