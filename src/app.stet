@@ -2,6 +2,7 @@
 // whatever is large is Frozen.
 import ./by_clock
 import ./days { Day }
+import ./dialog { Dialog }
 import ./journey_page
 import ./line_page
 import ./network { Network, PlaceId }
@@ -32,10 +33,7 @@ pub type App {
   pub readonly network: Frozen<Network>,
   index: Frozen<Index>,
   pub readonly day: Day,
-  // What's in the date dialog, while that's open.
-  pub typed_date: Text? = none,
-  // The same for the time dialog, with what the time is for.
-  pub typed_time: (Wish, Text)? = none,
+  pub dialog: Dialog? = none,
   first_search: Search,
   // This takes the place of the stop's page while the clerk chooses where to go from there.
   destination_search: Search? = none,
@@ -102,7 +100,7 @@ pub fn App.select(edit self, row: Size) {
   page.selected = row
 }
 
-pub fn App.select_by_clock(edit self, wish: Wish, time: Size) {
+fn App.select_by_clock(edit self, wish: Wish, time: Size) {
   edit page = @pages.last() else return
   best = by_clock.best_row(page.sheet.rows, wish, time)
   page.selected = best else page.selected
@@ -117,7 +115,8 @@ pub fn App.act(edit self, action: Action) {
       @refresh()
     }
     :pick_day(day) => @pick_day(day)
-    :ask_time(wish) => @typed_time = (wish, "")
+    :pick_time(wish, time) => @select_by_clock(wish, time)
+    :ask_time(wish) => @dialog = Dialog { question: :time(wish) }
     :ask_destination(from) =>
       @destination_search = Search.new(@network.value, @index.value, from, "")
     :toggle(fold) => {

@@ -56,14 +56,12 @@ pub type Action =
   | toggle_change(Size)
   | toggle_booking
   | pick_day(Day)
+  | pick_time(Wish, Time)
   | ask_destination(PlaceId)
   | ask_time(Wish)
 
 // What a caller's time is for.
-pub table Wish | title: Str {
-  leave_at     | "Leave at"
-  arrive_by    | "Arrive by"
-}
+pub type Wish = leave_at | arrive_by
 
 pub data Sheet {
   title: Text,

@@ -2,13 +2,13 @@
 import extra/term_ui as ui
 import extra/tui { Style }
 import ./app { App, Page, Search }
-import ./clock
 import ./days { Day }
+import ./dialog { Dialog, Question }
 import ./labels
 import ./month_grid
 import ./network { Network }
 import ./search { Match }
-import ./sheet { Wish, muted, warning }
+import ./sheet { muted, warning }
 import ./warnings
 
 // This runs again after every key, so it changes the state only inside a handler.
@@ -28,12 +28,11 @@ pub fn show(edit app: App, today: Day) {
 
   // Letters go into the search, so there these two need Ctrl.
   is_searching = app.is_searching()
-  if is_command('d', "date", is_searching) { app.typed_date = "" }
+  if is_command('d', "date", is_searching) { app.dialog = Dialog { question: :date } }
   if is_command('q', "quit", is_searching) { ui.quit() }
   ui.key_help()
 
-  if app.typed_date is not none { return date_dialog(edit app, today) }
-  if app.typed_time is some((wish, _)) { return time_dialog(edit app, wish) }
+  if app.dialog?.question is some(question) { return dialog_box(edit app, question, today) }
 
   // The arrows change the date even while the clerk is typing a search.
   ui.intercept_keys(event => {
@@ -53,39 +52,21 @@ fn is_command(letter: Char, help: Str, needs_ctrl: Bool) -> Bool {
   ui.is_pressed(:char(letter), help: help) or ui.is_pressed(:char(letter), mods: :ctrl)
 }
 
-fn date_dialog(edit app: App, today: Day) {
-  ui.dialog("date", "Go to a date", () => {
-    edit typed = app.typed_date else return
+fn dialog_box(edit app: App, question: Question, today: Day) {
+  ui.dialog("dialog", dialog.title(question), () => {
+    edit asking = app.dialog else return
     is_entered =
-      ui.text_input("date", edit typed, placeholder: "24.12. or 24.12.2027, or nothing for today")
-    chosen = days.parse_typed(typed, today)
-    match chosen {
-      some(day) => ui.label(days.full_text(day), style: Style { bold: true })
-      none => ui.label("That isn't a date.", style: muted)
+      ui.text_input("answer", edit asking.typed, placeholder: dialog.placeholder(question))
+    answer = asking.answer(today)
+    match answer {
+      some(given) => ui.label(given.text, style: Style { bold: true })
+      none => ui.label(dialog.if_unreadable(question), style: muted)
     }
 
-    if ui.is_pressed(:escape, help: "cancel") { app.typed_date = none }
-    if is_entered and chosen is some(day) {
-      app.typed_date = none
-      app.pick_day(day)
-    }
-  })
-}
-
-fn time_dialog(edit app: App, wish: Wish) {
-  ui.dialog("time", wish.title, () => {
-    edit asked = app.typed_time else return
-    is_entered = ui.text_input("time", edit asked.1, placeholder: "7:30, 07.30 or 0:30+1")
-    chosen = clock.parse_typed(asked.1)
-    match chosen {
-      some(time) => ui.label(clock.text(time), style: Style { bold: true })
-      none => ui.label("That isn't a time.", style: muted)
-    }
-
-    if ui.is_pressed(:escape, help: "cancel") { app.typed_time = none }
-    if is_entered and chosen is some(time) {
-      app.typed_time = none
-      app.select_by_clock(wish, time)
+    if ui.is_pressed(:escape, help: "cancel") { app.dialog = none }
+    if is_entered and answer is some(given) {
+      app.dialog = none
+      app.act(given.action)
     }
   })
 }

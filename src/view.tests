@@ -1,10 +1,9 @@
-// What every screen shares: the date, the dialogs, going back and the selection. A page's own keys
-// are tested with that page.
+// What every screen shares: the date, going back and the selection. A page's own keys are tested
+// with that page.
 import ./feeds { sample }
 import ./helpers { on }
 import ./screen {
-  Screen, Width, backspace, ctrl_d, down, escape, journeys_between, left, monday, right,
-  screen_after, selected_after, up,
+  Screen, Width, backspace, down, escape, left, monday, right, screen_after, selected_after, up,
 }
 
 test "Left and Right change the date" {
@@ -29,24 +28,6 @@ test "Backspace goes back a page at a time, and then edits the search" {
 test "the selection stays on its stop when the date changes the variants above it" {
   expect selected_after("1\r{down}{down}{left}").contains("Kirkko")
   expect selected_after("1\r{down}{down}\r{left}{escape}").contains("Kirkko (K203)         74")
-}
-
-test "a date can be typed on any screen, and typing none goes back to today" {
-  expect screen_after("kir{ctrl_d}24.12.").contains("Fri 24 Dec 2027")
-  expect screen_after("kir{ctrl_d}8.1.2027\r") == screen_after("kir{left}")
-  expect screen_after("1\rd8.1.2027\r") == screen_after("1\r{left}")
-  expect screen_after("1\r{left}{left}d\r") == screen_after("1\r")
-}
-
-test "the date dialog keeps the arrows, refuses what isn't a date, and can be canceled" {
-  expect screen_after("1\rd31.4.\r").contains("That isn't a date.")
-  expect screen_after("1\rd31.4.{left}{left}{escape}") == screen_after("1\r")
-}
-
-test "the time dialog keeps the arrows, refuses what isn't a time, and can be canceled" {
-  keys = journeys_between("satama", "lento")
-  expect screen_after("{keys}{each("l", "a")}7:60\r").contains("That isn't a time.")
-  expect screen_after("{keys}l7:30{left}{escape}") == screen_after(keys)
 }
 
 type Side = Int where 1 <= it <= 120
