@@ -172,8 +172,12 @@ fn page_screen(edit app: App, page: Page) {
   if ui.is_pressed(:char('/'), help: "search") { app.start_over() }
 }
 
+// Each has a row under the change's own, once that has been expanded.
+const rides_in_a_change = 2
+
 // A change that's chosen by the clock is often on the screen's last line, with no room below it.
 fn show_rides(change: Size) {
-  (_, end) = ui.visible_items("rows")
-  ui.scroll_by("rows", max(change + 3 - end, 0))
+  last_ride = change + rides_in_a_change
+  (_, first_unseen) = ui.visible_items("rows")
+  ui.scroll_by("rows", max(last_ride + 1 - first_unseen, 0))
 }
