@@ -1,11 +1,11 @@
 // Sorts each line's trips into directions and variants, and merges each direction's stop order.
+import ./direction_guess
 import ./merging
 import ./network { Direction, DirectionId, LineId, Network, PlaceId, TripId, Variant }
-import ./stretches
 
 // A variant whose rows aren't known yet. `places` has positions in the network's list, and `names`
-// has a number for each one's name, which is quicker to compare.
-type Course { places: List<Size>, names: List<Size>, trips: List<TripId> }
+// has the number of each one's name.
+pub data Course { places: List<Size>, names: List<Size>, trips: List<TripId> }
 
 // Whether these are the places that the trip visits, in its order.
 spec fn visits_just(network: Network, id: TripId, places: [Size]) -> Bool {
@@ -97,6 +97,7 @@ fn of_network(network: Network) -> List<Direction> {
   }
 
   var directions = List<Direction>()
+  names = name_numbers(network)
   groups = by_line(network).entry_list()
   for at, group in groups {
     invariant every id: TripId {
@@ -104,10 +105,18 @@ fn of_network(network: Network) -> List<Direction> {
         == groups[..at].sum(done => done.value.count_of(id))
     }
 
-    directions.append(of_line(network, group.key, group.value))
+    directions.append(of_line(network, names, group.key, group.value))
   }
 
   directions
+}
+
+// Gives each place a number that it shares with those of the same name, and that's quicker to
+// compare.
+fn name_numbers(network: Network) -> List<Size> {
+  var first_named = Map<Text, Size>(), numbers = List<Size>()
+  for at, place in network.places { numbers.push(first_named.get_or_insert(place.name, at)) }
+  numbers
 }
 
 fn by_line(network: Network) -> Map<LineId, List<TripId>> {
@@ -131,14 +140,14 @@ fn by_line(network: Network) -> Map<LineId, List<TripId>> {
   found
 }
 
-fn of_line(network: Network, line: LineId, trips: [TripId]) -> List<Direction> {
+fn of_line(network: Network, names: [Size], line: LineId, trips: [TripId]) -> List<Direction> {
   proved require every trip in trips { is_of_line(network, trip, line) }
   claim every direction in result { is_readable(network, direction) }
   claim every trip: TripId {
     result.sum(direction => times_listed(direction, trip)) == trips.count_of(trip)
   }
 
-  (outward, inward) = by_direction(network, trips)
+  (outward, inward) = by_direction(network, names, trips)
   var directions = List<Direction>()
   if not outward.is_empty() {
     directions.push(merged(network, line, busiest_first(outward)))
@@ -161,8 +170,7 @@ fn places_of(network: Network, trip: TripId) -> List<Size> {
   network.patterns[network.trips[trip].pattern].map(visit => Size(Int(network.place_of(visit))))
 }
 
-// `numbers` has the names that the line's courses have used so far.
-fn courses_of(network: Network, trips: [TripId], edit numbers: Map<Text, Size>) -> List<Course> {
+fn courses_of(network: Network, names: [Size], trips: [TripId]) -> List<Course> {
   claim are_followed(network, result) and are_among(result, trips)
   claim every trip: TripId { times_in(result, trip) == trips.count_of(trip) }
 
@@ -171,29 +179,25 @@ fn courses_of(network: Network, trips: [TripId], edit numbers: Map<Text, Size>) 
     by_places.get_or_insert(places_of(network, trip), []).push(trip)
   }
 
-  var courses = by_places.map((places, same) => Course { places, names: [], trips: same })
-  for edit course in courses {
-    course.names = course.places.map(at => numbers.get_or_insert(network.places[at].name, at))
-  }
-
-  courses
+  by_places.map((places, same) => Course {
+    places,
+    names: places.map(at => names[at]),
+    trips: same,
+  })
 }
 
 // A feed needn't give directions. A trip that has none goes with those that run its way.
-fn by_direction(network: Network, trips: [TripId]) -> (List<Course>, List<Course>) {
+fn by_direction(network: Network, names: [Size], trips: [TripId]) -> (List<Course>, List<Course>) {
   claim are_followed(network, result.0) and are_followed(network, result.1)
   claim are_among(result.0, trips) and are_among(result.1, trips)
   claim every trip: TripId {
     times_in(result.0, trip) + times_in(result.1, trip) == trips.count_of(trip)
   }
 
-  var numbers = Map<Text, Size>()
-  var outward =
-    courses_of(network, trips.filter(trip => network.trips[trip].direction == 0), edit numbers)
-  var inward =
-    courses_of(network, trips.filter(trip => network.trips[trip].direction == 1), edit numbers)
+  var outward = courses_of(network, names, trips.filter(trip => network.trips[trip].direction == 0))
+  var inward = courses_of(network, names, trips.filter(trip => network.trips[trip].direction == 1))
   undirected =
-    courses_of(network, trips.filter(trip => network.trips[trip].direction is none), edit numbers)
+    courses_of(network, names, trips.filter(trip => network.trips[trip].direction is none))
 
   // The longest go first, since they have the most stops to compare others with.
   longest_first = undirected.sorted_by(each => -each.places.size)
@@ -203,7 +207,8 @@ fn by_direction(network: Network, trips: [TripId]) -> (List<Course>, List<Course
         == trips.count_of(trip)
     }
 
-    edit side = if is_inward(network, course, outward, inward) { inward } else { outward }
+    guess = direction_guess.side_for(course, outward, inward)
+    edit side = if guess is :inward { inward } else { outward }
     if edit side.first_where(each => each.places == course.places) is some(same) {
       same.trips.extend(course.trips)
     } else {
@@ -212,41 +217,6 @@ fn by_direction(network: Network, trips: [TripId]) -> (List<Course>, List<Course
   }
 
   (outward, inward)
-}
-
-// The first of these that tells the sides apart decides: a course with the very same stops, one
-// that this is a stretch of, and one that it's a stretch of when read backwards. Stretches go by
-// name, since a stop of the same name is usually across the road.
-fn is_inward(network: Network, course: Course, outward: [Course], inward: [Course]) -> Bool {
-  backward = course.names.reversed()
-  favors(inward, outward, other => other.places == course.places)
-    else favors(inward, outward, other => stretches.find(course.names, other.names) is not none)
-    else favors(outward, inward, other => stretches.find(backward, other.names) is not none)
-    else (agreement(network, course, inward) > agreement(network, course, outward))
-}
-
-// If just one side has a course that fits, returns whether it's the first.
-fn favors(first: [Course], second: [Course], fits: fn(Course) -> Bool) -> Bool? {
-  fits_first = first.any(fits)
-  if fits_first == second.any(fits) { none } else { fits_first }
-}
-
-// Counts the steps of `course` that go the same way as the longest of `others`, less those that go
-// against it.
-fn agreement(network: Network, course: Course, others: [Course]) -> Int {
-  longest = others.max_by(other => other.places.size) else return 0
-  positions = course.places.filter_map(place => position_on(network, longest, place))
-  var score = 0
-  for at in 1..positions.size { score += (positions[at] - positions[at - 1]).sign() }
-  score
-}
-
-// Where the course visits this place, or else one of the same name, which is usually across the
-// road.
-fn position_on(network: Network, course: Course, place: Size) -> Size? {
-  name = network.places[place].name
-  course.places.find(place)
-    else course.places.find_where(other => network.places[other].name == name)
 }
 
 fn merged(network: Network, line: LineId, courses: [Course]) -> Direction {
