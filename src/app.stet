@@ -80,13 +80,10 @@ pub fn App.open_match(edit self) {
     }
     some(:place(id)) => {
       @destination_search = none
-      @open(
-        if from is some(origin) {
-          :journeys(JourneyQuery { from: origin, to: id })
-        } else {
-          :stop(id)
-        }
-      )
+      match from {
+        some(origin) => @open(:journeys(JourneyQuery { from: origin, to: id }))
+        none => @open(:stop(id))
+      }
     }
     none => {}
   }

@@ -42,7 +42,6 @@ pub fn build(network: Network, query: JourneyQuery, day: Day) -> Sheet {
 
   page.warn(warnings.on_journeys(network, ends, day))
   if query.booking is :impossible { page.warn(["Journeys that must be booked are hidden."]) }
-
   found = journeys.on_day(network, query.from, query.to, day, query.booking)
   for days_back, section in found.group_by(journey => journey.first.bus.days_back) {
     prove every journey in section { found.has(journey) }
@@ -55,7 +54,6 @@ pub fn build(network: Network, query: JourneyQuery, day: Day) -> Sheet {
   }
 
   if found.is_empty() { page.warn([none_found(query.booking)]) } else { page.first_selected = 1 }
-
   page
 }
 

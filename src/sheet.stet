@@ -80,19 +80,10 @@ pub fn Sheet.warn(edit self, texts: [Text]) {
 // A calendar to show beside the rows. `running` is in order.
 pub data Dates { running: List<Day>, chosen: Day, first_month: time.YearMonth }
 
-// `action` is what Enter does on the row. Each ride of an expanded change has a row too, which has
-// the whole `journey` and `is_part`.
+// `action` is what Enter does on the row. If `is_part`, the row shows just one ride of its
+// `journey`, under a change that has been expanded.
 pub data Row {
   text: Text,
-  style: Style = Style {},
-  action: Action? = none,
-  journey: Journey? = none,
-  is_part: Bool = false,
-}
-
-// A row whose cells haven't been lined up yet.
-pub data Entry {
-  cells: List<Text>,
   style: Style = Style {},
   action: Action? = none,
   journey: Journey? = none,
@@ -122,6 +113,15 @@ pub const warning = Style { color: :yellow }
 // day.
 pub fn style_for(found: [List<Call>]) -> Style {
   if found.all(calls => calls.is_empty()) { muted } else { Style {} }
+}
+
+// A row whose cells haven't been lined up yet.
+pub data Entry {
+  cells: List<Text>,
+  style: Style = Style {},
+  action: Action? = none,
+  journey: Journey? = none,
+  is_part: Bool = false,
 }
 
 // Lines up the cells of these entries in columns. An entry's last cell may run on past its column.
