@@ -23,8 +23,12 @@ pub fn find(part: [Size], whole: [Size]) -> Size? {
   }
 
   first = part.first() else return 0
-  for start in 0..whole.size - part.size + 1 {
-    // Nearly every start fails at once, and it's much quicker to test one stop than a slice.
+  if part.size > whole.size { return none }
+  last_start = whole.size - part.size
+
+  // Nearly every start fails at once, and it's much quicker to look for one stop than for a slice.
+  first_start = try whole[..last_start + 1].find(first)
+  for start in first_start..last_start + 1 {
     if whole[start] == first and whole[start..start + part.size] == part { return start }
   }
 
