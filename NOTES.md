@@ -18,47 +18,58 @@ None.
 12. While `b` is on, no journey that's shown has to be booked. While it's off, booking makes no difference to which journeys are listed.
 
 ## Other rules that a user would notice
-- A feed is a folder of unpacked GTFS files in UTF-8. One damaged row refuses all of it, and so does a date that's both added and removed for a service, in either order.
+SPEC.md and README.md have the rest.
+
+### The feed
+- Its files are in UTF-8. One damaged row refuses all of it. So does a date that's both added and removed for a service, in either order, and so do rows of frequencies.txt that overlap for one trip, though one may begin just when another ends.
 - A line is one route of the feed. Two routes that share a number stay apart, and a warning names each.
-- A bus that leaves after midnight is on both dates. Friday's 24:30 is at the end of Friday as `00:30+1`, and at the top of Saturday as `00:30`, under a heading that names Friday.
-- A station and its platforms are one stop. A departure says which platform it uses, by its `platform_code`, or else by its own name and code. The search finds the station by those names and codes too.
+- A station and its platforms are one stop. A departure says which platform it uses, by its `platform_code`, or else by its own name and code.
+- A stop where nobody may get on or off counts as skipped, even on a trip's last row. Any other last stop where nobody may get off stays listed, with the remark "no getting off" in its timetable and on the trip's page.
+- A stop that has no time gets one spread evenly between its neighbors. That time is marked approximate, as are trips from frequencies.txt that aren't `exact_times`.
+- A trip's destination is its `trip_headsign`, or else its last stop.
+
+### Lines and stops
 - A variant is the trips that visit the same stops in the same order. Variants are lettered from the one with the most trips, and keep their letters and the stop order on every date.
 - A line lists only the variants that run on the date. The diagram has columns for ten, and a `+` where any other stops.
+- If variants visit stops in different orders, a stop can have two rows, as in a loop. Its timetable always shows all of its rows.
+- A stretch of a trip is some or all of its stops, in order, with none skipped. For a variant to be put on the rows of a longer one in its direction, it has to be a stretch by the very same stops, however many trips it has. For guessing a direction, a stop of the same name will do, as the one across the road.
+- Trips with no `direction_id` are placed longest first, beside those that have one or are already placed. The first of these that holds for just one direction decides:
+  1. A trip there has the very same stops. It joins that direction.
+  2. It's a stretch of a trip there. It joins that direction.
+  3. It's such a stretch when read backwards. It joins the other direction.
+
+  Failing all three, it joins the direction whose longest trip it follows best, or the first on a tie.
 - A stop's rows and a timetable's title say where that date's buses go, or where they come from if nobody can board any. A line's title, the search and a row with no buses name the ends on any date.
 - A line's and a stop's rows give counts and times with no remarks. Only timetables, trips and journeys say `approximate` or `book ahead`.
-- If variants visit stops in different orders, a stop can have two rows, as in a loop. Its timetable always shows all of its rows.
-- A stretch of a trip is some or all of its stops, in order, with none skipped.
-- A variant that's a stretch of a longer one in its direction is on that stretch's rows, however many trips it has. That takes the very same stops, and not just their names.
-- Trips with no `direction_id` are placed longest first, beside those that have one or are already placed. The first of these that holds for just one direction decides: a trip there has the very same stops, and it joins that one; it's a stretch of a trip there, and joins that one; it's such a stretch when read backwards, and joins the other. Failing all three, it joins the direction whose longest trip it follows best, or the first on a tie. Except for the very same stops, a stop of the same name counts as the one across the road.
+
+### Timetables and trips
+- A bus that leaves after midnight is on both dates. Friday's 24:30 is at the end of Friday as `00:30+1`, and at the top of Saturday as `00:30`, under a heading that names Friday.
+- A trip's last stop, and any other where nobody may board, is listed under "Arrivals only", at the time when the bus arrives. But the first row of a trip in the feed is always timed by its departure.
 - Three or more evenly spaced departures are folded. So are two to six whole minutes past the hour that come round at least three times. Seconds are shown if the feed has them, and are never rounded.
 - A phrase may mix variants, and names them. It never mixes service days, visits, or departures with arrivals.
-- A trip's last stop, and any other where nobody may board, is listed under "Arrivals only". A stop where nobody may get on or off counts as skipped, even on a trip's last row.
-- A last stop where nobody may get off stays listed, with the remark "no getting off" in its timetable and on the trip's page.
-- A bus is listed when it leaves a stop, or when it arrives if nobody may board. The first row of a trip in the feed is always timed by its departure, even if nobody may board there.
-- A stop that has no time gets one spread evenly between its neighbors. That time is marked approximate, as are trips from frequencies.txt that aren't `exact_times`.
-- Rows of frequencies.txt that overlap for one trip count as damage. One may begin just when another ends.
-- A trip that runs on demand at any of its stops, or serves fewer than two stops, has no fixed times. It doesn't refuse the feed. On a date when its own calendar runs it, its line's pages and timetables warn of it, and so does each stop that lists the line.
-- If every trip of a line at a stop has lost its times, the stop doesn't list that line, and isn't warned of it. It may say "No line stops here."
-- A stop has one such warning for all of its lines, in order of number. It names three at most, and counts the rest.
-- A trip has no calendar if its service has neither a weekly pattern nor an added date. A pattern with no weekdays is still a pattern. Such a trip doesn't refuse the feed. With fixed times or not, it's warned of on every date, on the same pages as a trip with no fixed times, and the lines are named in the same way. On a page that has both warnings, this one is second.
-- Trips of one line that have the same platforms, times and boarding rules count as one trip when its dates are listed, even under different calendars. Stops that are only passed, a wait before the first boarding, and whether a time is approximate make no difference. Those dates are service days.
-- A trip's destination is its `trip_headsign`, or else its last stop. `stop_headsign` isn't read.
+- A trip's dates are service days. When other trips lend it theirs, as README.md says, stops that are only passed, a wait before the first boarding, and whether a time is approximate make no difference.
+
+### Warnings
+- A warning that's about several lines or services names three at most, and counts the rest. Lines are in order of number, and services in the order of the Finnish alphabet, whatever their case.
 - A date outside the feed's calendars gets a warning, and so does one on which an exception changes the line or stop that's open. If it changes the buses left from the night before, the warning names that day. A calendar that only lists dates has no exceptions.
-- A line covers the dates from the first to the last that any of its trips' calendars give, even those of trips with no fixed times. As for the whole feed, those are the ends of weekly patterns and the dates that are added.
-- On a date that the feed covers and a line doesn't, the line's pages and timetables warn of where its timetable ends or begins. On a stop, its rows say so in place of "not served". A row that has buses left from the line's last night still counts them.
-- A line whose calendars give no date at all has no end to name. It says that nothing runs, and that its trips have no calendar.
-- A service is unknown if calendar_dates.txt names it, calendar.txt doesn't, and no trip uses it, not even one with no fixed times. It doesn't refuse the feed. Every screen warns of it on each date that its rows add or remove, even one outside the feed.
-- Unknown services share one warning, which names three at most and counts the rest. They're in the order of the Finnish alphabet, whatever their case.
+- Two kinds of trip can't be shown. Each kind has one warning, in the order below, on its line's pages and timetables and on each stop that lists the line. A stop where every trip of a line has lost its times doesn't list that line, so it isn't warned, and may say "No line stops here."
+  - A trip has no fixed times if it runs on demand at any of its stops, or serves fewer than two. It's warned of on the dates when its own calendar runs it.
+  - A trip has no calendar if its service has neither a weekly pattern nor an added date. A pattern with no weekdays is still a pattern. It's warned of on every date, with fixed times or not.
+- A line covers the dates from the first to the last that any of its trips' calendars give, even those of trips with no fixed times. As for the whole feed, those are the ends of weekly patterns and the dates that are added. A line that covers none says that nothing runs, and that its trips have no calendar.
+- On a date that the feed covers and a line doesn't, the line's pages and timetables warn of where its timetable ends or begins, and its rows on a stop say so. A row that has buses left from the line's last night still counts them.
+- A service is unknown if calendar_dates.txt names it, calendar.txt doesn't, and no trip uses it, not even one with no fixed times. Every screen has one warning for all those that are added or removed on its date, even a date outside the feed.
+- Journeys have the exception, untimed-trip and no-calendar warnings of both ends and their twins, as if they were one stop. The lines there that have ended or not begun share one more warning. A line that serves neither end is never warned of.
+
+### The screen
+- The search ignores case and accents, so `jaa` finds Jäähalli. It finds a station by its platforms' names and codes too. The search for a destination offers only stops, and neither the one that's open nor its twins.
 - A row that's too wide for the screen ends in `…`, and is shown in full while it's selected, in either search as on a page.
 - A date that's typed without a year is the next one, counting today.
-- The search ignores case and accents, so `jaa` finds Jäähalli.
+- A typed time has an hour from 0 to 23 in one or two digits, `:` or `.`, two digits of minutes, and perhaps `+1`, but not `+2`. It's counted from the start of the chosen date.
 
 ### Journeys
-- Twins are stops with exactly the same name, at most 300 metres apart on a sphere of the Earth's mean radius. A station goes by its own name and position. A twin's twin needn't be a twin.
-- A stop has no twin unless both of its coordinates are numbers, within ±90 and ±180 degrees. 0, 0 is a position like any other.
-- A twin serves as well as the stop itself, at either end and for a change. The search for a destination offers only stops, and neither the one that's open nor its twins.
-- A ride boards where that's allowed, at the bus's departure time, and leaves at a later visit where that's allowed, at its arrival time. Every direct ride is listed, so a loop gives one for each pair of visits.
-- A change is to a bus that leaves 3 to 120 minutes later, both included, from where the first ride ends. The two buses may belong to different service days.
+- Twins' names are exactly the same, and their distance is measured on a sphere of the Earth's mean radius. A station goes by its own name and position. A stop has no twin unless both of its coordinates are numbers, within ±90 and ±180 degrees, and 0, 0 is a position like any other. A twin's twin needn't be a twin.
+- A ride boards where that's allowed, at the bus's departure time, and leaves at a later visit where that's allowed, at its arrival time. So a loop gives a ride for each pair of visits.
+- A change may take exactly 3 or 120 minutes. Its two buses may belong to different service days, and the second opens on its own, even if that's after the chosen date.
 - A journey with a change is left out if another, even on another date, leaves no earlier, arrives no later, and either is direct or is better in one of those times. If that leaves a date with none, the page says that there's no direct bus or single change, and doesn't point to the other date.
 - Of the changes that share both times, only the one with the longest wait is listed, and it's the same one on every date. If the waits tie too, the first bus of the earlier service day wins, and then the earlier one in the feed.
 - A journey is on each date whose timetable shows its first bus at the boarding stop, under a heading for that bus's service day. Within a heading they're in order of departure and then arrival, and nothing is folded.
@@ -67,11 +78,6 @@ None.
 - A ride's visit number is the bus's own, which a passenger on it can count. A bus that runs only the second half of a loop gives none, though its timetable has it under "visit 2".
 - A twin's code is given where the ride doesn't use the stop that was asked for, and on both sides of a change between twins. A station that has no code goes by its platform's. If no code tells the two apart, the ride says "other stop".
 - A change that has been expanded stays so on another date, if one leaves at the same time.
-- A second bus opens on its own service day, even if that's after the chosen date.
-- A typed time has an hour from 0 to 23 in one or two digits, `:` or `.`, two digits of minutes, and perhaps `+1`, but not `+2`. It's counted from the start of the chosen date.
-- `l` selects the first to arrive of the listed journeys that leave then or later, and on a tie the last to leave. `a` selects the last to leave of those that arrive by then, and on a tie the first to arrive. If none fits, the page says so until the selection or the page changes.
-- The page has the exception, untimed-trip and no-calendar warnings of both ends and their twins, as if they were one stop. The lines there that have ended or not begun share one more warning, which names them as for untimed trips. A line that serves neither end is never warned of.
-- A journey has to be booked if one of its rides says `book ahead` where the passenger gets on or off. Asking the driver isn't booking, and neither is staying on the bus at a stop where others have to book.
-- While `b` is on, the journeys are found as if the rides that have to be booked didn't run, so `b` may show a change that isn't listed without it. Under its usual warnings, the page says that they're hidden, even on a date that has none. If no journey is left, it says that there's none without booking.
-- When `b` is pressed, the selection stays on its journey, or on its ride of that journey, if that's still shown. Otherwise it goes to the first, even if another journey has the same times.
-- `b` stays on through a change of date, `r`, and a trip that's opened and closed. A page that's opened with `t` starts with it off. Timetables and trips always show every bus.
+- On a tie, `l` selects the last journey to leave, and `a` the first to arrive. If none fits, the page says so until the selection or the page changes.
+- While `b` is on, the journeys are found as if the rides that have to be booked didn't run. Asking the driver isn't booking, and neither is staying on the bus at a stop where others have to book. Under its usual warnings, the page says that those journeys are hidden, even on a date that has none. If no journey is left, it says that there's none without booking.
+- `b` stays on through a change of date, `r`, and a trip that's opened and closed, and a page that's opened with `t` starts with it off. When it's pressed, the selection stays on its journey, or on its ride of that journey, if that's still shown. Otherwise it goes to the first, even if another journey has the same times.
