@@ -70,7 +70,7 @@ Stops with the same name that are at most 300 metres apart are twins, like the t
 | | `+` `-` | Turn the calendar by a month |
 
 ## When the feed can't answer
-A damaged feed is refused, with the place of the damage. A feed that's only incomplete still loads, and the page says what to doubt, with warnings such as these:
+A damaged feed is refused, with the place of the damage, though some damage can't be noticed (see Limits). A feed that's only incomplete still loads, and the page says what to doubt, with warnings such as these:
 
     Line 10's timetable in the feed ends on Fri 4 Jun 2027.
     Trips with no fixed times aren't shown for line 1.
